@@ -1,0 +1,33 @@
+// How a file is cut into pieces.
+
+pub const max_pieces = 10_000
+pub const max_piece_size = 1 << 30
+const usual_piece_size = 4 << 20
+
+pub type Offset = Int where 0 <= it <= max_pieces * max_piece_size
+pub type PieceSize = Int where 1 <= it <= max_piece_size
+
+// Pieces are numbered from 0, and the number after the last stands for the end of the file.
+pub type PieceNumber = Int where 0 <= it <= max_pieces
+
+// Every piece but the last has the same size, so each pass cuts the file at the same places.
+pub data Layout { size: Offset, piece_size: PieceSize } where size <= piece_size * max_pieces
+
+// Returns none if that would take too many pieces.
+pub fn cut(size: Offset, wanted: PieceSize?) -> Layout? {
+  claim if wanted is none { result is not none }
+
+  suitable = max(min(size, usual_piece_size), size.ceil_div(max_pieces))
+  piece_size = wanted else max(suitable, 1)
+  if size > piece_size * max_pieces { return none }
+  Layout { size, piece_size }
+}
+
+pub fn Layout.piece_count(self) -> PieceNumber { @size.ceil_div(@piece_size) }
+
+expect cut(10, 4)?.piece_count() == 3
+expect cut(0, none)?.piece_count() == 0
+expect cut(10, none)?.piece_size == 10
+expect cut(1 << 30, none)?.piece_size == 4 << 20
+expect cut(1 << 40, none)?.piece_count() == 10_000
+expect cut(10_001, 1) is none

@@ -1,0 +1,40 @@
+// The routes that a sender calls.
+import error
+import json { Json }
+import settings
+import server/config
+import server/http { Created, Reply, Request, Response, Staff }
+import server/verbs { Verbs }
+import ./layout { Offset, PieceSize }
+import ./state { database }
+import ./transfer { Transfer }
+import ./views
+
+pub fn add_routes(edit router: http.Router<Text>) { router.write("POST /transfers", open) }
+
+type FileName = Text where 1 <= it.size <= 255
+type Names = List<Text> where 1 <= it.size <= 100
+
+data NewTransfer is Json { name: FileName, size: Offset, piece_size: PieceSize?, recipients: Names }
+
+fn open(caller: Staff<Text>, request: Request, new: NewTransfer) -> Response {
+  check_recipients(new.recipients)
+  pieces = layout.cut(new.size, new.piece_size)
+    else fail error.bad_request("A file may have at most 10,000 pieces.", code: "too_many_pieces")
+
+  database.write(request, caller, (state, tx) => {
+    id = tx.new_id()
+    transfer = Transfer(tx.user_id, new.name, pieces, new.recipients)
+    state.transfers.insert(id, transfer)
+    Created(views.of_transfer(id, transfer)).respond()
+  })
+}
+
+// A misspelled name would be a recipient who never comes.
+fn check_recipients(names: [Text]) {
+  people = settings.Given<config.Tokens>.get()
+  are_known = names.all(name => people.has(name))
+  error.check(are_known, "A recipient has no token on this relay.", code: "unknown_recipient")
+  are_distinct = Set.of(names).size == names.size
+  error.check(are_distinct, "A recipient is named twice.", code: "repeated_recipient")
+}
