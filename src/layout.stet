@@ -25,9 +25,26 @@ pub fn cut(size: Offset, wanted: PieceSize?) -> Layout? {
 
 pub fn Layout.piece_count(self) -> PieceNumber { @size.ceil_div(@piece_size) }
 
+pub fn Layout.start_of(self, piece: PieceNumber) -> Offset { min(piece * @piece_size, @size) }
+
+pub fn Layout.size_of(self, piece: PieceNumber) -> Int {
+  min(@piece_size, @size - @start_of(piece))
+}
+
+// Returns how many whole pieces come before `offset`.
+pub fn Layout.pieces_before(self, offset: Offset) -> PieceNumber {
+  claim result <= @piece_count() and @start_of(result) <= offset
+  claim if result < @piece_count() { offset < @start_of(result + 1) }
+
+  if offset >= @size { @piece_count() } else { offset / @piece_size }
+}
+
 expect cut(10, 4)?.piece_count() == 3
 expect cut(0, none)?.piece_count() == 0
 expect cut(10, none)?.piece_size == 10
 expect cut(1 << 30, none)?.piece_size == 4 << 20
 expect cut(1 << 40, none)?.piece_count() == 10_000
 expect cut(10_001, 1) is none
+expect cut(10, 4)?.size_of(2) == 2
+expect cut(10, 4)?.pieces_before(9) == 2
+expect cut(10, 4)?.pieces_before(10) == 3

@@ -8,7 +8,7 @@ pub data Range is Json { from: Offset, to: Offset } where from < to
 
 pub spec fn Range.has(self, byte: Int) -> Bool { @from <= byte < @to }
 
-fn Range.touches(self, other: Range) -> Bool { @from <= other.to and other.from <= @to }
+pub fn Range.touches(self, other: Range) -> Bool { @from <= other.to and other.from <= @to }
 
 // The ranges are in no order. Those that overlap or meet are joined.
 pub type RangeSet { pub readonly ranges: List<Range> = [] }
