@@ -8,6 +8,7 @@ import server/auth
 import server/config
 import server/http
 import server/saved_state
+import ./receiving
 import ./sending
 import ./state { database }
 
@@ -16,6 +17,7 @@ const sender_role = 1
 
 fn add_routes(edit router: http.Router<Text>) {
   sending.add_routes(edit router)
+  receiving.add_routes(edit router)
   router.health("/healthz", () => true)
 }
 

@@ -1,6 +1,8 @@
 // These tests run the real server on a simulated network, disk and clock.
 import json
-import server/scenarios { Reply, TestClient, anonymous, as_user }
+import server/scenarios {
+  Reply, TestClient, anonymous, as_user, becomes_true, count_files_containing,
+}
 
 with scenarios
 
@@ -30,6 +32,28 @@ fn new_transfer(recipients: List<Text>, size: Int = 38, piece_size: Int = 4) -> 
 
 fn try_open(body: Str) -> Reply { person("studio").post("/transfers", body) }
 
+// Ten pieces of 4 bytes, except that the last has 2.
+const recording = "<aa><bb><cc><dd><ee><ff><gg><hh><ii><j"
+
+fn piece_of(number: Int) -> Text { recording[number * 4..min(number * 4 + 4, recording.size)] }
+
+// Opens a transfer of the recording, and returns its path.
+fn open(recipients: List<Text>) -> Text {
+  "/transfers/{try_open(new_transfer(recipients)).text_at("id")}"
+}
+
+fn put(path: Str, number: Int, body: Str) -> Reply {
+  person("studio").call_with_bytes("PUT", "{path}/pieces/{number}", body)
+}
+
+fn send(path: Str, from: Int, to: Int) {
+  for number in from..to { expect put(path, number, piece_of(number)).status() == 204 }
+}
+
+fn ack(path: Str, name: Str, from: Int, to: Int) -> Reply {
+  person(name).post("{path}/acks", json.object().put("from", from).put("to", to).finish())
+}
+
 test "only a sender can open a transfer" {
   with_server(() => {
     body = new_transfer(["paris", "rome"])
@@ -48,5 +72,57 @@ test "a transfer that couldn't be delivered is refused" {
     expect try_open(new_transfer(["pariss"])).text_at("error") == "unknown_recipient"
     expect try_open(new_transfer(["rome", "rome"])).text_at("error") == "repeated_recipient"
     expect try_open(new_transfer(["rome"], size: 40_001)).text_at("error") == "too_many_pieces"
+  })
+}
+
+test "a piece can be read, whole or by range, while the rest is still to come" {
+  with_server(() => {
+    path = open(["paris"])
+    send(path, 0, 2)
+    paris = person("paris")
+    expect paris.get("{path}/pieces/1").body == "<bb>"
+    part = paris.with_header("range", "bytes=1-2").get("{path}/pieces/1")
+    expect part.status() == 206 and part.body == "bb"
+    expect paris.get("{path}/pieces/2").text_at("error") == "not_sent"
+    expect paris.get("{path}/pieces/10").status() == 404
+  })
+}
+
+test "a piece leaves the disk once everyone has acknowledged it" {
+  with_server(() => {
+    path = open(["paris", "rome"])
+    send(path, 0, 2)
+    expect ack(path, "paris", 0, 8).int_at("held_from") == 0
+    expect count_files_containing("<aa>") == 1
+    expect ack(path, "rome", 0, 7).int_at("held_from") == 4
+    expect becomes_true(10s, () => count_files_containing("<aa>") == 0)
+    expect person("rome").get("{path}/pieces/0").status() == 410
+    expect person("rome").get("{path}/pieces/1").body == "<bb>"
+  })
+}
+
+test "a bad piece or range is refused" {
+  with_server(() => {
+    path = open(["paris"])
+    send(path, 0, 1)
+    expect put(path, 0, "<aa>").text_at("error") == "wrong_piece"
+    expect put(path, 2, "<cc>").text_at("error") == "wrong_piece"
+    expect put(path, 1, "<b>").text_at("error") == "wrong_size"
+    expect put(path, 1, "<bbb>").status() == 413
+    expect ack(path, "paris", 3, 1).status() == 400
+    expect ack(path, "paris", -1, 1).status() == 400
+    expect ack(path, "paris", 0, 5).text_at("error") == "not_sent"
+  })
+}
+
+test "each person can play only their own part" {
+  with_server(() => {
+    path = open(["paris", "rival"])
+    send(path, 0, 1)
+    expect person("rome").get(path).status() == 404
+    expect person("rome").get("{path}/pieces/0").status() == 404
+    expect ack(path, "rome", 0, 4).status() == 404
+    expect ack(path, "studio", 0, 4).status() == 403
+    expect person("rival").call_with_bytes("PUT", "{path}/pieces/1", "<xx>").status() == 403
   })
 }

@@ -2,15 +2,23 @@
 import error
 import json { Json }
 import settings
+import server/attachments
 import server/config
 import server/http { Created, Reply, Request, Response, Staff }
+import server/rules
 import server/verbs { Verbs }
-import ./layout { Offset, PieceSize }
+import ./access
+import ./layout { Offset, PieceNumber, PieceSize }
+import ./relay
 import ./state { database }
 import ./transfer { Transfer }
 import ./views
 
-pub fn add_routes(edit router: http.Router<Text>) { router.write("POST /transfers", open) }
+pub fn add_routes(edit router: http.Router<Text>) {
+  router.write("POST /transfers", open)
+  uploads = http.Options { max_body: layout.max_piece_size, stream_body: true, time_limit: 2h }
+  router.with(uploads, group => group.write_stream("PUT /transfers/:id/pieces/:piece", append))
+}
 
 type FileName = Text where 1 <= it.size <= 255
 type Names = List<Text> where 1 <= it.size <= 100
@@ -37,4 +45,28 @@ fn check_recipients(names: [Text]) {
   error.check(are_known, "A recipient has no token on this relay.", code: "unknown_recipient")
   are_distinct = Set.of(names).size == names.size
   error.check(are_distinct, "A recipient is named twice.", code: "repeated_recipient")
+}
+
+fn append(
+  caller: Staff<Text>,
+  edit out: http.Stream,
+  request: Request,
+  id: Str,
+  piece: PieceNumber,
+) {
+  transfer = database.read(request, state => access.as_sender(state, caller.id, id))
+  transfer.check_append(piece) catch e { fail e.error() }
+  attachments.receive(
+    request,
+    rules.staff(caller),
+    database.upload_folder(),
+    transfer.layout.size_of(piece),
+    edit out,
+    database,
+    (_, _) => id,
+    (state, tx, file) => {
+      relay.append(edit state, tx.user_id, id, piece, file)
+      http.empty(204)
+    },
+  )
 }

@@ -6,8 +6,7 @@ import server/store
 import ./layout { Layout, PieceNumber }
 import ./ranges { Range }
 import ./recipient { Recipient }
-
-pub type Refusal = wrong_piece | not_a_recipient | not_sent | too_many_ranges
+import ./refusal { Refusal }
 
 pub type Transfer {
   pub readonly sender: Text,

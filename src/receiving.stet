@@ -1,0 +1,41 @@
+// The routes that a recipient calls.
+import server/blobs
+import server/http { Request, Response, SignedIn }
+import server/verbs { Verbs }
+import ./access
+import ./layout { PieceNumber }
+import ./ranges { Range }
+import ./relay
+import ./state { database }
+import ./views
+
+pub fn add_routes(edit router: http.Router<Text>) {
+  router.read("GET /transfers/:id", show)
+  router.stream("GET /transfers/:id/pieces/:piece", download)
+  router.write("POST /transfers/:id/acks", acknowledge)
+}
+
+fn show(caller: SignedIn<Text>, request: Request, id: Str) -> views.TransferView {
+  database.read(request, state => views.of_transfer(id, access.as_party(state, caller.id, id)))
+}
+
+fn download(
+  caller: SignedIn<Text>,
+  edit out: http.Stream,
+  request: Request,
+  id: Str,
+  piece: PieceNumber,
+) {
+  file = database.read(request, state => relay.file_of(state, caller.id, id, piece))
+  head = http.download("piece-{piece}", []).header("x-piece-sha256", file.sha256)
+
+  // A piece's bytes are the same in every pass, so a Range is safe without an If-Range.
+  blobs.send_with_headers(request, database.upload_folder(), file.blob, head, edit out)
+}
+
+fn acknowledge(caller: SignedIn<Text>, request: Request, id: Str, range: Range) -> Response {
+  database.write(request, caller, (state, tx) => {
+    transfer = relay.acknowledge(edit state, tx.user_id, id, range)
+    http.json_of(200, views.of_transfer(id, transfer))
+  })
+}

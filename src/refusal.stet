@@ -1,0 +1,22 @@
+// Why a request about a transfer may be turned down. Each name is the error code that's sent.
+import error
+
+pub type Refusal =
+  | wrong_piece
+  | wrong_size
+  | not_a_recipient
+  | not_sent
+  | too_many_ranges
+  | discarded
+
+pub fn Refusal.error(self) -> error.Error {
+  code: error.Sentence = "{self}"
+  match self {
+    :wrong_piece => error.conflict("That isn't the next piece to send.", code)
+    :wrong_size => error.bad_request("The body isn't the size of that piece.", code)
+    :not_a_recipient => error.forbidden("Only a recipient can acknowledge bytes.", code)
+    :not_sent => error.conflict("Those bytes haven't arrived yet.", code)
+    :too_many_ranges => error.conflict("Fill in some of your gaps first.", code)
+    :discarded => error.new(410, "That piece has been discarded.", code)
+  }
+}

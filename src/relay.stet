@@ -1,0 +1,44 @@
+// The changes that the routes make. Each keeps the stored pieces in step with a transfer's window.
+import error
+import server/attachments
+import ./access
+import ./layout { PieceNumber }
+import ./ranges { Range }
+import ./refusal { Refusal }
+import ./state { Piece, State }
+import ./transfer { Transfer }
+
+pub fn append(edit state: State, sender: Str, id: Str, piece: PieceNumber, file: attachments.File) {
+  var transfer = access.as_sender(state, sender, id)
+  transfer.append(piece) catch e { fail e.error() }
+  if file.blob.size != transfer.layout.size_of(piece) { fail Refusal.wrong_size.error() }
+  state.pieces.put((id, piece), Piece { sha256: file.sha256, file })
+  save(edit state, id, transfer)
+}
+
+pub fn acknowledge(edit state: State, name: Str, id: Str, range: Range) -> Transfer {
+  var transfer = access.as_party(state, name, id)
+  transfer.acknowledge(name, range) catch e { fail e.error() }
+  save(edit state, id, transfer)
+  transfer
+}
+
+pub fn file_of(state: State, name: Str, id: Str, piece: PieceNumber) -> attachments.File {
+  transfer = access.as_party(state, name, id)
+  if piece >= transfer.layout.piece_count() { fail error.not_found() }
+  if piece >= transfer.next_piece { fail Refusal.not_sent.error() }
+  if piece < transfer.first_held { fail Refusal.discarded.error() }
+  state.pieces.get((id, piece))?.file else panic("each piece in the window has its file")
+}
+
+// Saves a transfer, and discards the pieces that have left its window.
+fn save(edit state: State, id: Str, transfer: Transfer) {
+  was = state.transfers.get(id) else panic("only a stored transfer is changed")
+  for number in was.first_held..was.next_piece {
+    if not transfer.holds(number) {
+      _ = state.pieces.update((id, number), piece => piece.file = none)
+    }
+  }
+
+  state.transfers.put(id, transfer)
+}

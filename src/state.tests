@@ -1,0 +1,44 @@
+// These tests break each rule on purpose. The routes never do, so nothing else would notice if a
+// rule were weakened.
+import ./layout { Layout }
+import ./ranges { Range }
+
+fn piece_with(contents: Str) -> Piece {
+  file = attachments.fake_file(contents)
+  Piece { sha256: file.sha256, file }
+}
+
+// Two pieces are held. Paris has both, and Rome lacks the last byte of the second.
+fn is_allowed(make_edit: fn(edit State)) -> Bool {
+  var transfer = Transfer("studio", "a.wav", Layout { size: 38, piece_size: 4 }, ["paris", "rome"])
+  var before = State {}
+  for number in 0..2 {
+    transfer.append(number)
+    before.pieces.insert(("t", number), piece_with("take"))
+  }
+
+  transfer.acknowledge("paris", Range { from: 0, to: 8 })
+  transfer.acknowledge("rome", Range { from: 0, to: 7 })
+  before.transfers.insert("t", transfer)
+
+  var after = copy before, tx = saved_state.fake_tx("studio", Moment.epoch())
+  make_edit(edit after)
+  saved_state.run_rules(before, after, edit tx)
+  tx.broken_rule is none
+}
+
+fn set_file(edit state: State, number: Int, file: attachments.File?) {
+  _ = state.pieces.update(("t", number), piece => piece.file = file)
+}
+
+test "a piece is kept until everyone in the pass has it" {
+  expect is_allowed(state => set_file(edit state, 0, none))
+  expect not is_allowed(state => set_file(edit state, 1, none))
+  expect not is_allowed(state => state.pieces.remove(("t", 1)))
+}
+
+test "a piece always has the bytes that it first had" {
+  expect is_allowed(state => state.pieces.put(("t", 0), piece_with("take")))
+  expect not is_allowed(state => state.pieces.put(("t", 0), piece_with("fake")))
+  expect not is_allowed(state => set_file(edit state, 0, attachments.fake_file("fake")))
+}
