@@ -1,7 +1,8 @@
 // These tests run the real server on a simulated network, disk and clock.
 import json
+import tasks
 import server/scenarios {
-  Reply, TestClient, anonymous, as_user, becomes_true, count_files_containing,
+  Reply, TestClient, anonymous, as_user, becomes_true, count_files_containing, start,
 }
 
 with scenarios
@@ -11,10 +12,11 @@ const partners: [Str] = ["paris", "rome", "oslo"]
 
 fn token_of(name: Str) -> Text { "a-long-token-for-{name}" }
 
+// The disk has room for four pieces.
 fn with_server(scene: fn()) {
   lines = senders.map(name => "{name} 1 {token_of(name)}\n")
     + partners.map(name => "{name} 0 {token_of(name)}\n")
-  scenarios.run(main, files: [("tokens.txt", lines.join(""))], scene)
+  scenarios.run(main, settings: ["DISK=16"], files: [("tokens.txt", lines.join(""))], scene)
 }
 
 fn person(name: Str) -> TestClient {
@@ -53,6 +55,8 @@ fn send(path: Str, from: Int, to: Int) {
 fn ack(path: Str, name: Str, from: Int, to: Int) -> Reply {
   person(name).post("{path}/acks", json.object().put("from", from).put("to", to).finish())
 }
+
+fn ask(path: Str) -> Reply { person("studio").post("{path}/next", "") }
 
 test "only a sender can open a transfer" {
   with_server(() => {
@@ -124,5 +128,76 @@ test "each person can play only their own part" {
     expect ack(path, "rome", 0, 4).status() == 404
     expect ack(path, "studio", 0, 4).status() == 403
     expect person("rival").call_with_bytes("PUT", "{path}/pieces/1", "<xx>").status() == 403
+  })
+}
+
+test "a file larger than the disk gets through" {
+  with_server(() => {
+    path = open(["paris"])
+    var joined = ""
+    for first in 0..10 by 4 {
+      last = min(first + 4, 10)
+      send(path, first, last)
+      expect ask(path).text_at("step") == "wait_for_recipients"
+      for number in first..last {
+        joined.add(person("paris").get("{path}/pieces/{number}").body)
+      }
+
+      _ = ack(path, "paris", first * 4, joined.size)
+    }
+
+    expect joined == recording and ask(path).text_at("step") == "done"
+  })
+}
+
+test "the disk is divided again as transfers begin and end" {
+  with_server(() => {
+    first = open(["paris"])
+    send(first, 0, 4)
+    second = open(["rome"])
+    expect person("paris").get(first).int_at("share") == 8
+    expect ask(second).text_at("step") == "wait_for_disk"
+
+    // What the first one frees goes to the second, until both are within their shares.
+    _ = ack(first, "paris", 0, 8)
+    expect put(first, 4, piece_of(4)).text_at("error") == "no_room"
+    for number in 0..10 by 2 {
+      send(second, number, number + 2)
+      expect ask(second).text_at("step") == "wait_for_recipients"
+      _ = ack(second, "rome", 0, min(number * 4 + 8, 38))
+    }
+
+    expect person("paris").get(first).int_at("share") == 16
+    send(first, 4, 6)
+  })
+}
+
+test "a transfer is refused if it would leave another without room for a piece" {
+  with_server(() => {
+    expect try_open(new_transfer(["rome"], piece_size: 17)).text_at("error") == "share_too_small"
+    expect try_open(new_transfer(["rome"], piece_size: 9)).status() == 201
+    expect try_open(new_transfer(["rome"])).text_at("error") == "share_too_small"
+    expect try_open(new_transfer(["rome"], size: 0)).json_at("complete") == "true"
+  })
+}
+
+test "a restart with a smaller disk discards nothing" {
+  with_server(() => {
+    path = open(["paris"])
+    send(path, 0, 4)
+    start(["DISK=8"])
+    expect person("paris").get("{path}/pieces/0").body == "<aa>"
+    expect ack(path, "paris", 0, 8).int_at("share") == 8
+    expect ask(path).text_at("step") == "wait_for_recipients"
+  })
+}
+
+test "when several uploads want the last of the disk, only one gets it" {
+  with_server(() => {
+    send(open(["paris"]), 0, 3)
+    paths = [open(["rome"]), open(["oslo"])]
+    statuses =
+      simulate(only: [], () => tasks.map_index(3, i => put(paths[i % 2], 0, "<aa>").status()))
+    expect statuses.sorted() == [204, 409, 409]
   })
 }

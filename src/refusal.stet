@@ -2,6 +2,10 @@
 import error
 
 pub type Refusal =
+  | too_many_transfers
+  | share_too_small
+  | no_room
+  | upload_in_progress
   | wrong_piece
   | wrong_size
   | not_a_recipient
@@ -12,6 +16,11 @@ pub type Refusal =
 pub fn Refusal.error(self) -> error.Error {
   code: error.Sentence = "{self}"
   match self {
+    :too_many_transfers => error.conflict("Too many transfers are active.", code)
+    :share_too_small =>
+      error.conflict("A transfer's share of the disk wouldn't hold one piece.", code)
+    :no_room => error.conflict("There's no room for that piece yet.", code)
+    :upload_in_progress => error.conflict("Another piece is still arriving.", code)
     :wrong_piece => error.conflict("That isn't the next piece to send.", code)
     :wrong_size => error.bad_request("The body isn't the size of that piece.", code)
     :not_a_recipient => error.forbidden("Only a recipient can acknowledge bytes.", code)

@@ -5,12 +5,18 @@ import ./access
 import ./layout { PieceNumber }
 import ./ranges { Range }
 import ./refusal { Refusal }
+import ./shares
 import ./state { Piece, State }
 import ./transfer { Transfer }
 
+pub fn open(edit state: State, id: Str, transfer: Transfer) {
+  state.transfers.insert(id, transfer)
+  shares.divide_disk(edit state)
+}
+
 pub fn append(edit state: State, sender: Str, id: Str, piece: PieceNumber, file: attachments.File) {
   var transfer = access.as_sender(state, sender, id)
-  transfer.append(piece) catch e { fail e.error() }
+  transfer.append(piece, state.free_bytes()) catch e { fail e.error() }
   if file.blob.size != transfer.layout.size_of(piece) { fail Refusal.wrong_size.error() }
   state.pieces.put((id, piece), Piece { sha256: file.sha256, file })
   save(edit state, id, transfer)
@@ -41,4 +47,5 @@ fn save(edit state: State, id: Str, transfer: Transfer) {
   }
 
   state.transfers.put(id, transfer)
+  if transfer.is_complete() and not was.is_complete() { shares.divide_disk(edit state) }
 }

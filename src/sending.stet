@@ -6,9 +6,11 @@ import server/attachments
 import server/config
 import server/http { Created, Reply, Request, Response, Staff }
 import server/rules
+import server/slots
 import server/verbs { Verbs }
 import ./access
 import ./layout { Offset, PieceNumber, PieceSize }
+import ./refusal { Refusal }
 import ./relay
 import ./state { database }
 import ./transfer { Transfer }
@@ -16,6 +18,7 @@ import ./views
 
 pub fn add_routes(edit router: http.Router<Text>) {
   router.write("POST /transfers", open)
+  router.write("POST /transfers/:id/next", ask)
   uploads = http.Options { max_body: layout.max_piece_size, stream_body: true, time_limit: 2h }
   router.with(uploads, group => group.write_stream("PUT /transfers/:id/pieces/:piece", append))
 }
@@ -32,9 +35,8 @@ fn open(caller: Staff<Text>, request: Request, new: NewTransfer) -> Response {
 
   database.write(request, caller, (state, tx) => {
     id = tx.new_id()
-    transfer = Transfer(tx.user_id, new.name, pieces, new.recipients)
-    state.transfers.insert(id, transfer)
-    Created(views.of_transfer(id, transfer)).respond()
+    relay.open(edit state, id, Transfer(tx.user_id, new.name, pieces, new.recipients))
+    Created(views.of_transfer(id, access.as_sender(state, tx.user_id, id))).respond()
   })
 }
 
@@ -47,6 +49,15 @@ fn check_recipients(names: [Text]) {
   error.check(are_distinct, "A recipient is named twice.", code: "repeated_recipient")
 }
 
+fn ask(caller: Staff<Text>, request: Request, id: Str) -> views.Instruction {
+  database.read(request, state => {
+    views.instruction(access.as_sender(state, caller.id, id), state.free_bytes())
+  })
+}
+
+// A piece takes space while it arrives, so several tries at once could overrun the share.
+const one_upload = slots.Limit { name: "uploads", max_per_key: 1 }
+
 fn append(
   caller: Staff<Text>,
   edit out: http.Stream,
@@ -54,19 +65,26 @@ fn append(
   id: Str,
   piece: PieceNumber,
 ) {
-  transfer = database.read(request, state => access.as_sender(state, caller.id, id))
-  transfer.check_append(piece) catch e { fail e.error() }
-  attachments.receive(
-    request,
-    rules.staff(caller),
-    database.upload_folder(),
-    transfer.layout.size_of(piece),
-    edit out,
-    database,
-    (_, _) => id,
-    (state, tx, file) => {
-      relay.append(edit state, tx.user_id, id, piece, file)
-      http.empty(204)
-    },
-  )
+  // Refuse before the body is read. The change that saves the piece checks again.
+  size = database.read(request, state => {
+    transfer = access.as_sender(state, caller.id, id)
+    transfer.check_append(piece, state.free_bytes()) catch e { fail e.error() }
+    transfer.layout.size_of(piece)
+  })
+
+  slots.try_run(one_upload, id, () => {
+    attachments.receive(
+      request,
+      rules.staff(caller),
+      database.upload_folder(),
+      size,
+      edit out,
+      database,
+      (_, _) => id,
+      (state, tx, file) => {
+        relay.append(edit state, tx.user_id, id, piece, file)
+        http.empty(204)
+      },
+    )
+  }) else fail Refusal.upload_in_progress.error()
 }

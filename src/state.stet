@@ -4,23 +4,50 @@ import server/saved_state { Tx }
 import server/store
 import ./transfer { Transfer }
 
-// The hash outlives the file, so that the piece can be checked if it's ever sent again.
+// Its key is its transfer's id and its number. The hash outlives the file, so that the piece can be
+// checked if it's ever sent again.
 pub data Piece { sha256: Text, file: attachments.File? }
 
 pub type State {
-  pub transfers: store.Table<Text, Transfer> = store.Table(),
-  pub pieces: store.Table<(Text, Int), Piece> = store.Table(),  // by transfer and number
+  pub transfers: store.Table<Text, Transfer, store.InMemory, TransferIndexes> = store.Table(),
+  pub pieces: store.Table<(Text, Int), Piece, store.InMemory, PieceIndexes> = store.Table(),
+  pub disk_size: Size = 0,  // The bytes that pieces may take, as set at the last start.
 }
 
 pub State is store.Tables
 
 pub const database = saved_state.Database<State>.new()
 
+pub data TransferIndexes { status: store.Index<Text> }
+
+TransferIndexes is store.Indexes<Text, Transfer> {
+  fn add_keys(edit self, _id: Text, transfer: Transfer) {
+    if not transfer.is_complete() { @status.add("active") }
+  }
+}
+
+pub data PieceIndexes { bytes: store.Index<Text> }
+
+PieceIndexes is store.Indexes<(Text, Int), Piece> {
+  fn add_keys(edit self, _key: (Text, Int), piece: Piece) {
+    if piece.file is some(file) { @bytes.add_amount("held", file.blob.size) }
+  }
+}
+
+pub fn State.active_transfers(self) -> List<(Text, Transfer)> {
+  @transfers.all_with_key(it => it.status, "active").to_list()
+}
+
+fn State.held_bytes(self) -> Size { @pieces.sum_by(it => it.bytes, "held") }
+
+// This is negative after a restart with a smaller disk than what's held.
+pub fn State.free_bytes(self) -> Int { @disk_size - @held_bytes() }
+
 pub State is saved_state.Stored {
   keeps_files = true
 
   fn rules(before: State, after: State, edit tx: Tx) {
-    State { transfers, pieces } = after
+    State { transfers, pieces, disk_size } = after
 
     none_lost = pieces.all_changes(before.pieces, ((id, number), was, now) => {
       if was?.file is none or now?.file is not none { return true }
@@ -36,6 +63,9 @@ pub State is saved_state.Stored {
     })
 
     tx.guard_rule("a piece always has the bytes that it first had", is_original)
+
+    fits = after.held_bytes() <= max(disk_size, before.held_bytes())
+    tx.guard_rule("the pieces never outgrow the disk", fits)
   }
 }
 

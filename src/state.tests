@@ -11,9 +11,10 @@ fn piece_with(contents: Str) -> Piece {
 // Two pieces are held. Paris has both, and Rome lacks the last byte of the second.
 fn is_allowed(make_edit: fn(edit State)) -> Bool {
   var transfer = Transfer("studio", "a.wav", Layout { size: 38, piece_size: 4 }, ["paris", "rome"])
-  var before = State {}
+  var before = State { disk_size: 10 }
+  transfer.set_share(10)
   for number in 0..2 {
-    transfer.append(number)
+    transfer.append(number, 4)
     before.pieces.insert(("t", number), piece_with("take"))
   }
 
@@ -41,4 +42,9 @@ test "a piece always has the bytes that it first had" {
   expect is_allowed(state => state.pieces.put(("t", 0), piece_with("take")))
   expect not is_allowed(state => state.pieces.put(("t", 0), piece_with("fake")))
   expect not is_allowed(state => set_file(edit state, 0, attachments.fake_file("fake")))
+}
+
+test "the pieces never outgrow the disk" {
+  expect is_allowed(state => state.pieces.insert(("t", 2), piece_with("ab")))
+  expect not is_allowed(state => state.pieces.insert(("t", 2), piece_with("abc")))
 }

@@ -8,6 +8,9 @@ import ./ranges { Range }
 import ./recipient { Recipient }
 import ./refusal { Refusal }
 
+// What the sender has to do next.
+pub type Step = send | wait_for_recipients | wait_for_disk | done
+
 pub type Transfer {
   pub readonly sender: Text,
   pub readonly file_name: Text,
@@ -15,7 +18,9 @@ pub type Transfer {
   pub readonly recipients: List<Recipient>,
   pub readonly first_held: PieceNumber = 0,
   pub readonly next_piece: PieceNumber = 0,  // The window ends just before this.
+  pub readonly share: Size,                  // The bytes of the disk that the window may grow to.
 }
+  claim @layout.piece_size <= @share
   claim @first_held <= @next_piece <= @layout.piece_count()
   claim every person in @recipients { @first_held <= person.first_needed(@layout) }
 
@@ -29,7 +34,13 @@ pub proof fn nothing_needed_is_discarded(transfer: Transfer, person: Recipient, 
 }
 
 pub fn Transfer.new(sender: Str, file_name: Str, layout: Layout, names: [Text]) -> Transfer {
-  Transfer { sender, file_name, layout, recipients: names.map(name => Recipient { name }) }
+  recipients = names.map(name => Recipient { name })
+  Transfer { sender, file_name, layout, recipients, share: layout.piece_size }
+}
+
+pub fn Transfer.set_share(edit self, share: Size) {
+  if share < @layout.piece_size { fail Refusal.share_too_small }
+  @share = share
 }
 
 pub fn Transfer.is_complete(self) -> Bool { @first_held == @layout.piece_count() }
@@ -42,14 +53,30 @@ pub fn Transfer.held_bytes(self) -> Int {
 
 pub fn Transfer.is_all_sent(self) -> Bool { @next_piece == @layout.piece_count() }
 
-pub fn Transfer.check_append(self, piece: PieceNumber) {
-  if piece != @next_piece or @is_all_sent() { fail Refusal.wrong_piece }
+// How many pieces fit in the share.
+fn Transfer.capacity(self) -> Size { @share / @layout.piece_size }
+
+// `free_bytes` is how much of the whole disk is unused.
+pub fn Transfer.next_step(self, free_bytes: Int) -> Step {
+  // The sender never waits for recipients who have nothing left to read.
+  claim if result is :wait_for_recipients { @first_held < @next_piece }
+
+  if @is_complete() { return :done }
+  if @is_all_sent() or @next_piece - @first_held >= @capacity() { return :wait_for_recipients }
+  if free_bytes < @layout.size_of(@next_piece) { :wait_for_disk } else { :send }
 }
 
-pub fn Transfer.append(edit self, piece: PieceNumber) {
-  claim if succeeds { piece == old @next_piece and @next_piece == piece + 1 }
+pub fn Transfer.check_append(self, piece: PieceNumber, free_bytes: Int) {
+  if piece != @next_piece or @is_all_sent() { fail Refusal.wrong_piece }
+  if @next_step(free_bytes) is not :send { fail Refusal.no_room }
+}
 
-  @check_append(piece)
+pub fn Transfer.append(edit self, piece: PieceNumber, free_bytes: Int) {
+  claim if succeeds { piece == old @next_piece and @next_piece == piece + 1 }
+  claim if succeeds { @held_bytes() <= @share }
+  claim if succeeds { @held_bytes() - (old self).held_bytes() <= free_bytes }
+
+  @check_append(piece, free_bytes)
   @next_piece += 1
 }
 

@@ -2,7 +2,7 @@
 import json { Json }
 import ./ranges { Range }
 import ./recipient { Recipient }
-import ./transfer { Transfer }
+import ./transfer { Step, Transfer }
 
 pub data TransferView is Json {
   id: Text,
@@ -12,6 +12,7 @@ pub data TransferView is Json {
   piece_size: Int,
   pieces: Int,
   complete: Bool,
+  share: Int,
   held_from: Int,
   held_to: Int,
   recipients: List<RecipientView>,
@@ -28,6 +29,7 @@ pub fn of_transfer(id: Str, transfer: Transfer) -> TransferView {
     piece_size: transfer.layout.piece_size,
     pieces: transfer.layout.piece_count(),
     complete: transfer.is_complete(),
+    share: transfer.share,
     held_from: transfer.layout.start_of(transfer.first_held),
     held_to: transfer.layout.start_of(transfer.next_piece),
     recipients: transfer.recipients.map(person => of_recipient(transfer, person)),
@@ -39,5 +41,17 @@ fn of_recipient(transfer: Transfer, person: Recipient) -> RecipientView {
     name: person.name,
     next_piece: person.first_needed(transfer.layout),
     acknowledged: person.received.ranges.sorted_by(range => range.from),
+  }
+}
+
+// The last three fields describe the next piece, whether or not it can be sent yet.
+pub data Instruction is Json { step: Step, piece: Int, offset: Int, size: Int }
+
+pub fn instruction(transfer: Transfer, free_bytes: Int) -> Instruction {
+  Instruction {
+    step: transfer.next_step(free_bytes),
+    piece: transfer.next_piece,
+    offset: transfer.layout.start_of(transfer.next_piece),
+    size: transfer.layout.size_of(transfer.next_piece),
   }
 }

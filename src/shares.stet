@@ -1,0 +1,24 @@
+// Divides the disk equally among the transfers that aren't complete.
+import ./refusal { Refusal }
+import ./state { State }
+
+const max_active = 100
+
+fn share_of(disk_size: Size, active_count: Size) -> Size {
+  require active_count > 0
+  claim result * active_count <= disk_size < (result + 1) * active_count
+
+  disk_size / active_count
+}
+
+// Call this whenever a transfer begins or ends. It fails if some transfer would have no room for
+// even one piece, since that could never finish. A transfer may be left holding more than its new
+// share, and then takes no more until it has drained.
+pub fn divide_disk(edit state: State) {
+  active = state.active_transfers()
+  if active.size > max_active { fail Refusal.too_many_transfers.error() }
+  for (id, _) in active {
+    share = share_of(state.disk_size, active.size)
+    _ = state.transfers.update(id, transfer => transfer.set_share(share)) catch e { fail e.error() }
+  }
+}
