@@ -2,7 +2,7 @@
 import json
 import tasks
 import server/scenarios {
-  Reply, TestClient, anonymous, as_user, becomes_true, count_files_containing, start,
+  Reply, TestClient, anonymous, as_user, becomes_true, count_files_containing, start, wait,
 }
 
 with scenarios
@@ -29,6 +29,7 @@ fn new_transfer(recipients: List<Text>, size: Int = 38, piece_size: Int = 4) -> 
     .put("size", size)
     .put("piece_size", piece_size)
     .put("recipients", recipients)
+    .put("allowance_seconds", 20)
     .finish()
 }
 
@@ -199,5 +200,70 @@ test "when several uploads want the last of the disk, only one gets it" {
     statuses =
       simulate(only: [], () => tasks.map_index(3, i => put(paths[i % 2], 0, "<aa>").status()))
     expect statuses.sorted() == [204, 409, 409]
+  })
+}
+
+// Sends each of these pieces, which one recipient downloads and acknowledges. Returns what they
+// got.
+fn deliver(path: Str, name: Str, from: Int, to: Int) -> Text {
+  var joined = ""
+  for number in from..to {
+    send(path, number, number + 1)
+    joined.add(person(name).get("{path}/pieces/{number}").body)
+    expect ack(path, name, number * 4, from * 4 + joined.size).status() == 200
+  }
+
+  joined
+}
+
+// Rome has the first piece. Paris has that and the next four, which fill the disk.
+fn open_stalled_by_rome() -> Text {
+  path = open(["paris", "rome"])
+  _ = deliver(path, "paris", 0, 1)
+  _ = ack(path, "rome", 0, 4)
+  _ = deliver(path, "paris", 1, 5)
+  path
+}
+
+test "a slow recipient gets the rest of the same file in a second pass" {
+  with_server(() => {
+    path = open_stalled_by_rome()
+    expect ask(path).text_at("step") == "wait_for_recipients"
+    wait(21s)
+    told = ask(path)
+    expect told.text_at("step") == "send" and told.int_at("restart_offset") == 4
+    expect person("rome").get(path).text_at("recipients.1.status") == "deferred"
+    expect person("rome").get("{path}/pieces/1").status() == 410
+    expect deliver(path, "paris", 5, 10) == recording[20..]
+
+    again = ask(path)
+    expect again.int_at("pass") == 2 and again.int_at("offset") == 4
+    expect put(path, 1, "<BB>").text_at("error") == "piece_differs"
+    expect deliver(path, "rome", 1, 10) == recording[4..]
+    expect ask(path).text_at("step") == "done"
+  })
+}
+
+test "a sender that only retries its piece is waiting too" {
+  with_server(() => {
+    path = open_stalled_by_rome()
+    expect put(path, 5, piece_of(5)).text_at("error") == "no_room"
+    wait(21s)
+    expect put(path, 5, piece_of(5)).status() == 204
+  })
+}
+
+test "nobody is deferred while the sender is away, or is slow to upload" {
+  with_server(() => {
+    path = open_stalled_by_rome()
+    _ = ask(path)
+    wait(5m)
+    expect ask(path).text_at("step") == "wait_for_recipients"
+    _ = ack(path, "rome", 4, 8)
+    slow_link = person("studio").with_slow_body(25s)
+    expect slow_link.call_with_bytes("PUT", "{path}/pieces/5", piece_of(5)).status() == 204
+    expect ask(path).text_at("step") == "wait_for_recipients"
+    stalled = person("rome").get(path).json_at("recipients.1.stalled_seconds").to_float()
+    expect stalled is some(seconds) and seconds < 1.0
   })
 }

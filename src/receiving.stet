@@ -35,7 +35,7 @@ fn download(
 
 fn acknowledge(caller: SignedIn<Text>, request: Request, id: Str, range: Range) -> Response {
   database.write(request, caller, (state, tx) => {
-    transfer = relay.acknowledge(edit state, tx.user_id, id, range)
+    transfer = relay.acknowledge(edit state, tx.user_id, id, range, tx.now)
     http.json_of(200, views.of_transfer(id, transfer))
   })
 }

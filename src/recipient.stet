@@ -4,7 +4,13 @@ import ./ranges { Range, RangeSet }
 
 const max_ranges = 100
 
-pub data Recipient { name: Text, received: RangeSet = RangeSet() }
+pub data Recipient {
+  name: Text,
+  received: RangeSet = RangeSet(),
+  pass: Int = 1,                  // The pass that they're in, are deferred to, or finished in.
+  stalled: Duration = 0s,         // How long they've kept others in that pass waiting, in all.
+  held_up_until: Moment? = none,  // Their last acknowledgment that the sender's wait depended on.
+}
 
 // The first piece that they haven't acknowledged in full.
 pub fn Recipient.first_needed(self, pieces: Layout) -> PieceNumber {

@@ -8,6 +8,7 @@ pub type Refusal =
   | upload_in_progress
   | wrong_piece
   | wrong_size
+  | piece_differs
   | not_a_recipient
   | not_sent
   | too_many_ranges
@@ -23,6 +24,7 @@ pub fn Refusal.error(self) -> error.Error {
     :upload_in_progress => error.conflict("Another piece is still arriving.", code)
     :wrong_piece => error.conflict("That isn't the next piece to send.", code)
     :wrong_size => error.bad_request("The body isn't the size of that piece.", code)
+    :piece_differs => error.conflict("That piece had other bytes in an earlier pass.", code)
     :not_a_recipient => error.forbidden("Only a recipient can acknowledge bytes.", code)
     :not_sent => error.conflict("Those bytes haven't arrived yet.", code)
     :too_many_ranges => error.conflict("Fill in some of your gaps first.", code)

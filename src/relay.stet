@@ -14,17 +14,28 @@ pub fn open(edit state: State, id: Str, transfer: Transfer) {
   shares.divide_disk(edit state)
 }
 
+pub fn ask(edit state: State, sender: Str, id: Str, now: Moment) -> Transfer {
+  var transfer = access.as_sender(state, sender, id)
+  transfer.ask(now, state.free_bytes())
+  save(edit state, id, transfer)
+  transfer
+}
+
 pub fn append(edit state: State, sender: Str, id: Str, piece: PieceNumber, file: attachments.File) {
   var transfer = access.as_sender(state, sender, id)
   transfer.append(piece, state.free_bytes()) catch e { fail e.error() }
   if file.blob.size != transfer.layout.size_of(piece) { fail Refusal.wrong_size.error() }
+  if state.pieces.get((id, piece)) is some(first) and first.sha256 != file.sha256 {
+    fail Refusal.piece_differs.error()
+  }
+
   state.pieces.put((id, piece), Piece { sha256: file.sha256, file })
   save(edit state, id, transfer)
 }
 
-pub fn acknowledge(edit state: State, name: Str, id: Str, range: Range) -> Transfer {
+pub fn acknowledge(edit state: State, name: Str, id: Str, range: Range, now: Moment) -> Transfer {
   var transfer = access.as_party(state, name, id)
-  transfer.acknowledge(name, range) catch e { fail e.error() }
+  transfer.acknowledge(name, range, now) catch e { fail e.error() }
   save(edit state, id, transfer)
   transfer
 }
@@ -40,6 +51,7 @@ pub fn file_of(state: State, name: Str, id: Str, piece: PieceNumber) -> attachme
 // Saves a transfer, and discards the pieces that have left its window.
 fn save(edit state: State, id: Str, transfer: Transfer) {
   was = state.transfers.get(id) else panic("only a stored transfer is changed")
+  if transfer == was { return }
   for number in was.first_held..was.next_piece {
     if not transfer.holds(number) {
       _ = state.pieces.update((id, number), piece => piece.file = none)

@@ -24,9 +24,16 @@ pub fn add_routes(edit router: http.Router<Text>) {
 }
 
 type FileName = Text where 1 <= it.size <= 255
+type AllowanceSeconds = Int where 1 <= it <= 86_400
 type Names = List<Text> where 1 <= it.size <= 100
 
-data NewTransfer is Json { name: FileName, size: Offset, piece_size: PieceSize?, recipients: Names }
+data NewTransfer is Json {
+  name: FileName,
+  size: Offset,
+  piece_size: PieceSize?,
+  recipients: Names,
+  allowance_seconds: AllowanceSeconds = 600,
+}
 
 fn open(caller: Staff<Text>, request: Request, new: NewTransfer) -> Response {
   check_recipients(new.recipients)
@@ -35,7 +42,8 @@ fn open(caller: Staff<Text>, request: Request, new: NewTransfer) -> Response {
 
   database.write(request, caller, (state, tx) => {
     id = tx.new_id()
-    relay.open(edit state, id, Transfer(tx.user_id, new.name, pieces, new.recipients))
+    allowance = new.allowance_seconds * 1s
+    relay.open(edit state, id, Transfer(tx.user_id, new.name, pieces, new.recipients, allowance))
     Created(views.of_transfer(id, access.as_sender(state, tx.user_id, id))).respond()
   })
 }
@@ -49,9 +57,10 @@ fn check_recipients(names: [Text]) {
   error.check(are_distinct, "A recipient is named twice.", code: "repeated_recipient")
 }
 
-fn ask(caller: Staff<Text>, request: Request, id: Str) -> views.Instruction {
-  database.read(request, state => {
-    views.instruction(access.as_sender(state, caller.id, id), state.free_bytes())
+fn ask(caller: Staff<Text>, id: Str) -> views.Instruction {
+  database.change(rules.staff(caller), (state, tx) => {
+    transfer = relay.ask(edit state, tx.user_id, id, tx.now)
+    views.instruction(transfer, state.free_bytes())
   })
 }
 
@@ -65,6 +74,9 @@ fn append(
   id: Str,
   piece: PieceNumber,
 ) {
+  // Offering a piece is a way of asking, and counts even if the piece is refused.
+  _ = ask(caller, id)
+
   // Refuse before the body is read. The change that saves the piece checks again.
   size = database.read(request, state => {
     transfer = access.as_sender(state, caller.id, id)

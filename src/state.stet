@@ -51,7 +51,8 @@ pub State is saved_state.Stored {
 
     none_lost = pieces.all_changes(before.pieces, ((id, number), was, now) => {
       if was?.file is none or now?.file is not none { return true }
-      transfers.get(id) is some(transfer) and is_acknowledged(transfer, number)
+      pass = before.transfers.get(id)?.pass else return false
+      transfers.get(id) is some(transfer) and is_acknowledged(transfer, pass, number)
     })
 
     tx.guard_rule("a piece is kept until everyone in the pass has it", none_lost)
@@ -70,10 +71,10 @@ pub State is saved_state.Stored {
 }
 
 // This goes by the ranges themselves, and shares no code with the window that it checks.
-fn is_acknowledged(transfer: Transfer, number: Int) -> Bool {
+fn is_acknowledged(transfer: Transfer, pass: Int, number: Int) -> Bool {
   from = number * transfer.layout.piece_size
   to = min(from + transfer.layout.piece_size, transfer.layout.size)
   transfer.recipients.all(person => {
-    person.received.ranges.any(range => range.from <= from and to <= range.to)
+    person.pass > pass or person.received.ranges.any(range => range.from <= from and to <= range.to)
   })
 }

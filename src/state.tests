@@ -10,7 +10,8 @@ fn piece_with(contents: Str) -> Piece {
 
 // Two pieces are held. Paris has both, and Rome lacks the last byte of the second.
 fn is_allowed(make_edit: fn(edit State)) -> Bool {
-  var transfer = Transfer("studio", "a.wav", Layout { size: 38, piece_size: 4 }, ["paris", "rome"])
+  var transfer =
+    Transfer("studio", "a.wav", Layout { size: 38, piece_size: 4 }, ["paris", "rome"], 1m)
   var before = State { disk_size: 10 }
   transfer.set_share(10)
   for number in 0..2 {
@@ -18,8 +19,8 @@ fn is_allowed(make_edit: fn(edit State)) -> Bool {
     before.pieces.insert(("t", number), piece_with("take"))
   }
 
-  transfer.acknowledge("paris", Range { from: 0, to: 8 })
-  transfer.acknowledge("rome", Range { from: 0, to: 7 })
+  transfer.acknowledge("paris", Range { from: 0, to: 8 }, Moment.epoch())
+  transfer.acknowledge("rome", Range { from: 0, to: 7 }, Moment.epoch())
   before.transfers.insert("t", transfer)
 
   var after = copy before, tx = saved_state.fake_tx("studio", Moment.epoch())

@@ -1,12 +1,14 @@
 // One file on its way from a sender to its recipients. Nothing here does input or output.
 //
 // The relay holds a window of the file's pieces. The sender adds to its end, and its start follows
-// the slowest recipient.
+// the slowest recipient in the pass. One who stalls the others for too long is deferred, and once
+// the others have finished, the window goes back for them in a new pass.
 import server/store
 import ./layout { Layout, PieceNumber }
 import ./ranges { Range }
 import ./recipient { Recipient }
 import ./refusal { Refusal }
+import ./wait { Span, Wait }
 
 // What the sender has to do next.
 pub type Step = send | wait_for_recipients | wait_for_disk | done
@@ -16,34 +18,59 @@ pub type Transfer {
   pub readonly file_name: Text,
   pub readonly layout: Layout,
   pub readonly recipients: List<Recipient>,
+  pub readonly allowance: Duration,
+  pub readonly pass: Int = 1,
   pub readonly first_held: PieceNumber = 0,
-  pub readonly next_piece: PieceNumber = 0,  // The window ends just before this.
-  pub readonly share: Size,                  // The bytes of the disk that the window may grow to.
+  pub readonly next_piece: PieceNumber = 0,   // The window ends just before this.
+  pub readonly share: Size,                   // The bytes of the disk that the window may grow to.
+  pub readonly pieces_seen: PieceNumber = 0,  // The furthest that any pass has got.
+  pub readonly wait: Wait? = none,
 }
   claim @layout.piece_size <= @share
   claim @first_held <= @next_piece <= @layout.piece_count()
-  claim every person in @recipients { @first_held <= person.first_needed(@layout) }
+  claim every person in @recipients {
+    person.pass > @pass or @first_held <= person.first_needed(@layout)
+  }
+  // Only a request from a waiting sender can count against anyone.
+  claim every method except [ask] { has_same_standing(old @recipients, @recipients) }
 
 pub Transfer is store.Row
 
-// No byte that a recipient still lacks has been left behind by the window.
+spec fn has_same_standing(before: [Recipient], after: [Recipient]) -> Bool {
+  before.size == after.size and every at, person in after {
+    person.pass == before[at].pass and person.stalled == before[at].stalled
+  }
+}
+
+// No byte that a recipient in the pass still lacks has been left behind by the window.
 pub proof fn nothing_needed_is_discarded(transfer: Transfer, person: Recipient, byte: Size) {
-  require transfer.recipients.has(person), not person.received.has(byte)
+  require transfer.recipients.has(person),
+    person.pass <= transfer.pass,
+    not person.received.has(byte)
 
   claim byte >= transfer.layout.start_of(transfer.first_held)
 }
 
-pub fn Transfer.new(sender: Str, file_name: Str, layout: Layout, names: [Text]) -> Transfer {
+pub fn Transfer.new(
+  sender: Str,
+  file_name: Str,
+  layout: Layout,
+  names: [Text],
+  allowance: Duration,
+) -> Transfer {
   recipients = names.map(name => Recipient { name })
-  Transfer { sender, file_name, layout, recipients, share: layout.piece_size }
+  Transfer { sender, file_name, layout, recipients, allowance, share: layout.piece_size }
 }
 
 pub fn Transfer.set_share(edit self, share: Size) {
   if share < @layout.piece_size { fail Refusal.share_too_small }
+  if share != @share { @wait = none }  // A wait is judged by one size of window.
   @share = share
 }
 
 pub fn Transfer.is_complete(self) -> Bool { @first_held == @layout.piece_count() }
+
+pub fn Transfer.is_deferred(self, person: Recipient) -> Bool { person.pass > @pass }
 
 pub fn Transfer.holds(self, piece: Int) -> Bool { @first_held <= piece < @next_piece }
 
@@ -78,9 +105,12 @@ pub fn Transfer.append(edit self, piece: PieceNumber, free_bytes: Int) {
 
   @check_append(piece, free_bytes)
   @next_piece += 1
+  @pieces_seen = max(@pieces_seen, @next_piece)
+  @wait = none
 }
 
-pub fn Transfer.acknowledge(edit self, name: Str, range: Range) {
+// Someone who was deferred can still acknowledge what they had downloaded by then.
+pub fn Transfer.acknowledge(edit self, name: Str, range: Range, now: Moment) {
   // Nobody is taken to have a byte that they didn't acknowledge themselves.
   claim @recipients.size == old @recipients.size
   claim every at, person in @recipients {
@@ -92,18 +122,114 @@ pub fn Transfer.acknowledge(edit self, name: Str, range: Range) {
   }
 
   position = @position_of(name) else fail Refusal.not_a_recipient
-  if range.to > @layout.start_of(@next_piece) { fail Refusal.not_sent }
+  if range.to > @layout.start_of(@pieces_seen) { fail Refusal.not_sent }
   if not @recipients[position].has_room_for(range) { fail Refusal.too_many_ranges }
+  if @is_held_up_by(@recipients[position]) { @recipients[position].held_up_until = now }
   @recipients[position].received.add(range)
   @move_window()
+
+  is_starved = @is_anyone_starved()
+  if edit @wait is some(current) {
+    current.starved_at = if is_starved { current.starved_at else now } else { none }
+  }
 }
 
 pub fn Transfer.position_of(self, name: Str) -> Size? {
   @recipients.find_where(person => person.name == name)
 }
 
+// The sender asks what to send. That confirms its wait since it last asked, and may begin another.
+pub fn Transfer.ask(edit self, now: Moment, free_bytes: Int) {
+  claim @recipients == (old @recipients).map(person => (old self).judged(person, now))
+
+  @recipients = @recipients.map(person => @judged(person, now))
+  @move_window()
+  @wait = match @next_step(free_bytes) {
+    :send | :done => none
+    :wait_for_recipients | :wait_for_disk => {
+      Wait { asked_at: now, starved_at: if @is_anyone_starved() { now } else { none } }
+    }
+  }
+}
+
+// Returns this recipient with their part in the sender's wait counted, and deferred if need be.
+fn Transfer.judged(self, person: Recipient, now: Moment) -> Recipient {
+  claim result.name == person.name and result.received == person.received
+
+  // Nobody is charged for more time than a sender has just spent waiting to send.
+  claim result.stalled <= max(person.stalled + @time_sender_waited(now), 0s)
+
+  // Nobody is deferred while the sender is away, could send, or has left them nothing to read.
+  claim if result.pass != person.pass {
+    @time_sender_waited(now) > 0s
+      and (@is_all_sent() or (@next_piece - @first_held + 1) * @layout.piece_size > @share)
+      and person.received.first_missing() < @layout.start_of(@next_piece)
+      and person.stalled + @time_sender_waited(now) > @allowance
+  }
+
+  var charged = Recipient { ..person, held_up_until: none }
+  stall = @stall_by(person, now) else return charged
+  charged.stalled += stall.length()
+  if charged.stalled > @allowance and @is_held_up_by(person) {
+    return Recipient { name: person.name, received: person.received, pass: @pass + 1 }
+  }
+
+  charged
+}
+
+spec fn Transfer.time_sender_waited(self, now: Moment) -> Duration {
+  if @wait is some(current) and 0s <= now - current.asked_at <= 30s {
+    now - current.asked_at
+  } else {
+    0s
+  }
+}
+
+// Returns the part of the sender's wait in which this recipient left another with nothing to read.
+fn Transfer.stall_by(self, person: Recipient, now: Moment) -> Span? {
+  starved = try (try @wait).starved(now)
+  if @is_held_up_by(person) { starved } else { starved.before(try person.held_up_until) }
+}
+
+// Whether the sender can't go on until this recipient has acknowledged more.
+fn Transfer.is_held_up_by(self, person: Recipient) -> Bool {
+  unread = @next_piece - person.first_needed(@layout)
+  not @is_deferred(person) and unread > 0 and (unread >= @capacity() or @is_all_sent())
+}
+
+// Whether someone in the pass needs a piece that's still to come, and none that's here.
+fn Transfer.is_anyone_starved(self) -> Bool {
+  @recipients.any(person => {
+    not @is_deferred(person) and @next_piece <= person.first_needed(@layout) < @layout.piece_count()
+  })
+}
+
+// Returns the piece that the next pass will begin at, or none if nobody needs one.
+pub fn Transfer.restart_piece(self) -> PieceNumber? {
+  earliest = @first_needed_by(is_deferred: true)
+  if earliest < @layout.piece_count() { earliest } else { none }
+}
+
+fn Transfer.first_needed_by(self, is_deferred: Bool) -> PieceNumber {
+  var earliest = @layout.piece_count()
+  for person in @recipients {
+    if @is_deferred(person) == is_deferred {
+      earliest = min(earliest, person.first_needed(@layout))
+    }
+  }
+
+  earliest
+}
+
 fn Transfer.move_window(edit self) {
-  slowest = @recipients.map(person => person.first_needed(@layout)).min()
-  @first_held = slowest else @layout.piece_count()
-  @next_piece = max(@next_piece, @first_held)
+  slowest = @first_needed_by(is_deferred: false)
+  if slowest == @layout.piece_count() and @restart_piece() is some(restart) {
+    @pass += 1
+    @first_held = restart
+    @next_piece = restart
+    @wait = none
+  } else {
+    @first_held = slowest
+    @next_piece = max(@next_piece, slowest)  // A later pass can skip what everyone in it has.
+  }
 }

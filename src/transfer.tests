@@ -2,13 +2,16 @@ const plenty = 1000
 
 // Ten pieces of 4 bytes, except that the last has 2.
 fn with_pieces_sent(count: PieceNumber, share: Size = plenty) -> Transfer {
-  var transfer = Transfer("studio", "a.wav", Layout { size: 38, piece_size: 4 }, ["paris", "rome"])
+  var transfer =
+    Transfer("studio", "a.wav", Layout { size: 38, piece_size: 4 }, ["paris", "rome"], 10s)
   transfer.set_share(share)
   for piece in 0..count { transfer.append(piece, plenty) }
   transfer
 }
 
 fn bytes(from: layout.Offset, to: layout.Offset) -> Range { Range { from, to } }
+
+fn at(elapsed: Duration) -> Moment { Moment.epoch() + elapsed }
 
 test "pieces are appended in order, up to the end of the file" {
   var transfer = with_pieces_sent(9)
@@ -20,33 +23,108 @@ test "pieces are appended in order, up to the end of the file" {
 
 test "a piece is held until everyone has acknowledged every byte of it" {
   var transfer = with_pieces_sent(3)
-  transfer.acknowledge("paris", bytes(0, 12))
-  transfer.acknowledge("rome", bytes(2, 11))
-  transfer.acknowledge("rome", bytes(0, 1))
+  transfer.acknowledge("paris", bytes(0, 12), at(0s))
+  transfer.acknowledge("rome", bytes(2, 11), at(0s))
+  transfer.acknowledge("rome", bytes(0, 1), at(0s))
   expect transfer.first_held == 0
-  transfer.acknowledge("rome", bytes(1, 2))
+  transfer.acknowledge("rome", bytes(1, 2), at(0s))
   expect transfer.first_held == 2
 }
 
 test "only a recipient can acknowledge, and only what has been sent" {
   var transfer = with_pieces_sent(3)
-  expect transfer.acknowledge("studio", bytes(0, 4)) fails Refusal.not_a_recipient
-  expect transfer.acknowledge("rome", bytes(0, 13)) fails Refusal.not_sent
+  expect transfer.acknowledge("studio", bytes(0, 4), at(0s)) fails Refusal.not_a_recipient
+  expect transfer.acknowledge("rome", bytes(0, 13), at(0s)) fails Refusal.not_sent
 }
 
 test "a recipient with too many gaps can still fill them" {
-  var transfer = Transfer("studio", "a.wav", Layout { size: 999, piece_size: 999 }, ["rome"])
+  var transfer = Transfer("studio", "a.wav", Layout { size: 999, piece_size: 999 }, ["rome"], 10s)
   transfer.append(0, plenty)
-  for i in 1..=100 { transfer.acknowledge("rome", bytes(i * 5, i * 5 + 1)) }
-  expect transfer.acknowledge("rome", bytes(900, 901)) fails Refusal.too_many_ranges
-  for byte in 0..999 { transfer.acknowledge("rome", bytes(byte, byte + 1)) }
+  for i in 1..=100 {
+    transfer.acknowledge("rome", bytes(i * 5, i * 5 + 1), at(0s))
+  }
+
+  expect transfer.acknowledge("rome", bytes(900, 901), at(0s)) fails Refusal.too_many_ranges
+  for byte in 0..999 { transfer.acknowledge("rome", bytes(byte, byte + 1), at(0s)) }
   expect transfer.is_complete()
 }
 
 test "a piece needs room both in the share and on the disk" {
   var transfer = with_pieces_sent(2, share: 11)
   expect transfer.next_step(plenty) == :wait_for_recipients
-  for name in ["paris", "rome"] { transfer.acknowledge(name, bytes(0, 4)) }
+  for name in ["paris", "rome"] { transfer.acknowledge(name, bytes(0, 4), at(0s)) }
   expect transfer.next_step(3) == :wait_for_disk
   expect transfer.next_step(4) == :send
+}
+
+// The window is full, with two pieces. Paris has both, Rome has neither, and the sender has asked.
+fn stalled_by_rome() -> Transfer {
+  var transfer = with_pieces_sent(2, share: 8)
+  transfer.acknowledge("paris", bytes(0, 8), at(0s))
+  transfer.ask(at(0s), plenty)
+  transfer
+}
+
+fn Transfer.rome(self) -> Recipient { @recipients[1] }
+
+test "a recipient is deferred only once they're beyond the allowance" {
+  var transfer = stalled_by_rome()
+  transfer.ask(at(10s), plenty)
+  expect transfer.rome().pass == 1 and transfer.first_held == 0
+  transfer.ask(at(10s + 1ms), plenty)
+  expect transfer.rome().pass == 2 and transfer.first_held == 2
+  expect transfer.next_step(plenty) == :send and transfer.restart_piece() == 0
+}
+
+test "nothing counts if the sender went away, or the clock was set back" {
+  var transfer = stalled_by_rome()
+  transfer.ask(at(each(30s + 1ms, 876_000h, -20s)), plenty)
+  expect transfer.rome().stalled == 0s and transfer.rome().pass == 1
+}
+
+test "nothing counts while the sender has room" {
+  var transfer = with_pieces_sent(2, share: 12)
+  transfer.acknowledge("paris", bytes(0, 8), at(0s))
+  free_bytes = each(0, plenty)
+  for second in 0..60 { transfer.ask(at(second * 1s), free_bytes) }
+  expect transfer.rome().stalled == 0s and transfer.rome().pass == 1
+}
+
+test "recipients who are equally slow stall nobody" {
+  var transfer = with_pieces_sent(2, share: 8)
+  for second in 0..60 { transfer.ask(at(second * 1s), plenty) }
+  expect transfer.recipients.all(person => person.stalled == 0s and person.pass == 1)
+}
+
+test "a stall lasts from when another runs out until there's room, however late the sender is" {
+  var transfer = with_pieces_sent(2, share: 8)
+  transfer.ask(at(0s), plenty)
+  transfer.acknowledge("paris", bytes(0, 8), at(3s))
+  transfer.acknowledge("rome", bytes(0, 4), at(5s))
+  transfer.acknowledge("rome", bytes(4, 6), at(7s))
+  transfer.ask(at(29s), plenty)
+  expect transfer.rome().stalled == 2s and transfer.recipients[0].stalled == 0s
+}
+
+test "short stalls add up" {
+  var transfer = stalled_by_rome()
+  for piece in 0..3 {
+    now = at((piece + 1) * 3s)
+    transfer.acknowledge("rome", bytes(0, piece * 4 + 4), now)
+    transfer.ask(now, plenty)
+    transfer.append(piece + 2, plenty)
+    transfer.acknowledge("paris", bytes(0, piece * 4 + 12), now)
+    transfer.ask(now, plenty)
+  }
+
+  expect transfer.rome().stalled == 9s
+  transfer.ask(at(11s), plenty)
+  expect transfer.restart_piece() == 3
+}
+
+test "a deferred recipient's late acknowledgment moves the restart" {
+  var transfer = stalled_by_rome()
+  transfer.ask(at(11s), plenty)
+  transfer.acknowledge("rome", bytes(0, 7), at(12s))
+  expect transfer.restart_piece() == 1
 }

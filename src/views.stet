@@ -1,5 +1,6 @@
 // What the routes reply with.
 import json { Json }
+import time
 import ./ranges { Range }
 import ./recipient { Recipient }
 import ./transfer { Step, Transfer }
@@ -12,13 +13,24 @@ pub data TransferView is Json {
   piece_size: Int,
   pieces: Int,
   complete: Bool,
+  pass: Int,
+  allowance_seconds: time.Seconds,
   share: Int,
   held_from: Int,
   held_to: Int,
   recipients: List<RecipientView>,
 }
 
-pub data RecipientView { name: Text, next_piece: Int, acknowledged: List<Range> }
+pub type Status = receiving | deferred | done
+
+pub data RecipientView {
+  name: Text,
+  status: Status,
+  pass: Int,
+  stalled_seconds: time.Seconds,
+  next_piece: Int,
+  acknowledged: List<Range>,
+}
 
 pub fn of_transfer(id: Str, transfer: Transfer) -> TransferView {
   TransferView {
@@ -29,6 +41,8 @@ pub fn of_transfer(id: Str, transfer: Transfer) -> TransferView {
     piece_size: transfer.layout.piece_size,
     pieces: transfer.layout.piece_count(),
     complete: transfer.is_complete(),
+    pass: transfer.pass,
+    allowance_seconds: transfer.allowance,
     share: transfer.share,
     held_from: transfer.layout.start_of(transfer.first_held),
     held_to: transfer.layout.start_of(transfer.next_piece),
@@ -37,21 +51,42 @@ pub fn of_transfer(id: Str, transfer: Transfer) -> TransferView {
 }
 
 fn of_recipient(transfer: Transfer, person: Recipient) -> RecipientView {
+  next_piece = person.first_needed(transfer.layout)
+  is_done = next_piece == transfer.layout.piece_count()
   RecipientView {
     name: person.name,
-    next_piece: person.first_needed(transfer.layout),
+    status: if is_done {
+      :done
+    } else if transfer.is_deferred(person) {
+      :deferred
+    } else {
+      :receiving
+    },
+    pass: person.pass,
+    stalled_seconds: person.stalled,
+    next_piece,
     acknowledged: person.received.ranges.sorted_by(range => range.from),
   }
 }
 
-// The last three fields describe the next piece, whether or not it can be sent yet.
-pub data Instruction is Json { step: Step, piece: Int, offset: Int, size: Int }
+// `piece`, `offset` and `size` describe the next piece, whether or not it can be sent yet. Once
+// someone is deferred, `restart_offset` says where the pass after this one will begin.
+pub data Instruction is Json {
+  step: Step,
+  pass: Int,
+  piece: Int,
+  offset: Int,
+  size: Int,
+  restart_offset: Int?,
+}
 
 pub fn instruction(transfer: Transfer, free_bytes: Int) -> Instruction {
   Instruction {
     step: transfer.next_step(free_bytes),
+    pass: transfer.pass,
     piece: transfer.next_piece,
     offset: transfer.layout.start_of(transfer.next_piece),
     size: transfer.layout.size_of(transfer.next_piece),
+    restart_offset: transfer.restart_piece().map(piece => transfer.layout.start_of(piece)),
   }
 }
