@@ -12,7 +12,7 @@ import server/rules
 import server/saved_state
 import ./receiving
 import ./sending
-import ./shares
+import ./relay
 import ./state { database }
 
 // In the file of tokens, those with this role or a higher one may send. Anyone there may receive.
@@ -33,15 +33,6 @@ fn sign_in(request: http.SignInRequest) -> auth.SignIn<Text> {
   auth.by_token(request.bearer(), settings.Given<config.Tokens>.get())
 }
 
-// Fails if DISK has been lowered so far that a transfer couldn't finish.
-fn resume(disk_size: Size) {
-  database.change(rules.no_caller(), (state, tx) => {
-    tx.allow_when_full()
-    state.disk_size = disk_size
-    shares.divide_disk(edit state)
-  })
-}
-
 fn main() {
   system.private_file_modes()  // so that this machine's other users can't read the recordings
   host = settings.host("HOST") else "127.0.0.1"
@@ -53,7 +44,11 @@ fn main() {
   // Check the settings first, since opening the data may upgrade it, and that can't be undone.
   http_config.validate(host)
   with saved_state.Store = database.open(store_options), settings.Given = settings.give(people) {
-    resume(disk_size)
+    database.change(rules.no_caller(), (state, tx) => {
+      tx.allow_when_full()
+      relay.resume(edit state, disk_size)
+    })
+
     cores.each(config.core_count(port), _ => {
       http.serve(
         host,

@@ -2,7 +2,7 @@
 import json
 import tasks
 import server/scenarios {
-  Reply, TestClient, anonymous, as_user, becomes_true, count_files_containing, start, wait,
+  Reply, TestClient, anonymous, as_user, becomes_true, count_files_containing, kill, start, wait,
 }
 
 with scenarios
@@ -265,5 +265,30 @@ test "nobody is deferred while the sender is away, or is slow to upload" {
     expect ask(path).text_at("step") == "wait_for_recipients"
     stalled = person("rome").get(path).json_at("recipients.1.stalled_seconds").to_float()
     expect stalled is some(seconds) and seconds < 1.0
+  })
+}
+
+test "nobody is deferred for the time that the relay was down" {
+  with_server(() => {
+    path = open_stalled_by_rome()
+    _ = ask(path)
+    kill()
+    wait(22s)
+    start([])
+    expect ask(path).text_at("step") == "wait_for_recipients"
+  })
+}
+
+test "a recipient who has stopped can't keep the disk from another transfer" {
+  with_server(() => {
+    first = open(["paris"])
+    send(first, 0, 4)
+    second = open(["rome"])
+    expect ask(second).text_at("step") == "wait_for_disk"
+    wait(21s)
+    expect ask(second).text_at("step") == "send"
+    expect deliver(second, "rome", 0, 10) == recording
+    expect ask(first).int_at("pass") == 2
+    expect deliver(first, "paris", 0, 10) == recording
   })
 }

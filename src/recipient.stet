@@ -1,15 +1,22 @@
 // One recipient's progress through a transfer.
 import ./layout { Layout, PieceNumber }
 import ./ranges { Range, RangeSet }
+import ./wait { Span }
 
 const max_ranges = 100
 
 pub data Recipient {
   name: Text,
   received: RangeSet = RangeSet(),
-  pass: Int = 1,                  // The pass that they're in, are deferred to, or finished in.
-  stalled: Duration = 0s,         // How long they've kept others in that pass waiting, in all.
-  held_up_until: Moment? = none,  // Their last acknowledgment that the sender's wait depended on.
+  // The pass that they're in, are deferred to, or finished in.
+  pass: Int = 1,
+  // How long they've kept others in that pass waiting, in all.
+  stalled: Duration = 0s,
+  // Their last acknowledgment while they were holding up the sender, since it last asked.
+  held_up_until: Moment? = none,
+  // How long they've kept people outside the pass waiting, since they last acknowledged new bytes.
+  idle: Duration = 0s,
+  idle_counted_to: Moment = Moment.epoch(),
 }
 
 // The first piece that they haven't acknowledged in full.
@@ -22,4 +29,24 @@ pub fn Recipient.has_room_for(self, range: Range) -> Bool {
   @received.ranges.size < max_ranges
     or range.from == 0
     or @received.ranges.any(other => other.touches(range))
+}
+
+pub fn Recipient.acknowledge(edit self, range: Range, now: Moment) {
+  is_repeat = @received.ranges.any(had => had.from <= range.from and range.to <= had.to)
+  if is_repeat { return }
+  @received.add(range)
+  @idle = 0s
+  @idle_counted_to = now
+}
+
+// Several senders may report the same span, and it counts once.
+pub fn Recipient.count_idle(edit self, span: Span) {
+  uncounted = span.after(@idle_counted_to) else return
+  @idle += uncounted.length()
+  @idle_counted_to = uncounted.to
+}
+
+// Each pass has a fresh allowance.
+pub fn Recipient.deferred_to(self, pass: Int) -> Recipient {
+  Recipient { name: @name, received: @received, pass }
 }

@@ -8,6 +8,18 @@ import ./refusal { Refusal }
 import ./shares
 import ./state { Piece, State }
 import ./transfer { Transfer }
+import ./wait { Span }
+
+// Runs at each start. It fails if the disk has been made so small that a transfer couldn't finish.
+pub fn resume(edit state: State, disk_size: Size) {
+  state.disk_size = disk_size
+  shares.divide_disk(edit state)
+
+  // Nobody could read while the relay was down, so that time mustn't count against them.
+  for (id, _) in state.active_transfers() {
+    _ = state.transfers.update(id, transfer => transfer.forget_wait())
+  }
+}
 
 pub fn open(edit state: State, id: Str, transfer: Transfer) {
   state.transfers.insert(id, transfer)
@@ -16,9 +28,21 @@ pub fn open(edit state: State, id: Str, transfer: Transfer) {
 
 pub fn ask(edit state: State, sender: Str, id: Str, now: Moment) -> Transfer {
   var transfer = access.as_sender(state, sender, id)
+  if transfer.crowded_out(now, state.free_bytes()) is some(span) {
+    count_crowding(edit state, span)
+  }
+
   transfer.ask(now, state.free_bytes())
   save(edit state, id, transfer)
   transfer
+}
+
+fn count_crowding(edit state: State, span: Span) {
+  for (id, stored) in state.active_transfers() {
+    var transfer = copy stored
+    transfer.count_crowding(span)
+    save(edit state, id, transfer)
+  }
 }
 
 pub fn append(edit state: State, sender: Str, id: Str, piece: PieceNumber, file: attachments.File) {

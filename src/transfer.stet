@@ -32,7 +32,9 @@ pub type Transfer {
     person.pass > @pass or @first_held <= person.first_needed(@layout)
   }
   // Only a request from a waiting sender can count against anyone.
-  claim every method except [ask] { has_same_standing(old @recipients, @recipients) }
+  claim every method except [ask, count_crowding] {
+    has_same_standing(old @recipients, @recipients)
+  }
 
 pub Transfer is store.Row
 
@@ -125,7 +127,7 @@ pub fn Transfer.acknowledge(edit self, name: Str, range: Range, now: Moment) {
   if range.to > @layout.start_of(@pieces_seen) { fail Refusal.not_sent }
   if not @recipients[position].has_room_for(range) { fail Refusal.too_many_ranges }
   if @is_held_up_by(@recipients[position]) { @recipients[position].held_up_until = now }
-  @recipients[position].received.add(range)
+  @recipients[position].acknowledge(range, now)
   @move_window()
 
   is_starved = @is_anyone_starved()
@@ -140,40 +142,38 @@ pub fn Transfer.position_of(self, name: Str) -> Size? {
 
 // The sender asks what to send. That confirms its wait since it last asked, and may begin another.
 pub fn Transfer.ask(edit self, now: Moment, free_bytes: Int) {
-  claim @recipients == (old @recipients).map(person => (old self).judged(person, now))
+  claim @recipients
+    == (old @recipients).map(person => (old self).judged((old self).charged(person, now)))
 
-  @recipients = @recipients.map(person => @judged(person, now))
+  @recipients = @recipients.map(person => @judged(@charged(person, now)))
   @move_window()
-  @wait = match @next_step(free_bytes) {
+  step = @next_step(free_bytes)
+  @wait = match step {
     :send | :done => none
-    :wait_for_recipients | :wait_for_disk => {
-      Wait { asked_at: now, starved_at: if @is_anyone_starved() { now } else { none } }
+    :wait_for_recipients | :wait_for_disk => Wait {
+      asked_at: now,
+      starved_at: if @is_anyone_starved() { now } else { none },
+      is_for_disk: step is :wait_for_disk,
+      delays_next_pass: @restart_piece() is not none,
     }
   }
 }
 
-// Returns this recipient with their part in the sender's wait counted, and deferred if need be.
-fn Transfer.judged(self, person: Recipient, now: Moment) -> Recipient {
-  claim result.name == person.name and result.received == person.received
+pub fn Transfer.forget_wait(edit self) { @wait = none }
 
+fn Transfer.judged(self, take person: Recipient) -> Recipient {
+  if max(person.stalled, person.idle) > @allowance { person.deferred_to(@pass + 1) } else { person }
+}
+
+// Returns this recipient with their part in the sender's wait counted.
+fn Transfer.charged(self, person: Recipient, now: Moment) -> Recipient {
   // Nobody is charged for more time than a sender has just spent waiting to send.
-  claim result.stalled <= max(person.stalled + @time_sender_waited(now), 0s)
-
-  // Nobody is deferred while the sender is away, could send, or has left them nothing to read.
-  claim if result.pass != person.pass {
-    @time_sender_waited(now) > 0s
-      and (@is_all_sent() or (@next_piece - @first_held + 1) * @layout.piece_size > @share)
-      and person.received.first_missing() < @layout.start_of(@next_piece)
-      and person.stalled + @time_sender_waited(now) > @allowance
-  }
+  claim result.stalled <= person.stalled + @time_sender_waited(now)
+  claim result.idle <= person.idle + @time_sender_waited(now)
 
   var charged = Recipient { ..person, held_up_until: none }
-  stall = @stall_by(person, now) else return charged
-  charged.stalled += stall.length()
-  if charged.stalled > @allowance and @is_held_up_by(person) {
-    return Recipient { name: person.name, received: person.received, pass: @pass + 1 }
-  }
-
+  if @stall_by(person, now) is some(stall) { charged.stalled += stall.length() }
+  if @delay_by(person, now) is some(delay) { charged.count_idle(delay) }
   charged
 }
 
@@ -189,6 +189,37 @@ spec fn Transfer.time_sender_waited(self, now: Moment) -> Duration {
 fn Transfer.stall_by(self, person: Recipient, now: Moment) -> Span? {
   starved = try (try @wait).starved(now)
   if @is_held_up_by(person) { starved } else { starved.before(try person.held_up_until) }
+}
+
+// Returns the part of the sender's wait in which this recipient kept the next pass from beginning.
+fn Transfer.delay_by(self, person: Recipient, now: Moment) -> Span? {
+  current = try @wait
+  is_awaited = current.delays_next_pass and @restart_piece() is not none
+  if is_awaited and @is_held_up_by(person) { current.confirmed(now) } else { none }
+}
+
+// Returns the span in which both the sender and a recipient have waited for other transfers to give
+// back the disk, if the sender asks again now.
+pub fn Transfer.crowded_out(self, now: Moment, free_bytes: Int) -> Span? {
+  current = try @wait
+  if current.is_for_disk and @next_step(free_bytes) is :wait_for_disk {
+    current.starved(now)
+  } else {
+    none
+  }
+}
+
+// Another transfer was crowded out for this span. It counts against those who keep this one over
+// its share.
+pub fn Transfer.count_crowding(edit self, span: Span) {
+  @recipients = @recipients.map(person => @judged(@charged_for_crowding(person, span)))
+  @move_window()
+}
+
+fn Transfer.charged_for_crowding(self, take person: Recipient, span: Span) -> Recipient {
+  kept_bytes = @layout.start_of(@next_piece) - @layout.start_of(person.first_needed(@layout))
+  if not @is_deferred(person) and kept_bytes > @share { person.count_idle(span) }
+  person
 }
 
 // Whether the sender can't go on until this recipient has acknowledged more.

@@ -106,20 +106,19 @@ test "a stall lasts from when another runs out until there's room, however late 
   expect transfer.rome().stalled == 2s and transfer.recipients[0].stalled == 0s
 }
 
-test "short stalls add up" {
+test "short stalls add up, even if each is over before the sender asks again" {
   var transfer = stalled_by_rome()
-  for piece in 0..3 {
+  for piece in 0..4 {
+    expect transfer.rome().stalled == piece * 3s
     now = at((piece + 1) * 3s)
     transfer.acknowledge("rome", bytes(0, piece * 4 + 4), now)
     transfer.ask(now, plenty)
     transfer.append(piece + 2, plenty)
-    transfer.acknowledge("paris", bytes(0, piece * 4 + 12), now)
     transfer.ask(now, plenty)
+    transfer.acknowledge("paris", bytes(0, piece * 4 + 12), now)
   }
 
-  expect transfer.rome().stalled == 9s
-  transfer.ask(at(11s), plenty)
-  expect transfer.restart_piece() == 3
+  expect transfer.restart_piece() == 4
 }
 
 test "a deferred recipient's late acknowledgment moves the restart" {
@@ -127,4 +126,42 @@ test "a deferred recipient's late acknowledgment moves the restart" {
   transfer.ask(at(11s), plenty)
   transfer.acknowledge("rome", bytes(0, 7), at(12s))
   expect transfer.restart_piece() == 1
+}
+
+// Rome was deferred at 11 s, and Paris then has a full window to read.
+fn with_rome_deferred() -> Transfer {
+  var transfer = stalled_by_rome()
+  transfer.ask(at(11s), plenty)
+  for piece in 2..4 { transfer.append(piece, plenty) }
+  transfer.ask(at(11s), plenty)
+  transfer
+}
+
+test "a recipient who has stopped can't put off the next pass for ever" {
+  var transfer = with_rome_deferred()
+  transfer.acknowledge("paris", bytes(0, 8), at(20s))  // This is nothing new.
+  transfer.ask(at(21s), plenty)
+  expect transfer.pass == 1
+  transfer.ask(at(22s), plenty)
+  expect transfer.pass == 2 and transfer.next_piece == 0
+}
+
+test "a recipient who keeps reading isn't deferred for the sake of the next pass" {
+  var transfer = with_rome_deferred()
+  for i in 1..4 {
+    transfer.acknowledge("paris", bytes(8, 8 + i), at(11s + i * 9s))
+    transfer.ask(at(12s + i * 9s), plenty)
+  }
+
+  expect transfer.recipients[0].pass == 1
+}
+
+test "crowding counts once, and only against those who keep a transfer over its share" {
+  var transfer = with_pieces_sent(4)
+  transfer.acknowledge("paris", bytes(0, 8), at(0s))
+  transfer.set_share(8)
+  for _ in 0..2 { transfer.count_crowding(Span { from: at(0s), to: at(10s) }) }
+  expect transfer.rome().pass == 1
+  transfer.count_crowding(Span { from: at(5s), to: at(11s) })
+  expect transfer.recipients.map(person => person.pass) == [1, 2] and transfer.held_bytes() == 8
 }

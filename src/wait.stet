@@ -18,8 +18,15 @@ fn span(from: Moment, to: Moment) -> Span? {
   if from < to { Span { from, to } } else { none }
 }
 
-// `starved_at` is when, in this wait, some recipient was first left with nothing to read.
-pub data Wait { asked_at: Moment, starved_at: Moment? }
+pub data Wait {
+  asked_at: Moment,
+  // When, in this wait, some recipient was first left with nothing to read.
+  starved_at: Moment?,
+  // Whether the transfer had room in its share, but others were using the disk.
+  is_for_disk: Bool,
+  // Whether someone was already waiting for the next pass.
+  delays_next_pass: Bool,
+}
 
 // Returns the time that the sender is known to have waited, if it asks again now.
 pub fn Wait.confirmed(self, now: Moment) -> Span? {
