@@ -292,3 +292,26 @@ test "a recipient who has stopped can't keep the disk from another transfer" {
     expect deliver(first, "paris", 0, 10) == recording
   })
 }
+
+test "people find the transfers that they have a part in" {
+  with_server(() => {
+    _ = [open(["paris"]), open(["paris", "rome", "studio"])]
+    counts = ["studio", "paris", "rome", "oslo"].map(
+      name => person(name).get("/transfers").int_at("transfers.size")
+    )
+    expect counts == [2, 2, 1, 0]
+  })
+}
+
+test "canceling a transfer gives back its pieces and its share" {
+  with_server(() => {
+    first = open(["rival"])
+    send(first, 0, 4)
+    second = open(["rome"])
+    expect person("rival").delete(first).status() == 403
+    expect person("studio").delete(first).status() == 204
+    expect person("rival").get(first).status() == 404
+    expect becomes_true(10s, () => count_files_containing("<aa>") == 0)
+    send(second, 0, 4)
+  })
+}

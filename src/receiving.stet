@@ -10,9 +10,20 @@ import ./state { database }
 import ./views
 
 pub fn add_routes(edit router: http.Router<Text>) {
+  router.read("GET /transfers", list)
   router.read("GET /transfers/:id", show)
   router.stream("GET /transfers/:id/pieces/:piece", download)
   router.write("POST /transfers/:id/acks", acknowledge)
+}
+
+data Cursor is http.Query { from: Text = "" }
+
+fn list(caller: SignedIn<Text>, request: Request, cursor: Cursor) -> views.TransferList {
+  database.read(request, state => {
+    rows = state.transfers.all_with_key(it => it.party, caller.id)
+    page = rows.page(cursor.from, 20, (id, transfer) => some(views.of_transfer(id, transfer)))
+    views.TransferList { transfers: page.items, next: page.next }
+  })
 }
 
 fn show(caller: SignedIn<Text>, request: Request, id: Str) -> views.TransferView {
@@ -35,6 +46,7 @@ fn download(
 
 fn acknowledge(caller: SignedIn<Text>, request: Request, id: Str, range: Range) -> Response {
   database.write(request, caller, (state, tx) => {
+    tx.allow_when_full()  // This is how a full disk gets its room back.
     transfer = relay.acknowledge(edit state, tx.user_id, id, range, tx.now)
     http.json_of(200, views.of_transfer(id, transfer))
   })

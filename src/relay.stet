@@ -26,6 +26,13 @@ pub fn open(edit state: State, id: Str, transfer: Transfer) {
   shares.divide_disk(edit state)
 }
 
+pub fn remove(edit state: State, sender: Str, id: Str) {
+  _ = access.as_sender(state, sender, id)
+  state.transfers.remove(id)
+  _ = state.pieces.remove_range(:under(id))
+  shares.divide_disk(edit state)
+}
+
 pub fn ask(edit state: State, sender: Str, id: Str, now: Moment) -> Transfer {
   var transfer = access.as_sender(state, sender, id)
   if transfer.crowded_out(now, state.free_bytes()) is some(span) {

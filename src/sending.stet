@@ -18,6 +18,7 @@ import ./views
 
 pub fn add_routes(edit router: http.Router<Text>) {
   router.write("POST /transfers", open)
+  router.write("DELETE /transfers/:id", remove)
   router.write("POST /transfers/:id/next", ask)
   uploads = http.Options { max_body: layout.max_piece_size, stream_body: true, time_limit: 2h }
   router.with(uploads, group => group.write_stream("PUT /transfers/:id/pieces/:piece", append))
@@ -55,6 +56,14 @@ fn check_recipients(names: [Text]) {
   error.check(are_known, "A recipient has no token on this relay.", code: "unknown_recipient")
   are_distinct = Set.of(names).size == names.size
   error.check(are_distinct, "A recipient is named twice.", code: "repeated_recipient")
+}
+
+fn remove(caller: Staff<Text>, request: Request, id: Str) -> Response {
+  database.write(request, caller, (state, tx) => {
+    tx.allow_when_full()
+    relay.remove(edit state, tx.user_id, id)
+    http.empty(204)
+  })
 }
 
 fn ask(caller: Staff<Text>, id: Str) -> views.Instruction {

@@ -18,11 +18,13 @@ pub State is store.Tables
 
 pub const database = saved_state.Database<State>.new()
 
-pub data TransferIndexes { status: store.Index<Text> }
+pub data TransferIndexes { status: store.Index<Text>, party: store.Index<Text> }
 
 TransferIndexes is store.Indexes<Text, Transfer> {
   fn add_keys(edit self, _id: Text, transfer: Transfer) {
     if not transfer.is_complete() { @status.add("active") }
+    @party.add(transfer.sender)
+    for person in transfer.recipients { @party.add(person.name) }
   }
 }
 
@@ -51,8 +53,9 @@ pub State is saved_state.Stored {
 
     none_lost = pieces.all_changes(before.pieces, ((id, number), was, now) => {
       if was?.file is none or now?.file is not none { return true }
-      pass = before.transfers.get(id)?.pass else return false
-      transfers.get(id) is some(transfer) and is_acknowledged(transfer, pass, number)
+      earlier = before.transfers.get(id) else return false
+      transfer = transfers.get(id) else return earlier.sender == tx.user_id  // It was canceled.
+      is_acknowledged(transfer, earlier.pass, number)
     })
 
     tx.guard_rule("a piece is kept until everyone in the pass has it", none_lost)

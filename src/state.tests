@@ -9,7 +9,7 @@ fn piece_with(contents: Str) -> Piece {
 }
 
 // Two pieces are held. Paris has both, and Rome lacks the last byte of the second.
-fn is_allowed(make_edit: fn(edit State)) -> Bool {
+fn is_allowed(user: Str = "studio", make_edit: fn(edit State)) -> Bool {
   var transfer =
     Transfer("studio", "a.wav", Layout { size: 38, piece_size: 4 }, ["paris", "rome"], 1m)
   var before = State { disk_size: 10 }
@@ -23,7 +23,7 @@ fn is_allowed(make_edit: fn(edit State)) -> Bool {
   transfer.acknowledge("rome", Range { from: 0, to: 7 }, Moment.epoch())
   before.transfers.insert("t", transfer)
 
-  var after = copy before, tx = saved_state.fake_tx("studio", Moment.epoch())
+  var after = copy before, tx = saved_state.fake_tx(user, Moment.epoch())
   make_edit(edit after)
   saved_state.run_rules(before, after, edit tx)
   tx.broken_rule is none
@@ -37,6 +37,16 @@ test "a piece is kept until everyone in the pass has it" {
   expect is_allowed(state => set_file(edit state, 0, none))
   expect not is_allowed(state => set_file(edit state, 1, none))
   expect not is_allowed(state => state.pieces.remove(("t", 1)))
+}
+
+test "only the sender can cancel a transfer and its pieces" {
+  user = each("studio", "paris", "")
+  may_cancel = is_allowed(user, state => {
+    state.transfers.remove("t")
+    _ = state.pieces.remove_range(:under("t"))
+  })
+
+  expect may_cancel == (user == "studio")
 }
 
 test "a piece always has the bytes that it first had" {

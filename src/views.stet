@@ -5,6 +5,8 @@ import ./ranges { Range }
 import ./recipient { Recipient }
 import ./transfer { Step, Transfer }
 
+pub data TransferList is Json { transfers: List<TransferView>, next: Text? }
+
 pub data TransferView is Json {
   id: Text,
   name: Text,
