@@ -2,7 +2,8 @@
 import json
 import tasks
 import server/scenarios {
-  Reply, TestClient, anonymous, as_user, becomes_true, count_files_containing, kill, start, wait,
+  Reply, TestClient, anonymous, as_user, becomes_true, checkpoint, count_files_containing, kill,
+  start, wait,
 }
 
 with scenarios
@@ -313,5 +314,51 @@ test "canceling a transfer gives back its pieces and its share" {
     expect person("rival").get(first).status() == 404
     expect becomes_true(10s, () => count_files_containing("<aa>") == 0)
     send(second, 0, 4)
+  })
+}
+
+test "a recipient who waits gets the piece as soon as it arrives" {
+  with_server(() => {
+    path = open(["paris"])
+    expect person("paris").get("{path}/pieces/0?wait=2").text_at("error") == "not_sent"
+    began = checkpoint().at
+    (reply, _) = tasks.all(
+      () => person("paris").get("{path}/pieces/0?wait=20"),
+      () => {
+        wait(3s)
+        send(path, 0, 1)
+      },
+    )
+
+    expect reply.body == "<aa>" and checkpoint().at - began < 4000
+  })
+}
+
+test "a sender who waits is told as soon as there's room" {
+  with_server(() => {
+    path = open_stalled_by_rome()
+    began = checkpoint().at
+    (reply, _) = tasks.all(
+      () => person("studio").post("{path}/next?wait=20", ""),
+      () => {
+        wait(3s)
+        ack(path, "rome", 4, 8)
+      },
+    )
+
+    expect reply.text_at("step") == "send" and checkpoint().at - began < 4000
+  })
+}
+
+test "a download that races with its recipient's deferral gets the piece, or hears that it's gone" {
+  with_server(() => {
+    path = open_stalled_by_rome()
+    _ = ask(path)
+    wait(21s)
+    (reply, _) = simulate(
+      only: [],
+      () => tasks.all(() => person("rome").get("{path}/pieces/1"), () => ask(path)),
+    )
+    expect (reply.status() == 200 and reply.body == "<bb>") or reply.status() == 410
   })
 }

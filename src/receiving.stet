@@ -4,6 +4,7 @@ import server/http { Request, Response, SignedIn }
 import server/verbs { Verbs }
 import ./access
 import ./layout { PieceNumber }
+import ./polling { Patience }
 import ./ranges { Range }
 import ./relay
 import ./state { database }
@@ -36,12 +37,22 @@ fn download(
   request: Request,
   id: Str,
   piece: PieceNumber,
+  patience: Patience,
 ) {
+  patience.wait_until(request, caller.id, edit out, () => {
+    transfer = access.as_party(database.state(), caller.id, id)
+    transfer.holds(piece) or transfer.is_complete() or piece >= transfer.layout.piece_count()
+  })
+
   file = database.read(request, state => relay.file_of(state, caller.id, id, piece))
   head = http.download("piece-{piece}", []).header("x-piece-sha256", file.sha256)
 
   // A piece's bytes are the same in every pass, so a Range is safe without an If-Range.
-  blobs.send_with_headers(request, database.upload_folder(), file.blob, head, edit out)
+  blobs.send_with_headers(request, database.upload_folder(), file.blob, head, edit out) catch e {
+    // The piece may have been discarded since it was looked up, and then that's the answer.
+    _ = database.read(request, state => relay.file_of(state, caller.id, id, piece))
+    fail e
+  }
 }
 
 fn acknowledge(caller: SignedIn<Text>, request: Request, id: Str, range: Range) -> Response {

@@ -33,7 +33,7 @@ pub fn remove(edit state: State, sender: Str, id: Str) {
   shares.divide_disk(edit state)
 }
 
-pub fn ask(edit state: State, sender: Str, id: Str, now: Moment) -> Transfer {
+pub fn ask(edit state: State, sender: Str, id: Str, now: Moment) {
   var transfer = access.as_sender(state, sender, id)
   if transfer.crowded_out(now, state.free_bytes()) is some(span) {
     count_crowding(edit state, span)
@@ -41,7 +41,6 @@ pub fn ask(edit state: State, sender: Str, id: Str, now: Moment) -> Transfer {
 
   transfer.ask(now, state.free_bytes())
   save(edit state, id, transfer)
-  transfer
 }
 
 fn count_crowding(edit state: State, span: Span) {

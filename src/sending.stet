@@ -10,16 +10,17 @@ import server/slots
 import server/verbs { Verbs }
 import ./access
 import ./layout { Offset, PieceNumber, PieceSize }
+import ./polling { Patience }
 import ./refusal { Refusal }
 import ./relay
-import ./state { database }
+import ./state { State, database }
 import ./transfer { Transfer }
 import ./views
 
 pub fn add_routes(edit router: http.Router<Text>) {
   router.write("POST /transfers", open)
   router.write("DELETE /transfers/:id", remove)
-  router.write("POST /transfers/:id/next", ask)
+  router.write_stream("POST /transfers/:id/next", next)
   uploads = http.Options { max_body: layout.max_piece_size, stream_body: true, time_limit: 2h }
   router.with(uploads, group => group.write_stream("PUT /transfers/:id/pieces/:piece", append))
 }
@@ -66,11 +67,22 @@ fn remove(caller: Staff<Text>, request: Request, id: Str) -> Response {
   })
 }
 
-fn ask(caller: Staff<Text>, id: Str) -> views.Instruction {
-  database.change(rules.staff(caller), (state, tx) => {
-    transfer = relay.ask(edit state, tx.user_id, id, tx.now)
-    views.instruction(transfer, state.free_bytes())
+fn next(caller: Staff<Text>, edit out: http.Stream, request: Request, id: Str, patience: Patience) {
+  ask(caller, id)
+  patience.wait_until(request, caller.id, edit out, () => {
+    instruction(database.state(), caller.id, id).step is :send | :done
   })
+
+  out.send(http.json_of(200, database.read(request, state => instruction(state, caller.id, id))))
+}
+
+// Call this only as a request arrives. By the end of a long poll, the sender may have gone.
+fn ask(caller: Staff<Text>, id: Str) {
+  database.change(rules.staff(caller), (state, tx) => relay.ask(edit state, tx.user_id, id, tx.now))
+}
+
+fn instruction(state: State, sender: Str, id: Str) -> views.Instruction {
+  views.instruction(access.as_sender(state, sender, id), state.free_bytes())
 }
 
 // A piece takes space while it arrives, so several tries at once could overrun the share.
@@ -84,7 +96,7 @@ fn append(
   piece: PieceNumber,
 ) {
   // Offering a piece is a way of asking, and counts even if the piece is refused.
-  _ = ask(caller, id)
+  ask(caller, id)
 
   // Refuse before the body is read. The change that saves the piece checks again.
   size = database.read(request, state => {
