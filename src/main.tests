@@ -1,6 +1,8 @@
 // These tests run the real server on a simulated network, disk and clock.
 import json
 import tasks
+import server/access_test { Customer }
+import server/request_search
 import server/scenarios {
   Reply, TestClient, anonymous, as_user, becomes_true, checkpoint, count_files_containing, kill,
   start, wait,
@@ -8,8 +10,8 @@ import server/scenarios {
 
 with scenarios
 
-const senders: [Str] = ["studio", "rival"]
-const partners: [Str] = ["paris", "rome", "oslo"]
+const senders: [Str] = ["studio", "rival", "avocet", "bittern"]
+const partners: [Str] = ["paris", "rome", "oslo", "avocet-partner", "bittern-partner"]
 
 fn token_of(name: Str) -> Text { "a-long-token-for-{name}" }
 
@@ -361,4 +363,91 @@ test "a download that races with its recipient's deferral gets the piece, or hea
     )
     expect (reply.status() == 200 and reply.body == "<bb>") or reply.status() == 410
   })
+}
+
+test "acknowledgments and an upload at the same time all count" {
+  with_server(() => {
+    path = open(["paris", "rome"])
+    send(path, 0, 2)
+    replies = simulate(only: [], () => tasks.map_index(3, i => match i {
+      0 => ack(path, "paris", 0, 8)
+      1 => ack(path, "rome", 0, 4)
+      else => put(path, 2, piece_of(2))
+    }))
+
+    expect replies.map(reply => reply.status()) == [200, 200, 204]
+    shown = person("rome").get(path)
+    expect shown.int_at("held_from") == 4 and shown.int_at("held_to") == 12
+  })
+}
+
+test "whatever fails, what was accepted is kept, and the file still arrives whole" {
+  set_time_limit(5m)
+  with_server(() => {
+    path = open(["paris"])
+    send(path, 0, 2)
+    (sent, acked) = simulate(() => (put(path, 2, piece_of(2)), ack(path, "paris", 0, 4)))
+
+    shown = person("paris").get(path)
+    if sent.end is :status(204) { expect shown.int_at("held_to") == 12 }
+    if acked.end is :status(200) { expect shown.int_at("held_from") == 4 }
+
+    send(path, ask(path).int_at("piece"), 3)
+    for number in 1..3 {
+      expect person("paris").get("{path}/pieces/{number}").body == piece_of(number)
+    }
+
+    _ = ack(path, "paris", 0, 12)
+    expect deliver(path, "paris", 3, 10) == recording[12..]
+  })
+}
+
+// A sender and its partner, in the middle of a transfer.
+fn set_up_customer(name: Str) -> Customer {
+  (sender, partner) = (person(name), person("{name}-partner"))
+  opened = sender.post("/transfers", new_transfer(["{name}-partner"], size: 3, piece_size: 1))
+  path = "/transfers/{opened.text_at("id")}"
+  for number in 0..2 { _ = sender.put("{path}/pieces/{number}", "a", :text) }
+  _ = partner.get("{path}/pieces/1")
+  _ = partner.post("{path}/acks", `{"from":0,"to":1}`)
+  Customer { people: [sender, partner] }
+}
+
+test "each route keeps one sender's transfers from another's people" {
+  set_time_limit(5m)
+
+  // A sender may name anyone on the relay, and any transfer changes the others' shares of the disk.
+  // The tests of outsiders and of the list cover what those exceptions leave out.
+  access_test.run(with_server, set_up_customer, [
+    :shared("POST /transfers"),
+    :shared_table("transfers"),
+    :shared_reply("GET /transfers"),
+    :shared_reply("GET /transfers/:id"),
+  ])
+}
+
+test "an outsider can't use any of a transfer's routes, or change it" {
+  with_server(() => {
+    path = open(["paris"])
+    send(path, 0, 1)
+    before = person("paris").get(path).body
+    for (outsider, status) in [
+      (person("rival"), 404),
+      (anonymous(), 401),
+      (person("nobody"), 401),
+    ] {
+      expect outsider.get(path).status() == status
+      expect outsider.get("{path}/pieces/0").status() == status
+      expect outsider.put("{path}/pieces/1", "<xx>", :text).status() == status
+      expect outsider.post("{path}/next", "").status() == status
+      expect outsider.post("{path}/acks", `{"from":0,"to":4}`).status() == status
+      expect outsider.delete(path).status() == status
+    }
+
+    expect person("paris").get(path).body == before
+  })
+}
+
+test "no sequence of requests breaks a rule" (seed: request_search.Seed) {
+  request_search.run(with_server, seed, set_up_customer)
 }
