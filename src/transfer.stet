@@ -3,6 +3,8 @@
 // The relay holds a window of the file's pieces. The sender adds to its end, and its start follows
 // the slowest recipient in the pass. One who stalls the others for too long is deferred, and once
 // the others have finished, the window goes back for them in a new pass.
+part stalls
+
 import server/store
 import ./layout { Layout, PieceNumber }
 import ./ranges { Range }
@@ -138,101 +140,6 @@ pub fn Transfer.acknowledge(edit self, name: Str, range: Range, now: Moment) {
 
 pub fn Transfer.position_of(self, name: Str) -> Size? {
   @recipients.find_where(person => person.name == name)
-}
-
-// The sender asks what to send. That confirms its wait since it last asked, and may begin another.
-pub fn Transfer.ask(edit self, now: Moment, free_bytes: Int) {
-  claim @recipients
-    == (old @recipients).map(person => (old self).judged((old self).charged(person, now)))
-
-  @recipients = @recipients.map(person => @judged(@charged(person, now)))
-  @move_window()
-  step = @next_step(free_bytes)
-  @wait = match step {
-    :send | :done => none
-    :wait_for_recipients | :wait_for_disk => Wait {
-      asked_at: now,
-      starved_at: if @is_anyone_starved() { now } else { none },
-      is_for_disk: step is :wait_for_disk,
-      delays_next_pass: @restart_piece() is not none,
-    }
-  }
-}
-
-pub fn Transfer.forget_wait(edit self) { @wait = none }
-
-fn Transfer.judged(self, take person: Recipient) -> Recipient {
-  if max(person.stalled, person.idle) > @allowance { person.deferred_to(@pass + 1) } else { person }
-}
-
-// Returns this recipient with their part in the sender's wait counted.
-fn Transfer.charged(self, person: Recipient, now: Moment) -> Recipient {
-  // Nobody is charged for more time than a sender has just spent waiting to send.
-  claim result.stalled <= person.stalled + @time_sender_waited(now)
-  claim result.idle <= person.idle + @time_sender_waited(now)
-
-  var charged = Recipient { ..person, held_up_until: none }
-  if @stall_by(person, now) is some(stall) { charged.stalled += stall.length() }
-  if @delay_by(person, now) is some(delay) { charged.count_idle(delay) }
-  charged
-}
-
-spec fn Transfer.time_sender_waited(self, now: Moment) -> Duration {
-  if @wait is some(current) and 0s <= now - current.asked_at <= 30s {
-    now - current.asked_at
-  } else {
-    0s
-  }
-}
-
-// Returns the part of the sender's wait in which this recipient left another with nothing to read.
-fn Transfer.stall_by(self, person: Recipient, now: Moment) -> Span? {
-  starved = try (try @wait).starved(now)
-  if @is_held_up_by(person) { starved } else { starved.before(try person.held_up_until) }
-}
-
-// Returns the part of the sender's wait in which this recipient kept the next pass from beginning.
-fn Transfer.delay_by(self, person: Recipient, now: Moment) -> Span? {
-  current = try @wait
-  is_awaited = current.delays_next_pass and @restart_piece() is not none
-  if is_awaited and @is_held_up_by(person) { current.confirmed(now) } else { none }
-}
-
-// Returns the span in which both the sender and a recipient have waited for other transfers to give
-// back the disk, if the sender asks again now.
-pub fn Transfer.crowded_out(self, now: Moment, free_bytes: Int) -> Span? {
-  current = try @wait
-  if current.is_for_disk and @next_step(free_bytes) is :wait_for_disk {
-    current.starved(now)
-  } else {
-    none
-  }
-}
-
-// Another transfer was crowded out for this span. It counts against those who keep this one over
-// its share.
-pub fn Transfer.count_crowding(edit self, span: Span) {
-  @recipients = @recipients.map(person => @judged(@charged_for_crowding(person, span)))
-  @move_window()
-}
-
-fn Transfer.charged_for_crowding(self, take person: Recipient, span: Span) -> Recipient {
-  kept_bytes = @layout.start_of(@next_piece) - @layout.start_of(person.first_needed(@layout))
-  if not @is_deferred(person) and kept_bytes > @share { person.count_idle(span) }
-  person
-}
-
-// Whether the sender can't go on until this recipient has acknowledged more.
-fn Transfer.is_held_up_by(self, person: Recipient) -> Bool {
-  unread = @next_piece - person.first_needed(@layout)
-  not @is_deferred(person) and unread > 0 and (unread >= @capacity() or @is_all_sent())
-}
-
-// Whether someone in the pass needs a piece that's still to come, and none that's here.
-fn Transfer.is_anyone_starved(self) -> Bool {
-  @recipients.any(person => {
-    not @is_deferred(person) and @next_piece <= person.first_needed(@layout) < @layout.piece_count()
-  })
 }
 
 // Returns the piece that the next pass will begin at, or none if nobody needs one.
