@@ -3,8 +3,16 @@ part of transfer
 
 // The sender asks what to send. That confirms its wait since it last asked, and may begin another.
 pub fn Transfer.ask(edit self, now: Moment, free_bytes: Int) {
-  claim @recipients
-    == (old @recipients).map(person => (old self).judged((old self).charged(person, now)))
+  claim @recipients.size == old @recipients.size
+  claim every at, person in @recipients {
+    spec was = (old @recipients)[at]
+    is_charged_at_most(was, person, (old self).time_at_fault(was, now), @allowance)
+  }
+
+  // A sender that may send isn't waiting.
+  claim if @wait is some(begun) {
+    begun.asked_at == now and @next_step(free_bytes) is not :send
+  }
 
   @recipients = @recipients.map(person => @judged(@charged(person, now)))
   @move_window()
@@ -28,22 +36,10 @@ fn Transfer.judged(self, take person: Recipient) -> Recipient {
 
 // Returns this recipient with their part in the sender's wait counted.
 fn Transfer.charged(self, person: Recipient, now: Moment) -> Recipient {
-  // Nobody is charged for more time than a sender has just spent waiting to send.
-  claim result.stalled <= person.stalled + @time_sender_waited(now)
-  claim result.idle <= person.idle + @time_sender_waited(now)
-
   var charged = Recipient { ..person, held_up_until: none }
   if @stall_by(person, now) is some(stall) { charged.stalled += stall.length() }
   if @delay_by(person, now) is some(delay) { charged.count_idle(delay) }
   charged
-}
-
-spec fn Transfer.time_sender_waited(self, now: Moment) -> Duration {
-  if @wait is some(current) and 0s <= now - current.asked_at <= 30s {
-    now - current.asked_at
-  } else {
-    0s
-  }
 }
 
 // Returns the part of the sender's wait in which this recipient left another with nothing to read.
@@ -73,6 +69,13 @@ pub fn Transfer.crowded_out(self, now: Moment, free_bytes: Int) -> Span? {
 // Another transfer was crowded out for this span. It counts against those who keep this one over
 // its share.
 pub fn Transfer.count_crowding(edit self, span: Span) {
+  claim @recipients.size == old @recipients.size
+  claim every at, person in @recipients {
+    spec was = (old @recipients)[at]
+    spec is_at_fault = (old self).has_unread(was) and (old self).held_bytes() > @share
+    is_charged_at_most(was, person, if is_at_fault { span.to - span.from } else { 0s }, @allowance)
+  }
+
   @recipients = @recipients.map(person => @judged(@charged_for_crowding(person, span)))
   @move_window()
 }
@@ -94,4 +97,42 @@ fn Transfer.is_anyone_starved(self) -> Bool {
   @recipients.any(person => {
     not @is_deferred(person) and @next_piece <= person.first_needed(@layout) < @layout.piece_count()
   })
+}
+
+// ### What the claims mean by fault
+
+spec fn is_unblamed(before: Recipient, after: Recipient) -> Bool {
+  after.pass == before.pass and after.stalled <= before.stalled and after.idle <= before.idle
+}
+
+// Whether no more than `time` was counted, and they were deferred only if that took them beyond
+// the allowance.
+spec fn is_charged_at_most(
+  before: Recipient,
+  after: Recipient,
+  time: Duration,
+  allowance: Duration,
+) -> Bool {
+  after.stalled <= before.stalled + time
+    and after.idle <= before.idle + time
+    and (after.pass == before.pass or max(before.stalled, before.idle) + time > allowance)
+}
+
+spec fn Transfer.has_unread(self, person: Recipient) -> Bool {
+  person.pass <= @pass and person.received.first_missing() < @layout.start_of(@next_piece)
+}
+
+// Whether they have something to read, and the sender has already sent all that it can.
+spec fn Transfer.is_in_the_way(self, person: Recipient) -> Bool {
+  @has_unread(person)
+    and (@is_all_sent() or (@next_piece - @first_held + 1) * @layout.piece_size > @share)
+}
+
+// The most that can be their fault, of the time since the sender last asked. None of it is if the
+// sender wasn't told to wait, or has been away, and nor is any after they got out of its way.
+spec fn Transfer.time_at_fault(self, person: Recipient, now: Moment) -> Duration {
+  asked_at = @wait?.asked_at else return 0s
+  if now - asked_at > 30s { return 0s }
+  until = if @is_in_the_way(person) { now } else { min(person.held_up_until else asked_at, now) }
+  max(until - asked_at, 0s)
 }

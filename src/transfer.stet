@@ -15,12 +15,14 @@ import ./wait { Span, Wait }
 // What the sender has to do next.
 pub type Step = send | wait_for_recipients | wait_for_disk | done
 
+pub type Allowance = Duration where 1s <= it <= 24h
+
 pub type Transfer {
   pub readonly sender: Text,
   pub readonly file_name: Text,
   pub readonly layout: Layout,
   pub readonly recipients: List<Recipient>,
-  pub readonly allowance: Duration,
+  pub readonly allowance: Allowance,
   pub readonly pass: Int = 1,
   pub readonly first_held: PieceNumber = 0,
   pub readonly next_piece: PieceNumber = 0,   // The window ends just before this.
@@ -33,6 +35,14 @@ pub type Transfer {
   claim every person in @recipients {
     person.pass > @pass or @first_held <= person.first_needed(@layout)
   }
+  claim @first_held < @layout.piece_count()
+    or every person in @recipients { person.first_needed(@layout) == @layout.piece_count() }
+  // Nobody stays in a pass once more than the allowance has been counted against them.
+  claim every person in @recipients {
+    0s <= person.stalled <= @allowance and 0s <= person.idle <= @allowance
+  }
+  // Only the sender's own request begins a wait.
+  claim every method except [ask] { @wait is none or @wait?.asked_at == (old @wait)?.asked_at }
   // Only a request from a waiting sender can count against anyone.
   claim every method except [ask, count_crowding] {
     has_same_standing(old @recipients, @recipients)
@@ -41,9 +51,7 @@ pub type Transfer {
 pub Transfer is store.Row
 
 spec fn has_same_standing(before: [Recipient], after: [Recipient]) -> Bool {
-  before.size == after.size and every at, person in after {
-    person.pass == before[at].pass and person.stalled == before[at].stalled
-  }
+  before.size == after.size and every at, person in after { is_unblamed(before[at], person) }
 }
 
 // No byte that a recipient in the pass still lacks has been left behind by the window.
@@ -55,12 +63,19 @@ pub proof fn nothing_needed_is_discarded(transfer: Transfer, person: Recipient, 
   claim byte >= transfer.layout.start_of(transfer.first_held)
 }
 
+// The sender is never told that it's done while anyone lacks a byte, even someone deferred.
+pub proof fn done_means_delivered(transfer: Transfer, person: Recipient, free_bytes: Int) {
+  require transfer.recipients.has(person), transfer.next_step(free_bytes) is :done
+
+  claim every byte in 0..transfer.layout.size { person.received.has(byte) }
+}
+
 pub fn Transfer.new(
   sender: Str,
   file_name: Str,
   layout: Layout,
   names: [Text],
-  allowance: Duration,
+  allowance: Allowance,
 ) -> Transfer {
   recipients = names.map(name => Recipient { name })
   Transfer { sender, file_name, layout, recipients, allowance, share: layout.piece_size }
@@ -103,7 +118,8 @@ pub fn Transfer.check_append(self, piece: PieceNumber, free_bytes: Int) {
 }
 
 pub fn Transfer.append(edit self, piece: PieceNumber, free_bytes: Int) {
-  claim if succeeds { piece == old @next_piece and @next_piece == piece + 1 }
+  claim succeeds == (piece == old @next_piece and (old self).next_step(free_bytes) is :send)
+  claim if succeeds { @next_piece == piece + 1 }
   claim if succeeds { @held_bytes() <= @share }
   claim if succeeds { @held_bytes() - (old self).held_bytes() <= free_bytes }
 
@@ -125,6 +141,12 @@ pub fn Transfer.acknowledge(edit self, name: Str, range: Range, now: Moment) {
     }
   }
 
+  // Their acknowledgment only marks the end of a stall if they were in the sender's way till then.
+  claim every at, person in @recipients {
+    person.held_up_until == (old @recipients)[at].held_up_until
+      or (person.held_up_until == now and (old self).is_in_the_way((old @recipients)[at]))
+  }
+
   position = @position_of(name) else fail Refusal.not_a_recipient
   if range.to > @layout.start_of(@pieces_seen) { fail Refusal.not_sent }
   if not @recipients[position].has_room_for(range) { fail Refusal.too_many_ranges }
@@ -144,11 +166,23 @@ pub fn Transfer.position_of(self, name: Str) -> Size? {
 
 // Returns the piece that the next pass will begin at, or none if nobody needs one.
 pub fn Transfer.restart_piece(self) -> PieceNumber? {
+  // It's early enough for everyone who was deferred.
+  claim every person in @recipients {
+    if @is_deferred(person) {
+      (result else @layout.piece_count()) <= person.first_needed(@layout)
+    }
+  }
+
   earliest = @first_needed_by(is_deferred: true)
   if earliest < @layout.piece_count() { earliest } else { none }
 }
 
 fn Transfer.first_needed_by(self, is_deferred: Bool) -> PieceNumber {
+  claim result <= @layout.piece_count()
+  claim every person in @recipients {
+    if @is_deferred(person) == is_deferred { result <= person.first_needed(@layout) }
+  }
+
   var earliest = @layout.piece_count()
   for person in @recipients {
     if @is_deferred(person) == is_deferred {
