@@ -13,3 +13,15 @@
 5. The pieces that are held never take more than the disk that the relay was given, and no transfer grows past its share.
 6. Only a transfer's sender and its named recipients can see it, and nobody can acknowledge for me.
 7. A piece or an acknowledgment that was accepted survives a crash.
+
+## Other rules
+- You stall your pass while the sender is waiting, its next piece can't fit until you acknowledge more, and another recipient in the pass has everything that's arrived. Recipients who are equally slow stall nobody.
+- You're idle while you acknowledge nothing new, and either hold up a waiting sender while someone awaits the next pass, or keep your transfer over its share while another's sender and recipient wait for the disk. That's counted apart from stalls, against the same allowance, and starts again from zero when you acknowledge new bytes.
+- Deferrals happen when a sender asks or offers a piece. If everyone in a pass is deferred, the next pass begins at once. Each pass has a fresh allowance, and there's no limit on passes, so two recipients who never return take turns until the sender cancels.
+- A wait isn't counted if the relay restarts during it, or the transfer's share changes.
+- A deferred recipient keeps what they acknowledged, and may still read what's held and acknowledge anything that was ever sent.
+- Pieces are discarded whole and in order. A later pass starts at the first piece that any of its recipients lacks.
+- The original file is whatever the sender first sent for each piece.
+- A transfer is active until it's complete or canceled. One that holds more than its new share keeps its pieces, and takes no more until it has drained.
+- Every active transfer's share must hold one of its pieces. A new transfer that would break that gets 409, and the relay won't start with a `DISK` that would.
+- The limits are 100 active transfers, 100 recipients and 10,000 pieces in a transfer, 1 GiB and two hours for a piece's upload, and an allowance of a second to a day. A recipient with 100 separate ranges can only extend them, or begin one at byte 0.
