@@ -88,8 +88,12 @@ test "a piece can be read, whole or by range, while the rest is still to come" {
     path = open(["paris"])
     send(path, 0, 2)
     paris = person("paris")
-    expect paris.get("{path}/pieces/1").body == "<bb>"
-    part = paris.with_header("range", "bytes=1-2").get("{path}/pieces/1")
+    whole = paris.get("{path}/pieces/1")
+    expect whole.body == "<bb>"
+    tag = paris.call("HEAD", "{path}/pieces/1", "").header("etag")
+    expect tag == whole.header("etag")
+    part =
+      paris.with_header("if-range", tag).with_header("range", "bytes=1-2").get("{path}/pieces/1")
     expect part.status() == 206 and part.body == "bb"
     expect paris.get("{path}/pieces/2").text_at("error") == "not_sent"
     expect paris.get("{path}/pieces/10").status() == 404

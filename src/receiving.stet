@@ -1,5 +1,5 @@
 // The routes that a recipient calls.
-import server/blobs
+import server/attachments
 import server/http { Request, Response, SignedIn }
 import server/verbs { Verbs }
 import ./access
@@ -45,10 +45,9 @@ fn download(
   })
 
   file = database.read(request, state => relay.file_of(state, caller.id, id, piece))
-  head = http.download("piece-{piece}", []).header("x-piece-sha256", file.sha256)
-
-  // A piece's bytes are the same in every pass, so a Range is safe without an If-Range.
-  blobs.send_with_headers(request, database.upload_folder(), file.blob, head, edit out) catch e {
+  folder = database.upload_folder()
+  name = "piece-{piece}"
+  attachments.send(request, folder, file, "application/octet-stream", name, edit out) catch e {
     // The piece may have been discarded since it was looked up, and then that's the answer.
     _ = database.read(request, state => relay.file_of(state, caller.id, id, piece))
     fail e

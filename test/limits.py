@@ -3,7 +3,7 @@
 
 Only 20 recipients scatter their acknowledgments, unless it's run with --full, which takes longer.
 """
-import hashlib, http.client, json, os, subprocess, sys, threading, time
+import http.client, json, os, subprocess, sys, threading, time
 from concurrent.futures import ThreadPoolExecutor
 
 NAMES = [f"partner-{i}" for i in range(100)]
@@ -38,11 +38,10 @@ def largest_piece():
     path = open_transfer(size=10_000 << 30, recipients=NAMES[:1])
     block = os.urandom(1 << 20)
     request("studio", "PUT", f"{path}/pieces/0", [block] * 1024, {"Content-Length": 1 << 30}).read()
-    reply, digest = request(NAMES[0], "GET", f"{path}/pieces/0"), hashlib.sha256()
+    reply = request(NAMES[0], "GET", f"{path}/pieces/0")
     for _ in range(1024):
         assert reply.read(len(block)) == block
-        digest.update(block)
-    assert reply.getheader("x-piece-sha256") == digest.hexdigest()
+    assert reply.read() == b""
     call("studio", "DELETE", path)
 
 
