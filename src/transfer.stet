@@ -41,6 +41,8 @@ pub type Transfer {
   claim every person in @recipients {
     0s <= person.stalled <= @allowance and 0s <= person.idle <= @allowance
   }
+  // Nothing else adds to what a recipient has acknowledged, or forgets any of it.
+  claim every method except [acknowledge] { has_same_acknowledgments(old @recipients, @recipients) }
   // Only the sender's own request begins a wait.
   claim every method except [ask] { @wait is none or @wait?.asked_at == (old @wait)?.asked_at }
   // Only a request from a waiting sender can count against anyone.
@@ -52,6 +54,13 @@ pub Transfer is store.Row
 
 spec fn has_same_standing(before: [Recipient], after: [Recipient]) -> Bool {
   before.size == after.size and every at, person in after { is_unblamed(before[at], person) }
+}
+
+spec fn has_same_acknowledgments(before: [Recipient], after: [Recipient]) -> Bool {
+  before.size == after.size and every at, person in after {
+    person.received == before[at].received
+      and (person.held_up_until is none or person.held_up_until == before[at].held_up_until)
+  }
 }
 
 // No byte that a recipient in the pass still lacks has been left behind by the window.
