@@ -3,7 +3,7 @@
 // The relay holds a window of the file's pieces. The sender adds to its end, and its start follows
 // the slowest recipient in the pass. One who stalls the others for too long is deferred, and once
 // the others have finished, the window goes back for them in a new pass.
-part stalls
+part fault, stalls
 
 import server/store
 import ./layout { Layout, PieceNumber }
