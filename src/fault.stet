@@ -6,34 +6,52 @@ spec fn is_unblamed(before: Recipient, after: Recipient) -> Bool {
   after.pass == before.pass and after.stalled <= before.stalled and after.idle <= before.idle
 }
 
-// Whether no more than `time` was counted, and they were deferred only if that took them beyond
-// the allowance.
+// Whether no more than these times were counted, and they were deferred only if one of those took
+// them beyond the allowance.
 spec fn is_charged_at_most(
   before: Recipient,
   after: Recipient,
-  time: Duration,
+  stall: Duration,
+  idle: Duration,
   allowance: Duration,
 ) -> Bool {
-  after.stalled <= before.stalled + time
-    and after.idle <= before.idle + time
-    and (after.pass == before.pass or max(before.stalled, before.idle) + time > allowance)
+  after.stalled <= before.stalled + stall
+    and after.idle <= before.idle + idle
+    and (after.pass == before.pass or max(before.stalled + stall, before.idle + idle) > allowance)
 }
 
 spec fn Transfer.has_unread(self, person: Recipient) -> Bool {
   person.pass <= @pass and person.received.first_missing() < @layout.start_of(@next_piece)
 }
 
-// Whether they have something to read, and the sender has already sent all that it can.
-spec fn Transfer.is_in_the_way(self, person: Recipient) -> Bool {
-  @has_unread(person)
-    and (@is_all_sent() or (@next_piece - @first_held + 1) * @layout.piece_size > @share)
+// Whether they have all that has been sent in this pass, and that isn't the whole file.
+spec fn Transfer.is_left_waiting(self, person: Recipient) -> Bool {
+  person.pass <= @pass
+    and @layout.start_of(@next_piece) <= person.received.first_missing() < @layout.size
 }
 
-// The most that can be their fault, of the time since the sender last asked. None of it is if the
-// sender wasn't told to wait, or has been away, and nor is any after they got out of its way.
-spec fn Transfer.time_at_fault(self, person: Recipient, now: Moment) -> Duration {
+spec fn Transfer.is_wait_true(self) -> Bool {
+  @wait?.starved_at is none or any person in @recipients { @is_left_waiting(person) }
+}
+
+// Whether they have something to read, and the sender has sent all that it can until they do.
+spec fn Transfer.is_in_the_way(self, person: Recipient) -> Bool {
+  unread_pieces = @next_piece - person.received.first_missing() / @layout.piece_size
+  @has_unread(person) and (@is_all_sent() or (unread_pieces + 1) * @layout.piece_size > @share)
+}
+
+// How much of the time since the sender last asked they spent in its way, leaving out any before
+// `since`. There's none if the sender wasn't told to wait, or has been away.
+spec fn Transfer.time_in_the_way(self, person: Recipient, since: Moment, now: Moment) -> Duration {
   asked_at = @wait?.asked_at else return 0s
   if now - asked_at > 30s { return 0s }
   until = if @is_in_the_way(person) { now } else { min(person.held_up_until else asked_at, now) }
-  max(until - asked_at, 0s)
+  max(until - max(asked_at, since), 0s)
+}
+
+// The part of that in which someone else in the pass was left waiting.
+spec fn Transfer.time_stalling(self, person: Recipient, now: Moment) -> Duration {
+  since = @wait?.starved_at else return 0s
+  is_awaited = any other in @recipients { other.name != person.name and @is_left_waiting(other) }
+  if is_awaited { @time_in_the_way(person, since, now) } else { 0s }
 }

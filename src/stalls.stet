@@ -6,7 +6,9 @@ pub fn Transfer.ask(edit self, now: Moment, free_bytes: Int) {
   claim @recipients.size == old @recipients.size
   claim every at, person in @recipients {
     spec was = (old @recipients)[at]
-    is_charged_at_most(was, person, (old self).time_at_fault(was, now), @allowance)
+    spec stall = (old self).time_stalling(was, now)
+    spec idle = (old self).time_in_the_way(was, was.idle_counted_to, now)
+    is_charged_at_most(was, person, stall, idle, @allowance)
   }
 
   // A sender that may send isn't waiting.
@@ -45,7 +47,11 @@ fn Transfer.charged(self, person: Recipient, now: Moment) -> Recipient {
 // Returns the part of the sender's wait in which this recipient left another with nothing to read.
 fn Transfer.stall_by(self, person: Recipient, now: Moment) -> Span? {
   starved = try (try @wait).starved(now)
-  if @is_held_up_by(person) { starved } else { starved.before(try person.held_up_until) }
+  until = if @is_held_up_by(person) { now } else { try person.held_up_until }
+
+  // The times alone can't show that it was another who waited, since the clock may be set back.
+  is_another_starved = @recipients.any(other => other.name != person.name and @is_starved(other))
+  if is_another_starved { starved.before(until) } else { none }
 }
 
 // Returns the part of the sender's wait in which this recipient kept the next pass from beginning.
@@ -73,7 +79,8 @@ pub fn Transfer.count_crowding(edit self, span: Span) {
   claim every at, person in @recipients {
     spec was = (old @recipients)[at]
     spec is_at_fault = (old self).has_unread(was) and (old self).held_bytes() > @share
-    is_charged_at_most(was, person, if is_at_fault { span.to - span.from } else { 0s }, @allowance)
+    spec idle = if is_at_fault { span.to - span.from } else { 0s }
+    is_charged_at_most(was, person, 0s, idle, @allowance)
   }
 
   @recipients = @recipients.map(person => @judged(@charged_for_crowding(person, span)))
@@ -88,13 +95,17 @@ fn Transfer.charged_for_crowding(self, take person: Recipient, span: Span) -> Re
 
 // Whether the sender can't go on until this recipient has acknowledged more.
 fn Transfer.is_held_up_by(self, person: Recipient) -> Bool {
+  claim result == @is_in_the_way(person)
+
   unread = @next_piece - person.first_needed(@layout)
   not @is_deferred(person) and unread > 0 and (unread >= @capacity() or @is_all_sent())
 }
 
-// Whether someone in the pass needs a piece that's still to come, and none that's here.
-fn Transfer.is_anyone_starved(self) -> Bool {
-  @recipients.any(person => {
-    not @is_deferred(person) and @next_piece <= person.first_needed(@layout) < @layout.piece_count()
-  })
+// Whether they're in the pass, and need a piece that's still to come and none that's here.
+fn Transfer.is_starved(self, person: Recipient) -> Bool {
+  claim result == @is_left_waiting(person)
+
+  not @is_deferred(person) and @next_piece <= person.first_needed(@layout) < @layout.piece_count()
 }
+
+fn Transfer.is_anyone_starved(self) -> Bool { @recipients.any(person => @is_starved(person)) }

@@ -41,10 +41,15 @@ pub type Transfer {
   claim every person in @recipients {
     0s <= person.stalled <= @allowance and 0s <= person.idle <= @allowance
   }
+  // A wait says that a recipient is waiting too only for as long as one is.
+  claim every method {
+    if (old self).is_wait_true() { @is_wait_true() }
+  }
   // Nothing else adds to what a recipient has acknowledged, or forgets any of it.
   claim every method except [acknowledge] { has_same_acknowledgments(old @recipients, @recipients) }
   // Only the sender's own request begins a wait.
   claim every method except [ask] { @wait is none or @wait?.asked_at == (old @wait)?.asked_at }
+  claim every method except [ask, acknowledge] { @wait is none or @wait == old @wait }
   // Only a request from a waiting sender can count against anyone.
   claim every method except [ask, count_crowding] {
     has_same_standing(old @recipients, @recipients)
@@ -86,6 +91,8 @@ pub fn Transfer.new(
   names: [Text],
   allowance: Allowance,
 ) -> Transfer {
+  claim result.wait is none
+
   recipients = names.map(name => Recipient { name })
   Transfer { sender, file_name, layout, recipients, allowance, share: layout.piece_size }
 }
@@ -155,6 +162,9 @@ pub fn Transfer.acknowledge(edit self, name: Str, range: Range, now: Moment) {
     person.held_up_until == (old @recipients)[at].held_up_until
       or (person.held_up_until == now and (old self).is_in_the_way((old @recipients)[at]))
   }
+
+  // A recipient's wait is never dated back.
+  claim if @wait?.starved_at is some(since) { since == ((old @wait)?.starved_at else now) }
 
   position = @position_of(name) else fail Refusal.not_a_recipient
   if range.to > @layout.start_of(@pieces_seen) { fail Refusal.not_sent }

@@ -96,6 +96,17 @@ test "recipients who are equally slow stall nobody" {
   expect transfer.recipients.all(person => person.stalled == 0s and person.pass == 1)
 }
 
+test "a transfer's only recipient stalls nobody, even if the clock is set back" {
+  var transfer = Transfer("studio", "a.wav", Layout { size: 38, piece_size: 4 }, ["rome"], 10s)
+  transfer.set_share(8)
+  for piece in 0..2 { transfer.append(piece, plenty) }
+  transfer.ask(at(0s), plenty)
+  transfer.acknowledge("rome", bytes(0, 4), at(20s))
+  transfer.acknowledge("rome", bytes(4, 8), at(1s))
+  transfer.ask(at(21s), plenty)
+  expect transfer.recipients[0].stalled == 0s and transfer.recipients[0].pass == 1
+}
+
 test "a stall lasts from when another runs out until there's room, however late the sender is" {
   var transfer = with_pieces_sent(2, share: 8)
   transfer.ask(at(0s), plenty)
