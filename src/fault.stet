@@ -30,8 +30,17 @@ spec fn Transfer.is_left_waiting(self, person: Recipient) -> Bool {
     and @layout.start_of(@next_piece) <= person.received.first_missing() < @layout.size
 }
 
+spec fn Transfer.is_next_pass_awaited(self) -> Bool {
+  any person in @recipients {
+    person.pass > @pass and person.received.first_missing() < @layout.size
+  }
+}
+
+// Whether the people who are recorded as waiting along with the sender really are.
 spec fn Transfer.is_wait_true(self) -> Bool {
-  @wait?.starved_at is none or any person in @recipients { @is_left_waiting(person) }
+  current = @wait else return true
+  (current.starved_at is none or any person in @recipients { @is_left_waiting(person) })
+    and (not current.delays_next_pass or @is_next_pass_awaited())
 }
 
 // Whether they have something to read, and the sender has sent all that it can until they do.
@@ -54,4 +63,11 @@ spec fn Transfer.time_stalling(self, person: Recipient, now: Moment) -> Duration
   since = @wait?.starved_at else return 0s
   is_awaited = any other in @recipients { other.name != person.name and @is_left_waiting(other) }
   if is_awaited { @time_in_the_way(person, since, now) } else { 0s }
+}
+
+// The part in which someone awaited the next pass, and they acknowledged nothing new.
+spec fn Transfer.time_delaying(self, person: Recipient, now: Moment) -> Duration {
+  is_awaited = @wait?.delays_next_pass == true and @is_next_pass_awaited()
+  if not is_awaited or not @is_in_the_way(person) { return 0s }
+  @time_in_the_way(person, person.idle_counted_to, now)
 }

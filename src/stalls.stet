@@ -7,9 +7,12 @@ pub fn Transfer.ask(edit self, now: Moment, free_bytes: Int) {
   claim every at, person in @recipients {
     spec was = (old @recipients)[at]
     spec stall = (old self).time_stalling(was, now)
-    spec idle = (old self).time_in_the_way(was, was.idle_counted_to, now)
+    spec idle = (old self).time_delaying(was, now)
     is_charged_at_most(was, person, stall, idle, @allowance)
   }
+
+  // A transfer's only recipient can take as long as they like, as far as its own sender goes.
+  claim if @recipients.size == 1 { is_unblamed((old @recipients)[0], @recipients[0]) }
 
   // A sender that may send isn't waiting.
   claim if @wait is some(begun) {

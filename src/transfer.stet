@@ -165,6 +165,13 @@ pub fn Transfer.acknowledge(edit self, name: Str, range: Range, now: Moment) {
 
   // A recipient's wait is never dated back.
   claim if @wait?.starved_at is some(since) { since == ((old @wait)?.starved_at else now) }
+  claim if @wait?.delays_next_pass == true { (old @wait)?.delays_next_pass == true }
+
+  // Someone who acknowledges a new byte hasn't stopped, so no idle time before now counts.
+  claim every at, person in @recipients {
+    person.received == (old @recipients)[at].received
+      or (person.idle == 0s and person.idle_counted_to == now)
+  }
 
   position = @position_of(name) else fail Refusal.not_a_recipient
   if range.to > @layout.start_of(@pieces_seen) { fail Refusal.not_sent }
@@ -174,8 +181,10 @@ pub fn Transfer.acknowledge(edit self, name: Str, range: Range, now: Moment) {
   @move_window()
 
   is_starved = @is_anyone_starved()
+  is_awaited = @restart_piece() is not none
   if edit @wait is some(current) {
     current.starved_at = if is_starved { current.starved_at else now } else { none }
+    if not is_awaited { current.delays_next_pass = false }
   }
 }
 
@@ -185,6 +194,8 @@ pub fn Transfer.position_of(self, name: Str) -> Size? {
 
 // Returns the piece that the next pass will begin at, or none if nobody needs one.
 pub fn Transfer.restart_piece(self) -> PieceNumber? {
+  claim (result is not none) == @is_next_pass_awaited()
+
   // It's early enough for everyone who was deferred.
   claim every person in @recipients {
     if @is_deferred(person) {
@@ -200,6 +211,10 @@ fn Transfer.first_needed_by(self, is_deferred: Bool) -> PieceNumber {
   claim result <= @layout.piece_count()
   claim every person in @recipients {
     if @is_deferred(person) == is_deferred { result <= person.first_needed(@layout) }
+  }
+
+  claim result == @layout.piece_count() or any person in @recipients {
+    @is_deferred(person) == is_deferred and result == person.first_needed(@layout)
   }
 
   var earliest = @layout.piece_count()

@@ -167,6 +167,24 @@ test "a recipient who keeps reading isn't deferred for the sake of the next pass
   expect transfer.recipients[0].pass == 1
 }
 
+test "time in which nobody awaited the next pass isn't idle time" {
+  names: List<Text> = ["paris", "rome", "oslo"]
+  var transfer = Transfer("studio", "a.wav", Layout { size: 16, piece_size: 4 }, names, 10s)
+  transfer.set_share(16)
+  for piece in 0..4 { transfer.append(piece, plenty) }
+  transfer.set_share(4)
+  transfer.acknowledge("paris", bytes(0, 12), at(0s))
+  transfer.acknowledge("oslo", bytes(0, 4), at(11s))
+  transfer.count_crowding(Span { from: at(0s), to: at(11s) })
+  transfer.ask(at(11s), plenty)
+
+  // Rome awaits the next pass until 12 s, and Oslo only from 22 s.
+  transfer.acknowledge("rome", bytes(0, 16), at(12s))
+  transfer.count_crowding(Span { from: at(11s), to: at(22s) })
+  transfer.ask(at(23s), plenty)
+  expect transfer.recipients.map(person => person.pass) == [1, 2, 2]
+}
+
 test "crowding counts once, and only against those who keep a transfer over its share" {
   var transfer = with_pieces_sent(4)
   transfer.acknowledge("paris", bytes(0, 8), at(0s))
