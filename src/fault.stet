@@ -6,18 +6,22 @@ spec fn is_unblamed(before: Recipient, after: Recipient) -> Bool {
   after.pass == before.pass and after.stalled <= before.stalled and after.idle <= before.idle
 }
 
-// Whether no more than these times were counted, and they were deferred only if one of those took
-// them beyond the allowance.
-spec fn is_charged_at_most(
+// Whether just these times were counted, or else one of them took this recipient beyond the
+// allowance, and they were deferred to the next pass with a fresh one.
+spec fn Transfer.is_charged(
+  self,
   before: Recipient,
   after: Recipient,
   stall: Duration,
   idle: Duration,
-  allowance: Duration,
 ) -> Bool {
-  after.stalled <= before.stalled + stall
-    and after.idle <= before.idle + idle
-    and (after.pass == before.pass or max(before.stalled + stall, before.idle + idle) > allowance)
+  if before.stalled + stall > @allowance or before.idle + idle > @allowance {
+    after.pass == @pass + 1 and after.stalled == 0s and after.idle == 0s
+  } else {
+    after.pass == before.pass
+      and after.stalled == before.stalled + stall
+      and after.idle == before.idle + idle
+  }
 }
 
 spec fn Transfer.has_unread(self, person: Recipient) -> Bool {
@@ -70,4 +74,12 @@ spec fn Transfer.time_delaying(self, person: Recipient, now: Moment) -> Duration
   is_awaited = @wait?.delays_next_pass == true and @is_next_pass_awaited()
   if not is_awaited or not @is_in_the_way(person) { return 0s }
   @time_in_the_way(person, person.idle_counted_to, now)
+}
+
+// How much of another transfer's wait for the disk they spent with more than this one's share left
+// to read, acknowledging nothing new. Time that has been counted already is left out.
+spec fn Transfer.time_crowding(self, person: Recipient, span: Span) -> Duration {
+  kept_from = person.received.first_missing() / @layout.piece_size * @layout.piece_size
+  is_over_share = @has_unread(person) and @layout.start_of(@next_piece) - kept_from > @share
+  if is_over_share { max(span.to - max(span.from, person.idle_counted_to), 0s) } else { 0s }
 }

@@ -8,7 +8,7 @@ pub fn Transfer.ask(edit self, now: Moment, free_bytes: Int) {
     spec was = (old @recipients)[at]
     spec stall = (old self).time_stalling(was, now)
     spec idle = (old self).time_delaying(was, now)
-    is_charged_at_most(was, person, stall, idle, @allowance)
+    (old self).is_charged(was, person, stall, idle)
   }
 
   // A transfer's only recipient can take as long as they like, as far as its own sender goes.
@@ -81,9 +81,7 @@ pub fn Transfer.count_crowding(edit self, span: Span) {
   claim @recipients.size == old @recipients.size
   claim every at, person in @recipients {
     spec was = (old @recipients)[at]
-    spec is_at_fault = (old self).has_unread(was) and (old self).held_bytes() > @share
-    spec idle = if is_at_fault { span.to - span.from } else { 0s }
-    is_charged_at_most(was, person, 0s, idle, @allowance)
+    (old self).is_charged(was, person, 0s, (old self).time_crowding(was, span))
   }
 
   @recipients = @recipients.map(person => @judged(@charged_for_crowding(person, span)))

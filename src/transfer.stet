@@ -37,10 +37,16 @@ pub type Transfer {
   }
   claim @first_held < @layout.piece_count()
     or every person in @recipients { person.first_needed(@layout) == @layout.piece_count() }
+  // Anyone who lacks a byte is in this pass or the very next.
+  claim every person in @recipients {
+    person.pass <= @pass + 1
+      and (person.pass >= @pass or person.first_needed(@layout) == @layout.piece_count())
+  }
   // Nobody stays in a pass once more than the allowance has been counted against them.
   claim every person in @recipients {
     0s <= person.stalled <= @allowance and 0s <= person.idle <= @allowance
   }
+  claim every method { @continues_pass(old self) or @begins_pass_after(old self) }
   // A wait says that a recipient is waiting too only for as long as one is.
   claim every method {
     if (old self).is_wait_true() { @is_wait_true() }
@@ -56,6 +62,18 @@ pub type Transfer {
   }
 
 pub Transfer is store.Row
+
+// Within a pass, the window only moves forward.
+spec fn Transfer.continues_pass(self, before: Transfer) -> Bool {
+  @pass == before.pass and @first_held >= before.first_held and @next_piece >= before.next_piece
+}
+
+// The next pass begins with nothing held, at a piece that someone in it needs.
+spec fn Transfer.begins_pass_after(self, before: Transfer) -> Bool {
+  @pass == before.pass + 1 and @first_held == @next_piece and any person in @recipients {
+    person.pass == @pass and person.first_needed(@layout) == @next_piece < @layout.piece_count()
+  }
+}
 
 spec fn has_same_standing(before: [Recipient], after: [Recipient]) -> Bool {
   before.size == after.size and every at, person in after { is_unblamed(before[at], person) }
