@@ -29,6 +29,9 @@ pub fn RangeSet.new() -> RangeSet { RangeSet {} }
 
 pub fn RangeSet.add(edit self, added: Range) {
   claim every byte: Int { @has(byte) == ((old self).has(byte) or added.has(byte)) }
+  claim every range in @ranges {
+    range.to == added.to or any earlier in old @ranges { range.to == earlier.to }
+  }
 
   var joined = added, apart = List<Range>()
   for done, range in @ranges {

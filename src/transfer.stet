@@ -31,7 +31,11 @@ pub type Transfer {
   pub readonly wait: Wait? = none,
 }
   claim @layout.piece_size <= @share
-  claim @first_held <= @next_piece <= @layout.piece_count()
+  claim @first_held <= @next_piece <= @pieces_seen <= @layout.piece_count()
+  claim not @recipients.is_empty()
+  claim every person in @recipients {
+    every range in person.received.ranges { range.to <= @layout.start_of(@pieces_seen) }
+  }
   claim every person in @recipients {
     person.pass > @pass or @first_held <= person.first_needed(@layout)
   }
@@ -109,6 +113,7 @@ pub fn Transfer.new(
   names: [Text],
   allowance: Allowance,
 ) -> Transfer {
+  require not names.is_empty()
   claim result.wait is none
 
   recipients = names.map(name => Recipient { name })
@@ -165,6 +170,9 @@ pub fn Transfer.append(edit self, piece: PieceNumber, free_bytes: Int) {
 
 // Someone who was deferred can still acknowledge what they had downloaded by then.
 pub fn Transfer.acknowledge(edit self, name: Str, range: Range, now: Moment) {
+  claim succeeds == (old self).may_acknowledge(name, range)
+  claim if fails { self == old self }
+
   // Nobody is taken to have a byte that they didn't acknowledge themselves.
   claim @recipients.size == old @recipients.size
   claim every at, person in @recipients {
@@ -206,7 +214,33 @@ pub fn Transfer.acknowledge(edit self, name: Str, range: Range, now: Moment) {
   }
 }
 
+pub spec fn Transfer.may_acknowledge(self, name: Str, range: Range) -> Bool {
+  at = @position_of(name) else return false
+  had = @recipients[at].received.ranges
+  extends_one = any other in had { other.from <= range.to and range.from <= other.to }
+  range.to <= @layout.start_of(@pieces_seen) and (had.size < 100 or range.from == 0 or extends_one)
+}
+
+// However many gaps they've left, a recipient who downloads the next piece that they need can
+// acknowledge it.
+pub proof fn next_piece_can_be_acknowledged(transfer: Transfer, name: Str, at: Size, range: Range) {
+  require transfer.position_of(name) == at
+
+  spec piece = transfer.recipients[at].first_needed(transfer.layout)
+  claim if transfer.holds(piece)
+      and range.from == transfer.layout.start_of(piece)
+      and range.to == range.from + transfer.layout.size_of(piece) {
+    transfer.may_acknowledge(name, range)
+  }
+}
+
 pub fn Transfer.position_of(self, name: Str) -> Size? {
+  claim if result is some(at) {
+    at < @recipients.size and @recipients[at].name == name
+  } else {
+    every person in @recipients { person.name != name }
+  }
+
   @recipients.find_where(person => person.name == name)
 }
 
