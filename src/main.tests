@@ -300,6 +300,27 @@ test "a recipient who has stopped can't keep the disk from another transfer" {
   })
 }
 
+test "nobody is deferred because another transfer's sender let its turn at the disk go by" {
+  with_server(() => {
+    first = open(["paris"])
+    send(first, 0, 3)
+    (second, third) = (open(["rome"]), open(["oslo"]))
+    send(third, 0, 1)
+    expect ask(second).text_at("step") == "wait_for_disk"
+
+    // There's room for the second transfer all this time, until the third takes it again.
+    _ = ack(third, "oslo", 0, 4)
+    wait(21s)
+    send(third, 1, 2)
+    expect ask(second).text_at("step") == "wait_for_disk"
+    expect person("paris").get(first).int_at("recipients.0.pass") == 1
+
+    wait(21s)
+    expect ask(second).text_at("step") == "send"
+    expect person("paris").get(first).int_at("recipients.0.pass") == 2
+  })
+}
+
 test "people find the transfers that they have a part in" {
   with_server(() => {
     _ = [open(["paris"]), open(["paris", "rome", "studio"])]

@@ -16,7 +16,7 @@ pub fn resume(edit state: State, disk_size: Size) {
   shares.divide_disk(edit state)
 
   // Nobody could read while the relay was down, so that time mustn't count against them.
-  for (id, _) in state.active_transfers() {
+  for id in state.active_ids() {
     _ = state.transfers.update(id, transfer => transfer.forget_wait())
   }
 }
@@ -44,8 +44,8 @@ pub fn ask(edit state: State, sender: Str, id: Str, now: Moment) {
 }
 
 fn count_crowding(edit state: State, span: Span) {
-  for (id, stored) in state.active_transfers() {
-    var transfer = copy stored
+  for id in state.active_ids() {
+    var transfer = state.transfers.get(id) else panic("an active transfer is stored")
     transfer.count_crowding(span)
     save(edit state, id, transfer)
   }
@@ -59,8 +59,20 @@ pub fn append(edit state: State, sender: Str, id: Str, piece: PieceNumber, file:
     fail Refusal.piece_differs.error()
   }
 
+  end_waits_for_disk(edit state)
   state.pieces.put((id, piece), Piece { sha256: file.sha256, file })
   save(edit state, id, transfer)
+}
+
+// Call this before taking any of the disk. A sender that has had room since it last asked would
+// otherwise seem to have waited all along, and its own delay would count against a recipient.
+fn end_waits_for_disk(edit state: State) {
+  free_bytes = state.free_bytes()
+  for id in state.active_ids() {
+    if state.transfers.read(id, transfer => transfer.is_disk_wait_over(free_bytes)) == true {
+      _ = state.transfers.update(id, transfer => transfer.forget_wait())
+    }
+  }
 }
 
 pub fn acknowledge(edit state: State, name: Str, id: Str, range: Range, now: Moment) -> Transfer {

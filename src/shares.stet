@@ -15,9 +15,9 @@ fn share_of(disk_size: Size, active_count: Size) -> Size {
 // even one piece, since that could never finish. A transfer may be left holding more than its new
 // share, and then takes no more until it has drained.
 pub fn divide_disk(edit state: State) {
-  active = state.active_transfers()
+  active = state.active_ids()
   if active.size > max_active { fail Refusal.too_many_transfers.error() }
-  for (id, _) in active {
+  for id in active {
     share = share_of(state.disk_size, active.size)
     _ = state.transfers.update(id, transfer => transfer.set_share(share)) catch e { fail e.error() }
   }

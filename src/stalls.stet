@@ -75,6 +75,10 @@ pub fn Transfer.crowded_out(self, now: Moment, free_bytes: Int) -> Span? {
   }
 }
 
+pub fn Transfer.is_disk_wait_over(self, free_bytes: Int) -> Bool {
+  @wait?.is_for_disk == true and @next_step(free_bytes) is :send
+}
+
 // Another transfer was crowded out for this span. It counts against those who keep this one over
 // its share.
 pub fn Transfer.count_crowding(edit self, span: Span) {

@@ -36,8 +36,8 @@ PieceIndexes is store.Indexes<(Text, Int), Piece> {
   }
 }
 
-pub fn State.active_transfers(self) -> List<(Text, Transfer)> {
-  @transfers.all_with_key(it => it.status, "active").to_list()
+pub fn State.active_ids(self) -> List<Text> {
+  @transfers.all_with_key(it => it.status, "active").keys()
 }
 
 fn State.held_bytes(self) -> Size { @pieces.sum_by(it => it.bytes, "held") }
