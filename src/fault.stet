@@ -76,10 +76,26 @@ spec fn Transfer.time_delaying(self, person: Recipient, now: Moment) -> Duration
   @time_in_the_way(person, person.idle_counted_to, now)
 }
 
+// When this transfer's wait for the disk began to count, if its sender asks again now. It has to
+// have been told to wait within the last 30 seconds, have room in its share but none on the disk,
+// and have a recipient who is waiting too.
+spec fn Transfer.crowded_out_since(self, now: Moment, free_bytes: Int) -> Moment? {
+  current = @wait else return none
+  starved_at = current.starved_at else return none
+  if not current.is_for_disk or now - current.asked_at > 30s or @is_all_sent() { return none }
+  fits_share = (@next_piece - @first_held + 1) * @layout.piece_size <= @share
+  since = max(current.asked_at, starved_at)
+  if fits_share and free_bytes < @layout.size_of(@next_piece) and since < now {
+    since
+  } else {
+    none
+  }
+}
+
 // How much of another transfer's wait for the disk they spent with more than this one's share left
 // to read, acknowledging nothing new. Time that has been counted already is left out.
-spec fn Transfer.time_crowding(self, person: Recipient, span: Span) -> Duration {
+spec fn Transfer.time_crowding(self, person: Recipient, from: Moment, to: Moment) -> Duration {
   kept_from = person.received.first_missing() / @layout.piece_size * @layout.piece_size
   is_over_share = @has_unread(person) and @layout.start_of(@next_piece) - kept_from > @share
-  if is_over_share { max(span.to - max(span.from, person.idle_counted_to), 0s) } else { 0s }
+  if is_over_share { max(to - max(from, person.idle_counted_to), 0s) } else { 0s }
 }

@@ -14,9 +14,13 @@ pub fn Transfer.ask(edit self, now: Moment, free_bytes: Int) {
   // A transfer's only recipient can take as long as they like, as far as its own sender goes.
   claim if @recipients.size == 1 { is_unblamed((old @recipients)[0], @recipients[0]) }
 
-  // A sender that may send isn't waiting.
+  // The sender is waiting just if it's told to, and for the reason that it's given.
+  claim (@wait is none) == (@next_step(free_bytes) is :send | :done)
   claim if @wait is some(begun) {
-    begun.asked_at == now and @next_step(free_bytes) is not :send
+    begun.asked_at == now
+      and begun.is_for_disk == (@next_step(free_bytes) is :wait_for_disk)
+      and (begun.starved_at == now) == (any person in @recipients { @is_left_waiting(person) })
+      and begun.delays_next_pass == @is_next_pass_awaited()
   }
 
   @recipients = @recipients.map(person => @judged(@charged(person, now)))
@@ -67,6 +71,9 @@ fn Transfer.delay_by(self, person: Recipient, now: Moment) -> Span? {
 // Returns the span in which both the sender and a recipient have waited for other transfers to give
 // back the disk, if the sender asks again now.
 pub fn Transfer.crowded_out(self, now: Moment, free_bytes: Int) -> Span? {
+  claim result?.from == @crowded_out_since(now, free_bytes)
+  claim result is none or result?.to == now
+
   current = try @wait
   if current.is_for_disk and @next_step(free_bytes) is :wait_for_disk {
     current.starved(now)
@@ -85,7 +92,7 @@ pub fn Transfer.count_crowding(edit self, span: Span) {
   claim @recipients.size == old @recipients.size
   claim every at, person in @recipients {
     spec was = (old @recipients)[at]
-    (old self).is_charged(was, person, 0s, (old self).time_crowding(was, span))
+    (old self).is_charged(was, person, 0s, (old self).time_crowding(was, span.from, span.to))
   }
 
   @recipients = @recipients.map(person => @judged(@charged_for_crowding(person, span)))

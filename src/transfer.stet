@@ -189,8 +189,9 @@ pub fn Transfer.acknowledge(edit self, name: Str, range: Range, now: Moment) {
       or (person.held_up_until == now and (old self).is_in_the_way((old @recipients)[at]))
   }
 
-  // A recipient's wait is never dated back.
+  // A wait is never dated back, or given a reason that it didn't begin with.
   claim if @wait?.starved_at is some(since) { since == ((old @wait)?.starved_at else now) }
+  claim @wait is none or @wait?.is_for_disk == (old @wait)?.is_for_disk
   claim if @wait?.delays_next_pass == true { (old @wait)?.delays_next_pass == true }
 
   // Someone who acknowledges a new byte hasn't stopped, so no idle time before now counts.
