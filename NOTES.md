@@ -16,7 +16,7 @@
 
 ## Other rules
 - You stall your pass while the sender is waiting, its next piece can't fit until you acknowledge more, and another recipient in the pass has everything that's arrived. Recipients who are equally slow stall nobody.
-- You're idle while you acknowledge nothing new, and either hold up a waiting sender while someone awaits the next pass, or keep your transfer over its share while another's sender and recipient wait for the disk. That's counted apart from stalls, against the same allowance, and starts again from zero when you acknowledge new bytes.
+- You're idle while you acknowledge nothing new, and either hold up a waiting sender while someone awaits the next pass, or keep your transfer over its share while another's sender and recipient wait for the disk. That's counted apart from stalls, against the same allowance, and starts again from zero when you acknowledge new bytes. If several senders wait for you, each adds only the time since your idle time was last counted.
 - Deferrals happen when a sender asks or offers a piece. If everyone in a pass is deferred, the next pass begins at once. Each pass has a fresh allowance, and there's no limit on passes, so two recipients who never return take turns until the sender cancels.
 - A wait isn't counted if the relay restarts during it, or the transfer's share changes. A wait for the disk counts only if there has been no room at any time since that sender last asked.
 - A deferred recipient keeps what they acknowledged, and may still read what's held and acknowledge anything that was ever sent.

@@ -1,5 +1,6 @@
-// Two transfers take random steps on one small disk. The test keeps each recipient's copy of the
-// file, and works out their stalls by looking at those copies and the stored files as time passes.
+// Transfers take random steps on one small disk. The test keeps each recipient's copy of the file,
+// and works out their stalled and idle time by looking at those copies and the stored files as time
+// passes. From that it knows who must be deferred, and to which pass.
 import sim
 import server/saved_state
 import ./layout { Layout }
@@ -13,14 +14,24 @@ data Partner {
   pass: Int = 1,
   stalled: Duration = 0s,
   unconfirmed: Duration = 0s,
+  idle: Duration = 0s,
+  idle_counted_to: Moment = Moment.epoch(),
   with_unread: Duration = 0s,  // How long they've had something to read, in this pass.
 }
+
+// A time in which recipient `who` of delivery `at` kept someone outside their pass waiting.
+data IdleTime { at: Int, who: Int, from: Moment, length: Duration }
 
 data Delivery {
   id: Text,
   partners: List<Partner> = names.map(_ => Partner {}),
   told_to_wait_at: Moment? = none,
   share: Int = 0,
+  pass: Int = 1,
+  // These two say what has been true ever since the sender last asked.
+  is_crowded_out: Bool = false,
+  is_next_pass_awaited: Bool = false,
+  unconfirmed: List<IdleTime> = [],  // This counts once the sender asks again.
 }
 
 data World {
@@ -39,6 +50,22 @@ fn World.is_stored(self, at: Int, byte: Int) -> Bool {
   @state.pieces.get((@deliveries[at].id, byte / 2))?.file is not none
 }
 
+fn World.stored_bytes(self, at: Int) -> Int {
+  List.filled_by(recording.size, byte => byte).count(byte => @is_stored(at, byte))
+}
+
+// Whether the next piece would fit in its share, but not on the disk.
+fn World.lacks_disk(self, at: Int) -> Bool {
+  transfer = @transfer(at)
+  next_size = min(2, recording.size - transfer.next_piece * 2)
+  used = List.filled_by(@deliveries.size, other => @stored_bytes(other)).sum()
+  next_size > 0 and @stored_bytes(at) + 2 <= transfer.share and used + next_size > @state.disk_size
+}
+
+fn Delivery.has_anyone_deferred(self) -> Bool {
+  @partners.any(partner => partner.pass > @pass and partner.first_missing() < recording.size)
+}
+
 fn World.change<E>(edit self, make_edit: fn(edit State) fails E) {
   before = copy @state
   var tx = saved_state.fake_tx("", @now)
@@ -50,19 +77,21 @@ fn World.change<E>(edit self, make_edit: fn(edit State) fails E) {
 
 fn World.compare(edit self, at: Int) {
   transfer = @transfer(at)
+  lacks_disk = @lacks_disk(at)
   edit delivery = @deliveries[at]
-  if replace(edit delivery.share, transfer.share) != transfer.share {
+  if (delivery.share, delivery.pass) != (transfer.share, transfer.pass) {
     delivery.told_to_wait_at = none
   }
 
-  for who, person in transfer.recipients {
-    edit partner = delivery.partners[who]
-    if person.pass != partner.pass {
-      expect partner.with_unread > allowance
-      partner = Partner { bytes: partner.bytes, pass: person.pass }
-    }
+  delivery.share = transfer.share
+  delivery.pass = transfer.pass
+  if not lacks_disk { delivery.is_crowded_out = false }
+  if not delivery.has_anyone_deferred() { delivery.is_next_pass_awaited = false }
 
-    expect person.stalled == partner.stalled and partner.stalled <= allowance
+  for who, person in transfer.recipients {
+    partner = delivery.partners[who]
+    expect person.pass == partner.pass
+    expect person.stalled == partner.stalled and person.idle == partner.idle
   }
 }
 
@@ -73,17 +102,45 @@ fn World.begin(edit self, id: Str) {
   @change(state => open(edit state, id, transfer))
 }
 
+// The sender has asked again in time, so its wait counts.
+fn World.confirm_wait(edit self, at: Int) {
+  for edit partner in @deliveries[at].partners { partner.stalled += partner.unconfirmed }
+
+  asking = copy @deliveries[at]
+  for time in asking.unconfirmed {
+    edit partner = @deliveries[time.at].partners[time.who]
+    has_lasted = if time.at == at { asking.is_next_pass_awaited } else { asking.is_crowded_out }
+    if has_lasted and time.from >= partner.idle_counted_to {
+      partner.idle += time.length
+      partner.idle_counted_to = time.from + time.length
+    }
+  }
+
+  for edit delivery in @deliveries {
+    for edit partner in delivery.partners {
+      if partner.stalled > allowance or partner.idle > allowance {
+        expect partner.with_unread > allowance
+        partner = Partner { bytes: partner.bytes, pass: delivery.pass + 1, idle_counted_to: @now }
+      }
+    }
+  }
+}
+
 fn World.send(edit self, at: Int) {
   (id, now) = (copy @deliveries[at].id, @now)
-  was_waiting = @deliveries[at].told_to_wait_at is some(told) and now - told <= 30s
-  for edit partner in @deliveries[at].partners {
-    if was_waiting { partner.stalled += partner.unconfirmed }
-    partner.unconfirmed = 0s
-  }
+  if @deliveries[at].told_to_wait_at is some(told) and now - told <= 30s { @confirm_wait(at) }
+  for edit partner in @deliveries[at].partners { partner.unconfirmed = 0s }
 
   @change(state => ask(edit state, "studio", id, now))
   may_send = @transfer(at).next_step(@state.free_bytes()) is :send
-  @deliveries[at].told_to_wait_at = if may_send { none } else { now }
+  @deliveries[at] = Delivery {
+    ..@deliveries[at],
+    told_to_wait_at: if may_send { none } else { now },
+    is_crowded_out: @lacks_disk(at),
+    is_next_pass_awaited: @deliveries[at].has_anyone_deferred(),
+    unconfirmed: [],
+  }
+
   piece = @transfer(at).next_piece
   if may_send {
     @change(state => append(edit state, "studio", id, piece, original(piece)))
@@ -103,41 +160,59 @@ fn World.read(edit self, at: Int, who: Int) {
   if wanted.is_empty() { return }
   byte = sim.one_of(wanted)
   expect file_of(@state, names[who], id, byte / 2).sha256 == original(byte / 2).sha256
-  @deliveries[at].partners[who].bytes[byte] = recording[byte]
+  edit partner = @deliveries[at].partners[who]
+  partner.bytes[byte] = recording[byte]
+  partner.idle = 0s
+  partner.idle_counted_to = now
   @change(state => {
     _ = acknowledge(edit state, names[who], id, Range { from: byte, to: byte + 1 }, now)
   })
 }
 
+fn World.is_anyone_waiting(self, at: Int) -> Bool {
+  transfer = @transfer(at)
+  @deliveries[at].partners.any(partner => {
+    partner.pass <= transfer.pass
+      and transfer.next_piece * 2 <= partner.first_missing() < recording.size
+  })
+}
+
 fn World.let_pass(edit self, time: Duration) {
+  is_anyone_waiting = List.filled_by(@deliveries.size, at => @is_anyone_waiting(at))
   for at in 0..@deliveries.size {
     transfer = @transfer(at)
-    sent = transfer.next_piece * 2
-    edit partners = @deliveries[at].partners
-    is_anyone_waiting = partners.any(partner => {
-      partner.pass <= transfer.pass and sent <= partner.first_missing() < recording.size
-    })
-
-    for edit partner in partners {
-      if partner.pass > transfer.pass or partner.first_missing() >= min(sent, recording.size) {
-        continue
-      }
+    sent = min(transfer.next_piece * 2, recording.size)
+    for who in 0..names.size {
+      edit partner = @deliveries[at].partners[who]
+      if partner.pass > transfer.pass or partner.first_missing() >= sent { continue }
 
       partner.with_unread += time
-      needs_next_room = sent + 2 - partner.first_missing() / 2 * 2 > transfer.share
-      if is_anyone_waiting and needs_next_room { partner.unconfirmed += time }
+      kept = sent - partner.first_missing() / 2 * 2
+      holds_up_sender = kept + 2 > transfer.share or sent == recording.size
+      if is_anyone_waiting[at] and holds_up_sender { partner.unconfirmed += time }
+
+      idle = IdleTime { at, who, from: @now, length: time }
+      if holds_up_sender { @deliveries[at].unconfirmed.push(idle) }
+      for other in 0..@deliveries.size {
+        if other != at and is_anyone_waiting[other] and kept > transfer.share {
+          @deliveries[other].unconfirmed.push(idle)
+        }
+      }
     }
   }
 
   @now += time
 }
 
-test "stalls are counted exactly, and all who keep reading get the whole file" (_seed: u64) {
+// The first transfer has the disk to itself for a while, and then one or two more begin.
+fn after_random_steps() -> World {
   var world = World {}
   world.begin("first")
   second_begins = Sim.below(150)
+  third_begins = second_begins + sim.one_of([0, 0, 20, 200])
   for step in 0..200 {
     if step == second_begins { world.begin("second") }
+    if step == third_begins { world.begin("third") }
     at = Sim.below(world.deliveries.size)
     match Sim.below(10) {
       0..=2 => world.send(at)
@@ -146,22 +221,41 @@ test "stalls are counted exactly, and all who keep reading get the whole file" (
     }
   }
 
-  // From here on, one recipient never comes back.
-  gone = Sim.below(3)
+  world
+}
+
+fn World.carry_on(edit self, gone: Int?) {
   for _ in 0..100 {
-    for at in 0..2 {
-      world.send(at)
-      for who in 0..3 {
-        if who != gone { world.read(at, who) }
+    for at in 0..@deliveries.size {
+      @send(at)
+      for who in 0..names.size {
+        if who != gone { @read(at, who) }
       }
     }
 
-    world.let_pass(2s)
+    @let_pass(2s)
   }
+}
 
+test "waits are counted exactly, and all who keep reading get the whole file" (_seed: u64) {
+  var world = after_random_steps()
+  gone = Sim.below(3)  // From here on, this recipient never comes back.
+  world.carry_on(gone)
   for delivery in world.deliveries {
     for who, partner in delivery.partners {
       expect who == gone or partner.first_missing() == recording.size
     }
   }
+}
+
+test "once everyone is back, every transfer finishes and gives back the disk" (_seed: u64) {
+  var world = after_random_steps()
+  if Sim.below(2) == 0 { world.carry_on(gone: Sim.below(3)) }
+  world.carry_on(gone: none)
+  for at, delivery in world.deliveries {
+    expect delivery.partners.all(partner => partner.first_missing() == recording.size)
+    expect world.transfer(at).next_step(0) == :done and world.stored_bytes(at) == 0
+  }
+
+  expect world.state.active_ids().is_empty() and world.state.free_bytes() == 9
 }
