@@ -7,7 +7,7 @@ import ./ranges { Range }
 import ./refusal { Refusal }
 import ./shares
 import ./state { Piece, State }
-import ./transfer { Transfer }
+import ./transfer { Transfer, has_same_progress }
 import ./wait { Span }
 
 // Runs at each start. It fails if the disk has been made so small that a transfer couldn't finish.
@@ -34,17 +34,24 @@ pub fn remove(edit state: State, sender: Str, id: Str) {
 }
 
 pub fn ask(edit state: State, sender: Str, id: Str, now: Moment) {
-  var transfer = access.as_sender(state, sender, id)
-  if transfer.crowded_out(now, state.free_bytes()) is some(span) {
-    count_crowding(edit state, span)
+  claim if succeeds and (old state).files_match_windows() { state.files_match_windows() }
+
+  if access.as_sender(state, sender, id).crowded_out(now, state.free_bytes()) is some(span) {
+    count_crowding(edit state, id, span)
   }
 
+  var transfer = access.as_sender(state, sender, id)
   transfer.ask(now, state.free_bytes())
   save(edit state, id, transfer)
 }
 
-fn count_crowding(edit state: State, span: Span) {
+fn count_crowding(edit state: State, crowded_id: Str, span: Span) {
+  claim if succeeds and (old state).files_match_windows() { state.files_match_windows() }
+
   for id in state.active_ids() {
+    invariant if (old state).files_match_windows() { state.files_match_windows() }
+
+    if id == crowded_id { continue }
     var transfer = state.transfers.get(id) else panic("an active transfer is stored")
     transfer.count_crowding(span)
     save(edit state, id, transfer)
@@ -67,6 +74,11 @@ pub fn append(edit state: State, sender: Str, id: Str, piece: PieceNumber, file:
 // Call this before taking any of the disk. A sender that has had room since it last asked would
 // otherwise seem to have waited all along, and its own delay would count against a recipient.
 fn end_waits_for_disk(edit state: State) {
+  claim identical(state.pieces, (old state).pieces) and state.disk_size == (old state).disk_size
+  claim every id: Text {
+    has_same_progress((old state).transfers.row(id), state.transfers.row(id))
+  }
+
   free_bytes = state.free_bytes()
   for id in state.active_ids() {
     if state.transfers.read(id, transfer => transfer.is_disk_wait_over(free_bytes)) == true {
@@ -83,6 +95,8 @@ pub fn acknowledge(edit state: State, name: Str, id: Str, range: Range, now: Mom
 }
 
 pub fn file_of(state: State, name: Str, id: Str, piece: PieceNumber) -> attachments.File {
+  claim if succeeds { identical(state.pieces.row((id, piece))?.file, some(result)) }
+
   transfer = access.as_party(state, name, id)
   if piece >= transfer.layout.piece_count() { fail error.not_found() }
   if piece >= transfer.next_piece { fail Refusal.not_sent.error() }
@@ -92,9 +106,19 @@ pub fn file_of(state: State, name: Str, id: Str, piece: PieceNumber) -> attachme
 
 // Saves a transfer, and discards the pieces that have left its window.
 fn save(edit state: State, id: Str, transfer: Transfer) {
+  claim state.disk_size == (old state).disk_size
+  claim has_same_progress(transfer, state.transfers.row(id))
+  claim every other: Text {
+    other == id or has_same_progress((old state).transfers.row(other), state.transfers.row(other))
+  }
+
+  claim has_discarded(old state, state, id, transfer, layout.max_pieces)
+
   was = state.transfers.get(id) else panic("only a stored transfer is changed")
   if transfer == was { return }
   for number in was.first_held..was.next_piece {
+    invariant has_discarded(old state, state, id, transfer, number)
+
     if not transfer.holds(number) {
       _ = state.pieces.update((id, number), piece => piece.file = none)
     }
@@ -102,4 +126,21 @@ fn save(edit state: State, id: Str, transfer: Transfer) {
 
   state.transfers.put(id, transfer)
   if transfer.is_complete() and not was.is_complete() { shares.divide_disk(edit state) }
+}
+
+// Whether the pieces are as before, but for the files of those before `end` that have left this
+// transfer's window.
+spec fn has_discarded(before: State, after: State, id: Str, transfer: Transfer, end: Int) -> Bool {
+  was = before.transfers.row(id) else return false
+  every owner: Text {
+    every number: Int {
+      piece = before.pieces.row((owner, number))
+      has_left = owner == id and number < end and was.holds(number) and not transfer.holds(number)
+      after.pieces.row((owner, number))?.sha256 == piece?.sha256
+        and identical(
+          after.pieces.row((owner, number))?.file,
+          if has_left { none } else { piece?.file },
+        )
+    }
+  }
 }

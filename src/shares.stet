@@ -1,6 +1,7 @@
 // Divides the disk equally among the transfers that aren't complete.
 import ./refusal { Refusal }
 import ./state { State }
+import ./transfer { has_same_progress }
 
 const max_active = 100
 
@@ -15,6 +16,11 @@ fn share_of(disk_size: Size, active_count: Size) -> Size {
 // even one piece, since that could never finish. A transfer may be left holding more than its new
 // share, and then takes no more until it has drained.
 pub fn divide_disk(edit state: State) {
+  claim identical(state.pieces, (old state).pieces) and state.disk_size == (old state).disk_size
+  claim every id: Text {
+    has_same_progress((old state).transfers.row(id), state.transfers.row(id))
+  }
+
   active = state.active_ids()
   if active.size > max_active { fail Refusal.too_many_transfers.error() }
   for id in active {

@@ -70,7 +70,29 @@ pub State is saved_state.Stored {
 
     fits = after.held_bytes() <= max(disk_size, before.held_bytes())
     tx.guard_rule("the pieces never outgrow the disk", fits)
+
+    // The rest is proved of every change, and never runs. Only tests skip the proofs.
+    if not tx.skips_proof {
+      proved require if before.files_match_windows() { after.files_match_windows() }
+    }
   }
+}
+
+pub proof fn new_state_is_valid() { claim State {}.files_match_windows() }
+
+// Each piece in a transfer's window has a file of its size, and no other piece has one.
+pub spec fn State.files_match_windows(self) -> Bool {
+  every id: Text {
+    every number: Int {
+      @pieces.row((id, number))?.file?.blob.size == size_held(@transfers.row(id), number)
+    }
+  }
+}
+
+spec fn size_held(row: Transfer?, number: Int) -> Int? {
+  transfer = row else return none
+  if number < transfer.first_held or number >= transfer.next_piece { return none }
+  min(transfer.layout.piece_size, transfer.layout.size - number * transfer.layout.piece_size)
 }
 
 // This goes by the ranges themselves, and shares no code with the window that it checks.

@@ -51,6 +51,8 @@ pub type Transfer {
     0s <= person.stalled <= @allowance and 0s <= person.idle <= @allowance
   }
   claim every method { @continues_pass(old self) or @begins_pass_after(old self) }
+  claim every method except [append] { @holds_nothing_new(old self) }
+  claim every method { @has_terms_of(old self) }
   // A wait says that a recipient is waiting too only for as long as one is.
   claim every method {
     if (old self).is_wait_true() { @is_wait_true() }
@@ -77,6 +79,37 @@ spec fn Transfer.begins_pass_after(self, before: Transfer) -> Bool {
   @pass == before.pass + 1 and @first_held == @next_piece and any person in @recipients {
     person.pass == @pass and person.first_needed(@layout) == @next_piece < @layout.piece_count()
   }
+}
+
+pub spec fn Transfer.holds_nothing_new(self, before: Transfer) -> Bool {
+  @first_held == @next_piece
+    or (before.first_held <= @first_held and @next_piece <= before.next_piece)
+}
+
+// Whether it's the same file, between the same people, with the same allowance.
+pub spec fn Transfer.has_terms_of(self, other: Transfer) -> Bool {
+  @sender == other.sender
+    and @file_name == other.file_name
+    and @layout == other.layout
+    and @allowance == other.allowance
+    and @recipients.size == other.recipients.size
+    and every at, person in @recipients { person.name == other.recipients[at].name }
+}
+
+// Whether a row is as it was, except that its share may have changed and its wait been forgotten.
+pub spec fn has_same_progress(before: Transfer?, after: Transfer?) -> Bool {
+  was = before else return after is none
+  now = after else return false
+  now.sender == was.sender
+    and now.file_name == was.file_name
+    and now.layout == was.layout
+    and now.allowance == was.allowance
+    and identical(now.recipients, was.recipients)
+    and now.pass == was.pass
+    and now.first_held == was.first_held
+    and now.next_piece == was.next_piece
+    and now.pieces_seen == was.pieces_seen
+    and (now.wait is none or (now.wait == was.wait and now.share == was.share))
 }
 
 spec fn has_same_standing(before: [Recipient], after: [Recipient]) -> Bool {
