@@ -6,7 +6,7 @@ import ./layout { PieceNumber }
 import ./ranges { Range }
 import ./refusal { Refusal }
 import ./shares
-import ./state { Piece, State }
+import ./state { Piece, State, all_follow, discards_only_acknowledged, going_forward_loses_nothing }
 import ./transfer { Transfer, has_same_progress }
 import ./wait { Span }
 
@@ -35,6 +35,12 @@ pub fn remove(edit state: State, sender: Str, id: Str) {
 
 pub fn ask(edit state: State, sender: Str, id: Str, now: Moment) {
   claim if succeeds and (old state).files_match_windows() { state.files_match_windows() }
+  claim all_follow(old state, state)
+  claim if succeeds and (old state).files_match_windows() {
+    discards_only_acknowledged(old state, state)
+  } by {
+    going_forward_loses_nothing(old state, state)
+  }
 
   if access.as_sender(state, sender, id).crowded_out(now, state.free_bytes()) is some(span) {
     count_crowding(edit state, id, span)
@@ -47,8 +53,10 @@ pub fn ask(edit state: State, sender: Str, id: Str, now: Moment) {
 
 fn count_crowding(edit state: State, crowded_id: Str, span: Span) {
   claim if succeeds and (old state).files_match_windows() { state.files_match_windows() }
+  claim all_follow(old state, state)
 
   for id in state.active_ids() {
+    invariant all_follow(old state, state)
     invariant if (old state).files_match_windows() { state.files_match_windows() }
 
     if id == crowded_id { continue }
@@ -88,6 +96,14 @@ fn end_waits_for_disk(edit state: State) {
 }
 
 pub fn acknowledge(edit state: State, name: Str, id: Str, range: Range, now: Moment) -> Transfer {
+  claim if succeeds and (old state).files_match_windows() { state.files_match_windows() }
+  claim all_follow(old state, state)
+  claim if succeeds and (old state).files_match_windows() {
+    discards_only_acknowledged(old state, state)
+  } by {
+    going_forward_loses_nothing(old state, state)
+  }
+
   var transfer = access.as_party(state, name, id)
   transfer.acknowledge(name, range, now) catch e { fail e.error() }
   save(edit state, id, transfer)

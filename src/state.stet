@@ -51,6 +51,15 @@ pub State is saved_state.Stored {
   fn rules(before: State, after: State, edit tx: Tx) {
     State { transfers, pieces, disk_size } = after
 
+    goes_forward = transfers.all_changes(before.transfers, (_, was, now) => {
+      earlier = was else return true
+      later = now else return true
+      later.follows(earlier)
+    })
+
+    kept_forward = tx.keeps_rule("a transfer keeps its terms, and only goes forward", goes_forward)
+    proved require kept_forward
+
     none_lost = pieces.all_changes(before.pieces, ((id, number), was, now) => {
       if was?.file is none or now?.file is not none { return true }
       earlier = before.transfers.get(id) else return false
@@ -60,13 +69,14 @@ pub State is saved_state.Stored {
 
     tx.guard_rule("a piece is kept until everyone in the pass has it", none_lost)
 
-    is_original = pieces.all_changes(before.pieces, (_, was, now) => {
-      piece = now else return true
+    is_original = pieces.all_changes(before.pieces, ((id, _), was, now) => {
+      piece = now else return not transfers.has(id)  // A later pass would need its hash.
       if was is some(first) and first.sha256 != piece.sha256 { return false }
       piece.file is none or piece.file?.sha256 == piece.sha256
     })
 
-    tx.guard_rule("a piece always has the bytes that it first had", is_original)
+    kept_original = tx.keeps_rule("a piece always has the bytes that it first had", is_original)
+    proved require kept_original
 
     fits = after.held_bytes() <= max(disk_size, before.held_bytes())
     tx.guard_rule("the pieces never outgrow the disk", fits)
@@ -74,6 +84,7 @@ pub State is saved_state.Stored {
     // The rest is proved of every change, and never runs. Only tests skip the proofs.
     if not tx.skips_proof {
       proved require if before.files_match_windows() { after.files_match_windows() }
+      proved require if before.files_match_windows() { none_lost }
     }
   }
 }
@@ -102,4 +113,30 @@ fn is_acknowledged(transfer: Transfer, pass: Int, number: Int) -> Bool {
   transfer.recipients.all(person => {
     person.pass > pass or person.received.ranges.any(range => range.from <= from and to <= range.to)
   })
+}
+
+// Whether there are the same transfers, and each has only gone forward.
+pub spec fn all_follow(before: State, after: State) -> Bool {
+  every id: Text {
+    if before.transfers.row(id) is some(earlier) {
+      after.transfers.row(id) is some(later) and later.follows(earlier)
+    } else {
+      after.transfers.row(id) is none
+    }
+  }
+}
+
+pub spec fn discards_only_acknowledged(before: State, after: State) -> Bool {
+  every key: (Text, Int) {
+    if before.pieces.row(key)?.file is not none and after.pieces.row(key)?.file is none {
+      before.transfers.row(key.0) is some(earlier)
+        and after.transfers.row(key.0) is some(later)
+        and is_acknowledged(later, earlier.pass, key.1)
+    }
+  }
+}
+
+pub proof fn going_forward_loses_nothing(before: State, after: State) {
+  require before.files_match_windows(), after.files_match_windows(), all_follow(before, after)
+  claim discards_only_acknowledged(before, after)
 }

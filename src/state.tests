@@ -8,25 +8,33 @@ fn piece_with(contents: Str) -> Piece {
   Piece { sha256: file.sha256, file }
 }
 
-// Two pieces are held. Paris has both, and Rome lacks the last byte of the second.
-fn is_allowed(user: Str = "studio", make_edit: fn(edit State)) -> Bool {
-  var transfer =
-    Transfer("studio", "a.wav", Layout { size: 38, piece_size: 4 }, ["paris", "rome"], 1m)
-  var before = State { disk_size: 10 }
+// Paris has both pieces, and Rome lacks the last byte of the second.
+fn two_pieces_held(
+  sender: Str = "studio",
+  size: layout.Offset = 38,
+  names: List<Text> = ["paris", "rome"],
+) -> Transfer {
+  var transfer = Transfer(sender, "a.wav", Layout { size, piece_size: 4 }, names, 1m)
   transfer.set_share(10)
-  for number in 0..2 {
-    transfer.append(number, 4)
-    before.pieces.insert(("t", number), piece_with("take"))
-  }
-
+  for number in 0..2 { transfer.append(number, 4) }
   transfer.acknowledge("paris", Range { from: 0, to: 8 }, Moment.epoch())
   transfer.acknowledge("rome", Range { from: 0, to: 7 }, Moment.epoch())
-  before.transfers.insert("t", transfer)
+  transfer
+}
+
+fn broken_rule<E>(user: Str = "studio", make_edit: fn(edit State) fails E) -> Text? {
+  var before = State { disk_size: 10 }
+  before.transfers.insert("t", two_pieces_held())
+  for number in 0..2 { before.pieces.insert(("t", number), piece_with("take")) }
 
   var after = copy before, tx = saved_state.fake_tx(user, Moment.epoch())
   make_edit(edit after)
   saved_state.run_rules(before, after, edit tx)
-  tx.broken_rule is none
+  tx.broken_rule.map(name => "{name}")
+}
+
+fn is_allowed<E>(user: Str = "studio", make_edit: fn(edit State) fails E) -> Bool {
+  broken_rule(user, make_edit) is none
 }
 
 fn set_file(edit state: State, number: Int, file: attachments.File?) {
@@ -53,6 +61,23 @@ test "a piece always has the bytes that it first had" {
   expect is_allowed(state => state.pieces.put(("t", 0), piece_with("take")))
   expect not is_allowed(state => state.pieces.put(("t", 0), piece_with("fake")))
   expect not is_allowed(state => set_file(edit state, 0, attachments.fake_file("fake")))
+}
+
+test "a piece's hash is kept for as long as its transfer" {
+  expect not is_allowed(state => state.pieces.remove(("t", 0)))
+}
+
+test "a transfer keeps its terms, and only goes forward" {
+  expect is_allowed(state => state.transfers.put("t", two_pieces_held()))
+  changed = each(
+    two_pieces_held(sender: "rival"),
+    two_pieces_held(size: 39),
+    two_pieces_held(names: ["paris", "rome", "oslo"]),
+    Transfer("studio", "a.wav", Layout { size: 38, piece_size: 4 }, ["paris", "rome"], 1m),
+  )
+
+  expect broken_rule(state => state.transfers.put("t", changed))
+    == "a transfer keeps its terms, and only goes forward"
 }
 
 test "the pieces never outgrow the disk" {

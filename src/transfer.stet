@@ -69,8 +69,13 @@ pub type Transfer {
 
 pub Transfer is store.Row
 
+// Whether this could be a later state of the same transfer.
+pub fn Transfer.follows(self, earlier: Transfer) -> Bool {
+  @has_terms_of(earlier) and (@pass > earlier.pass or @continues_pass(earlier))
+}
+
 // Within a pass, the window only moves forward.
-spec fn Transfer.continues_pass(self, before: Transfer) -> Bool {
+fn Transfer.continues_pass(self, before: Transfer) -> Bool {
   @pass == before.pass and @first_held >= before.first_held and @next_piece >= before.next_piece
 }
 
@@ -87,7 +92,7 @@ pub spec fn Transfer.holds_nothing_new(self, before: Transfer) -> Bool {
 }
 
 // Whether it's the same file, between the same people, with the same allowance.
-pub spec fn Transfer.has_terms_of(self, other: Transfer) -> Bool {
+fn Transfer.has_terms_of(self, other: Transfer) -> Bool {
   @sender == other.sender
     and @file_name == other.file_name
     and @layout == other.layout
