@@ -17,6 +17,8 @@ pub fn resume(edit state: State, disk_size: Size) {
 
   // Nobody could read while the relay was down, so that time mustn't count against them.
   for id in state.active_ids() {
+    invariant state.is_disk_divided()
+
     _ = state.transfers.update(id, transfer => transfer.forget_wait())
   }
 }
@@ -29,12 +31,34 @@ pub fn open(edit state: State, id: Str, transfer: Transfer) {
 pub fn remove(edit state: State, sender: Str, id: Str) {
   _ = access.as_sender(state, sender, id)
   state.transfers.remove(id)
-  _ = state.pieces.remove_range(:under(id))
+  remove_pieces(edit state, id)
   shares.divide_disk(edit state)
+}
+
+fn remove_pieces(edit state: State, id: Str) {
+  claim identical(state.transfers, (old state).transfers)
+    and state.disk_size == (old state).disk_size
+  claim state.file_bytes() <= (old state).file_bytes()
+  claim every key: (Text, Int) {
+    identical(state.pieces.row(key), if key.0 == id { none } else { (old state).pieces.row(key) })
+  }
+
+  keys = state.pieces.keys_in(:under(id))
+  for done, key in keys {
+    invariant every at in 0..done { state.pieces.row(keys[at]) is none }
+    invariant every other: (Text, Int) {
+      identical(state.pieces.row(other), (old state).pieces.row(other))
+        or (other.0 == id and state.pieces.row(other) is none)
+    }
+
+    state.pieces.remove(key)
+  }
 }
 
 pub fn ask(edit state: State, sender: Str, id: Str, now: Moment) {
   claim if succeeds and (old state).files_match_windows() { state.files_match_windows() }
+  claim if succeeds and (old state).is_disk_divided() { state.is_disk_divided() }
+  claim state.file_bytes() <= (old state).file_bytes()
   claim all_follow(old state, state)
   claim if succeeds and (old state).files_match_windows() {
     discards_only_acknowledged(old state, state)
@@ -53,10 +77,13 @@ pub fn ask(edit state: State, sender: Str, id: Str, now: Moment) {
 
 fn count_crowding(edit state: State, crowded_id: Str, span: Span) {
   claim if succeeds and (old state).files_match_windows() { state.files_match_windows() }
+  claim if succeeds and (old state).is_disk_divided() { state.is_disk_divided() }
+  claim state.file_bytes() <= (old state).file_bytes()
   claim all_follow(old state, state)
 
   for id in state.active_ids() {
-    invariant all_follow(old state, state)
+    invariant all_follow(old state, state) and state.file_bytes() <= (old state).file_bytes()
+    invariant if (old state).is_disk_divided() { state.is_disk_divided() }
     invariant if (old state).files_match_windows() { state.files_match_windows() }
 
     if id == crowded_id { continue }
@@ -87,8 +114,15 @@ fn end_waits_for_disk(edit state: State) {
     has_same_progress((old state).transfers.row(id), state.transfers.row(id))
   }
 
+  claim if (old state).is_disk_divided() { state.is_disk_divided() }
+  claim every id: Text {
+    state.transfers.row(id)?.share == (old state).transfers.row(id)?.share
+  }
+
   free_bytes = state.free_bytes()
   for id in state.active_ids() {
+    invariant if (old state).is_disk_divided() { state.is_disk_divided() }
+
     if state.transfers.read(id, transfer => transfer.is_disk_wait_over(free_bytes)) == true {
       _ = state.transfers.update(id, transfer => transfer.forget_wait())
     }
@@ -97,6 +131,8 @@ fn end_waits_for_disk(edit state: State) {
 
 pub fn acknowledge(edit state: State, name: Str, id: Str, range: Range, now: Moment) -> Transfer {
   claim if succeeds and (old state).files_match_windows() { state.files_match_windows() }
+  claim if succeeds and (old state).is_disk_divided() { state.is_disk_divided() }
+  claim state.file_bytes() <= (old state).file_bytes()
   claim all_follow(old state, state)
   claim if succeeds and (old state).files_match_windows() {
     discards_only_acknowledged(old state, state)
@@ -122,7 +158,11 @@ pub fn file_of(state: State, name: Str, id: Str, piece: PieceNumber) -> attachme
 
 // Saves a transfer, and discards the pieces that have left its window.
 fn save(edit state: State, id: Str, transfer: Transfer) {
-  claim state.disk_size == (old state).disk_size
+  proved require state.transfers.row(id) is some(stored)
+    and transfer.share == stored.share
+    and (transfer.is_complete() or not stored.is_complete())
+  claim if (old state).is_disk_divided() { succeeds and state.is_disk_divided() }
+  claim state.disk_size == (old state).disk_size and state.file_bytes() <= (old state).file_bytes()
   claim has_same_progress(transfer, state.transfers.row(id))
   claim every other: Text {
     other == id or has_same_progress((old state).transfers.row(other), state.transfers.row(other))

@@ -21,10 +21,31 @@ pub fn divide_disk(edit state: State) {
     has_same_progress((old state).transfers.row(id), state.transfers.row(id))
   }
 
+  claim state.active_count() == (old state).active_count()
+  claim if succeeds { state.is_disk_divided() }
+  claim if can_be_divided(old state) { succeeds }
+
   active = state.active_ids()
   if active.size > max_active { fail Refusal.too_many_transfers.error() }
-  for id in active {
+  for done, id in active {
+    invariant state.active_count() == active.size
+    invariant every other: Text {
+      has_same_progress((old state).transfers.row(other), state.transfers.row(other))
+    }
+
+    invariant every at in 0..done {
+      state.transfers.row(active[at])?.share == state.disk_size / active.size
+    }
+
     share = share_of(state.disk_size, active.size)
     _ = state.transfers.update(id, transfer => transfer.set_share(share)) catch e { fail e.error() }
+  }
+}
+
+spec fn can_be_divided(state: State) -> Bool {
+  state.active_count() <= 100 and every id: Text {
+    if state.transfers.row(id) is some(transfer) and not transfer.is_complete() {
+      transfer.layout.piece_size <= state.equal_share()
+    }
   }
 }

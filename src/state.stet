@@ -1,4 +1,6 @@
 // The stored data, and the rules that every change to it has to pass.
+part division
+
 import server/attachments
 import server/saved_state { Tx }
 import server/store
@@ -22,6 +24,11 @@ pub data TransferIndexes { status: store.Index<Text>, party: store.Index<Text> }
 
 TransferIndexes is store.Indexes<Text, Transfer> {
   fn add_keys(edit self, _id: Text, transfer: Transfer) {
+    claim every key: Text {
+      @status.has(key)
+        == ((old @status).has(key) or (key == "active" and not transfer.is_complete()))
+    }
+
     if not transfer.is_complete() { @status.add("active") }
     @party.add(transfer.sender)
     for person in transfer.recipients { @party.add(person.name) }
@@ -37,6 +44,13 @@ PieceIndexes is store.Indexes<(Text, Int), Piece> {
 }
 
 pub fn State.active_ids(self) -> List<Text> {
+  claim every id: Text {
+    result.has(id) == (@transfers.row(id)?.is_complete() == false)
+  }
+
+  claim result.all_distinct(id => id)
+  claim result.size == @active_count() by { index_counts_the_active(self, result) }
+
   @transfers.all_with_key(it => it.status, "active").keys()
 }
 
@@ -78,18 +92,23 @@ pub State is saved_state.Stored {
     kept_original = tx.keeps_rule("a piece always has the bytes that it first had", is_original)
     proved require kept_original
 
-    fits = after.held_bytes() <= max(disk_size, before.held_bytes())
+    room = max(disk_size - before.held_bytes(), 0)
+    fits = after.held_bytes() - before.held_bytes() <= room
     tx.guard_rule("the pieces never outgrow the disk", fits)
 
     // The rest is proved of every change, and never runs. Only tests skip the proofs.
     if not tx.skips_proof {
       proved require if before.files_match_windows() { after.files_match_windows() }
       proved require if before.files_match_windows() { none_lost }
+      proved require if before.is_disk_divided() { after.is_disk_divided() }
+      proved require after.file_bytes() - before.file_bytes() <= room
     }
   }
 }
 
-pub proof fn new_state_is_valid() { claim State {}.files_match_windows() }
+pub proof fn new_state_is_valid() {
+  claim State {}.files_match_windows() and State {}.is_disk_divided()
+}
 
 // Each piece in a transfer's window has a file of its size, and no other piece has one.
 pub spec fn State.files_match_windows(self) -> Bool {
@@ -140,3 +159,7 @@ pub proof fn going_forward_loses_nothing(before: State, after: State) {
   require before.files_match_windows(), after.files_match_windows(), all_follow(before, after)
   claim discards_only_acknowledged(before, after)
 }
+
+pub spec fn State.file_bytes(self) -> Int { @pieces.sum(file_size) }
+
+fn file_size(piece: Piece) -> Int { piece.file?.blob.size else 0 }

@@ -53,6 +53,7 @@ pub type Transfer {
   claim every method { @continues_pass(old self) or @begins_pass_after(old self) }
   claim every method except [append] { @holds_nothing_new(old self) }
   claim every method { @has_terms_of(old self) }
+  claim every method { @is_complete() or not (old self).is_complete() }
   // A wait says that a recipient is waiting too only for as long as one is.
   claim every method {
     if (old self).is_wait_true() { @is_wait_true() }
