@@ -56,13 +56,10 @@ fn remove_pieces(edit state: State, id: Str) {
 }
 
 pub fn ask(edit state: State, sender: Str, id: Str, now: Moment) {
-  claim if succeeds and (old state).files_match_windows() { state.files_match_windows() }
-  claim if succeeds and (old state).is_disk_divided() { state.is_disk_divided() }
+  claim if (old state).is_valid() { state.is_valid() }
   claim state.file_bytes() <= (old state).file_bytes()
   claim all_follow(old state, state)
-  claim if succeeds and (old state).files_match_windows() {
-    discards_only_acknowledged(old state, state)
-  } by {
+  claim if (old state).is_valid() { discards_only_acknowledged(old state, state) } by {
     going_forward_loses_nothing(old state, state)
   }
 
@@ -76,15 +73,13 @@ pub fn ask(edit state: State, sender: Str, id: Str, now: Moment) {
 }
 
 fn count_crowding(edit state: State, crowded_id: Str, span: Span) {
-  claim if succeeds and (old state).files_match_windows() { state.files_match_windows() }
-  claim if succeeds and (old state).is_disk_divided() { state.is_disk_divided() }
+  claim if (old state).is_valid() { succeeds and state.is_valid() }
   claim state.file_bytes() <= (old state).file_bytes()
   claim all_follow(old state, state)
 
   for id in state.active_ids() {
     invariant all_follow(old state, state) and state.file_bytes() <= (old state).file_bytes()
-    invariant if (old state).is_disk_divided() { state.is_disk_divided() }
-    invariant if (old state).files_match_windows() { state.files_match_windows() }
+    invariant if (old state).is_valid() { state.is_valid() }
 
     if id == crowded_id { continue }
     var transfer = state.transfers.get(id) else panic("an active transfer is stored")
@@ -94,6 +89,13 @@ fn count_crowding(edit state: State, crowded_id: Str, span: Span) {
 }
 
 pub fn append(edit state: State, sender: Str, id: Str, piece: PieceNumber, file: attachments.File) {
+  claim if (old state).is_valid() {
+    succeeds == may_append(old state, sender, id, piece, file, (old state).free_bytes())
+  }
+
+  claim if succeeds { identical(state.pieces.row((id, piece))?.file, some(file)) }
+  claim if succeeds and (old state).is_valid() { state.is_valid() }
+
   var transfer = access.as_sender(state, sender, id)
   transfer.append(piece, state.free_bytes()) catch e { fail e.error() }
   if file.blob.size != transfer.layout.size_of(piece) { fail Refusal.wrong_size.error() }
@@ -104,6 +106,22 @@ pub fn append(edit state: State, sender: Str, id: Str, piece: PieceNumber, file:
   end_waits_for_disk(edit state)
   state.pieces.put((id, piece), Piece { sha256: file.sha256, file })
   save(edit state, id, transfer)
+}
+
+spec fn may_append(
+  state: State,
+  sender: Str,
+  id: Str,
+  piece: PieceNumber,
+  file: attachments.File,
+  free_bytes: Int,
+) -> Bool {
+  transfer = state.transfers.row(id) else return false
+  transfer.sender == sender
+    and piece == transfer.next_piece
+    and transfer.next_step(free_bytes) is :send
+    and file.blob.size == transfer.layout.size_of(piece)
+    and (state.pieces.row((id, piece))?.sha256 else file.sha256) == file.sha256
 }
 
 // Call this before taking any of the disk. A sender that has had room since it last asked would
@@ -130,13 +148,21 @@ fn end_waits_for_disk(edit state: State) {
 }
 
 pub fn acknowledge(edit state: State, name: Str, id: Str, range: Range, now: Moment) -> Transfer {
-  claim if succeeds and (old state).files_match_windows() { state.files_match_windows() }
-  claim if succeeds and (old state).is_disk_divided() { state.is_disk_divided() }
+  claim if (old state).is_valid() {
+    succeeds
+      == ((old state).transfers.row(id) is some(stored) and stored.may_acknowledge(name, range))
+  }
+
+  claim if succeeds {
+    state.transfers.row(id) is some(saved) and any person in saved.recipients {
+      person.name == name and every byte in range.from..range.to { person.received.has(byte) }
+    }
+  }
+
+  claim if (old state).is_valid() { state.is_valid() }
   claim state.file_bytes() <= (old state).file_bytes()
   claim all_follow(old state, state)
-  claim if succeeds and (old state).files_match_windows() {
-    discards_only_acknowledged(old state, state)
-  } by {
+  claim if (old state).is_valid() { discards_only_acknowledged(old state, state) } by {
     going_forward_loses_nothing(old state, state)
   }
 
@@ -148,6 +174,8 @@ pub fn acknowledge(edit state: State, name: Str, id: Str, range: Range, now: Mom
 
 pub fn file_of(state: State, name: Str, id: Str, piece: PieceNumber) -> attachments.File {
   claim if succeeds { identical(state.pieces.row((id, piece))?.file, some(result)) }
+  claim succeeds
+    == (state.transfers.row(id) is some(stored) and stored.has_party(name) and stored.holds(piece))
 
   transfer = access.as_party(state, name, id)
   if piece >= transfer.layout.piece_count() { fail error.not_found() }

@@ -98,20 +98,23 @@ pub State is saved_state.Stored {
 
     // The rest is proved of every change, and never runs. Only tests skip the proofs.
     if not tx.skips_proof {
-      proved require if before.files_match_windows() { after.files_match_windows() }
-      proved require if before.files_match_windows() { none_lost }
-      proved require if before.is_disk_divided() { after.is_disk_divided() }
+      proved require if before.is_valid() { after.is_valid() }
+      proved require if before.is_valid() { none_lost }
       proved require after.file_bytes() - before.file_bytes() <= room
     }
   }
 }
 
-pub proof fn new_state_is_valid() {
-  claim State {}.files_match_windows() and State {}.is_disk_divided()
+pub spec fn State.is_valid(self) -> Bool {
+  @files_match_windows() and @is_disk_divided() and every id: Text {
+    if @transfers.row(id) is some(transfer) { transfer.is_trimmed() }
+  }
 }
 
+pub proof fn new_state_is_valid() { claim State {}.is_valid() }
+
 // Each piece in a transfer's window has a file of its size, and no other piece has one.
-pub spec fn State.files_match_windows(self) -> Bool {
+spec fn State.files_match_windows(self) -> Bool {
   every id: Text {
     every number: Int {
       @pieces.row((id, number))?.file?.blob.size == size_held(@transfers.row(id), number)

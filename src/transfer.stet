@@ -54,6 +54,9 @@ pub type Transfer {
   claim every method except [append] { @holds_nothing_new(old self) }
   claim every method { @has_terms_of(old self) }
   claim every method { @is_complete() or not (old self).is_complete() }
+  claim every method {
+    if (old self).is_trimmed() { @is_trimmed() }
+  }
   // A wait says that a recipient is waiting too only for as long as one is.
   claim every method {
     if (old self).is_wait_true() { @is_wait_true() }
@@ -84,6 +87,14 @@ fn Transfer.continues_pass(self, before: Transfer) -> Bool {
 spec fn Transfer.begins_pass_after(self, before: Transfer) -> Bool {
   @pass == before.pass + 1 and @first_held == @next_piece and any person in @recipients {
     person.pass == @pass and person.first_needed(@layout) == @next_piece < @layout.piece_count()
+  }
+}
+
+// Unless the transfer is complete, someone in the pass needs the piece that the window starts at.
+// So what everyone has is discarded at once, and a pass ends as soon as they all have the file.
+pub spec fn Transfer.is_trimmed(self) -> Bool {
+  @is_complete() or any person in @recipients {
+    person.pass == @pass and person.first_needed(@layout) == @first_held
   }
 }
 
@@ -153,7 +164,7 @@ pub fn Transfer.new(
   allowance: Allowance,
 ) -> Transfer {
   require not names.is_empty()
-  claim result.wait is none
+  claim result.wait is none and result.is_trimmed()
 
   recipients = names.map(name => Recipient { name })
   Transfer { sender, file_name, layout, recipients, allowance, share: layout.piece_size }
@@ -274,6 +285,10 @@ pub proof fn next_piece_can_be_acknowledged(transfer: Transfer, name: Str, at: S
   }
 }
 
+pub spec fn Transfer.has_party(self, name: Str) -> Bool {
+  @sender == name or any person in @recipients { person.name == name }
+}
+
 pub fn Transfer.position_of(self, name: Str) -> Size? {
   claim if result is some(at) {
     at < @recipients.size and @recipients[at].name == name
@@ -320,6 +335,8 @@ fn Transfer.first_needed_by(self, is_deferred: Bool) -> PieceNumber {
 }
 
 fn Transfer.move_window(edit self) {
+  claim @is_trimmed()
+
   slowest = @first_needed_by(is_deferred: false)
   if slowest == @layout.piece_count() and @restart_piece() is some(restart) {
     @pass += 1
