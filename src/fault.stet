@@ -41,7 +41,7 @@ spec fn Transfer.is_next_pass_awaited(self) -> Bool {
 }
 
 // Whether the people who are recorded as waiting along with the sender really are.
-spec fn Transfer.is_wait_true(self) -> Bool {
+pub spec fn Transfer.is_wait_true(self) -> Bool {
   current = @wait else return true
   (current.starved_at is none or any person in @recipients { @is_left_waiting(person) })
     and (not current.delays_next_pass or @is_next_pass_awaited())
@@ -76,16 +76,20 @@ spec fn Transfer.time_delaying(self, person: Recipient, now: Moment) -> Duration
   @time_in_the_way(person, person.idle_counted_to, now)
 }
 
+// Whether there's another piece to send, and its share would hold that.
+pub spec fn Transfer.has_room_in_share(self) -> Bool {
+  not @is_all_sent() and (@next_piece - @first_held + 1) * @layout.piece_size <= @share
+}
+
 // When this transfer's wait for the disk began to count, if its sender asks again now. It has to
 // have been told to wait within the last 30 seconds, have room in its share but none on the disk,
 // and have a recipient who is waiting too.
-spec fn Transfer.crowded_out_since(self, now: Moment, free_bytes: Int) -> Moment? {
+pub spec fn Transfer.crowded_out_since(self, now: Moment, free_bytes: Int) -> Moment? {
   current = @wait else return none
   starved_at = current.starved_at else return none
-  if not current.is_for_disk or now - current.asked_at > 30s or @is_all_sent() { return none }
-  fits_share = (@next_piece - @first_held + 1) * @layout.piece_size <= @share
+  if not current.is_for_disk or now - current.asked_at > 30s { return none }
   since = max(current.asked_at, starved_at)
-  if fits_share and free_bytes < @layout.size_of(@next_piece) and since < now {
+  if @has_room_in_share() and free_bytes < @layout.size_of(@next_piece) and since < now {
     since
   } else {
     none
@@ -98,4 +102,28 @@ spec fn Transfer.time_crowding(self, person: Recipient, from: Moment, to: Moment
   kept_from = person.received.first_missing() / @layout.piece_size * @layout.piece_size
   is_over_share = @has_unread(person) and @layout.start_of(@next_piece) - kept_from > @share
   if is_over_share { max(to - max(from, person.idle_counted_to), 0s) } else { 0s }
+}
+
+// Whether each recipient has been charged for just their part in their own sender's wait.
+pub spec fn Transfer.has_counted_wait(self, before: Transfer, now: Moment) -> Bool {
+  @recipients.size == before.recipients.size and every at, was in before.recipients {
+    before.is_charged(
+      was,
+      @recipients[at],
+      before.time_stalling(was, now),
+      before.time_delaying(was, now),
+    )
+  }
+}
+
+// The same for another transfer's wait.
+pub spec fn Transfer.has_counted_crowding(
+  self,
+  before: Transfer,
+  from: Moment,
+  to: Moment,
+) -> Bool {
+  @recipients.size == before.recipients.size and every at, was in before.recipients {
+    before.is_charged(was, @recipients[at], 0s, before.time_crowding(was, from, to))
+  }
 }

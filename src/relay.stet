@@ -12,12 +12,26 @@ import ./wait { Span }
 
 // Runs at each start. It fails if the disk has been made so small that a transfer couldn't finish.
 pub fn resume(edit state: State, disk_size: Size) {
+  claim if succeeds {
+    every id: Text {
+      if state.transfers.row(id) is some(transfer) {
+        transfer.is_complete() or transfer.wait is none
+      }
+    }
+  }
+
   state.disk_size = disk_size
   shares.divide_disk(edit state)
 
   // Nobody could read while the relay was down, so that time mustn't count against them.
-  for id in state.active_ids() {
+  active = state.active_ids()
+  for done, id in active {
     invariant state.is_disk_divided()
+    invariant every other: Text {
+      if state.transfers.row(other) is some(stored) and not active[done..].has(other) {
+        stored.is_complete() or stored.wait is none
+      }
+    }
 
     _ = state.transfers.update(id, transfer => transfer.forget_wait())
   }
@@ -63,6 +77,17 @@ pub fn ask(edit state: State, sender: Str, id: Str, now: Moment) {
     going_forward_loses_nothing(old state, state)
   }
 
+  // The only time that counts is this sender's wait, against its own recipients or the others'.
+  claim if succeeds and (old state).is_valid() {
+    (old state).transfers.row(id) is some(asking)
+      and asking.sender == sender
+      and state.transfers.row(id)?.has_counted_wait(asking, now) == true
+      and every other: Text {
+        since = asking.crowded_out_since(now, (old state).free_bytes()) else now
+        other == id or is_charged_for_crowding(old state, state, other, since, now)
+      }
+  }
+
   if access.as_sender(state, sender, id).crowded_out(now, state.free_bytes()) is some(span) {
     count_crowding(edit state, id, span)
   }
@@ -76,8 +101,25 @@ fn count_crowding(edit state: State, crowded_id: Str, span: Span) {
   claim if (old state).is_valid() { succeeds and state.is_valid() }
   claim state.file_bytes() <= (old state).file_bytes()
   claim all_follow(old state, state)
+  claim if (old state).is_valid() {
+    identical(state.transfers.row(crowded_id), (old state).transfers.row(crowded_id))
+      and every id: Text {
+        id == crowded_id or is_charged_for_crowding(old state, state, id, span.from, span.to)
+      }
+  }
 
-  for id in state.active_ids() {
+  active = state.active_ids()
+  for done, id in active {
+    invariant if (old state).is_valid() {
+      every other: Text {
+        if other != crowded_id and active[..done].has(other) {
+          is_charged_for_crowding(old state, state, other, span.from, span.to)
+        } else {
+          identical(state.transfers.row(other), (old state).transfers.row(other))
+        }
+      }
+    }
+
     invariant all_follow(old state, state) and state.file_bytes() <= (old state).file_bytes()
     invariant if (old state).is_valid() { state.is_valid() }
 
@@ -88,6 +130,17 @@ fn count_crowding(edit state: State, crowded_id: Str, span: Span) {
   }
 }
 
+spec fn is_charged_for_crowding(
+  before: State,
+  after: State,
+  id: Str,
+  from: Moment,
+  to: Moment,
+) -> Bool {
+  earlier = before.transfers.row(id) else return true
+  after.transfers.row(id) is some(later) and later.has_counted_crowding(earlier, from, to)
+}
+
 pub fn append(edit state: State, sender: Str, id: Str, piece: PieceNumber, file: attachments.File) {
   claim if (old state).is_valid() {
     succeeds == may_append(old state, sender, id, piece, file, (old state).free_bytes())
@@ -95,6 +148,9 @@ pub fn append(edit state: State, sender: Str, id: Str, piece: PieceNumber, file:
 
   claim if succeeds { identical(state.pieces.row((id, piece))?.file, some(file)) }
   claim if succeeds and (old state).is_valid() { state.is_valid() }
+
+  // Only this takes room, so whoever is still waiting for the disk has had none since they asked.
+  claim if succeeds { has_ended_waits(state, (old state).free_bytes()) }
 
   var transfer = access.as_sender(state, sender, id)
   transfer.append(piece, state.free_bytes()) catch e { fail e.error() }
@@ -137,12 +193,27 @@ fn end_waits_for_disk(edit state: State) {
     state.transfers.row(id)?.share == (old state).transfers.row(id)?.share
   }
 
+  claim has_ended_waits(state, (old state).free_bytes())
+
   free_bytes = state.free_bytes()
-  for id in state.active_ids() {
+  active = state.active_ids()
+  for done, id in active {
+    invariant every at in 0..done {
+      state.transfers.row(active[at])?.is_disk_wait_over(free_bytes) != true
+    }
+
     invariant if (old state).is_disk_divided() { state.is_disk_divided() }
 
     if state.transfers.read(id, transfer => transfer.is_disk_wait_over(free_bytes)) == true {
       _ = state.transfers.update(id, transfer => transfer.forget_wait())
+    }
+  }
+}
+
+spec fn has_ended_waits(state: State, free_bytes: Int) -> Bool {
+  every id: Text {
+    if state.transfers.row(id) is some(transfer) and transfer.wait?.is_for_disk == true {
+      not transfer.has_room_in_share() or free_bytes < transfer.layout.size_of(transfer.next_piece)
     }
   }
 }
@@ -194,6 +265,12 @@ fn save(edit state: State, id: Str, transfer: Transfer) {
   claim has_same_progress(transfer, state.transfers.row(id))
   claim every other: Text {
     other == id or has_same_progress((old state).transfers.row(other), state.transfers.row(other))
+  }
+
+  claim if not transfer.is_complete() {
+    every other: Text {
+      other == id or identical(state.transfers.row(other), (old state).transfers.row(other))
+    }
   }
 
   claim has_discarded(old state, state, id, transfer, layout.max_pieces)

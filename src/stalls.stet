@@ -3,13 +3,7 @@ part of transfer
 
 // The sender asks what to send. That confirms its wait since it last asked, and may begin another.
 pub fn Transfer.ask(edit self, now: Moment, free_bytes: Int) {
-  claim @recipients.size == old @recipients.size
-  claim every at, person in @recipients {
-    spec was = (old @recipients)[at]
-    spec stall = (old self).time_stalling(was, now)
-    spec idle = (old self).time_delaying(was, now)
-    (old self).is_charged(was, person, stall, idle)
-  }
+  claim @has_counted_wait(old self, now)
 
   // A transfer's only recipient can take as long as they like, as far as its own sender goes.
   claim if @recipients.size == 1 { is_unblamed((old @recipients)[0], @recipients[0]) }
@@ -89,11 +83,8 @@ pub fn Transfer.is_disk_wait_over(self, free_bytes: Int) -> Bool {
 // Another transfer was crowded out for this span. It counts against those who keep this one over
 // its share.
 pub fn Transfer.count_crowding(edit self, span: Span) {
-  claim @recipients.size == old @recipients.size
-  claim every at, person in @recipients {
-    spec was = (old @recipients)[at]
-    (old self).is_charged(was, person, 0s, (old self).time_crowding(was, span.from, span.to))
-  }
+  claim @has_counted_crowding(old self, span.from, span.to)
+  claim if (old self).is_trimmed() { @is_complete() == (old self).is_complete() }
 
   @recipients = @recipients.map(person => @judged(@charged_for_crowding(person, span)))
   @move_window()

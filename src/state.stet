@@ -107,7 +107,7 @@ pub State is saved_state.Stored {
 
 pub spec fn State.is_valid(self) -> Bool {
   @files_match_windows() and @is_disk_divided() and every id: Text {
-    if @transfers.row(id) is some(transfer) { transfer.is_trimmed() }
+    if @transfers.row(id) is some(transfer) { transfer.is_trimmed() and transfer.is_wait_true() }
   }
 }
 
