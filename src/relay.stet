@@ -72,9 +72,9 @@ fn remove_pieces(edit state: State, id: Str) {
 pub fn ask(edit state: State, sender: Str, id: Str, now: Moment) {
   claim if (old state).is_valid() { state.is_valid() }
   claim state.file_bytes() <= (old state).file_bytes()
-  claim all_follow(old state, state)
+  claim all_follow(old state, state, sender)
   claim if (old state).is_valid() { discards_only_acknowledged(old state, state) } by {
-    going_forward_loses_nothing(old state, state)
+    going_forward_loses_nothing(old state, state, sender)
   }
 
   // The only time that counts is this sender's wait, against its own recipients or the others'.
@@ -100,7 +100,7 @@ pub fn ask(edit state: State, sender: Str, id: Str, now: Moment) {
 fn count_crowding(edit state: State, crowded_id: Str, span: Span) {
   claim if (old state).is_valid() { succeeds and state.is_valid() }
   claim state.file_bytes() <= (old state).file_bytes()
-  claim all_follow(old state, state)
+  claim every user: Text { all_follow(old state, state, user) }
   claim if (old state).is_valid() {
     identical(state.transfers.row(crowded_id), (old state).transfers.row(crowded_id))
       and every id: Text {
@@ -120,7 +120,8 @@ fn count_crowding(edit state: State, crowded_id: Str, span: Span) {
       }
     }
 
-    invariant all_follow(old state, state) and state.file_bytes() <= (old state).file_bytes()
+    invariant every user: Text { all_follow(old state, state, user) }
+    invariant state.file_bytes() <= (old state).file_bytes()
     invariant if (old state).is_valid() { state.is_valid() }
 
     if id == crowded_id { continue }
@@ -232,9 +233,9 @@ pub fn acknowledge(edit state: State, name: Str, id: Str, range: Range, now: Mom
 
   claim if (old state).is_valid() { state.is_valid() }
   claim state.file_bytes() <= (old state).file_bytes()
-  claim all_follow(old state, state)
+  claim all_follow(old state, state, name)
   claim if (old state).is_valid() { discards_only_acknowledged(old state, state) } by {
-    going_forward_loses_nothing(old state, state)
+    going_forward_loses_nothing(old state, state, name)
   }
 
   var transfer = access.as_party(state, name, id)

@@ -66,9 +66,9 @@ fn Delivery.has_anyone_deferred(self) -> Bool {
   @partners.any(partner => partner.pass > @pass and partner.first_missing() < recording.size)
 }
 
-fn World.change<E>(edit self, make_edit: fn(edit State) fails E) {
+fn World.change<E>(edit self, user: Str, make_edit: fn(edit State) fails E) {
   before = copy @state
-  var tx = saved_state.fake_tx("", @now)
+  var tx = saved_state.fake_tx(user, @now)
   make_edit(edit @state)
   saved_state.run_rules(before, @state, edit tx)
   expect tx.broken_rule is none
@@ -99,7 +99,7 @@ fn World.begin(edit self, id: Str) {
   transfer =
     Transfer("studio", id, Layout { size: recording.size, piece_size: 2 }, names, allowance)
   @deliveries.push(Delivery { id })
-  @change(state => open(edit state, id, transfer))
+  @change("studio", state => open(edit state, id, transfer))
 }
 
 // The sender has asked again in time, so its wait counts.
@@ -131,7 +131,7 @@ fn World.send(edit self, at: Int) {
   if @deliveries[at].told_to_wait_at is some(told) and now - told <= 30s { @confirm_wait(at) }
   for edit partner in @deliveries[at].partners { partner.unconfirmed = 0s }
 
-  @change(state => ask(edit state, "studio", id, now))
+  @change("studio", state => ask(edit state, "studio", id, now))
   may_send = @transfer(at).next_step(@state.free_bytes()) is :send
   @deliveries[at] = Delivery {
     ..@deliveries[at],
@@ -143,7 +143,7 @@ fn World.send(edit self, at: Int) {
 
   piece = @transfer(at).next_piece
   if may_send {
-    @change(state => append(edit state, "studio", id, piece, original(piece)))
+    @change("studio", state => append(edit state, "studio", id, piece, original(piece)))
   }
 }
 
@@ -164,7 +164,7 @@ fn World.read(edit self, at: Int, who: Int) {
   partner.bytes[byte] = recording[byte]
   partner.idle = 0s
   partner.idle_counted_to = now
-  @change(state => {
+  @change(names[who], state => {
     _ = acknowledge(edit state, names[who], id, Range { from: byte, to: byte + 1 }, now)
   })
 }

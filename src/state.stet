@@ -74,6 +74,15 @@ pub State is saved_state.Stored {
     kept_forward = tx.keeps_rule("a transfer keeps its terms, and only goes forward", goes_forward)
     proved require kept_forward
 
+    is_own = transfers.all_changes(before.transfers, (_, was, now) => {
+      later = now else return was?.sender == tx.user_id
+      earlier = was else return later.sender == tx.user_id and later.pieces_seen == 0
+      later.has_acknowledgments_of(earlier, except: tx.user_id)
+    })
+
+    kept_own = tx.keeps_rule("nobody opens, cancels or acknowledges for another", is_own)
+    proved require kept_own
+
     none_lost = pieces.all_changes(before.pieces, ((id, number), was, now) => {
       if was?.file is none or now?.file is not none { return true }
       earlier = before.transfers.get(id) else return false
@@ -137,11 +146,14 @@ fn is_acknowledged(transfer: Transfer, pass: Int, number: Int) -> Bool {
   })
 }
 
-// Whether there are the same transfers, and each has only gone forward.
-pub spec fn all_follow(before: State, after: State) -> Bool {
+// Whether there are the same transfers, each has only gone forward, and only `user` has
+// acknowledged anything.
+pub spec fn all_follow(before: State, after: State, user: Str) -> Bool {
   every id: Text {
     if before.transfers.row(id) is some(earlier) {
-      after.transfers.row(id) is some(later) and later.follows(earlier)
+      after.transfers.row(id) is some(later)
+        and later.follows(earlier)
+        and later.has_acknowledgments_of(earlier, except: user)
     } else {
       after.transfers.row(id) is none
     }
@@ -158,8 +170,8 @@ pub spec fn discards_only_acknowledged(before: State, after: State) -> Bool {
   }
 }
 
-pub proof fn going_forward_loses_nothing(before: State, after: State) {
-  require before.files_match_windows(), after.files_match_windows(), all_follow(before, after)
+pub proof fn going_forward_loses_nothing(before: State, after: State, user: Str) {
+  require before.files_match_windows(), after.files_match_windows(), all_follow(before, after, user)
   claim discards_only_acknowledged(before, after)
 }
 

@@ -57,6 +57,17 @@ test "only the sender can cancel a transfer and its pieces" {
   expect may_cancel == (user == "studio")
 }
 
+test "nobody opens a transfer or acknowledges for another" {
+  user = each("studio", "paris", "rome", "")
+  opened = Transfer("studio", "b.wav", Layout { size: 4, piece_size: 4 }, ["rome"], 1m)
+  expect is_allowed(user, state => state.transfers.insert("u", opened)) == (user == "studio")
+  expect not is_allowed(user, state => state.transfers.insert("u", two_pieces_held()))
+
+  var acknowledged = two_pieces_held()
+  acknowledged.acknowledge("rome", Range { from: 7, to: 8 }, Moment.epoch())
+  expect is_allowed(user, state => state.transfers.put("t", acknowledged)) == (user == "rome")
+}
+
 test "a piece always has the bytes that it first had" {
   expect is_allowed(state => state.pieces.put(("t", 0), piece_with("take")))
   expect not is_allowed(state => state.pieces.put(("t", 0), piece_with("fake")))

@@ -113,6 +113,12 @@ fn Transfer.has_terms_of(self, other: Transfer) -> Bool {
     and every at, person in @recipients { person.name == other.recipients[at].name }
 }
 
+pub fn Transfer.has_acknowledgments_of(self, earlier: Transfer, except: Str) -> Bool {
+  @recipients.size == earlier.recipients.size and every at, person in @recipients {
+    person.name == except or person.received == earlier.recipients[at].received
+  }
+}
+
 // Whether a row is as it was, except that its share may have changed and its wait been forgotten.
 pub spec fn has_same_progress(before: Transfer?, after: Transfer?) -> Bool {
   was = before else return after is none
