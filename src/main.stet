@@ -10,6 +10,7 @@ import server/config
 import server/http
 import server/rules
 import server/saved_state
+import ./privacy
 import ./receiving
 import ./sending
 import ./relay

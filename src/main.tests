@@ -7,6 +7,7 @@ import server/scenarios {
   Reply, TestClient, anonymous, as_user, becomes_true, checkpoint, count_files_containing, kill,
   start, wait,
 }
+import server/two_worlds
 
 with scenarios
 
@@ -470,6 +471,29 @@ test "an outsider can't use any of a transfer's routes, or change it" {
     }
 
     expect person("paris").get(path).body == before
+  })
+}
+
+// A new transfer's share shows how many others are active.
+const opening: [Str] = ["POST /transfers"]
+
+fn outsiders() -> List<TestClient> { [person("rival"), person("rome"), anonymous()] }
+
+test "someone with no active transfer can't tell that another exists" {
+  two_worlds.run(with_server, worlds => {
+    _ = worlds.secretly(person("paris"), outsiders(), () => try_open(new_transfer(["paris"])))
+  }, except: opening)
+}
+
+test "those who share the disk with a transfer can't tell what it is, or who it's for" {
+  two_worlds.run(with_server, worlds => {
+    expect person("rival").post("/transfers", new_transfer(["rome"])).status() == 201
+    _ = worlds.secretly_either(
+      person("paris"),
+      outsiders(),
+      () => try_open(new_transfer(["paris"])),
+      () => try_open(new_transfer(["paris", "oslo"], size: 99).replace("voices", "sequel")),
+    )
   })
 }
 

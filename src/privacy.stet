@@ -1,0 +1,48 @@
+// Proves that an outsider can't tell a transfer from one that doesn't exist. Nothing calls this
+// code.
+import error
+import server/attachments
+import ./access
+import ./layout { PieceNumber }
+import ./ranges { Range }
+import ./relay
+import ./state { State }
+
+// Each way in which a route reaches a transfer by its id. Add a case for each new one.
+pub type Call =
+  | read_as_party
+  | read_as_sender
+  | download(PieceNumber)
+  | acknowledge(Range, Moment)
+  | ask(Moment)
+  | append(PieceNumber, attachments.File)
+  | remove
+
+fn make_call(edit state: State, name: Str, id: Str, call: Call) {
+  match call {
+    :read_as_party => _ = access.as_party(state, name, id)
+    :read_as_sender => _ = access.as_sender(state, name, id)
+    :download(piece) => _ = relay.file_of(state, name, id, piece)
+    :acknowledge(range, now) => _ = relay.acknowledge(edit state, name, id, range, now)
+    :ask(now) => relay.ask(edit state, name, id, now)
+    :append(piece, file) => relay.append(edit state, name, id, piece, file)
+    :remove => relay.remove(edit state, name, id)
+  }
+}
+
+// Whether or not there's such a transfer, they get the same plain 404, and change nothing.
+pub fn outsider_finds_nothing(edit state: State, name: Str, id: Str, call: Call) -> ProofOnly<Bool>
+    fails nothing {
+  claim result
+
+  if state.transfers.get(id) is some(transfer)
+      and (transfer.sender == name or transfer.recipients.any(person => person.name == name)) {
+    return proof_only(true)
+  }
+
+  make_call(edit state, name, id, call) catch refusal {
+    return proof_only(identical(refusal, error.not_found()) and identical(state, old state))
+  }
+
+  proof_only(false)
+}
