@@ -83,6 +83,22 @@ pub data Instruction is Json {
 }
 
 pub fn instruction(transfer: Transfer, free_bytes: Int) -> Instruction {
+  claim result.step == transfer.next_step(free_bytes) and result.piece == transfer.next_piece
+  claim if result.step is :send {
+    result.offset == result.piece * transfer.layout.piece_size
+      and result.offset + result.size
+        == min(result.offset + transfer.layout.piece_size, transfer.layout.size)
+  }
+
+  // The sender is told to go back for every byte that a deferred recipient lacks.
+  claim every person in transfer.recipients {
+    every byte in 0..transfer.layout.size {
+      if person.pass > transfer.pass and not person.received.has(byte) {
+        result.restart_offset is some(restart) and restart <= byte
+      }
+    }
+  }
+
   Instruction {
     step: transfer.next_step(free_bytes),
     pass: transfer.pass,
