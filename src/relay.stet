@@ -1,4 +1,6 @@
 // The changes that the routes make. Each keeps the stored pieces in step with a transfer's window.
+part relay_specs
+
 import error
 import server/attachments
 import ./access
@@ -70,10 +72,7 @@ fn remove_pieces(edit state: State, id: Str) {
 }
 
 pub fn ask(edit state: State, sender: Str, id: Str, now: Moment) {
-  claim if (old state).is_valid() { state.is_valid() }
-  claim state.file_bytes() <= (old state).file_bytes()
-  claim all_follow(old state, state, sender)
-  claim if (old state).is_valid() { discards_only_acknowledged(old state, state) } by {
+  claim keeps_rules(old state, state, sender) by {
     going_forward_loses_nothing(old state, state, sender)
   }
 
@@ -94,7 +93,14 @@ pub fn ask(edit state: State, sender: Str, id: Str, now: Moment) {
 
   var transfer = access.as_sender(state, sender, id)
   transfer.ask(now, state.free_bytes())
+  spec charged = state
   save(edit state, id, transfer)
+
+  // Saving this transfer leaves the others' recipients as they were.
+  prove every other: Text {
+    other == id
+      or identical(state.transfers.row(other)?.recipients, charged.transfers.row(other)?.recipients)
+  }
 }
 
 fn count_crowding(edit state: State, crowded_id: Str, span: Span) {
@@ -131,17 +137,6 @@ fn count_crowding(edit state: State, crowded_id: Str, span: Span) {
   }
 }
 
-spec fn is_charged_for_crowding(
-  before: State,
-  after: State,
-  id: Str,
-  from: Moment,
-  to: Moment,
-) -> Bool {
-  earlier = before.transfers.row(id) else return true
-  after.transfers.row(id) is some(later) and later.has_counted_crowding(earlier, from, to)
-}
-
 pub fn append(edit state: State, sender: Str, id: Str, piece: PieceNumber, file: attachments.File) {
   claim if (old state).is_valid() {
     succeeds == may_append(old state, sender, id, piece, file, (old state).free_bytes())
@@ -163,22 +158,6 @@ pub fn append(edit state: State, sender: Str, id: Str, piece: PieceNumber, file:
   end_waits_for_disk(edit state)
   state.pieces.put((id, piece), Piece { sha256: file.sha256, file })
   save(edit state, id, transfer)
-}
-
-spec fn may_append(
-  state: State,
-  sender: Str,
-  id: Str,
-  piece: PieceNumber,
-  file: attachments.File,
-  free_bytes: Int,
-) -> Bool {
-  transfer = state.transfers.row(id) else return false
-  transfer.sender == sender
-    and piece == transfer.next_piece
-    and transfer.next_step(free_bytes) is :send
-    and file.blob.size == transfer.layout.size_of(piece)
-    and (state.pieces.row((id, piece))?.sha256 else file.sha256) == file.sha256
 }
 
 // Call this before taking any of the disk. A sender that has had room since it last asked would
@@ -211,14 +190,6 @@ fn end_waits_for_disk(edit state: State) {
   }
 }
 
-spec fn has_ended_waits(state: State, free_bytes: Int) -> Bool {
-  every id: Text {
-    if state.transfers.row(id) is some(transfer) and transfer.wait?.is_for_disk == true {
-      not transfer.has_room_in_share() or free_bytes < transfer.layout.size_of(transfer.next_piece)
-    }
-  }
-}
-
 pub fn acknowledge(edit state: State, name: Str, id: Str, range: Range, now: Moment) -> Transfer {
   claim if (old state).is_valid() {
     succeeds
@@ -231,10 +202,7 @@ pub fn acknowledge(edit state: State, name: Str, id: Str, range: Range, now: Mom
     }
   }
 
-  claim if (old state).is_valid() { state.is_valid() }
-  claim state.file_bytes() <= (old state).file_bytes()
-  claim all_follow(old state, state, name)
-  claim if (old state).is_valid() { discards_only_acknowledged(old state, state) } by {
+  claim keeps_rules(old state, state, name) by {
     going_forward_loses_nothing(old state, state, name)
   }
 
@@ -288,21 +256,4 @@ fn save(edit state: State, id: Str, transfer: Transfer) {
 
   state.transfers.put(id, transfer)
   if transfer.is_complete() and not was.is_complete() { shares.divide_disk(edit state) }
-}
-
-// Whether the pieces are as before, but for the files of those before `end` that have left this
-// transfer's window.
-spec fn has_discarded(before: State, after: State, id: Str, transfer: Transfer, end: Int) -> Bool {
-  was = before.transfers.row(id) else return false
-  every owner: Text {
-    every number: Int {
-      piece = before.pieces.row((owner, number))
-      has_left = owner == id and number < end and was.holds(number) and not transfer.holds(number)
-      after.pieces.row((owner, number))?.sha256 == piece?.sha256
-        and identical(
-          after.pieces.row((owner, number))?.file,
-          if has_left { none } else { piece?.file },
-        )
-    }
-  }
 }

@@ -171,8 +171,8 @@ pub spec fn discards_only_acknowledged(before: State, after: State) -> Bool {
 }
 
 pub proof fn going_forward_loses_nothing(before: State, after: State, user: Str) {
-  require before.files_match_windows(), after.files_match_windows(), all_follow(before, after, user)
-  claim discards_only_acknowledged(before, after)
+  require all_follow(before, after, user)
+  claim if before.is_valid() and after.is_valid() { discards_only_acknowledged(before, after) }
 }
 
 pub spec fn State.file_bytes(self) -> Int { @pieces.sum(file_size) }
