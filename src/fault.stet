@@ -14,6 +14,7 @@ spec fn Transfer.is_charged(
   after: Recipient,
   stall: Duration,
   idle: Duration,
+  now: Moment,
 ) -> Bool {
   if before.stalled + stall > @allowance or before.idle + idle > @allowance {
     after.pass == @pass + 1 and after.stalled == 0s and after.idle == 0s
@@ -21,6 +22,7 @@ spec fn Transfer.is_charged(
     after.pass == before.pass
       and after.stalled == before.stalled + stall
       and after.idle == before.idle + idle
+      and after.idle_counted_to == if idle > 0s { now } else { before.idle_counted_to }
   }
 }
 
@@ -112,6 +114,7 @@ pub spec fn Transfer.has_counted_wait(self, before: Transfer, now: Moment) -> Bo
       @recipients[at],
       before.time_stalling(was, now),
       before.time_delaying(was, now),
+      now,
     )
   }
 }
@@ -124,6 +127,6 @@ pub spec fn Transfer.has_counted_crowding(
   to: Moment,
 ) -> Bool {
   @recipients.size == before.recipients.size and every at, was in before.recipients {
-    before.is_charged(was, @recipients[at], 0s, before.time_crowding(was, from, to))
+    before.is_charged(was, @recipients[at], 0s, before.time_crowding(was, from, to), to)
   }
 }

@@ -8,7 +8,9 @@ import ./layout { PieceNumber }
 import ./ranges { Range }
 import ./refusal { Refusal }
 import ./shares
-import ./state { Piece, State, all_follow, discards_only_acknowledged, going_forward_loses_nothing }
+import ./state {
+  Piece, State, all_follow, blames_nobody, discards_only_acknowledged, going_forward_loses_nothing,
+}
 import ./transfer { Transfer, has_same_progress }
 import ./wait { Span }
 
@@ -85,6 +87,10 @@ pub fn ask(edit state: State, sender: Str, id: Str, now: Moment) {
         since = asking.crowded_out_since(now, (old state).free_bytes()) else now
         other == id or is_charged_for_crowding(old state, state, other, since, now)
       }
+  }
+
+  claim if succeeds and (old state).is_valid() {
+    blames_nobody(old state, state) or (old state).has_waiting_sender(sender, now)
   }
 
   if access.as_sender(state, sender, id).crowded_out(now, state.free_bytes()) is some(span) {
@@ -202,6 +208,7 @@ pub fn acknowledge(edit state: State, name: Str, id: Str, range: Range, now: Mom
     }
   }
 
+  claim blames_nobody(old state, state)
   claim keeps_rules(old state, state, name) by {
     going_forward_loses_nothing(old state, state, name)
   }

@@ -4,7 +4,7 @@ part division
 import server/attachments
 import server/saved_state { Tx }
 import server/store
-import ./transfer { Transfer }
+import ./transfer { Transfer, has_same_standing }
 
 // Its key is its transfer's id and its number. The hash outlives the file, so that the piece can be
 // checked if it's ever sent again.
@@ -109,6 +109,10 @@ pub State is saved_state.Stored {
     if not tx.skips_proof {
       proved require if before.is_valid() { after.is_valid() }
       proved require if before.is_valid() { none_lost }
+      proved require if before.is_valid() {
+        blames_nobody(before, after) or before.has_waiting_sender(tx.user_id, tx.now)
+      }
+
       proved require after.file_bytes() - before.file_bytes() <= room
     }
   }
@@ -173,6 +177,24 @@ pub spec fn discards_only_acknowledged(before: State, after: State) -> Bool {
 pub proof fn going_forward_loses_nothing(before: State, after: State, user: Str) {
   require all_follow(before, after, user)
   claim if before.is_valid() and after.is_valid() { discards_only_acknowledged(before, after) }
+}
+
+pub spec fn blames_nobody(before: State, after: State) -> Bool {
+  every id: Text {
+    if before.transfers.row(id) is some(earlier) and after.transfers.row(id) is some(later) {
+      has_same_standing(earlier.recipients, later.recipients)
+    }
+  }
+}
+
+// Whether this sender was told to wait within the last 30 seconds.
+pub spec fn State.has_waiting_sender(self, name: Str, now: Moment) -> Bool {
+  any id: Text {
+    @transfers.row(id) is some(transfer)
+      and transfer.sender == name
+      and transfer.wait is some(wait)
+      and now - wait.asked_at <= 30s
+  }
 }
 
 pub spec fn State.file_bytes(self) -> Int { @pieces.sum(file_size) }

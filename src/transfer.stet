@@ -135,7 +135,7 @@ pub spec fn has_same_progress(before: Transfer?, after: Transfer?) -> Bool {
     and (now.wait is none or (now.wait == was.wait and now.share == was.share))
 }
 
-spec fn has_same_standing(before: [Recipient], after: [Recipient]) -> Bool {
+pub spec fn has_same_standing(before: [Recipient], after: [Recipient]) -> Bool {
   before.size == after.size and every at, person in after { is_unblamed(before[at], person) }
 }
 
