@@ -428,6 +428,32 @@ test "whatever fails, what was accepted is kept, and the file still arrives whol
   })
 }
 
+test "whatever fails as a recipient is deferred, both still get the whole file" {
+  set_time_limit(5m)
+  with_server(() => {
+    path = "/transfers/{try_open(new_transfer(["paris", "rome"], size: 20)).text_at("id")}"
+    send(path, 0, 4)
+    _ = [ack(path, "paris", 0, 16), ack(path, "rome", 4, 16), ask(path)]
+    wait(21s)
+    told = simulate(() => ask(path))
+
+    // Rome's deferral and the loss of the piece that it lacks are saved together, or not at all.
+    is_deferred = person("rome").get(path).text_at("recipients.1.status") == "deferred"
+    if told.end is :status(200) and told.text_at("step") == "send" { expect is_deferred }
+    if not is_deferred {
+      expect person("rome").get("{path}/pieces/0").body == piece_of(0)
+      _ = ask(path)
+      wait(21s)
+    }
+
+    expect ask(path).int_at("restart_offset") == 0
+    expect deliver(path, "paris", 4, 5) == piece_of(4)
+    expect deliver(path, "rome", 0, 1) == piece_of(0)
+    expect deliver(path, "rome", 4, 5) == piece_of(4)  // This pass skips what Rome already has.
+    expect ask(path).text_at("step") == "done"
+  })
+}
+
 // A sender and its partner, in the middle of a transfer.
 fn set_up_customer(name: Str) -> Customer {
   (sender, partner) = (person(name), person("{name}-partner"))
