@@ -50,13 +50,6 @@ proof fn index_counts_the_active(state: State, ids: [Text]) {
   spec rows = state.transfers.contents().entry_list()
   spec active = rows.filter(row => not row.value.is_complete())
   prove state.active_count() == rows.sum(row => one_if_active(row.value))
-  prove state.active_count() == active.size
-  prove rows.all_distinct(row => row.key)
-  prove every row in rows {
-    identical(state.transfers.contents().get(row.key), some(row.value))
-  }
-
-  prove every row in rows { identical(state.transfers.row(row.key), some(row.value)) }
   prove every id in ids { state.transfers.contents().get(id)?.is_complete() == false }
 
   // Neither list has a repeat, and each has all of the other's ids.

@@ -35,6 +35,7 @@ pub fn RangeSet.add(edit self, added: Range) {
 
   var joined = added, apart = List<Range>()
   for done, range in @ranges {
+    // Joining neither loses a byte nor adds one.
     invariant every byte: Int {
       (joined.has(byte) or covers(apart, byte))
         == (added.has(byte) or covers(@ranges[..done], byte))
