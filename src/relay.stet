@@ -203,9 +203,14 @@ pub fn acknowledge(edit state: State, name: Str, id: Str, range: Range, now: Mom
   }
 
   claim if succeeds {
-    state.transfers.row(id) is some(saved) and any person in saved.recipients {
-      person.name == name and every byte in range.from..range.to { person.received.has(byte) }
-    }
+    (old state).transfers.row(id) is some(was)
+      and was.position_of(name) is some(at)
+      and state.transfers.row(id) is some(saved)
+      and at < saved.recipients.size
+      and every byte: Int {
+        saved.recipients[at].received.has(byte)
+          == (was.recipients[at].received.has(byte) or range.has(byte))
+      }
   }
 
   claim blames_nobody(old state, state)

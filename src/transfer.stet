@@ -201,6 +201,7 @@ fn Transfer.capacity(self) -> Size { @share / @layout.piece_size }
 pub fn Transfer.next_step(self, free_bytes: Int) -> Step {
   // The sender never waits for recipients who have nothing left to read.
   claim if result is :wait_for_recipients { @first_held < @next_piece }
+  claim (result is :done) == (@first_held == @layout.piece_count())
   claim (result is :send) == (@has_room_in_share() and free_bytes >= @layout.size_of(@next_piece))
 
   if @is_complete() { return :done }
