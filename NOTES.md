@@ -10,7 +10,7 @@
 2. What I download joins into exactly the original file, however many passes it takes.
 3. I'm never deferred for a wait that the sender caused.
 4. I'm deferred only when I've kept someone waiting beyond the allowance, and then the sender is told to restart early enough for me.
-5. The pieces that are held never take more than the disk that the relay was given, and no transfer grows past its share.
+5. The pieces that are held never take more than the disk that the relay was given, and no transfer grows past its share. After a restart with a smaller disk, they're kept, and no more are taken until they fit.
 6. Only a transfer's sender and its named recipients can see it, and nobody can acknowledge for me.
 7. A piece or an acknowledgment that was accepted survives a crash.
 
