@@ -505,21 +505,31 @@ const opening: [Str] = ["POST /transfers"]
 
 fn outsiders() -> List<TestClient> { [person("rival"), person("rome"), anonymous()] }
 
+// The library can't make up these requests by itself.
+fn pry_into(opened: Reply) {
+  path = "/transfers/{opened.text_at("id")}"
+  for outsider in outsiders() {
+    _ = outsider.put("{path}/pieces/0", "<xx>", :text)
+    _ = outsider.post("{path}/acks", `{"from":0,"to":4}`)
+  }
+}
+
 test "someone with no active transfer can't tell that another exists" {
   two_worlds.run(with_server, worlds => {
-    _ = worlds.secretly(person("paris"), outsiders(), () => try_open(new_transfer(["paris"])))
+    pry_into(worlds.secretly(person("paris"), outsiders(), () => try_open(new_transfer(["paris"]))))
   }, except: opening)
 }
 
 test "those who share the disk with a transfer can't tell what it is, or who it's for" {
   two_worlds.run(with_server, worlds => {
     expect person("rival").post("/transfers", new_transfer(["rome"])).status() == 201
-    _ = worlds.secretly_either(
+    opened = worlds.secretly_either(
       person("paris"),
       outsiders(),
       () => try_open(new_transfer(["paris"])),
       () => try_open(new_transfer(["paris", "oslo"], size: 99).replace("voices", "sequel")),
     )
+    pry_into(opened)
   })
 }
 
