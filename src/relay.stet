@@ -91,6 +91,13 @@ pub fn ask(edit state: State, sender: Str, id: Str, now: Moment) {
 
   claim if succeeds and (old state).is_valid() {
     blames_nobody(old state, state) or (old state).has_waiting_sender(sender, now)
+  } by {
+    // A sender that wasn't waiting has no time to count, for its own transfer or another.
+    prove if (old state).transfers.row(id) is some(asking)
+        and not (old state).has_waiting_sender(sender, now) {
+      (asking.wait is none or (asking.wait is some(wait) and now - wait.asked_at > 30s))
+        and asking.crowded_out_since(now, (old state).free_bytes()) is none
+    }
   }
 
   if access.as_sender(state, sender, id).crowded_out(now, state.free_bytes()) is some(span) {
