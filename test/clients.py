@@ -1,6 +1,6 @@
 #!/usr/bin/env python3
 """Runs the sample clients against the built server, on files and transfers that aren't fresh."""
-import json, os, subprocess, urllib.request
+import itertools, json, os, signal, subprocess, time, urllib.request
 from pathlib import Path
 
 CLIENTS = Path(__file__).parent.parent / "clients"
@@ -30,11 +30,17 @@ class Transfer:
             contents = self.original[piece * PIECE_SIZE :][:PIECE_SIZE]
             call("studio", "PUT", f"{self.url}/pieces/{piece}", contents)
 
+    def wait_for_paris(self, piece):
+        deadline = time.monotonic() + 60
+        while call("paris", "GET", self.url)["recipients"][0]["next_piece"] < piece:
+            assert time.monotonic() < deadline
+            time.sleep(0.02)
+
     def client(self, name, script, *args):
         return subprocess.Popen(
             ["timeout", "60", CLIENTS / script, self.url, *args, self.file],
             env={**os.environ, "TOKEN": f"[REDACTED]{name}"},
-            stderr=subprocess.DEVNULL,
+            stderr=subprocess.PIPE,
         )
 
     def receiver(self):
@@ -65,10 +71,82 @@ def a_file_that_is_longer_than_its_transfer_is_refused():
     assert transfer.sender().wait() == 1
 
 
+def interrupt_a_download(transfer, pieces):
+    transfer.send(0, pieces)
+    receiver = transfer.receiver()
+    transfer.wait_for_paris(pieces)
+    receiver.terminate()
+    receiver.communicate()  # This waits for its curl to end too.
+
+
+def a_receiver_ends_with_the_original_or_leaves_the_file_alone():
+    """It has to succeed unless some pieces were acknowledged by another download."""
+    histories = ["none", "interrupted", "other transfer", "acknowledged before", "acknowledged during"]
+    for size, old_size, history in itertools.product([10, 12], [None, 3, 10, 99], histories):
+        transfer = Transfer(size)
+        old = None if old_size is None else os.urandom(old_size)
+        if old is not None:
+            transfer.file.write_bytes(old)
+
+        if history == "other transfer":
+            other = Transfer(20)
+            other.file = transfer.file
+            interrupt_a_download(other, 4)
+            call("studio", "DELETE", other.url)
+
+        if history == "interrupted":
+            interrupt_a_download(transfer, 1)
+        else:
+            transfer.send(0, 1)
+
+        if history == "acknowledged before":
+            call("paris", "POST", transfer.url + "/acks", {"from": 0, "to": 4})
+
+        receiver = transfer.receiver()
+        if history == "acknowledged during":
+            transfer.wait_for_paris(1)
+            os.killpg(receiver.pid, signal.SIGSTOP)
+            transfer.send(1, transfer.pieces)
+            call("paris", "POST", transfer.url + "/acks", {"from": 0, "to": size})
+            os.killpg(receiver.pid, signal.SIGCONT)
+        else:
+            transfer.send(1, transfer.pieces)
+
+        outcome = (receiver.wait(), transfer.file.read_bytes() if transfer.file.exists() else None)
+        expected = (1, old) if history.startswith("acknowledged") else (0, transfer.original)
+        assert outcome == expected, (size, old_size, history, outcome, expected)
+        call("studio", "DELETE", transfer.url)
+
+
+def receivers_that_run_at_once_leave_the_original():
+    transfer = Transfer(80)
+    receivers = [transfer.receiver() for _ in range(3)]
+    transfer.send(0, transfer.pieces)
+    assert sorted(receiver.wait() for receiver in receivers) == [0, 1, 1]
+    assert transfer.file.read_bytes() == transfer.original
+
+
+def a_sender_succeeds_just_if_its_whole_file_arrives():
+    for size, file_size in itertools.product([0, 4, 10], repeat=2):
+        transfer = Transfer(size)
+        transfer.file.write_bytes(os.urandom(file_size))
+        sender = transfer.sender()
+        if size == file_size:
+            sent, transfer.file = transfer.file, Path("copy.wav")
+            assert (transfer.receiver().wait(), sender.wait()) == (0, 0), size
+            assert transfer.file.read_bytes() == sent.read_bytes(), size
+        else:
+            assert sender.wait() == 1, (size, file_size)
+            assert call("studio", "GET", transfer.url)["held_to"] == 0, (size, file_size)
+
+
 CHECKS = [
     a_longer_file_is_replaced,
     resuming_without_the_first_pieces_is_refused,
     a_file_that_is_longer_than_its_transfer_is_refused,
+    a_receiver_ends_with_the_original_or_leaves_the_file_alone,
+    receivers_that_run_at_once_leave_the_original,
+    a_sender_succeeds_just_if_its_whole_file_arrives,
 ]
 
 Path("tokens.txt").write_text("studio 1 [REDACTED]studio\nparis 0 [REDACTED]paris\n")
