@@ -1,30 +1,45 @@
 #!/bin/sh
 # Usage: TOKEN=… receive.sh TRANSFER_URL NAME FILE
 # Downloads and acknowledges each piece, through any number of passes. Run it again to resume.
+# The pieces are joined in FILE.ID.part, which replaces FILE once it's whole.
 set -e
 url=$1 name=$2 file=$3
+part=$file.${url##*/}.part
 call() { curl -sS -H "Authorization: Bearer $TOKEN" "$@"; }
 
-transfer=$(call -f "$url")
-set -- $(printf %s "$transfer" | jq --arg name "$name" \
-  '.pieces, .piece_size, (.recipients[] | select(.name == $name) | .next_piece)')
-pieces=$1 piece_size=$2 piece=${3:?that name is not a recipient}
-touch "$file"
+# The relay won't send again what has been acknowledged, so all of that has to be here.
+find_next_piece() {
+  transfer=$(call -f "$url")
+  set -- $(printf %s "$transfer" | jq --arg name "$name" \
+    '.size, .pieces, .piece_size, (.recipients[] | select(.name == $name) | .next_piece)')
+  size=$1 pieces=$2 piece_size=$3 piece=${4:?that name is not a recipient}
+  had=$(wc -c < "$part")
+  if [ "$had" -lt "$size" ] && [ "$had" -lt $((piece * piece_size)) ]; then
+    echo "$name has already acknowledged pieces that aren't in $part" >&2
+    [ -s "$part" ] || rm "$part"
+    exit 1
+  fi
+}
+
+exec 9>> "$part"
+flock -n 9 || { echo "another download is writing $part" >&2; exit 1; }
+find_next_piece
 
 while [ "$piece" -lt "$pieces" ]; do
-  status=$(call -o "$file.piece" -w '%{http_code}' "$url/pieces/$piece?wait=20")
+  status=$(call -o "$part.piece" -w '%{http_code}' "$url/pieces/$piece?wait=20")
   case $status in
     200) ;;
-    409 | 410) continue ;; # It's still to come, in this pass or a later one.
-    *) cat "$file.piece" >&2; exit 1 ;;
+    409 | 410) find_next_piece; continue ;; # It's still to come, in this pass or a later one.
+    *) cat "$part.piece" >&2; exit 1 ;;
   esac
 
   # The relay may discard what's acknowledged, so get it safely to disk first.
-  dd if="$file.piece" of="$file" bs="$piece_size" seek="$piece" conv=notrunc,fsync status=none
+  dd if="$part.piece" of="$part" bs="$piece_size" seek="$piece" conv=notrunc,fsync status=none
   from=$((piece * piece_size))
-  to=$((from + $(wc -c < "$file.piece")))
+  to=$((from + $(wc -c < "$part.piece")))
   call -f -o /dev/null --json "{\"from\": $from, \"to\": $to}" "$url/acks"
   piece=$((piece + 1))
 done
 
-rm -f "$file.piece"
+rm -f "$part.piece"
+mv -T "$part" "$file"

@@ -5,6 +5,14 @@ set -e
 url=$1 file=$2
 call() { curl -sS --fail-with-body -H "Authorization: Bearer $TOKEN" "$@"; }
 
+transfer=$(call "$url")
+expected=$(printf %s "$transfer" | jq .size)
+actual=$(wc -c < "$file")
+if [ "$actual" -ne "$expected" ]; then
+  echo "$file has $actual bytes, but the transfer is for $expected" >&2
+  exit 1
+fi
+
 while :; do
   next=$(call -X POST "$url/next?wait=5")
   set -- $(echo "$next" | jq -r '.step, .piece, .offset, .size')
