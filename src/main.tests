@@ -252,6 +252,18 @@ test "a slow recipient gets the rest of the same file in a second pass" {
   })
 }
 
+test "nobody is deferred over a short last piece that fits" {
+  with_server(() => {
+    start(["DISK=10"])
+    path = "/transfers/{try_open(new_transfer(["paris", "rome"], size: 10)).text_at("id")}"
+    _ = deliver(path, "paris", 0, 2)
+    expect ask(path).text_at("step") == "send"
+    wait(21s)
+    expect put(path, 2, "<c").status() == 204
+    expect person("rome").get(path).text_at("recipients.1.status") == "receiving"
+  })
+}
+
 test "a sender that only retries its piece is waiting too" {
   with_server(() => {
     path = open_stalled_by_rome()
