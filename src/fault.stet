@@ -49,10 +49,14 @@ pub spec fn Transfer.is_wait_true(self) -> Bool {
     and (not current.delays_next_pass or @is_next_pass_awaited())
 }
 
+spec fn Transfer.end_of_next_piece(self) -> Int {
+  min((@next_piece + 1) * @layout.piece_size, @layout.size)
+}
+
 // Whether they have something to read, and the sender has sent all that it can until they do.
 spec fn Transfer.is_in_the_way(self, person: Recipient) -> Bool {
-  unread_pieces = @next_piece - person.received.first_missing() / @layout.piece_size
-  @has_unread(person) and (@is_all_sent() or (unread_pieces + 1) * @layout.piece_size > @share)
+  kept_from = person.received.first_missing() / @layout.piece_size * @layout.piece_size
+  @has_unread(person) and (@is_all_sent() or @end_of_next_piece() - kept_from > @share)
 }
 
 // How much of the time since the sender last asked they spent in its way, leaving out any before
@@ -80,7 +84,7 @@ spec fn Transfer.time_delaying(self, person: Recipient, now: Moment) -> Duration
 
 // Whether there's another piece to send, and its share would hold that.
 pub spec fn Transfer.has_room_in_share(self) -> Bool {
-  not @is_all_sent() and (@next_piece - @first_held + 1) * @layout.piece_size <= @share
+  not @is_all_sent() and @end_of_next_piece() - @first_held * @layout.piece_size <= @share
 }
 
 // When this transfer's wait for the disk began to count, if its sender asks again now. It has to

@@ -54,12 +54,15 @@ fn World.stored_bytes(self, at: Int) -> Int {
   List.filled_by(recording.size, byte => byte).count(byte => @is_stored(at, byte))
 }
 
+fn World.next_size(self, at: Int) -> Int { min(2, recording.size - @transfer(at).next_piece * 2) }
+
 // Whether the next piece would fit in its share, but not on the disk.
 fn World.lacks_disk(self, at: Int) -> Bool {
-  transfer = @transfer(at)
-  next_size = min(2, recording.size - transfer.next_piece * 2)
+  next_size = @next_size(at)
   used = List.filled_by(@deliveries.size, other => @stored_bytes(other)).sum()
-  next_size > 0 and @stored_bytes(at) + 2 <= transfer.share and used + next_size > @state.disk_size
+  next_size > 0
+    and @stored_bytes(at) + next_size <= @transfer(at).share
+    and used + next_size > @state.disk_size
 }
 
 fn Delivery.has_anyone_deferred(self) -> Bool {
@@ -182,13 +185,14 @@ fn World.let_pass(edit self, time: Duration) {
   for at in 0..@deliveries.size {
     transfer = @transfer(at)
     sent = min(transfer.next_piece * 2, recording.size)
+    next_size = @next_size(at)
     for who in 0..names.size {
       edit partner = @deliveries[at].partners[who]
       if partner.pass > transfer.pass or partner.first_missing() >= sent { continue }
 
       partner.with_unread += time
       kept = sent - partner.first_missing() / 2 * 2
-      holds_up_sender = kept + 2 > transfer.share or sent == recording.size
+      holds_up_sender = kept + next_size > transfer.share or sent == recording.size
       if is_anyone_waiting[at] and holds_up_sender { partner.unconfirmed += time }
 
       idle = IdleTime { at, who, from: @now, length: time }

@@ -204,6 +204,9 @@ pub fn Transfer.next_step(self, free_bytes: Int) -> Step {
   claim (result is :done) == (@first_held == @layout.piece_count())
   claim (result is :send) == (@has_room_in_share() and free_bytes >= @layout.size_of(@next_piece))
 
+  // A file that fits in its share can all be sent before anyone reads it.
+  claim if @layout.size <= @share and result is :wait_for_recipients { @is_all_sent() }
+
   if @is_complete() { return :done }
   if @is_all_sent() or @next_piece - @first_held >= @capacity() { return :wait_for_recipients }
   if free_bytes < @layout.size_of(@next_piece) { :wait_for_disk } else { :send }
