@@ -91,7 +91,7 @@ pub fn Transfer.count_crowding(edit self, span: Span) {
 }
 
 fn Transfer.charged_for_crowding(self, take person: Recipient, span: Span) -> Recipient {
-  kept_bytes = @layout.start_of(@next_piece) - @layout.start_of(person.first_needed(@layout))
+  kept_bytes = @bytes_from(person.first_needed(@layout))
   if not @is_deferred(person) and kept_bytes > @share { person.count_idle(span) }
   person
 }
@@ -100,8 +100,8 @@ fn Transfer.charged_for_crowding(self, take person: Recipient, span: Span) -> Re
 fn Transfer.is_held_up_by(self, person: Recipient) -> Bool {
   claim result == @is_in_the_way(person)
 
-  unread = @next_piece - person.first_needed(@layout)
-  not @is_deferred(person) and unread > 0 and (unread >= @capacity() or @is_all_sent())
+  needed = person.first_needed(@layout)
+  not @is_deferred(person) and needed < @next_piece and @is_full_from(needed)
 }
 
 // Whether they're in the pass, and need a piece that's still to come and none that's here.

@@ -188,14 +188,19 @@ pub fn Transfer.is_deferred(self, person: Recipient) -> Bool { person.pass > @pa
 
 pub fn Transfer.holds(self, piece: Int) -> Bool { @first_held <= piece < @next_piece }
 
-pub fn Transfer.held_bytes(self) -> Int {
-  @layout.start_of(@next_piece) - @layout.start_of(@first_held)
+pub fn Transfer.held_bytes(self) -> Int { @bytes_from(@first_held) }
+
+// How much of the window there is from this piece on.
+fn Transfer.bytes_from(self, first: PieceNumber) -> Int {
+  @layout.start_of(@next_piece) - @layout.start_of(first)
 }
 
 pub fn Transfer.is_all_sent(self) -> Bool { @next_piece == @layout.piece_count() }
 
-// How many pieces fit in the share.
-fn Transfer.capacity(self) -> Size { @share / @layout.piece_size }
+// Whether the sender has nothing more to send for as long as the pieces from `first` on are kept.
+fn Transfer.is_full_from(self, first: PieceNumber) -> Bool {
+  @is_all_sent() or @bytes_from(first) + @layout.size_of(@next_piece) > @share
+}
 
 // `free_bytes` is how much of the whole disk is unused.
 pub fn Transfer.next_step(self, free_bytes: Int) -> Step {
@@ -208,7 +213,7 @@ pub fn Transfer.next_step(self, free_bytes: Int) -> Step {
   claim if @layout.size <= @share and result is :wait_for_recipients { @is_all_sent() }
 
   if @is_complete() { return :done }
-  if @is_all_sent() or @next_piece - @first_held >= @capacity() { return :wait_for_recipients }
+  if @is_full_from(@first_held) { return :wait_for_recipients }
   if free_bytes < @layout.size_of(@next_piece) { :wait_for_disk } else { :send }
 }
 
