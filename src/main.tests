@@ -190,6 +190,16 @@ test "a transfer is refused if it would leave another without room for a piece" 
   })
 }
 
+test "a file that's smaller than its piece size needs only its own size of the disk" {
+  with_server(() => {
+    for piece_size in [16, 17] {
+      expect try_open(new_transfer(["rome"], size: 3, piece_size)).status() == 201
+    }
+
+    expect try_open(new_transfer(["paris"])).status() == 201
+  })
+}
+
 test "a restart with a smaller disk discards nothing" {
   with_server(() => {
     path = open(["paris"])
