@@ -15,7 +15,16 @@ pub data Layout { size: Offset, piece_size: PieceSize } where size <= piece_size
 
 // Returns none if that would take too many pieces.
 pub fn cut(size: Offset, wanted: PieceSize?) -> Layout? {
-  claim if wanted is none { result is not none }
+  claim (result is none) == (wanted is some(asked) and size > asked * max_pieces)
+
+  // A share has to hold `piece_size`, so that's the size of a piece that the file really has.
+  claim if result is some(pieces) {
+    pieces.size == size and (size == 0 or pieces.size_of(0) == pieces.piece_size)
+  }
+
+  claim if result is some(pieces) and wanted is some(asked) {
+    pieces.size_of(0) == min(asked, size)
+  }
 
   suitable = max(min(size, usual_piece_size), size.ceil_div(max_pieces))
   piece_size = wanted else max(suitable, 1)
