@@ -26,8 +26,8 @@ pub fn cut(size: Offset, wanted: PieceSize?) -> Layout? {
     pieces.size_of(0) == min(asked, size)
   }
 
-  suitable = max(min(size, usual_piece_size), size.ceil_div(max_pieces))
-  piece_size = wanted else max(suitable, 1)
+  suitable = max(usual_piece_size, size.ceil_div(max_pieces))
+  piece_size = min(wanted else suitable, max(size, 1))
   if size > piece_size * max_pieces { return none }
   Layout { size, piece_size }
 }
