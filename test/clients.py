@@ -1,17 +1,12 @@
 #!/usr/bin/env python3
 """Runs the sample clients against the built server, on files and transfers that aren't fresh."""
-import itertools, json, os, signal, subprocess, time, urllib.request
+import itertools, os, signal, subprocess, time
 from pathlib import Path
+from harness import call, open_transfer, running_server, token_of
 
 CLIENTS = Path(__file__).parent.parent / "clients"
 PIECE_SIZE = 4
-
-
-def call(name, method, url, body=None):
-    headers = {"Authorization": f"Bearer [REDACTED]{name}", "Content-Type": "application/json"}
-    data = json.dumps(body).encode() if isinstance(body, dict) else body
-    with urllib.request.urlopen(urllib.request.Request(url, data, headers, method=method)) as reply:
-        return json.loads(reply.read() or "null")
+numbers = itertools.count()
 
 
 class Transfer:
@@ -19,11 +14,9 @@ class Transfer:
 
     def __init__(self, size):
         self.original = os.urandom(size)
-        terms = {"name": "voices.wav", "size": size, "piece_size": PIECE_SIZE, "recipients": ["paris"]}
-        opened = call("studio", "POST", os.environ["URL"] + "/transfers", terms)
-        self.url = f"{os.environ['URL']}/transfers/{opened['id']}"
-        self.pieces = opened["pieces"]
-        self.file = Path(opened["id"] + ".wav")
+        self.url = open_transfer(size=size, piece_size=PIECE_SIZE, recipients=["paris"])
+        self.pieces = -(-size // PIECE_SIZE)
+        self.file = Path(f"voices-{next(numbers)}.wav")
 
     def send(self, start, end):
         for piece in range(start, end):
@@ -39,7 +32,7 @@ class Transfer:
     def client(self, name, script, *args):
         return subprocess.Popen(
             ["timeout", "60", CLIENTS / script, self.url, *args, self.file],
-            env={**os.environ, "TOKEN": f"[REDACTED]{name}"},
+            env={**os.environ, "TOKEN": token_of(name)},
             stderr=subprocess.PIPE,
         )
 
@@ -140,21 +133,10 @@ def a_sender_succeeds_just_if_its_whole_file_arrives():
             assert call("studio", "GET", transfer.url)["held_to"] == 0, (size, file_size)
 
 
-CHECKS = [
-    a_longer_file_is_replaced,
-    resuming_without_the_first_pieces_is_refused,
-    a_file_that_is_longer_than_its_transfer_is_refused,
-    a_receiver_ends_with_the_original_or_leaves_the_file_alone,
-    receivers_that_run_at_once_leave_the_original,
-    a_sender_succeeds_just_if_its_whole_file_arrives,
-]
-
-Path("tokens.txt").write_text("studio 1 [REDACTED]studio\nparis 0 [REDACTED]paris\n")
-server = subprocess.Popen(os.environ["PROGRAM"], stdout=subprocess.PIPE, stderr=open("log", "w"))
-try:
-    server.stdout.readline()
-    for check in CHECKS:
-        check()
-finally:
-    server.terminate()
-    server.wait()
+with running_server():
+    a_longer_file_is_replaced()
+    resuming_without_the_first_pieces_is_refused()
+    a_file_that_is_longer_than_its_transfer_is_refused()
+    a_receiver_ends_with_the_original_or_leaves_the_file_alone()
+    receivers_that_run_at_once_leave_the_original()
+    a_sender_succeeds_just_if_its_whole_file_arrives()
