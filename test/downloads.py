@@ -1,6 +1,6 @@
 #!/usr/bin/env python3
 """Measures the disk that unfinished downloads keep in use, by the files that the server has open."""
-import http.client, os, socket, sys, time
+import http.client, itertools, os, socket, sys, time
 from pathlib import Path
 from harness import call, open_transfer, running_server, token_of
 
@@ -52,9 +52,79 @@ def a_recipient_cannot_keep_the_whole_file_on_disk():
     expect_pieces_on_disk(0)
 
 
+def is_finished(download):
+    try:
+        assert download.read() == PIECE
+        return True
+    except (http.client.IncompleteRead, ConnectionResetError):
+        return False
+
+
+def send(url, pieces):
+    for piece in range(pieces):
+        call("studio", "PUT", f"{url}/pieces/{piece}", PIECE)
+
+
+def full_transfer():
+    """The studio has filled the disk, and Rome has all of that."""
+    url = open_transfer(size=4 * SIZE, piece_size=SIZE, recipients=["paris", "rome"], allowance_seconds=1)
+    send(url, 3)
+    call("rome", "POST", f"{url}/acks", {"from": 0, "to": 3 * SIZE})
+    return url
+
+
+# Each way to discard the pieces of a full transfer returns how many the relay then holds.
+def acknowledge(url):
+    call("paris", "POST", f"{url}/acks", {"from": 0, "to": 3 * SIZE})
+    return 0
+
+
+def cancel(url):
+    call("studio", "DELETE", url)
+    return 0
+
+
+def defer(url):
+    while call("studio", "POST", f"{url}/next?wait=1")["step"] != "send":
+        pass
+    return 0
+
+
+def defer_and_send_again(url):
+    defer(url)
+    call("studio", "PUT", f"{url}/pieces/3", PIECE)
+    call("rome", "POST", f"{url}/acks", {"from": 0, "to": 4 * SIZE})
+    send(url, 3)
+    return 3
+
+
+def each_person_finishes_just_one_discarded_piece():
+    for name, discard in itertools.product(["studio", "paris"], [acknowledge, cancel, defer, defer_and_send_again]):
+        url = full_transfer()
+        downloads = [begin_download(name, url, piece) for piece in range(3)]
+        held = discard(url)
+        expect_pieces_on_disk(held + 1)
+        assert sum(map(is_finished, downloads)) == 1, (name, discard)
+        expect_pieces_on_disk(held)
+        if discard != cancel:
+            cancel(url)
+
+
+def nobody_loses_a_download_to_another_or_while_its_piece_is_held():
+    url = full_transfer()
+    downloads = [begin_download(name, url, 0) for name in ["paris", "rome", "studio"]]
+    downloads += [begin_download("paris", url, piece) for piece in [1, 1, 2, 2]]
+    call("paris", "POST", f"{url}/acks", {"from": 0, "to": SIZE})
+    time.sleep(1)
+    assert all(map(is_finished, downloads))
+    cancel(url)
+
+
 if not Path("/proc/self/fd").exists():
     Path(os.environ["SKIP_FILE"]).write_text("There's no /proc to list the server's open files.")
     sys.exit()
 
 with running_server(DISK=str(3 * SIZE)) as server:
     a_recipient_cannot_keep_the_whole_file_on_disk()
+    each_person_finishes_just_one_discarded_piece()
+    nobody_loses_a_download_to_another_or_while_its_piece_is_held()
