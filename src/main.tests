@@ -413,6 +413,22 @@ test "a download that races with its recipient's deferral gets the piece, or hea
   })
 }
 
+test "several downloads that race with a deferral each get their piece, or hear that it's gone" {
+  with_server(() => {
+    path = open_stalled_by_rome()
+    _ = ask(path)
+    wait(21s)
+    replies = simulate(only: [], () => tasks.map_index(3, i => {
+      if i == 0 { ask(path) } else { person("rome").get("{path}/pieces/{i}") }
+    }))
+
+    for i in 1..3 {
+      reply = replies[i]
+      expect (reply.status() == 200 and reply.body == piece_of(i)) or reply.status() == 410
+    }
+  })
+}
+
 test "acknowledgments and an upload at the same time all count" {
   with_server(() => {
     path = open(["paris", "rome"])

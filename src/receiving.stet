@@ -1,6 +1,8 @@
 // The routes that a recipient calls.
+import tasks
 import server/attachments
 import server/http { Request, Response, SignedIn }
+import server/slots
 import server/verbs { Verbs }
 import ./access
 import ./layout { PieceNumber }
@@ -47,11 +49,27 @@ fn download(
   file = database.read(request, state => relay.file_of(state, caller.id, id, piece))
   folder = database.upload_folder()
   name = "piece-{piece}"
-  attachments.send(request, folder, file, "application/octet-stream", name, edit out) catch e {
+  tasks.cancel_when(
+    () => attachments.send(request, folder, file, "application/octet-stream", name, edit out),
+    () => wait_until_cut_off(caller.id, id, piece, file),
+  ) catch e {
     // The piece may have been discarded since it was looked up, and then that's the answer.
     _ = database.read(request, state => relay.file_of(state, caller.id, id, piece))
     fail e
   }
+}
+
+// A discarded piece takes space until its downloads end, so they have to be limited. But someone
+// who is deferred partway through every piece would get nowhere if they couldn't finish one.
+const one_late_download = slots.Limit { name: "late downloads", max_per_key: 1 }
+
+// Returns once this download's file has been discarded, unless it can be the person's late one.
+fn wait_until_cut_off(name: Str, id: Str, piece: PieceNumber, file: attachments.File) {
+  while database.state().pieces.get((id, piece))?.file == file {
+    if tasks.sleep(250ms) is not :woke { return }
+  }
+
+  _ = slots.try_run(one_late_download, "{id} {name}", () => tasks.sleep(forever))
 }
 
 fn acknowledge(caller: SignedIn<Text>, request: Request, id: Str, range: Range) -> Response {
