@@ -6,15 +6,16 @@ from harness import call, open_transfer, running_server, token_of
 
 CLIENTS = Path(__file__).parent.parent / "clients"
 PIECE_SIZE = 4
+HASH_OF_AAAABBBB = "e5c1edb50ff8b4fcc3ead3a845ffbe1ad51c9dae5d44335a5c333b57ac8df062"
 numbers = itertools.count()
 
 
 class Transfer:
     """Random bytes on their way from the studio to Paris. `file` is a path for a client to use."""
 
-    def __init__(self, size):
+    def __init__(self, size, **terms):
         self.original = os.urandom(size)
-        self.url = open_transfer(size=size, piece_size=PIECE_SIZE, recipients=["paris"])
+        self.url = open_transfer(size=size, piece_size=PIECE_SIZE, recipients=["paris"], **terms)
         self.pieces = -(-size // PIECE_SIZE)
         self.file = Path(f"voices-{next(numbers)}.wav")
 
@@ -23,11 +24,20 @@ class Transfer:
             contents = self.original[piece * PIECE_SIZE :][:PIECE_SIZE]
             call("studio", "PUT", f"{self.url}/pieces/{piece}", contents)
 
-    def wait_for_paris(self, piece):
+    def view(self):
+        return call("studio", "GET", self.url)
+
+    def next_step(self):
+        return call("studio", "POST", self.url + "/next")["step"]
+
+    def wait_until(self, is_reached):
         deadline = time.monotonic() + 60
-        while call("paris", "GET", self.url)["recipients"][0]["next_piece"] < piece:
-            assert time.monotonic() < deadline
+        while not is_reached(self.view()):
+            assert time.monotonic() < deadline, self.view()
             time.sleep(0.02)
+
+    def wait_for_paris(self, piece):
+        self.wait_until(lambda view: view["recipients"][0]["next_piece"] >= piece)
 
     def client(self, name, script, *args):
         return subprocess.Popen(
@@ -132,6 +142,30 @@ def a_sender_succeeds_just_if_its_whole_file_arrives():
             assert sender.wait() == 1, (size, file_size)
             assert call("studio", "GET", transfer.url)["held_to"] == 0, (size, file_size)
 
+
+def a_file_that_is_replaced_partway_is_refused():
+    transfer = Transfer(8, sha256=HASH_OF_AAAABBBB.upper())
+    transfer.file.write_bytes(b"aaaabbbb")
+    sender = transfer.sender()
+    transfer.wait_until(lambda view: view["held_to"] == 4)
+    transfer.file.write_bytes(b"ccccdddd")
+
+    transfer.file = Path("copy.wav")
+    transfer.file.write_bytes(b"old")
+    for _ in range(2):
+        receiver = transfer.receiver()
+        assert receiver.wait() == 1 and b"SHA-256" in receiver.stderr.read()
+        assert transfer.file.read_bytes() == b"old"
+        assert transfer.view()["recipients"][0]["acknowledged"] == [{"from": 0, "to": 4}]
+        assert transfer.next_step() == "wait_for_recipients"
+
+    sender.terminate()
+    sender.communicate()
+    call("studio", "DELETE", transfer.url)
+
+
+with running_server(DISK="4", DATA="one-piece"):
+    a_file_that_is_replaced_partway_is_refused()
 
 with running_server():
     a_longer_file_is_replaced()
