@@ -1,6 +1,6 @@
 #!/usr/bin/env python3
 """Runs the sample clients against the built server, on files and transfers that aren't fresh."""
-import itertools, os, signal, subprocess, time
+import hashlib, itertools, os, signal, subprocess, time
 from pathlib import Path
 from harness import call, open_transfer, running_server, token_of
 
@@ -164,7 +164,59 @@ def a_file_that_is_replaced_partway_is_refused():
     call("studio", "DELETE", transfer.url)
 
 
+def a_sender_starts_only_with_the_declared_file():
+    for pieces_sent in [0, 1]:
+        transfer = Transfer(8, sha256=HASH_OF_AAAABBBB.upper())
+        transfer.original = b"aaaabbbb"
+        copy, receiver = transfer.file, transfer.receiver()
+        transfer.send(0, pieces_sent)
+        transfer.wait_for_paris(pieces_sent)
+
+        transfer.file = Path("take \\2.wav")  # sha256sum marks its output for such a name.
+        transfer.file.write_bytes(b"ccccdddd")
+        assert transfer.sender().wait() == 1
+        assert transfer.view()["held_to"] == pieces_sent * PIECE_SIZE
+
+        transfer.file.write_bytes(b"aaaabbbb")
+        assert (transfer.sender().wait(), receiver.wait()) == (0, 0)
+        assert copy.read_bytes() == b"aaaabbbb"
+
+
+def with_byte_changed(contents, at):
+    return bytes(byte ^ (i == at) for i, byte in enumerate(contents))
+
+
+def a_receiver_succeeds_just_if_its_file_has_the_declared_hash():
+    """Whichever byte is wrong, if any. Only a success lets the sender be told that it's done."""
+    for size in [1, 4, 10]:
+        for wrong_byte in [None, *range(size)]:
+            declared = os.urandom(size)
+            transfer = Transfer(size, sha256=hashlib.sha256(declared).hexdigest())
+            transfer.original = with_byte_changed(declared, wrong_byte)
+            transfer.send(0, transfer.pieces)
+            transfer.file.write_bytes(b"old")
+            outcome = (transfer.receiver().wait(), transfer.file.read_bytes(), transfer.next_step())
+            expected = (0, declared, "done") if wrong_byte is None else (1, b"old", "wait_for_recipients")
+            assert outcome == expected, (size, wrong_byte, outcome)
+
+
+def a_receiver_with_nothing_to_acknowledge_checks_the_hash_too():
+    """The file is empty, or the last run was stopped just after its last acknowledgment."""
+    for size, is_declared in itertools.product([0, 10], [True, False]):
+        joined = os.urandom(size)
+        transfer = Transfer(size, sha256=hashlib.sha256(joined if is_declared else b"other").hexdigest())
+        if size > 0:
+            transfer.send(0, transfer.pieces)
+            call("paris", "POST", transfer.url + "/acks", {"from": 0, "to": size})
+            Path(f"{transfer.file}.{transfer.view()['id']}.part").write_bytes(joined)
+
+        transfer.file.write_bytes(b"old")
+        outcome = (transfer.receiver().wait(), transfer.file.read_bytes())
+        assert outcome == ((0, joined) if is_declared else (1, b"old")), (size, is_declared, outcome)
+
+
 with running_server(DISK="4", DATA="one-piece"):
+    a_sender_starts_only_with_the_declared_file()
     a_file_that_is_replaced_partway_is_refused()
 
 with running_server():
@@ -174,3 +226,5 @@ with running_server():
     a_receiver_ends_with_the_original_or_leaves_the_file_alone()
     receivers_that_run_at_once_leave_the_original()
     a_sender_succeeds_just_if_its_whole_file_arrives()
+    a_receiver_succeeds_just_if_its_file_has_the_declared_hash()
+    a_receiver_with_nothing_to_acknowledge_checks_the_hash_too()
