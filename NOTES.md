@@ -4,7 +4,6 @@
 - **May a sender cancel a transfer?** SPEC.md only discards what has been acknowledged. But then a recipient who never comes back would keep a share of the disk for ever. So the sender may delete a whole transfer, and that's the one exception to rule 1. Nothing expires by itself.
 - **Who are "the others" that a slow recipient stalls?** Those in the same pass, certainly. We also count those who wait for the next pass, and those of another transfer that can't get its share of the disk, since both could otherwise wait for ever. For their sake, only a recipient who acknowledges nothing for a whole allowance is deferred. So one who acknowledges a byte now and then can keep them waiting for as long as they like, and one who needs longer than the allowance for a piece is deferred unless they acknowledge parts of it. The alternative is a lowest rate.
 - **Is the allowance for one stall, or for all of them?** We add up a recipient's stalls over a pass. Otherwise one who takes a piece just before each deadline would set everyone's pace.
-- **Should the sender declare the whole file's hash?** The original is whatever was first sent for each piece. So if the sender's file is replaced by another of the same size partway through, the recipients get a mix of the two, and nobody is warned. A hash that's given when the transfer opens would let them check.
 - **May one sender keep the others out?** A transfer whose pieces are over half of `DISK`, or 100 active ones, gets every new transfer a 409. Only its sender can cancel it, so if they've left, the operator has to give their name a token again. The alternatives are a quota for each sender, and a role that may cancel any transfer.
 - **Should passes ever stop?** Two recipients who never return can take turns being deferred, and the sender uploads its share again for each turn, until it cancels.
 - **Should a damaged piece be sent again?** If its file is damaged or lost on the relay, downloads of it fail, and never give wrong bytes. But the sender can't send it again in that pass, so unless those who lack it are deferred, it has to cancel.
@@ -17,6 +16,7 @@
 5. The pieces that are held never take more than the disk that the relay was given, and no transfer grows past its share. After a restart with a smaller disk, they're kept, and no more are taken until they fit.
 6. Only a transfer's sender and its named recipients can see it, and nobody can acknowledge for me.
 7. A piece or an acknowledgment that was accepted survives a crash.
+8. If a hash was declared, it never changes, and receive.sh succeeds only with a file that has it.
 
 ## Other rules
 - You stall your pass while the sender is waiting, its next piece can't fit until you acknowledge more, and another recipient in the pass has everything that's arrived. Recipients who are equally slow stall nobody.
@@ -26,6 +26,7 @@
 - A deferred recipient keeps what they acknowledged, and may still read what's held and acknowledge anything that was ever sent.
 - Pieces are discarded whole and in order. A later pass starts at the first piece that any of its recipients lacks.
 - A download that has to be cut off ends within a quarter of a second of its piece being discarded.
+- A `sha256` of null declares no hash. An empty file is complete as soon as it's opened, so if its hash is wrong, both clients fail though `/next` says `done`.
 - A transfer is active until it's complete or canceled. One that holds more than its new share keeps its pieces, and takes no more until it has drained.
 - Every active transfer's share must hold one of its pieces. A new transfer that would break that gets 409, and the relay won't start with a `DISK` that would.
 - The limits are 100 active transfers, 100 recipients and 10,000 pieces in a transfer, 1 GiB and two hours for a piece's upload, an allowance of a second to a day, and 100 requests with `?wait=` at once for each person. A recipient with 100 separate ranges can only extend them, or begin one at byte 0.

@@ -1,7 +1,8 @@
 #!/bin/sh
 # Usage: TOKEN=… receive.sh TRANSFER_URL NAME FILE
 # Downloads and acknowledges each piece, through any number of passes. Run it again to resume.
-# The pieces are joined in FILE.ID.part, which replaces FILE once it's whole.
+# The pieces are joined in FILE.ID.part, which replaces FILE once it's whole and has the SHA-256
+# that the sender declared, if any.
 set -e
 url=$1 name=$2 file=$3
 part=$file.${url##*/}.part
@@ -21,9 +22,18 @@ find_next_piece() {
   fi
 }
 
+check_hash() {
+  sha256=$(printf %s "$transfer" | jq -r '.sha256 // empty')
+  if [ -n "$sha256" ] && [ "$(sha256sum < "$part" | cut -c -64)" != "$sha256" ]; then
+    echo "the pieces in $part don't have the transfer's SHA-256, $sha256" >&2
+    exit 1
+  fi
+}
+
 exec 9>> "$part"
 flock -n 9 || { echo "another download is writing $part" >&2; exit 1; }
 find_next_piece
+is_checked=false
 
 while [ "$piece" -lt "$pieces" ]; do
   status=$(call -o "$part.piece" -w '%{http_code}' "$url/pieces/$piece?wait=20")
@@ -37,9 +47,12 @@ while [ "$piece" -lt "$pieces" ]; do
   dd if="$part.piece" of="$part" bs="$piece_size" seek="$piece" conv=notrunc,fsync status=none
   from=$((piece * piece_size))
   to=$((from + $(wc -c < "$part.piece")))
+  if [ "$piece" -eq $((pieces - 1)) ]; then check_hash; is_checked=true; fi
   call -f -o /dev/null --json "{\"from\": $from, \"to\": $to}" "$url/acks"
   piece=$((piece + 1))
 done
 
+# The file may be empty, or its last piece may have been acknowledged earlier.
+if ! $is_checked; then check_hash; fi
 rm -f "$part.piece"
 mv -T "$part" "$file"

@@ -13,6 +13,12 @@ if [ "$actual" -ne "$expected" ]; then
   exit 1
 fi
 
+sha256=$(printf %s "$transfer" | jq -r '.sha256 // empty')
+if [ -n "$sha256" ] && [ "$(sha256sum < "$file" | cut -c -64)" != "$sha256" ]; then
+  echo "$file doesn't have the transfer's SHA-256, $sha256" >&2
+  exit 1
+fi
+
 while :; do
   next=$(call -X POST "$url/next?wait=5")
   set -- $(echo "$next" | jq -r '.step, .piece, .offset, .size')

@@ -84,6 +84,38 @@ test "a transfer that couldn't be delivered is refused" {
   })
 }
 
+const hash = "e5c1edb50ff8b4fcc3ead3a845ffbe1ad51c9dae5d44335a5c333b57ac8df062"
+
+fn open_with_hash(sha256: Str) -> Reply {
+  try_open(new_transfer(["paris"], size: 8).replace(`"size"`, `"sha256":"` + sha256 + `","size"`))
+}
+
+test "every view shows a declared hash in lower case, and none otherwise" {
+  with_server(() => {
+    opened = open_with_hash(hash.upper_ascii())
+    path = "/transfers/{opened.text_at("id")}"
+    send(path, 0, 1)
+    kill()
+    start([])
+    for view in [opened, person("paris").get(path), ack(path, "paris", 0, 4)] {
+      expect view.text_at("sha256") == hash
+    }
+
+    expect person("paris").get("/transfers").text_at("transfers.0.sha256") == hash
+    expect not person("paris").get(open(["paris"])).contains("sha256")
+  })
+}
+
+test "a hash has to be 64 hex digits" {
+  with_server(() => {
+    for ending in ["", "0", "0g", "0 ", "é", "000", "0000"] {
+      expect open_with_hash(hash[..62] + ending).status() == 400
+    }
+
+    expect open_with_hash("").status() == 400
+  })
+}
+
 test "a piece can be read, whole or by range, while the rest is still to come" {
   with_server(() => {
     path = open(["paris"])

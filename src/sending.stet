@@ -1,4 +1,5 @@
 // The routes that a sender calls.
+import codec
 import error
 import json { Json }
 import settings
@@ -26,12 +27,14 @@ pub fn add_routes(edit router: http.Router<Text>) {
 }
 
 type FileName = Text where 1 <= it.size <= 255
+type Sha256 = Text where it.size == 64 and codec.from_hex(it) is not none, "must be 64 hex digits"
 type AllowanceSeconds = Int where 1 <= it <= 86_400
 type Names = List<Text> where 1 <= it.size <= 100
 
 data NewTransfer is Json {
   name: FileName,
   size: Offset,
+  sha256: Sha256?,
   piece_size: PieceSize?,
   recipients: Names,
   allowance_seconds: AllowanceSeconds = 600,
@@ -45,7 +48,9 @@ fn open(caller: Staff<Text>, request: Request, new: NewTransfer) -> Response {
   database.write(request, caller, (state, tx) => {
     id = tx.new_id()
     allowance = new.allowance_seconds * 1s
-    relay.open(edit state, id, Transfer(tx.user_id, new.name, pieces, new.recipients, allowance))
+    sha256 = new.sha256.map(digits => digits.lower_ascii())
+    transfer = Transfer(tx.user_id, new.name, pieces, new.recipients, allowance, sha256)
+    relay.open(edit state, id, transfer)
     Created(views.of_transfer(id, access.as_sender(state, tx.user_id, id))).respond()
   })
 }

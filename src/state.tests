@@ -13,8 +13,9 @@ fn two_pieces_held(
   sender: Str = "studio",
   size: layout.Offset = 38,
   names: List<Text> = ["paris", "rome"],
+  sha256: Text? = none,
 ) -> Transfer {
-  var transfer = Transfer(sender, "a.wav", Layout { size, piece_size: 4 }, names, 1m)
+  var transfer = Transfer(sender, "a.wav", Layout { size, piece_size: 4 }, names, 1m, sha256)
   transfer.set_share(10)
   for number in 0..2 { transfer.append(number, 4) }
   transfer.acknowledge("paris", Range { from: 0, to: 8 }, Moment.epoch())
@@ -83,6 +84,7 @@ test "a transfer keeps its terms, and only goes forward" {
   changed = each(
     two_pieces_held(sender: "rival"),
     two_pieces_held(size: 39),
+    two_pieces_held(sha256: "0".repeat(64)),
     two_pieces_held(names: ["paris", "rome", "oslo"]),
     Transfer("studio", "a.wav", Layout { size: 38, piece_size: 4 }, ["paris", "rome"], 1m),
   )

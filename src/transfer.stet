@@ -20,6 +20,7 @@ pub type Allowance = Duration where 1s <= it <= 24h
 pub type Transfer {
   pub readonly sender: Text,
   pub readonly file_name: Text,
+  pub readonly sha256: Text? = none,  // The whole file's, in lower case, if the sender declared it.
   pub readonly layout: Layout,
   pub readonly recipients: List<Recipient>,
   pub readonly allowance: Allowance,
@@ -107,6 +108,7 @@ pub spec fn Transfer.holds_nothing_new(self, before: Transfer) -> Bool {
 fn Transfer.has_terms_of(self, other: Transfer) -> Bool {
   @sender == other.sender
     and @file_name == other.file_name
+    and @sha256 == other.sha256
     and @layout == other.layout
     and @allowance == other.allowance
     and @recipients.size == other.recipients.size
@@ -125,6 +127,7 @@ pub spec fn has_same_progress(before: Transfer?, after: Transfer?) -> Bool {
   now = after else return false
   now.sender == was.sender
     and now.file_name == was.file_name
+    and now.sha256 == was.sha256
     and now.layout == was.layout
     and now.allowance == was.allowance
     and identical(now.recipients, was.recipients)
@@ -168,12 +171,13 @@ pub fn Transfer.new(
   layout: Layout,
   names: [Text],
   allowance: Allowance,
+  sha256: Text? = none,
 ) -> Transfer {
   require not names.is_empty()
   claim result.wait is none and result.is_trimmed()
 
   recipients = names.map(name => Recipient { name })
-  Transfer { sender, file_name, layout, recipients, allowance, share: layout.piece_size }
+  Transfer { sender, file_name, sha256, layout, recipients, allowance, share: layout.piece_size }
 }
 
 pub fn Transfer.set_share(edit self, share: Size) {

@@ -12,6 +12,7 @@ pub data TransferView is Json {
   name: Text,
   sender: Text,
   size: Int,
+  sha256: Text?,
   piece_size: Int,
   pieces: Int,
   complete: Bool,
@@ -40,6 +41,7 @@ pub fn of_transfer(id: Str, transfer: Transfer) -> TransferView {
     name: transfer.file_name,
     sender: transfer.sender,
     size: transfer.layout.size,
+    sha256: transfer.sha256,
     piece_size: transfer.layout.piece_size,
     pieces: transfer.layout.piece_count(),
     complete: transfer.is_complete(),
