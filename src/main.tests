@@ -12,7 +12,7 @@ import server/two_worlds
 with scenarios
 
 const senders: [Str] = ["studio", "rival", "avocet", "bittern"]
-const partners: [Str] = ["paris", "rome", "oslo", "avocet-partner", "bittern-partner"]
+const partners: [Str] = ["paris", "rome", "oslo", "tokyo", "avocet-partner", "bittern-partner"]
 
 fn token_of(name: Str) -> Text { "a-long-token-for-{name}" }
 
@@ -27,13 +27,18 @@ fn person(name: Str) -> TestClient {
   as_user(name).with_header("authorization", "Bearer {token_of(name)}")
 }
 
-fn new_transfer(recipients: List<Text>, size: Int = 38, piece_size: Int = 4) -> Text {
+fn new_transfer(
+  recipients: List<Text>,
+  size: Int = 38,
+  piece_size: Int = 4,
+  allowance: Int = 20,
+) -> Text {
   json.object()
     .put("name", "voices.wav")
     .put("size", size)
     .put("piece_size", piece_size)
     .put("recipients", recipients)
-    .put("allowance_seconds", 20)
+    .put("allowance_seconds", allowance)
     .finish()
 }
 
@@ -373,6 +378,57 @@ test "nobody is deferred because another transfer's sender let its turn at the d
     wait(21s)
     expect ask(second).text_at("step") == "send"
     expect person("paris").get(first).int_at("recipients.0.pass") == 2
+  })
+}
+
+// Its allowance is one second.
+fn open_impatient(recipients: List<Text>, size: Int, piece_size: Int) -> Text {
+  "/transfers/{try_open(new_transfer(recipients, size, piece_size, allowance: 1)).text_at("id")}"
+}
+
+// The sender asks five times a second, and sends what it's told to. Returns those pieces' numbers.
+fn keep_asking(path: Str, time: Duration) -> List<Int> {
+  var uploaded = List<Int>()
+  for _ in 0..time.ms() / 200 {
+    told = ask(path)
+    if told.text_at("step") == "send" {
+      expect put(path, told.int_at("piece"), "a".repeat(told.int_at("size"))).status() == 204
+      uploaded.push(told.int_at("piece"))
+    }
+
+    wait(200ms)
+  }
+
+  uploaded
+}
+
+// Returns the pass, and where the held bytes begin and end.
+fn window(path: Str) -> (Int, Int, Int) {
+  shown = person("studio").get(path)
+  (shown.int_at("pass"), shown.int_at("held_from"), shown.int_at("held_to"))
+}
+
+// Returns one field of each recipient, as JSON.
+fn of_each(path: Str, field: Str) -> List<Text> {
+  shown = person("studio").get(path)
+  List.filled_by(shown.int_at("recipients.size"), at => shown.json_at("recipients.{at}.{field}"))
+}
+
+// Two pieces fill the disk. Tokyo has both, and Rome has neither.
+fn open_for_rome_and_tokyo() -> Text {
+  start(["DISK=20"])
+  path = open_impatient(["rome", "tokyo"], size: 100, piece_size: 10)
+  expect keep_asking(path, 400ms) == [0, 1]
+  expect ack(path, "tokyo", 0, 20).status() == 200
+  path
+}
+
+test "a transfer comes to rest if its recipients stop at different places" {
+  with_server(() => {
+    path = open_for_rome_and_tokyo()
+    expect keep_asking(path, 15s) == [2, 3]
+    expect window(path) == (1, 20, 40) and ask(path).int_at("restart_offset") == 0
+    expect of_each(path, "status") == [`"deferred"`, `"receiving"`]
   })
 }
 
