@@ -12,6 +12,7 @@ const allowance = 15s
 data Partner {
   bytes: List<u8?> = List.filled(recording.size, none),
   pass: Int = 1,
+  is_away: Bool = false,
   stalled: Duration = 0s,
   unconfirmed: Duration = 0s,
   idle: Duration = 0s,
@@ -65,8 +66,10 @@ fn World.lacks_disk(self, at: Int) -> Bool {
     and used + next_size > @state.disk_size
 }
 
-fn Delivery.has_anyone_deferred(self) -> Bool {
-  @partners.any(partner => partner.pass > @pass and partner.first_missing() < recording.size)
+fn Delivery.awaits_next_pass(self) -> Bool {
+  @partners.any(partner => {
+    not partner.is_away and partner.pass > @pass and partner.first_missing() < recording.size
+  })
 }
 
 fn World.change<E>(edit self, user: Str, make_edit: fn(edit State) fails E) {
@@ -89,7 +92,7 @@ fn World.compare(edit self, at: Int) {
   delivery.share = transfer.share
   delivery.pass = transfer.pass
   if not lacks_disk { delivery.is_crowded_out = false }
-  if not delivery.has_anyone_deferred() { delivery.is_next_pass_awaited = false }
+  if not delivery.awaits_next_pass() { delivery.is_next_pass_awaited = false }
 
   for who, person in transfer.recipients {
     partner = delivery.partners[who]
@@ -123,7 +126,12 @@ fn World.confirm_wait(edit self, at: Int) {
     for edit partner in delivery.partners {
       if partner.stalled > allowance or partner.idle > allowance {
         expect partner.with_unread > allowance
-        partner = Partner { bytes: partner.bytes, pass: delivery.pass + 1, idle_counted_to: @now }
+        partner = Partner {
+          bytes: partner.bytes,
+          pass: delivery.pass + 1,
+          is_away: true,
+          idle_counted_to: @now,
+        }
       }
     }
   }
@@ -140,7 +148,7 @@ fn World.send(edit self, at: Int) {
     ..@deliveries[at],
     told_to_wait_at: if may_send { none } else { now },
     is_crowded_out: @lacks_disk(at),
-    is_next_pass_awaited: @deliveries[at].has_anyone_deferred(),
+    is_next_pass_awaited: @deliveries[at].awaits_next_pass(),
     unconfirmed: [],
   }
 
@@ -165,6 +173,7 @@ fn World.read(edit self, at: Int, who: Int) {
   expect file_of(@state, names[who], id, byte / 2).sha256 == original(byte / 2).sha256
   edit partner = @deliveries[at].partners[who]
   partner.bytes[byte] = recording[byte]
+  partner.is_away = false
   partner.idle = 0s
   partner.idle_counted_to = now
   @change(names[who], state => {
@@ -175,7 +184,8 @@ fn World.read(edit self, at: Int, who: Int) {
 fn World.is_anyone_waiting(self, at: Int) -> Bool {
   transfer = @transfer(at)
   @deliveries[at].partners.any(partner => {
-    partner.pass <= transfer.pass
+    not partner.is_away
+      and partner.pass <= transfer.pass
       and transfer.next_piece * 2 <= partner.first_missing() < recording.size
   })
 }
@@ -262,4 +272,20 @@ test "once everyone is back, every transfer finishes and gives back the disk" (_
   }
 
   expect world.state.active_ids().is_empty() and world.state.free_bytes() == 9
+}
+
+// Only the senders act. Returns each transfer's pass and next piece.
+fn World.keep_asking(edit self, rounds: Int) -> List<(Int, Int)> {
+  for _ in 0..rounds {
+    for at in 0..@deliveries.size { @send(at) }
+    @let_pass(16s)
+  }
+
+  List.filled_by(@deliveries.size, at => (@transfer(at).pass, @transfer(at).next_piece))
+}
+
+test "once nobody reads, the passes and uploads come to an end" (_seed: u64) {
+  var world = after_random_steps()
+  at_rest = world.keep_asking(40)
+  expect world.keep_asking(20) == at_rest
 }
