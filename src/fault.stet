@@ -3,11 +3,14 @@
 part of transfer
 
 spec fn is_unblamed(before: Recipient, after: Recipient) -> Bool {
-  after.pass == before.pass and after.stalled <= before.stalled and after.idle <= before.idle
+  after.pass == before.pass
+    and after.stalled <= before.stalled
+    and after.idle <= before.idle
+    and (before.is_away or not after.is_away)
 }
 
 // Whether just these times were counted, or else one of them took this recipient beyond the
-// allowance, and they were deferred to the next pass with a fresh one.
+// allowance, and they were deferred to the next pass with a fresh one, and are away.
 spec fn Transfer.is_charged(
   self,
   before: Recipient,
@@ -17,9 +20,10 @@ spec fn Transfer.is_charged(
   now: Moment,
 ) -> Bool {
   if before.stalled + stall > @allowance or before.idle + idle > @allowance {
-    after.pass == @pass + 1 and after.stalled == 0s and after.idle == 0s
+    after.pass == @pass + 1 and after.stalled == 0s and after.idle == 0s and after.is_away
   } else {
     after.pass == before.pass
+      and after.is_away == before.is_away
       and after.stalled == before.stalled + stall
       and after.idle == before.idle + idle
       and after.idle_counted_to == if idle > 0s { now } else { before.idle_counted_to }
@@ -31,14 +35,28 @@ spec fn Transfer.has_unread(self, person: Recipient) -> Bool {
 }
 
 // Whether they have all that has been sent in this pass, and that isn't the whole file.
-spec fn Transfer.is_left_waiting(self, person: Recipient) -> Bool {
+spec fn Transfer.has_caught_up(self, person: Recipient) -> Bool {
   person.pass <= @pass
     and @layout.start_of(@next_piece) <= person.received.first_missing() < @layout.size
 }
 
+spec fn Transfer.is_left_waiting(self, person: Recipient) -> Bool {
+  @has_caught_up(person) and not person.is_away
+}
+
+spec fn Transfer.needs_next_pass(self, person: Recipient) -> Bool {
+  person.pass > @pass and person.received.first_missing() < @layout.size
+}
+
 spec fn Transfer.is_next_pass_awaited(self) -> Bool {
+  any person in @recipients { @needs_next_pass(person) and not person.is_away }
+}
+
+// Whether someone has caught up, and either they're waiting or another awaits the pass after
+// theirs.
+spec fn Transfer.is_next_piece_awaited(self) -> Bool {
   any person in @recipients {
-    person.pass > @pass and person.received.first_missing() < @layout.size
+    @has_caught_up(person) and (not person.is_away or @is_next_pass_awaited())
   }
 }
 
@@ -46,7 +64,30 @@ spec fn Transfer.is_next_pass_awaited(self) -> Bool {
 pub spec fn Transfer.is_wait_true(self) -> Bool {
   current = @wait else return true
   (current.starved_at is none or any person in @recipients { @is_left_waiting(person) })
-    and (not current.delays_next_pass or @is_next_pass_awaited())
+    and (current.pass_awaited_at is none or @is_next_pass_awaited())
+    and (current.piece_awaited_at is none or @is_next_piece_awaited())
+}
+
+// Whether just those who are waiting along with the sender are recorded. That's from now on, unless
+// the `earlier` record had them waiting already.
+spec fn Transfer.has_noted_who_waits(self, earlier: Wait?, now: Moment) -> Bool {
+  current = @wait else return true
+  is_starved = any person in @recipients { @is_left_waiting(person) }
+  is_noted(current.starved_at, is_starved, earlier?.starved_at else now)
+    and is_noted(
+      current.pass_awaited_at,
+      @is_next_pass_awaited(),
+      earlier?.pass_awaited_at else now,
+    )
+    and is_noted(
+      current.piece_awaited_at,
+      @is_next_piece_awaited(),
+      earlier?.piece_awaited_at else now,
+    )
+}
+
+spec fn is_noted(noted: Moment?, is_waiting: Bool, since: Moment) -> Bool {
+  if is_waiting { noted == since } else { noted is none }
 }
 
 spec fn Transfer.end_of_next_piece(self) -> Int {
@@ -60,7 +101,7 @@ spec fn Transfer.is_in_the_way(self, person: Recipient) -> Bool {
 }
 
 // How much of the time since the sender last asked they spent in its way, leaving out any before
-// `since`. There's none if the sender wasn't told to wait, or has been away.
+// `since`. There's none if the sender wasn't told to wait, or was silent for too long.
 spec fn Transfer.time_in_the_way(self, person: Recipient, since: Moment, now: Moment) -> Duration {
   asked_at = @wait?.asked_at else return 0s
   if now - asked_at > 30s { return 0s }
@@ -77,9 +118,9 @@ spec fn Transfer.time_stalling(self, person: Recipient, now: Moment) -> Duration
 
 // The part in which someone awaited the next pass, and they acknowledged nothing new.
 spec fn Transfer.time_delaying(self, person: Recipient, now: Moment) -> Duration {
-  is_awaited = @wait?.delays_next_pass == true and @is_next_pass_awaited()
-  if not is_awaited or not @is_in_the_way(person) { return 0s }
-  @time_in_the_way(person, person.idle_counted_to, now)
+  since = @wait?.pass_awaited_at else return 0s
+  if not @is_next_pass_awaited() or not @is_in_the_way(person) { return 0s }
+  @time_in_the_way(person, max(since, person.idle_counted_to), now)
 }
 
 // Whether there's another piece to send, and its share would hold that.
@@ -92,9 +133,9 @@ pub spec fn Transfer.has_room_in_share(self) -> Bool {
 // and have a recipient who is waiting too.
 pub spec fn Transfer.crowded_out_since(self, now: Moment, free_bytes: Int) -> Moment? {
   current = @wait else return none
-  starved_at = current.starved_at else return none
+  awaited_at = current.piece_awaited_at else return none
   if not current.is_for_disk or now - current.asked_at > 30s { return none }
-  since = max(current.asked_at, starved_at)
+  since = max(current.asked_at, awaited_at)
   if @has_room_in_share() and free_bytes < @layout.size_of(@next_piece) and since < now {
     since
   } else {

@@ -66,6 +66,8 @@ fn ack(path: Str, name: Str, from: Int, to: Int) -> Reply {
   person(name).post("{path}/acks", json.object().put("from", from).put("to", to).finish())
 }
 
+fn ready(path: Str, name: Str) -> Reply { person(name).post("{path}/ready", "") }
+
 fn ask(path: Str) -> Reply { person("studio").post("{path}/next", "") }
 
 test "only a sender can open a transfer" {
@@ -429,6 +431,46 @@ test "a transfer comes to rest if its recipients stop at different places" {
     expect keep_asking(path, 15s) == [2, 3]
     expect window(path) == (1, 20, 40) and ask(path).int_at("restart_offset") == 0
     expect of_each(path, "status") == [`"deferred"`, `"receiving"`]
+    expect of_each(path, "away") == ["true", "false"]
+  })
+}
+
+test "a transfer at rest goes on once a recipient is ready, and just for them" {
+  with_server(() => {
+    path = open_for_rome_and_tokyo()
+    _ = keep_asking(path, 15s)
+    refused = ready(path, "studio")
+    expect refused.status() == 403 and refused.text_at("error") == "not_a_recipient"
+    expect ready(path, "oslo").status() == 404
+    expect person("tokyo").get(path).body == ready(path, "tokyo").body
+
+    returned = ready(path, "rome")
+    expect returned.status() == 200 and returned.json_at("recipients.0.away") == "false"
+    expect keep_asking(path, 800ms).is_empty() and window(path) == (1, 20, 40)
+    expect keep_asking(path, 5s) == [0, 1] and window(path) == (2, 0, 20)
+    expect of_each(path, "status") == [`"receiving"`, `"receiving"`]
+    expect of_each(path, "away") == ["false", "true"]
+    expect of_each(path, "stalled_seconds") == ["0", "0"]
+
+    kill()
+    start(["DISK=20"])
+    expect of_each(path, "away") == ["false", "true"]
+  })
+}
+
+test "a return that races with the sender and another recipient isn't lost, and defers nobody" {
+  with_server(() => {
+    path = open_for_rome_and_tokyo()
+    _ = keep_asking(path, 3s)
+    wait(20s)
+    replies = simulate(only: [], () => tasks.map_index(3, i => match i {
+      0 => ready(path, "rome")
+      1 => ack(path, "tokyo", 20, 21)
+      else => ask(path)
+    }))
+
+    expect replies.all(reply => reply.status() == 200)
+    expect window(path) == (1, 20, 40) and of_each(path, "away") == ["false", "false"]
   })
 }
 
@@ -619,6 +661,7 @@ test "an outsider can't use any of a transfer's routes, or change it" {
       expect outsider.put("{path}/pieces/1", "<xx>", :text).status() == status
       expect outsider.post("{path}/next", "").status() == status
       expect outsider.post("{path}/acks", `{"from":0,"to":4}`).status() == status
+      expect outsider.post("{path}/ready", "").status() == status
       expect outsider.delete(path).status() == status
     }
 
@@ -637,6 +680,7 @@ fn pry_into(opened: Reply) {
   for outsider in outsiders() {
     _ = outsider.put("{path}/pieces/0", "<xx>", :text)
     _ = outsider.post("{path}/acks", `{"from":0,"to":4}`)
+    _ = outsider.post("{path}/ready", "")
   }
 }
 

@@ -3,7 +3,7 @@ import error
 import server/http { Request }
 import server/updates
 
-// A sender that waits this long still has time to ask again before it's taken to be away.
+// A sender that waits this long still has time to ask again before it's taken to have left.
 type WaitSeconds = Int where 0 <= it <= 20
 
 pub data Patience is http.Query { wait: WaitSeconds = 0 }

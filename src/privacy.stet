@@ -14,6 +14,7 @@ pub type Call =
   | read_as_sender
   | download(PieceNumber)
   | acknowledge(Range, Moment)
+  | mark_ready(Moment)
   | ask(Moment)
   | append(PieceNumber, attachments.File)
   | remove
@@ -24,6 +25,7 @@ fn make_call(edit state: State, name: Str, id: Str, call: Call) {
     :read_as_sender => _ = access.as_sender(state, name, id)
     :download(piece) => _ = relay.file_of(state, name, id, piece)
     :acknowledge(range, now) => _ = relay.acknowledge(edit state, name, id, range, now)
+    :mark_ready(now) => _ = relay.mark_ready(edit state, name, id, now)
     :ask(now) => relay.ask(edit state, name, id, now)
     :append(piece, file) => relay.append(edit state, name, id, piece, file)
     :remove => relay.remove(edit state, name, id)

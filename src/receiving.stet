@@ -17,6 +17,7 @@ pub fn add_routes(edit router: http.Router<Text>) {
   router.read("GET /transfers/:id", show)
   router.stream("GET /transfers/:id/pieces/:piece", download)
   router.write("POST /transfers/:id/acks", acknowledge)
+  router.write("POST /transfers/:id/ready", mark_ready)
 }
 
 data Cursor is http.Query { from: Text = "" }
@@ -76,6 +77,14 @@ fn acknowledge(caller: SignedIn<Text>, request: Request, id: Str, range: Range) 
   database.write(request, caller, (state, tx) => {
     tx.allow_when_full()  // This is how a full disk gets its room back.
     transfer = relay.acknowledge(edit state, tx.user_id, id, range, tx.now)
+    http.json_of(200, views.of_transfer(id, transfer))
+  })
+}
+
+fn mark_ready(caller: SignedIn<Text>, request: Request, id: Str) -> Response {
+  database.write(request, caller, (state, tx) => {
+    tx.allow_when_full()  // A client may have to get past this before it acknowledges anything.
+    transfer = relay.mark_ready(edit state, tx.user_id, id, tx.now)
     http.json_of(200, views.of_transfer(id, transfer))
   })
 }

@@ -10,6 +10,8 @@ pub data Recipient {
   received: RangeSet = RangeSet(),
   // The pass that they're in, are deferred to, or finished in.
   pass: Int = 1,
+  // Whether they've been deferred, and haven't acknowledged anything or said they're ready since.
+  is_away: Bool = false,
   // How long they've kept others in that pass waiting, in all.
   stalled: Duration = 0s,
   // Their last acknowledgment while they were holding up the sender, since it last asked.
@@ -32,6 +34,7 @@ pub fn Recipient.has_room_for(self, range: Range) -> Bool {
 }
 
 pub fn Recipient.acknowledge(edit self, range: Range, now: Moment) {
+  @is_away = false
   is_repeat = @received.ranges.any(had => had.from <= range.from and range.to <= had.to)
   if is_repeat { return }
   @received.add(range)
@@ -48,5 +51,5 @@ pub fn Recipient.count_idle(edit self, span: Span) {
 
 // Each pass has a fresh allowance.
 pub fn Recipient.deferred_to(self, pass: Int) -> Recipient {
-  Recipient { name: @name, received: @received, pass }
+  Recipient { name: @name, received: @received, pass, is_away: true }
 }

@@ -231,6 +231,27 @@ pub fn acknowledge(edit state: State, name: Str, id: Str, range: Range, now: Mom
   transfer
 }
 
+pub fn mark_ready(edit state: State, name: Str, id: Str, now: Moment) -> Transfer {
+  claim if (old state).is_valid() {
+    succeeds == ((old state).transfers.row(id)?.position_of(name) is not none)
+  }
+
+  claim if succeeds {
+    (old state).transfers.row(id)?.position_of(name) is some(at)
+      and state.transfers.row(id)?.recipients.get(at)?.is_away == false
+  }
+
+  claim blames_nobody(old state, state)
+  claim keeps_rules(old state, state, name) by {
+    going_forward_loses_nothing(old state, state, name)
+  }
+
+  var transfer = access.as_party(state, name, id)
+  transfer.mark_ready(name, now) catch e { fail e.error() }
+  save(edit state, id, transfer)
+  transfer
+}
+
 pub fn file_of(state: State, name: Str, id: Str, piece: PieceNumber) -> attachments.File {
   claim if succeeds { identical(state.pieces.row((id, piece))?.file, some(result)) }
   claim succeeds

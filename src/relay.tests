@@ -29,9 +29,7 @@ data Delivery {
   told_to_wait_at: Moment? = none,
   share: Int = 0,
   pass: Int = 1,
-  // These two say what has been true ever since the sender last asked.
-  is_crowded_out: Bool = false,
-  is_next_pass_awaited: Bool = false,
+  is_crowded_out: Bool = false,      // Whether it has been, ever since the sender last asked.
   unconfirmed: List<IdleTime> = [],  // This counts once the sender asks again.
 }
 
@@ -84,6 +82,7 @@ fn World.change<E>(edit self, user: Str, make_edit: fn(edit State) fails E) {
 fn World.compare(edit self, at: Int) {
   transfer = @transfer(at)
   lacks_disk = @lacks_disk(at)
+  is_piece_awaited = @is_piece_awaited(at)
   edit delivery = @deliveries[at]
   if (delivery.share, delivery.pass) != (transfer.share, transfer.pass) {
     delivery.told_to_wait_at = none
@@ -92,7 +91,8 @@ fn World.compare(edit self, at: Int) {
   delivery.share = transfer.share
   delivery.pass = transfer.pass
   if not lacks_disk { delivery.is_crowded_out = false }
-  if not delivery.awaits_next_pass() { delivery.is_next_pass_awaited = false }
+  if not delivery.awaits_next_pass() { delivery.unconfirmed.retain(time => time.at != at) }
+  if not is_piece_awaited { delivery.unconfirmed.retain(time => time.at == at) }
 
   for who, person in transfer.recipients {
     partner = delivery.partners[who]
@@ -115,7 +115,7 @@ fn World.confirm_wait(edit self, at: Int) {
   asking = copy @deliveries[at]
   for time in asking.unconfirmed {
     edit partner = @deliveries[time.at].partners[time.who]
-    has_lasted = if time.at == at { asking.is_next_pass_awaited } else { asking.is_crowded_out }
+    has_lasted = time.at == at or asking.is_crowded_out
     if has_lasted and time.from >= partner.idle_counted_to {
       partner.idle += time.length
       partner.idle_counted_to = time.from + time.length
@@ -148,7 +148,6 @@ fn World.send(edit self, at: Int) {
     ..@deliveries[at],
     told_to_wait_at: if may_send { none } else { now },
     is_crowded_out: @lacks_disk(at),
-    is_next_pass_awaited: @deliveries[at].awaits_next_pass(),
     unconfirmed: [],
   }
 
@@ -162,13 +161,19 @@ fn original(piece: Int) -> attachments.File {
   attachments.fake_file(recording[piece * 2..min(piece * 2 + 2, recording.size)])
 }
 
-// Downloads and acknowledges any one byte that they lack.
+fn World.come_back(edit self, at: Int, who: Int) {
+  (id, now) = (copy @deliveries[at].id, @now)
+  @deliveries[at].partners[who].is_away = false
+  @change(names[who], state => { _ = mark_ready(edit state, names[who], id, now) })
+}
+
+// Downloads and acknowledges any one byte that they lack, or else says that they're ready for one.
 fn World.read(edit self, at: Int, who: Int) {
   (id, now) = (copy @deliveries[at].id, @now)
   wanted = List
     .filled_by(recording.size, byte => byte)
     .filter(byte => @deliveries[at].partners[who].bytes[byte] is none and @is_stored(at, byte))
-  if wanted.is_empty() { return }
+  if wanted.is_empty() { return @come_back(at, who) }
   byte = sim.one_of(wanted)
   expect file_of(@state, names[who], id, byte / 2).sha256 == original(byte / 2).sha256
   edit partner = @deliveries[at].partners[who]
@@ -181,17 +186,22 @@ fn World.read(edit self, at: Int, who: Int) {
   })
 }
 
-fn World.is_anyone_waiting(self, at: Int) -> Bool {
+fn World.has_anyone_run_out(self, at: Int, may_be_away: Bool) -> Bool {
   transfer = @transfer(at)
   @deliveries[at].partners.any(partner => {
-    not partner.is_away
+    (may_be_away or not partner.is_away)
       and partner.pass <= transfer.pass
       and transfer.next_piece * 2 <= partner.first_missing() < recording.size
   })
 }
 
+fn World.is_piece_awaited(self, at: Int) -> Bool {
+  @has_anyone_run_out(at, may_be_away: @deliveries[at].awaits_next_pass())
+}
+
 fn World.let_pass(edit self, time: Duration) {
-  is_anyone_waiting = List.filled_by(@deliveries.size, at => @is_anyone_waiting(at))
+  is_anyone_waiting =
+    List.filled_by(@deliveries.size, at => @has_anyone_run_out(at, may_be_away: false))
   for at in 0..@deliveries.size {
     transfer = @transfer(at)
     sent = min(transfer.next_piece * 2, recording.size)
@@ -206,9 +216,12 @@ fn World.let_pass(edit self, time: Duration) {
       if is_anyone_waiting[at] and holds_up_sender { partner.unconfirmed += time }
 
       idle = IdleTime { at, who, from: @now, length: time }
-      if holds_up_sender { @deliveries[at].unconfirmed.push(idle) }
+      if holds_up_sender and @deliveries[at].awaits_next_pass() {
+        @deliveries[at].unconfirmed.push(idle)
+      }
+
       for other in 0..@deliveries.size {
-        if other != at and is_anyone_waiting[other] and kept > transfer.share {
+        if other != at and @is_piece_awaited(other) and kept > transfer.share {
           @deliveries[other].unconfirmed.push(idle)
         }
       }

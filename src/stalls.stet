@@ -8,14 +8,19 @@ pub fn Transfer.ask(edit self, now: Moment, free_bytes: Int) {
   // A transfer's only recipient can take as long as they like, as far as its own sender goes.
   claim if @recipients.size == 1 { is_unblamed((old @recipients)[0], @recipients[0]) }
 
+  // So can one whose fellow recipients are all away.
+  claim every at, was in old @recipients {
+    is_unblamed(was, @recipients[at])
+      or any other_at, other in old @recipients { other_at != at and not other.is_away }
+  }
+
   // The sender is waiting just if it's told to, and for the reason that it's given.
   claim (@wait is none) == (@next_step(free_bytes) is :send | :done)
   claim if @wait is some(begun) {
-    begun.asked_at == now
-      and begun.is_for_disk == (@next_step(free_bytes) is :wait_for_disk)
-      and (begun.starved_at == now) == (any person in @recipients { @is_left_waiting(person) })
-      and begun.delays_next_pass == @is_next_pass_awaited()
+    begun.asked_at == now and begun.is_for_disk == (@next_step(free_bytes) is :wait_for_disk)
   }
+
+  claim @has_noted_who_waits(none, now)
 
   @recipients = @recipients.map(person => @judged(@charged(person, now)))
   @move_window()
@@ -24,9 +29,28 @@ pub fn Transfer.ask(edit self, now: Moment, free_bytes: Int) {
     :send | :done => none
     :wait_for_recipients | :wait_for_disk => Wait {
       asked_at: now,
-      starved_at: if @is_anyone_starved() { now } else { none },
       is_for_disk: step is :wait_for_disk,
-      delays_next_pass: @restart_piece() is not none,
+    }
+  }
+
+  @note_who_waits(now)
+}
+
+// Call this whenever a recipient may have begun or ceased to wait along with the sender.
+fn Transfer.note_who_waits(edit self, now: Moment) {
+  is_starved = @recipients.any(person => @is_starved(person))
+  is_pass_awaited = @does_anyone_await_next_pass()
+
+  // The next pass can't begin before this one has gone on, even if those who need that are away.
+  is_piece_awaited =
+    is_starved or (is_pass_awaited and @recipients.any(person => @has_run_out(person)))
+  if edit @wait is some(current) {
+    current.starved_at = if is_starved { current.starved_at else now } else { none }
+    current.pass_awaited_at = if is_pass_awaited { current.pass_awaited_at else now } else { none }
+    current.piece_awaited_at = if is_piece_awaited {
+      current.piece_awaited_at else now
+    } else {
+      none
     }
   }
 }
@@ -47,7 +71,8 @@ fn Transfer.charged(self, person: Recipient, now: Moment) -> Recipient {
 
 // Returns the part of the sender's wait in which this recipient left another with nothing to read.
 fn Transfer.stall_by(self, person: Recipient, now: Moment) -> Span? {
-  starved = try (try @wait).starved(now)
+  current = try @wait
+  starved = try current.confirmed(current.starved_at, now)
   until = if @is_held_up_by(person) { now } else { try person.held_up_until }
 
   // The times alone can't show that it was another who waited, since the clock may be set back.
@@ -58,8 +83,8 @@ fn Transfer.stall_by(self, person: Recipient, now: Moment) -> Span? {
 // Returns the part of the sender's wait in which this recipient kept the next pass from beginning.
 fn Transfer.delay_by(self, person: Recipient, now: Moment) -> Span? {
   current = try @wait
-  is_awaited = current.delays_next_pass and @restart_piece() is not none
-  if is_awaited and @is_held_up_by(person) { current.confirmed(now) } else { none }
+  awaited = try current.confirmed(current.pass_awaited_at, now)
+  if @does_anyone_await_next_pass() and @is_held_up_by(person) { awaited } else { none }
 }
 
 // Returns the span in which both the sender and a recipient have waited for other transfers to give
@@ -68,9 +93,12 @@ pub fn Transfer.crowded_out(self, now: Moment, free_bytes: Int) -> Span? {
   claim result?.from == @crowded_out_since(now, free_bytes)
   claim result is none or result?.to == now
 
+  // No other transfer is charged for the sake of one whose recipients are all away.
+  claim if @is_wait_true() and @recipients.all(person => person.is_away) { result is none }
+
   current = try @wait
   if current.is_for_disk and @next_step(free_bytes) is :wait_for_disk {
-    current.starved(now)
+    current.confirmed(current.piece_awaited_at, now)
   } else {
     none
   }
@@ -105,10 +133,24 @@ fn Transfer.is_held_up_by(self, person: Recipient) -> Bool {
 }
 
 // Whether they're in the pass, and need a piece that's still to come and none that's here.
-fn Transfer.is_starved(self, person: Recipient) -> Bool {
-  claim result == @is_left_waiting(person)
+fn Transfer.has_run_out(self, person: Recipient) -> Bool {
+  claim result == @has_caught_up(person)
 
   not @is_deferred(person) and @next_piece <= person.first_needed(@layout) < @layout.piece_count()
 }
 
-fn Transfer.is_anyone_starved(self) -> Bool { @recipients.any(person => @is_starved(person)) }
+fn Transfer.is_starved(self, person: Recipient) -> Bool {
+  claim result == @is_left_waiting(person)
+
+  not person.is_away and @has_run_out(person)
+}
+
+fn Transfer.does_anyone_await_next_pass(self) -> Bool {
+  claim result == @is_next_pass_awaited()
+
+  @recipients.any(person => {
+    @is_deferred(person)
+      and not person.is_away
+      and person.first_needed(@layout) < @layout.piece_count()
+  })
+}

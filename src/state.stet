@@ -80,7 +80,7 @@ pub State is saved_state.Stored {
       later.has_acknowledgments_of(earlier, except: tx.user_id)
     })
 
-    kept_own = tx.keeps_rule("nobody opens, cancels or acknowledges for another", is_own)
+    kept_own = tx.keeps_rule("nobody opens, cancels, acknowledges or returns for another", is_own)
     proved require kept_own
 
     none_lost = pieces.all_changes(before.pieces, ((id, number), was, now) => {

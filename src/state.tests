@@ -23,9 +23,13 @@ fn two_pieces_held(
   transfer
 }
 
-fn broken_rule<E>(user: Str = "studio", make_edit: fn(edit State) fails E) -> Text? {
+fn broken_rule<E>(
+  user: Str = "studio",
+  stored: Transfer? = none,
+  make_edit: fn(edit State) fails E,
+) -> Text? {
   var before = State { disk_size: 10 }
-  before.transfers.insert("t", two_pieces_held())
+  before.transfers.insert("t", stored else two_pieces_held())
   for number in 0..2 { before.pieces.insert(("t", number), piece_with("take")) }
 
   var after = copy before, tx = saved_state.fake_tx(user, Moment.epoch())
@@ -67,6 +71,18 @@ test "nobody opens a transfer or acknowledges for another" {
   var acknowledged = two_pieces_held()
   acknowledged.acknowledge("rome", Range { from: 7, to: 8 }, Moment.epoch())
   expect is_allowed(user, state => state.transfers.put("t", acknowledged)) == (user == "rome")
+}
+
+test "nobody returns for another" {
+  user = each("studio", "paris", "rome", "")
+  var stored = two_pieces_held()
+  stored.set_share(4)
+  for turn in 0..4 { stored.ask(Moment.epoch() + turn * 30s, 4) }
+
+  var returned = copy stored
+  returned.mark_ready("rome", Moment.epoch())
+  broken = broken_rule(user, stored, state => state.transfers.put("t", returned))
+  expect (broken is none) == (user == "rome")
 }
 
 test "a piece always has the bytes that it first had" {

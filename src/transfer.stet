@@ -64,9 +64,15 @@ pub type Transfer {
   }
   // Nothing else adds to what a recipient has acknowledged, or forgets any of it.
   claim every method except [acknowledge] { has_same_acknowledgments(old @recipients, @recipients) }
+  // Nothing else returns someone who's away, not even a new pass.
+  claim every method except [acknowledge, mark_ready] {
+    every at, was in old @recipients { @recipients[at].is_away or not was.is_away }
+  }
   // Only the sender's own request begins a wait.
   claim every method except [ask] { @wait is none or @wait?.asked_at == (old @wait)?.asked_at }
-  claim every method except [ask, acknowledge] { @wait is none or @wait == old @wait }
+  claim every method except [ask, acknowledge, mark_ready, note_who_waits] {
+    @wait is none or @wait == old @wait
+  }
   // Only a request from a waiting sender can count against anyone.
   claim every method except [ask, count_crowding] {
     has_same_standing(old @recipients, @recipients)
@@ -115,9 +121,12 @@ fn Transfer.has_terms_of(self, other: Transfer) -> Bool {
     and every at, person in @recipients { person.name == other.recipients[at].name }
 }
 
+// Whether nobody else has acknowledged anything, or returned.
 pub fn Transfer.has_acknowledgments_of(self, earlier: Transfer, except: Str) -> Bool {
   @recipients.size == earlier.recipients.size and every at, person in @recipients {
-    person.name == except or person.received == earlier.recipients[at].received
+    was = earlier.recipients[at]
+    person.name == except
+      or (person.received == was.received and (person.is_away or not was.is_away))
   }
 }
 
@@ -259,10 +268,12 @@ pub fn Transfer.acknowledge(edit self, name: Str, range: Range, now: Moment) {
       or (person.held_up_until == now and (old self).is_in_the_way((old @recipients)[at]))
   }
 
-  // A wait is never dated back, or given a reason that it didn't begin with.
-  claim if @wait?.starved_at is some(since) { since == ((old @wait)?.starved_at else now) }
+  // Any acknowledgment that's accepted returns them, and nobody else.
+  claim if succeeds { @has_returned_just(name, old self) }
+
+  // A wait is never dated back, and the sender's reason for it stays the same.
+  claim if succeeds { @has_noted_who_waits(old @wait, now) }
   claim @wait is none or @wait?.is_for_disk == (old @wait)?.is_for_disk
-  claim if @wait?.delays_next_pass == true { (old @wait)?.delays_next_pass == true }
 
   // Someone who acknowledges a new byte hasn't stopped, so no idle time before now counts.
   claim every at, person in @recipients {
@@ -276,12 +287,30 @@ pub fn Transfer.acknowledge(edit self, name: Str, range: Range, now: Moment) {
   if @is_held_up_by(@recipients[position]) { @recipients[position].held_up_until = now }
   @recipients[position].acknowledge(range, now)
   @move_window()
+  @note_who_waits(now)
+}
 
-  is_starved = @is_anyone_starved()
-  is_awaited = @restart_piece() is not none
-  if edit @wait is some(current) {
-    current.starved_at = if is_starved { current.starved_at else now } else { none }
-    if not is_awaited { current.delays_next_pass = false }
+// A recipient returns without acknowledging anything.
+pub fn Transfer.mark_ready(edit self, name: Str, now: Moment) {
+  claim succeeds == (old @recipients).any(person => person.name == name)
+  claim @has_returned_just(name, old self)
+
+  // They wait only from now on, so their time away counts against nobody.
+  claim if (old self).position_of(name) is some(at) and (old @recipients)[at].is_away {
+    @has_noted_who_waits(old @wait, now) and @wait?.is_for_disk == (old @wait)?.is_for_disk
+  } else {
+    self == old self
+  }
+
+  position = @position_of(name) else fail Refusal.not_a_recipient
+  if not @recipients[position].is_away { return }
+  @recipients[position].is_away = false
+  @note_who_waits(now)
+}
+
+spec fn Transfer.has_returned_just(self, name: Str, before: Transfer) -> Bool {
+  @recipients.size == before.recipients.size and every at, person in @recipients {
+    person.is_away == (before.recipients[at].is_away and before.position_of(name) != at)
   }
 }
 
@@ -321,7 +350,7 @@ pub fn Transfer.position_of(self, name: Str) -> Size? {
 
 // Returns the piece that the next pass will begin at, or none if nobody needs one.
 pub fn Transfer.restart_piece(self) -> PieceNumber? {
-  claim (result is not none) == @is_next_pass_awaited()
+  claim (result is not none) == any person in @recipients { @needs_next_pass(person) }
 
   // It's early enough for everyone who was deferred.
   claim every person in @recipients {

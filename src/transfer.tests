@@ -140,12 +140,60 @@ test "a deferred recipient's late acknowledgment moves the restart" {
 }
 
 // Rome was deferred at 11 s, and Paris then has a full window to read.
-fn with_rome_deferred() -> Transfer {
+fn with_rome_away() -> Transfer {
   var transfer = stalled_by_rome()
   transfer.ask(at(11s), plenty)
   for piece in 2..4 { transfer.append(piece, plenty) }
   transfer.ask(at(11s), plenty)
   transfer
+}
+
+fn with_rome_deferred() -> Transfer {
+  var transfer = with_rome_away()
+  transfer.mark_ready("rome", at(11s))
+  transfer
+}
+
+test "idle time counts only from when the one who awaits the next pass returns" {
+  var transfer = with_rome_away()
+  expect transfer.acknowledge("rome", bytes(0, 17), at(12s)) fails Refusal.not_sent
+  transfer.ask(at(30s), plenty)
+  if each(true, false) {
+    transfer.mark_ready("rome", at(55s))
+  } else {
+    transfer.acknowledge("rome", bytes(0, 1), at(55s))
+  }
+
+  transfer.mark_ready("rome", at(57s))
+  transfer.ask(at(58s), plenty)
+  expect transfer.pass == 1 and transfer.recipients[0].idle == 3s
+}
+
+test "a stall counts only from when the other returns, which a repeated acknowledgment does" {
+  var transfer = with_rome_deferred()
+  transfer.ask(at(22s), plenty)
+  for piece in 0..2 { transfer.append(piece, plenty) }
+  for second in [22, 50] { transfer.ask(at(second * 1s), plenty) }
+  transfer.acknowledge("paris", bytes(0, 8), at(75s))
+  transfer.ask(at(78s), plenty)
+  expect transfer.rome().pass == 2 and transfer.rome().stalled == 3s
+}
+
+test "a wait for the disk counts only once someone returns, to this pass or for the next" {
+  var transfer = with_pieces_sent(6)
+  transfer.acknowledge("paris", bytes(0, 12), at(0s))
+  transfer.set_share(8)
+  transfer.count_crowding(Span { from: at(0s), to: at(11s) })
+  transfer.set_share(12)
+  for piece in 0..3 { transfer.append(piece, plenty) }
+  transfer.set_share(8)
+  transfer.count_crowding(Span { from: at(11s), to: at(22s) })
+  expect transfer.recipients.map(person => (person.pass, person.is_away)) == [(2, true), (3, true)]
+
+  transfer.ask(at(22s), 0)
+  expect transfer.crowded_out(at(40s), 0) is none
+  transfer.mark_ready(each("paris", "rome"), at(40s))
+  expect transfer.crowded_out(at(43s), 0) == Span { from: at(40s), to: at(43s) }
 }
 
 test "a recipient who has stopped can't put off the next pass for ever" {
@@ -176,11 +224,13 @@ test "time in which nobody awaited the next pass isn't idle time" {
   transfer.acknowledge("paris", bytes(0, 12), at(0s))
   transfer.acknowledge("oslo", bytes(0, 4), at(11s))
   transfer.count_crowding(Span { from: at(0s), to: at(11s) })
+  transfer.mark_ready("rome", at(11s))
   transfer.ask(at(11s), plenty)
 
   // Rome awaits the next pass until 12 s, and Oslo only from 22 s.
   transfer.acknowledge("rome", bytes(0, 16), at(12s))
   transfer.count_crowding(Span { from: at(11s), to: at(22s) })
+  transfer.mark_ready("oslo", at(22s))
   transfer.ask(at(23s), plenty)
   expect transfer.recipients.map(person => person.pass) == [1, 2, 2]
 }

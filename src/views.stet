@@ -29,6 +29,7 @@ pub type Status = receiving | deferred | done
 pub data RecipientView {
   name: Text,
   status: Status,
+  away: Bool,
   pass: Int,
   stalled_seconds: time.Seconds,
   next_piece: Int,
@@ -66,6 +67,7 @@ fn of_recipient(transfer: Transfer, person: Recipient) -> RecipientView {
     } else {
       :receiving
     },
+    away: person.is_away,
     pass: person.pass,
     stalled_seconds: person.stalled,
     next_piece,
