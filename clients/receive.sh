@@ -12,8 +12,8 @@ call() { curl -sS -H "Authorization: Bearer $TOKEN" "$@"; }
 find_next_piece() {
   transfer=$(call -f "$url")
   set -- $(printf %s "$transfer" | jq --arg name "$name" \
-    '.size, .pieces, .piece_size, (.recipients[] | select(.name == $name) | .next_piece)')
-  size=$1 pieces=$2 piece_size=$3 piece=${4:?that name is not a recipient}
+    '.size, .pieces, .piece_size, (.recipients[] | select(.name == $name) | .next_piece, .away)')
+  size=$1 pieces=$2 piece_size=$3 piece=${4:?that name is not a recipient} is_away=$5
   had=$(wc -c < "$part")
   if [ "$had" -lt "$size" ] && [ "$had" -lt $((piece * piece_size)) ]; then
     echo "$name has already acknowledged pieces that aren't in $part" >&2
@@ -36,7 +36,13 @@ find_next_piece
 is_checked=false
 
 while [ "$piece" -lt "$pieces" ]; do
-  status=$(call -o "$part.piece" -w '%{http_code}' "$url/pieces/$piece?wait=20")
+  # After a deferral, the relay has to be told that we're still waiting.
+  if [ "$is_away" = true ]; then
+    call -f -o /dev/null -X POST "$url/ready"
+    is_away=false
+  fi
+
+  status=$(call -o "$part.piece" -w '%{http_code}' "$url/pieces/$piece?wait=5")
   case $status in
     200) ;;
     409 | 410) find_next_piece; continue ;; # It's still to come, in this pass or a later one.

@@ -11,17 +11,18 @@ numbers = itertools.count()
 
 
 class Transfer:
-    """Random bytes on their way from the studio to Paris. `file` is a path for a client to use."""
+    """Random bytes on their way from the studio. `file` is a path for a client to use."""
 
-    def __init__(self, size, **terms):
+    def __init__(self, size, piece_size=PIECE_SIZE, recipients=("paris",), **terms):
         self.original = os.urandom(size)
-        self.url = open_transfer(size=size, piece_size=PIECE_SIZE, recipients=["paris"], **terms)
-        self.pieces = -(-size // PIECE_SIZE)
+        self.url = open_transfer(size=size, piece_size=piece_size, recipients=recipients, **terms)
+        self.piece_size = piece_size
+        self.pieces = -(-size // piece_size)
         self.file = Path(f"voices-{next(numbers)}.wav")
 
     def send(self, start, end):
         for piece in range(start, end):
-            contents = self.original[piece * PIECE_SIZE :][:PIECE_SIZE]
+            contents = self.original[piece * self.piece_size :][: self.piece_size]
             call("studio", "PUT", f"{self.url}/pieces/{piece}", contents)
 
     def view(self):
@@ -36,21 +37,30 @@ class Transfer:
             assert time.monotonic() < deadline, self.view()
             time.sleep(0.02)
 
+    def run_until(self, client, is_reached):
+        self.wait_until(is_reached)
+        client.terminate()
+        client.communicate()
+
     def wait_for_paris(self, piece):
         self.wait_until(lambda view: view["recipients"][0]["next_piece"] >= piece)
 
     def client(self, name, script, *args):
         return subprocess.Popen(
-            ["timeout", "60", CLIENTS / script, self.url, *args, self.file],
+            ["timeout", "60", CLIENTS / script, self.url, *args],
             env={**os.environ, "TOKEN": token_of(name)},
             stderr=subprocess.PIPE,
         )
 
     def receiver(self):
-        return self.client("paris", "receive.sh", "paris")
+        return self.client("paris", "receive.sh", "paris", self.file)
+
+    def receiver_for(self, name):
+        """Its file is NAME.wav."""
+        return self.client(name, "receive.sh", name, f"{name}.wav")
 
     def sender(self):
-        return self.client("studio", "send.sh")
+        return self.client("studio", "send.sh", self.file)
 
 
 def a_longer_file_is_replaced():
@@ -214,6 +224,58 @@ def a_receiver_with_nothing_to_acknowledge_checks_the_hash_too():
         outcome = (transfer.receiver().wait(), transfer.file.read_bytes())
         assert outcome == ((0, joined) if is_declared else (1, b"old")), (size, is_declared, outcome)
 
+
+def for_rome_and_tokyo(size):
+    transfer = Transfer(size, piece_size=10, recipients=["rome", "tokyo"], allowance_seconds=1)
+    transfer.file.write_bytes(transfer.original)
+    return transfer
+
+
+def stalled_by_rome():
+    transfer = for_rome_and_tokyo(100)
+    transfer.send(0, 2)
+    Path(f"tokyo.wav.{transfer.view()['id']}.part").write_bytes(transfer.original[:20])
+    call("tokyo", "POST", transfer.url + "/acks", {"from": 0, "to": 20})
+    assert transfer.next_step() == "wait_for_recipients"
+    return transfer
+
+
+def who_is_away(view):
+    return [person["name"] for person in view["recipients"] if person["away"]]
+
+
+def expect_delivery(transfer, *clients):
+    assert [client.wait() for client in clients] == [0, 0, 0]
+    assert Path("rome.wav").read_bytes() == Path("tokyo.wav").read_bytes() == transfer.original
+
+
+def a_receiver_returns_when_it_starts_and_all_finish_after_a_restart():
+    with running_server(DISK="20", DATA="restarted"):
+        transfer = stalled_by_rome()
+        transfer.run_until(transfer.sender(), lambda view: (view["held_to"], who_is_away(view)) == (40, ["rome"]))
+        transfer.run_until(transfer.receiver_for("rome"), lambda view: who_is_away(view) == [])
+        transfer.run_until(transfer.sender(), lambda view: (view["pass"], view["held_to"]) == (2, 20))
+
+    with running_server(DISK="20", DATA="restarted"):
+        assert who_is_away(transfer.view()) == ["tokyo"]
+        expect_delivery(transfer, transfer.sender(), transfer.receiver_for("rome"), transfer.receiver_for("tokyo"))
+
+
+def a_receiver_returns_if_it_is_deferred_while_it_waits():
+    transfer = stalled_by_rome()
+    time.sleep(1.1)
+    rome = transfer.receiver_for("rome")
+    transfer.wait_until(lambda view: view["held_from"] == 20)
+    assert transfer.next_step() == "send"  # Only now is Rome's stall counted.
+    assert transfer.view()["recipients"][0]["status"] == "deferred"
+    transfer.wait_until(lambda view: who_is_away(view) == [])
+    expect_delivery(transfer, transfer.sender(), rome, transfer.receiver_for("tokyo"))
+
+
+a_receiver_returns_when_it_starts_and_all_finish_after_a_restart()
+
+with running_server(DISK="20", DATA="two-pieces"):
+    a_receiver_returns_if_it_is_deferred_while_it_waits()
 
 with running_server(DISK="4", DATA="one-piece"):
     a_sender_starts_only_with_the_declared_file()

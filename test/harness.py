@@ -9,7 +9,7 @@ def token_of(name):
 
 @contextlib.contextmanager
 def running_server(**settings):
-    roles = {"studio": 1, "paris": 0, "rome": 0}
+    roles = {"studio": 1, "paris": 0, "rome": 0, "tokyo": 0}
     Path("tokens.txt").write_text("".join(f"{name} {role} {token_of(name)}\n" for name, role in roles.items()))
     server = subprocess.Popen(
         os.environ["PROGRAM"], env={**os.environ, **settings}, stdout=subprocess.PIPE, stderr=open("log", "w")
