@@ -474,6 +474,39 @@ test "a return that races with the sender and another recipient isn't lost, and 
   })
 }
 
+// The first holds the whole disk for Paris, in pieces of 100. The second needs 500 for a piece.
+fn open_two_on_a_full_disk() -> (Text, Text) {
+  start(["DISK=1000"])
+  first = open_impatient(["paris"], size: 2000, piece_size: 100)
+  expect keep_asking(first, 2s).size == 10
+  (first, open_impatient(["rome"], size: 2000, piece_size: 500))
+}
+
+test "a recipient who acknowledges a byte now and then can't keep the disk from another transfer" {
+  with_server(() => {
+    (first, second) = open_two_on_a_full_disk()
+    for bytes in 1..=5 {
+      _ = keep_asking(second, 400ms)
+      expect ack(first, "paris", bytes - 1, bytes).status() == 200
+    }
+
+    expect window(first) == (2, 0, 0) and window(second) == (1, 0, 500)
+    expect of_each(first, "acknowledged") == [`[{"from":0,"to":5}]`]
+  })
+}
+
+test "a recipient who finishes a piece in each allowance gives back the disk at their own pace" {
+  with_server(() => {
+    (first, second) = open_two_on_a_full_disk()
+    for pieces in 1..=5 {
+      expect keep_asking(second, 400ms).is_empty()
+      expect ack(first, "paris", 0, pieces * 100).status() == 200
+    }
+
+    expect keep_asking(second, 400ms) == [0] and window(first) == (1, 500, 1000)
+  })
+}
+
 test "people find the transfers that they have a part in" {
   with_server(() => {
     _ = [open(["paris"]), open(["paris", "rome", "studio"])]
