@@ -30,6 +30,13 @@ spec fn Transfer.is_charged(
   }
 }
 
+// Whether they now have all of the first piece that they lacked.
+spec fn Transfer.has_finished_a_piece(self, before: Recipient, after: Recipient) -> Bool {
+  lacked = before.received.first_missing()
+  piece_end = min((lacked / @layout.piece_size + 1) * @layout.piece_size, @layout.size)
+  lacked < piece_end <= after.received.first_missing()
+}
+
 spec fn Transfer.has_unread(self, person: Recipient) -> Bool {
   person.pass <= @pass and person.received.first_missing() < @layout.start_of(@next_piece)
 }
@@ -116,7 +123,7 @@ spec fn Transfer.time_stalling(self, person: Recipient, now: Moment) -> Duration
   if is_awaited { @time_in_the_way(person, since, now) } else { 0s }
 }
 
-// The part in which someone awaited the next pass, and they acknowledged nothing new.
+// The part in which someone awaited the next pass, since they last finished a piece.
 spec fn Transfer.time_delaying(self, person: Recipient, now: Moment) -> Duration {
   since = @wait?.pass_awaited_at else return 0s
   if not @is_next_pass_awaited() or not @is_in_the_way(person) { return 0s }
@@ -144,7 +151,7 @@ pub spec fn Transfer.crowded_out_since(self, now: Moment, free_bytes: Int) -> Mo
 }
 
 // How much of another transfer's wait for the disk they spent with more than this one's share left
-// to read, acknowledging nothing new. Time that has been counted already is left out.
+// to read, since they last finished a piece. Time that's already counted is left out.
 spec fn Transfer.time_crowding(self, person: Recipient, from: Moment, to: Moment) -> Duration {
   kept_from = person.received.first_missing() / @layout.piece_size * @layout.piece_size
   is_over_share = @has_unread(person) and @layout.start_of(@next_piece) - kept_from > @share

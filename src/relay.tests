@@ -41,6 +41,8 @@ data World {
 
 fn Partner.first_missing(self) -> Int { @bytes.find(none) else @bytes.size }
 
+fn Partner.next_piece(self) -> Int { (@bytes.find(none) else return @bytes.size.ceil_div(2)) / 2 }
+
 fn World.transfer(self, at: Int) -> Transfer {
   access.as_sender(@state, "studio", @deliveries[at].id)
 }
@@ -177,10 +179,14 @@ fn World.read(edit self, at: Int, who: Int) {
   byte = sim.one_of(wanted)
   expect file_of(@state, names[who], id, byte / 2).sha256 == original(byte / 2).sha256
   edit partner = @deliveries[at].partners[who]
+  needed = partner.next_piece()
   partner.bytes[byte] = recording[byte]
   partner.is_away = false
-  partner.idle = 0s
-  partner.idle_counted_to = now
+  if partner.next_piece() > needed {
+    partner.idle = 0s
+    partner.idle_counted_to = now
+  }
+
   @change(names[who], state => {
     _ = acknowledge(edit state, names[who], id, Range { from: byte, to: byte + 1 }, now)
   })

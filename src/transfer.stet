@@ -77,6 +77,13 @@ pub type Transfer {
   claim every method except [ask, count_crowding] {
     has_same_standing(old @recipients, @recipients)
   }
+  // Short of being deferred, nobody is let off any idle time without finishing a piece.
+  claim every method {
+    every at, was in old @recipients {
+      person = @recipients[at]
+      person.idle >= was.idle or person.pass > was.pass or @has_finished_a_piece(was, person)
+    }
+  }
 
 pub Transfer is store.Row
 
@@ -275,10 +282,14 @@ pub fn Transfer.acknowledge(edit self, name: Str, range: Range, now: Moment) {
   claim if succeeds { @has_noted_who_waits(old @wait, now) }
   claim @wait is none or @wait?.is_for_disk == (old @wait)?.is_for_disk
 
-  // Someone who acknowledges a new byte hasn't stopped, so no idle time before now counts.
-  claim every at, person in @recipients {
-    person.received == (old @recipients)[at].received
-      or (person.idle == 0s and person.idle_counted_to == now)
+  // Idle time starts again just for someone who has finished the piece that they needed next.
+  claim every at, was in old @recipients {
+    person = @recipients[at]
+    if @has_finished_a_piece(was, person) {
+      person.idle == 0s and person.idle_counted_to == now
+    } else {
+      person.idle == was.idle and person.idle_counted_to == was.idle_counted_to
+    }
   }
 
   position = @position_of(name) else fail Refusal.not_a_recipient
