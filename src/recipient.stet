@@ -16,7 +16,7 @@ pub data Recipient {
   stalled: Duration = 0s,
   // Their last acknowledgment while they were holding up the sender, since it last asked.
   held_up_until: Moment? = none,
-  // How long they've kept people outside the pass waiting, since they last acknowledged new bytes.
+  // How long they've kept people outside the pass waiting, since `first_needed` last moved on.
   idle: Duration = 0s,
   idle_counted_to: Moment = Moment.epoch(),
 }
@@ -33,13 +33,17 @@ pub fn Recipient.has_room_for(self, range: Range) -> Bool {
     or @received.ranges.any(other => other.touches(range))
 }
 
-pub fn Recipient.acknowledge(edit self, range: Range, now: Moment) {
+pub fn Recipient.acknowledge(edit self, range: Range, pieces: Layout, now: Moment) {
   @is_away = false
   is_repeat = @received.ranges.any(had => had.from <= range.from and range.to <= had.to)
   if is_repeat { return }
+
+  needed = @first_needed(pieces)
   @received.add(range)
-  @idle = 0s
-  @idle_counted_to = now
+  if @first_needed(pieces) > needed {
+    @idle = 0s
+    @idle_counted_to = now
+  }
 }
 
 // Several senders may report the same span, and it counts once.

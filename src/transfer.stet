@@ -296,7 +296,7 @@ pub fn Transfer.acknowledge(edit self, name: Str, range: Range, now: Moment) {
   if range.to > @layout.start_of(@pieces_seen) { fail Refusal.not_sent }
   if not @recipients[position].has_room_for(range) { fail Refusal.too_many_ranges }
   if @is_held_up_by(@recipients[position]) { @recipients[position].held_up_until = now }
-  @recipients[position].acknowledge(range, now)
+  @recipients[position].acknowledge(range, @layout, now)
   @move_window()
   @note_who_waits(now)
 }

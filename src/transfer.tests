@@ -198,17 +198,20 @@ test "a wait for the disk counts only once someone returns, to this pass or for 
 
 test "a recipient who has stopped can't put off the next pass for ever" {
   var transfer = with_rome_deferred()
-  transfer.acknowledge("paris", bytes(0, 8), at(20s))  // This is nothing new.
+
+  // That's nothing new, a part of their next piece, or all of a later one.
+  transfer.acknowledge("paris", each(bytes(0, 8), bytes(8, 11), bytes(12, 16)), at(20s))
   transfer.ask(at(21s), plenty)
   expect transfer.pass == 1
   transfer.ask(at(22s), plenty)
   expect transfer.pass == 2 and transfer.next_piece == 0
 }
 
-test "a recipient who keeps reading isn't deferred for the sake of the next pass" {
+test "a recipient who finishes a piece in each allowance isn't deferred for the next pass" {
   var transfer = with_rome_deferred()
   for i in 1..4 {
-    transfer.acknowledge("paris", bytes(8, 8 + i), at(11s + i * 9s))
+    transfer.acknowledge("paris", bytes(8, 8 + i * 4), at(11s + i * 9s))
+    transfer.append(3 + i, plenty)
     transfer.ask(at(12s + i * 9s), plenty)
   }
 
