@@ -17,6 +17,7 @@
 7. A piece, an acknowledgment or a return that was accepted survives a crash.
 8. If a hash was declared, it never changes, and receive.sh succeeds only with a file that has it.
 9. I'm never charged or deferred for the sake of someone who's away, not even once they return.
+10. If we all keep reading, however slowly, we all get the whole file.
 
 ## Other rules
 - Someone who's away isn't waiting, in any of the rules below. Otherwise they're a recipient like any other: pieces are kept for them in their pass, `restart_offset` and `done` take them into account, and they can be deferred again.

@@ -171,13 +171,18 @@ fn World.come_back(edit self, at: Int, who: Int) {
 
 // Downloads and acknowledges any one byte that they lack, or else says that they're ready for one.
 fn World.read(edit self, at: Int, who: Int) {
-  (id, now) = (copy @deliveries[at].id, @now)
   wanted = List
     .filled_by(recording.size, byte => byte)
     .filter(byte => @deliveries[at].partners[who].bytes[byte] is none and @is_stored(at, byte))
   if wanted.is_empty() { return @come_back(at, who) }
   byte = sim.one_of(wanted)
-  expect file_of(@state, names[who], id, byte / 2).sha256 == original(byte / 2).sha256
+  file = file_of(@state, names[who], @deliveries[at].id, byte / 2)
+  expect file.sha256 == original(byte / 2).sha256
+  @acknowledge_byte(at, who, byte)
+}
+
+fn World.acknowledge_byte(edit self, at: Int, who: Int, byte: Int) {
+  (id, now) = (copy @deliveries[at].id, @now)
   edit partner = @deliveries[at].partners[who]
   needed = partner.next_piece()
   partner.bytes[byte] = recording[byte]
@@ -307,4 +312,39 @@ test "once nobody reads, the passes and uploads come to an end" (_seed: u64) {
   var world = after_random_steps()
   at_rest = world.keep_asking(40)
   expect world.keep_asking(20) == at_rest
+}
+
+// Once it has begun, it finishes even if its piece is discarded.
+data Download { byte: Int, ends_at: Moment }
+
+test "if all keep reading, however slowly, all get the whole file" (_seed: u64) {
+  var world = after_random_steps(), downloads = Map<(Int, Int), Download>()
+  time_for_a_byte = names.map(_ => sim.one_of([1s, 8s, 20s, 50s, 2m]))
+  for _ in 0..2000 {
+    for at in 0..world.deliveries.size {
+      if world.transfer(at).is_complete() { continue }
+      world.send(at)
+      for who in 0..names.size {
+        if downloads.get((at, who)) is some(download) {
+          if world.now < download.ends_at { continue }
+          world.acknowledge_byte(at, who, download.byte)
+          _ = downloads.swap_remove((at, who))
+        }
+
+        byte = world.deliveries[at].partners[who].first_missing()
+        if byte < recording.size and world.is_stored(at, byte) {
+          downloads[(at, who)] = Download { byte, ends_at: world.now + time_for_a_byte[who] }
+        } else if world.deliveries[at].partners[who].is_away {
+          world.come_back(at, who)
+        }
+      }
+    }
+
+    if world.state.active_ids().is_empty() { break }
+    world.let_pass(8s)
+  }
+
+  for delivery in world.deliveries {
+    expect delivery.partners.all(partner => partner.first_missing() == recording.size)
+  }
 }

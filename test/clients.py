@@ -1,6 +1,6 @@
 #!/usr/bin/env python3
 """Runs the sample clients against the built server, on files and transfers that aren't fresh."""
-import hashlib, itertools, os, signal, subprocess, time
+import hashlib, itertools, os, shutil, signal, subprocess, time
 from pathlib import Path
 from harness import call, open_transfer, running_server, token_of
 
@@ -45,19 +45,19 @@ class Transfer:
     def wait_for_paris(self, piece):
         self.wait_until(lambda view: view["recipients"][0]["next_piece"] >= piece)
 
-    def client(self, name, script, *args):
+    def client(self, name, script, *args, **settings):
         return subprocess.Popen(
             ["timeout", "60", CLIENTS / script, self.url, *args],
-            env={**os.environ, "TOKEN": token_of(name)},
+            env={**os.environ, "TOKEN": token_of(name), **settings},
             stderr=subprocess.PIPE,
         )
 
     def receiver(self):
         return self.client("paris", "receive.sh", "paris", self.file)
 
-    def receiver_for(self, name):
+    def receiver_for(self, name, **settings):
         """Its file is NAME.wav."""
-        return self.client(name, "receive.sh", name, f"{name}.wav")
+        return self.client(name, "receive.sh", name, f"{name}.wav", **settings)
 
     def sender(self):
         return self.client("studio", "send.sh", self.file)
@@ -225,14 +225,10 @@ def a_receiver_with_nothing_to_acknowledge_checks_the_hash_too():
         assert outcome == ((0, joined) if is_declared else (1, b"old")), (size, is_declared, outcome)
 
 
-def for_rome_and_tokyo(size):
+def stalled_by_rome(size=100):
+    """Tokyo has the two pieces that fill the disk, and the sender has been told to wait."""
     transfer = Transfer(size, piece_size=10, recipients=["rome", "tokyo"], allowance_seconds=1)
     transfer.file.write_bytes(transfer.original)
-    return transfer
-
-
-def stalled_by_rome():
-    transfer = for_rome_and_tokyo(100)
     transfer.send(0, 2)
     Path(f"tokyo.wav.{transfer.view()['id']}.part").write_bytes(transfer.original[:20])
     call("tokyo", "POST", transfer.url + "/acks", {"from": 0, "to": 20})
@@ -272,10 +268,31 @@ def a_receiver_returns_if_it_is_deferred_while_it_waits():
     expect_delivery(transfer, transfer.sender(), rome, transfer.receiver_for("tokyo"))
 
 
+def receivers_that_need_longer_than_the_allowance_for_each_piece_finish():
+    slow_dd = Path("slow/dd").absolute()
+    slow_dd.parent.mkdir()
+    slow_dd.write_text(f'#!/bin/sh\nsleep $DELAY\nexec {shutil.which("dd")} "$@"\n')
+    slow_dd.chmod(0o755)
+    path = f"{slow_dd.parent}:{os.environ['PATH']}"
+
+    transfer = stalled_by_rome(size=40)
+    rome = transfer.receiver_for("rome", PATH=path, DELAY="1.5")
+    tokyo = transfer.receiver_for("tokyo", PATH=path, DELAY="4")
+    while (told := call("studio", "POST", transfer.url + "/next"))["step"] != "done":
+        assert not rome.poll() and not tokyo.poll()
+        if told["step"] == "send":
+            transfer.send(told["piece"], told["piece"] + 1)
+        time.sleep(0.1)
+
+    assert told["pass"] > 1
+    expect_delivery(transfer, transfer.sender(), rome, tokyo)
+
+
 a_receiver_returns_when_it_starts_and_all_finish_after_a_restart()
 
 with running_server(DISK="20", DATA="two-pieces"):
     a_receiver_returns_if_it_is_deferred_while_it_waits()
+    receivers_that_need_longer_than_the_allowance_for_each_piece_finish()
 
 with running_server(DISK="4", DATA="one-piece"):
     a_sender_starts_only_with_the_declared_file()
