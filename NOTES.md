@@ -1,14 +1,7 @@
 # Notes
 
-## Open questions
-- **May a sender cancel a transfer?** SPEC.md only discards what has been acknowledged. But then a recipient who never comes back would keep a share of the disk for ever. So the sender may delete a whole transfer, and that's the one exception to rule 1. Nothing expires by itself.
-- **Who are "the others" that a slow recipient stalls?** Those in the same pass, certainly. We also count those who wait for the next pass, and those of another transfer that can't get its share of the disk, since both could otherwise wait for ever.
-- **Is the allowance for one stall, or for all of them?** We add up a recipient's stalls over a pass. Otherwise one who takes a piece just before each deadline would set everyone's pace.
-- **May one sender keep the others out?** A transfer whose pieces are over half of `DISK`, or 100 active ones, gets every new transfer a 409. Only its sender can cancel it, so if they've left, the operator has to give their name a token again. The alternatives are a quota for each sender, and a role that may cancel any transfer.
-- **Should a damaged piece be sent again?** If its file is damaged or lost on the relay, downloads of it fail, and never give wrong bytes. But the sender can't send it again in that pass, so unless those who lack it are deferred, it has to cancel.
-
 ## Rules that must always hold
-1. Nothing is discarded until every recipient in the current pass has acknowledged it.
+1. Nothing is discarded until every recipient in the current pass has acknowledged it, unless the sender cancels the whole transfer.
 2. What I download joins into exactly the original file, however many passes it takes.
 3. I'm never deferred for a wait that the sender caused.
 4. I'm deferred only when I've kept someone waiting beyond the allowance, and then the sender is told to restart early enough for me.
@@ -20,8 +13,12 @@
 10. If we all keep reading, however slowly, we all get the whole file.
 
 ## Other rules
+- A sender may cancel a transfer at any time. Nothing expires by itself.
+- Senders are the studio's own people. They have no quota, so one may take up all of the limits below, and they can't cancel for each other.
+- A piece that's damaged or lost on the relay isn't sent again in that pass. Downloads of it fail, and never give wrong bytes.
+- "The others" that a slow recipient keeps waiting are those in the same pass, those who await the next pass, and those of another transfer that can't get its share of the disk.
 - Someone who's away isn't waiting, in any of the rules below. Otherwise they're a recipient like any other: pieces are kept for them in their pass, `restart_offset` and `done` take them into account, and they can be deferred again.
-- You stall your pass while the sender is waiting, its next piece can't fit until you acknowledge more, and another recipient in the pass has everything that's arrived. Recipients who are equally slow stall nobody.
+- You stall your pass while the sender is waiting, its next piece can't fit until you acknowledge more, and another recipient in the pass has everything that's arrived. Your stalls add up over a pass. Recipients who are equally slow stall nobody.
 - You're idle while you either hold up a waiting sender while someone awaits the next pass, or keep your transfer over its share while another's sender and recipient wait for the disk. That's counted apart from stalls, against the same allowance, and starts again from zero only when an acknowledgment moves your `next_piece` forward. If several senders wait for you, each adds only the time since your idle time was last counted.
 - A recipient waits for the disk while their sender does, if they have all that their pass has sent. So does one who awaits the next pass while someone in this one has all that was sent, even if that someone is away.
 - Deferrals happen when a sender asks or offers a piece. If everyone in a pass is deferred, the next pass begins at once. Each pass has a fresh allowance.
