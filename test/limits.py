@@ -72,6 +72,7 @@ def most_transfers_and_recipients():
     shown = call("studio", "GET", "/transfers")["transfers"][0]
     assert sum(len(person["acknowledged"]) for person in shown["recipients"]) == 100 * len(SCATTERERS)
     for path in reversed(paths):
+        assert len(call(NAMES[-1], "POST", f"{path}/ready")["recipients"]) == 100
         assert call("studio", "POST", f"{path}/next")["step"] == "send"
         call("studio", "DELETE", path)
 
