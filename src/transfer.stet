@@ -81,7 +81,7 @@ pub type Transfer {
   claim every method {
     every at, was in old @recipients {
       person = @recipients[at]
-      person.idle >= was.idle or person.pass > was.pass or @has_finished_a_piece(was, person)
+      person.idle >= was.idle or person.pass > old @pass or @has_finished_a_piece(was, person)
     }
   }
 
