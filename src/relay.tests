@@ -267,7 +267,8 @@ fn World.carry_on(edit self, gone: Int?) {
     for at in 0..@deliveries.size {
       @send(at)
       for who in 0..names.size {
-        if who != gone { @read(at, who) }
+        is_done = @deliveries[at].partners[who].first_missing() == recording.size
+        if who != gone and not is_done { @read(at, who) }
       }
     }
 
