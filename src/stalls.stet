@@ -45,14 +45,14 @@ fn Transfer.note_who_waits(edit self, now: Moment) {
   is_piece_awaited =
     is_starved or (is_pass_awaited and @recipients.any(person => @has_run_out(person)))
   if edit @wait is some(current) {
-    current.starved_at = if is_starved { current.starved_at else now } else { none }
-    current.pass_awaited_at = if is_pass_awaited { current.pass_awaited_at else now } else { none }
-    current.piece_awaited_at = if is_piece_awaited {
-      current.piece_awaited_at else now
-    } else {
-      none
-    }
+    note_waiting(edit current.starved_at, is_starved, now)
+    note_waiting(edit current.pass_awaited_at, is_pass_awaited, now)
+    note_waiting(edit current.piece_awaited_at, is_piece_awaited, now)
   }
+}
+
+fn note_waiting(edit since: Moment?, is_waiting: Bool, now: Moment) {
+  since = if is_waiting { since else now } else { none }
 }
 
 pub fn Transfer.forget_wait(edit self) { @wait = none }

@@ -151,7 +151,7 @@ fn is_acknowledged(transfer: Transfer, pass: Int, number: Int) -> Bool {
 }
 
 // Whether there are the same transfers, each has only gone forward, and only `user` has
-// acknowledged anything.
+// acknowledged anything or returned.
 pub spec fn all_follow(before: State, after: State, user: Str) -> Bool {
   every id: Text {
     if before.transfers.row(id) is some(earlier) {
