@@ -17,6 +17,7 @@ pub type Call =
   | mark_ready(Moment)
   | ask(Moment)
   | append(PieceNumber, attachments.File)
+  | add_recipient(Text, Bool, Moment)
   | remove
 
 fn make_call(edit state: State, name: Str, id: Str, call: Call) {
@@ -28,6 +29,8 @@ fn make_call(edit state: State, name: Str, id: Str, call: Call) {
     :mark_ready(now) => _ = relay.mark_ready(edit state, name, id, now)
     :ask(now) => relay.ask(edit state, name, id, now)
     :append(piece, file) => relay.append(edit state, name, id, piece, file)
+    :add_recipient(added, has_token, now) =>
+      relay.add_recipient(edit state, name, id, added, has_token, now)
     :remove => relay.remove(edit state, name, id)
   }
 }

@@ -10,7 +10,7 @@ pub data Recipient {
   received: RangeSet = RangeSet(),
   // The pass that they're in, are deferred to, or finished in.
   pass: Int = 1,
-  // Whether they've been deferred, and haven't acknowledged anything or said they're ready since.
+  // Whether they've been deferred or added, and haven't acknowledged or said they're ready since.
   is_away: Bool = false,
   // How long they've kept others in that pass waiting, in all.
   stalled: Duration = 0s,
@@ -24,6 +24,17 @@ pub data Recipient {
 // The first piece that they haven't acknowledged in full.
 pub fn Recipient.first_needed(self, pieces: Layout) -> PieceNumber {
   pieces.pieces_before(@received.first_missing())
+}
+
+// Whether they could have been added just then. No earlier time can count against them, and none
+// counts for their sake until they return.
+pub fn Recipient.is_new_at(self, now: Moment) -> Bool {
+  @received.ranges.is_empty()
+    and @is_away
+    and @stalled == 0s
+    and @held_up_until is none
+    and @idle == 0s
+    and @idle_counted_to == now
 }
 
 // Even at the limit, they can fill in a gap, so the limit never stops them from finishing.

@@ -4,6 +4,8 @@ import error
 pub type Refusal =
   | too_many_transfers
   | share_too_small
+  | unknown_recipient
+  | too_many_recipients
   | no_room
   | upload_in_progress
   | wrong_piece
@@ -20,6 +22,8 @@ pub fn Refusal.error(self) -> error.Error {
     :too_many_transfers => error.conflict("Too many transfers are active.", code)
     :share_too_small =>
       error.conflict("A transfer's share of the disk wouldn't hold one piece.", code)
+    :unknown_recipient => error.bad_request("A recipient has no token on this relay.", code)
+    :too_many_recipients => error.conflict("A transfer may have at most 100 recipients.", code)
     :no_room => error.conflict("There's no room for that piece yet.", code)
     :upload_in_progress => error.conflict("Another piece is still arriving.", code)
     :wrong_piece => error.conflict("That isn't the next piece to send.", code)

@@ -73,6 +73,28 @@ fn remove_pieces(edit state: State, id: Str) {
   }
 }
 
+pub fn add_recipient(
+  edit state: State,
+  sender: Str,
+  id: Str,
+  name: Str,
+  has_token: Bool,
+  now: Moment,
+) {
+  claim if succeeds { state.transfers.row(id)?.position_of(name) is not none }
+  claim if (old state).transfers.row(id)?.position_of(name) is not none {
+    identical(state, old state)
+  }
+
+  var transfer = access.as_sender(state, sender, id)
+  if transfer.position_of(name) is not none { return }
+  if not has_token { fail Refusal.unknown_recipient.error() }
+  was_complete = transfer.is_complete()
+  transfer.add_recipient(name, now) catch e { fail e.error() }
+  state.transfers.put(id, transfer)
+  if was_complete and not transfer.is_complete() { shares.divide_disk(edit state) }
+}
+
 pub fn ask(edit state: State, sender: Str, id: Str, now: Moment) {
   claim keeps_rules(old state, state, sender) by {
     going_forward_loses_nothing(old state, state, sender)

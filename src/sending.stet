@@ -5,7 +5,7 @@ import json { Json }
 import settings
 import server/attachments
 import server/config
-import server/http { Created, Reply, Request, Response, Staff }
+import server/http { Created, MaybeStaff, Reply, Request, Response, Staff, WithSlashes }
 import server/rules
 import server/slots
 import server/verbs { Verbs }
@@ -15,12 +15,13 @@ import ./polling { Patience }
 import ./refusal { Refusal }
 import ./relay
 import ./state { State, database }
-import ./transfer { Transfer }
+import ./transfer { Transfer, max_recipients }
 import ./views
 
 pub fn add_routes(edit router: http.Router<Text>) {
   router.write("POST /transfers", open)
   router.write("DELETE /transfers/:id", remove)
+  router.write("PUT /transfers/:id/recipients/:name*", add_recipient)
   router.write_stream("POST /transfers/:id/next", next)
   uploads = http.Options { max_body: layout.max_piece_size, stream_body: true, time_limit: 2h }
   router.with(uploads, group => group.write_stream("PUT /transfers/:id/pieces/:piece", append))
@@ -29,7 +30,7 @@ pub fn add_routes(edit router: http.Router<Text>) {
 type FileName = Text where 1 <= it.size <= 255
 type Sha256 = Text where it.size == 64 and codec.from_hex(it) is not none, "must be 64 hex digits"
 type AllowanceSeconds = Int where 1 <= it <= 86_400
-type Names = List<Text> where 1 <= it.size <= 100
+type Names = List<Text> where 1 <= it.size <= max_recipients
 
 data NewTransfer is Json {
   name: FileName,
@@ -56,10 +57,10 @@ fn open(caller: Staff<Text>, request: Request, new: NewTransfer) -> Response {
 }
 
 // A misspelled name would be a recipient who never comes.
+fn has_token(name: Str) -> Bool { settings.Given<config.Tokens>.get().has(name) }
+
 fn check_recipients(names: [Text]) {
-  people = settings.Given<config.Tokens>.get()
-  are_known = names.all(name => people.has(name))
-  error.check(are_known, "A recipient has no token on this relay.", code: "unknown_recipient")
+  if not names.all(name => has_token(name)) { fail Refusal.unknown_recipient.error() }
   are_distinct = Set.of(names).size == names.size
   error.check(are_distinct, "A recipient is named twice.", code: "repeated_recipient")
 }
@@ -70,6 +71,22 @@ fn remove(caller: Staff<Text>, request: Request, id: Str) -> Response {
     relay.remove(edit state, tx.user_id, id)
     http.empty(204)
   })
+}
+
+fn add_recipient(by: MaybeStaff<Text>, request: Request, id: Str, name: WithSlashes) -> Response {
+  check_role(by, id)
+  is_known = has_token(name.text)
+  database.write(request, by.caller, (state, tx) => {
+    relay.add_recipient(edit state, tx.user_id, id, name.text, is_known, tx.now)
+    http.json_of(200, views.of_transfer(id, access.as_sender(state, tx.user_id, id)))
+  })
+}
+
+// This asks for the role that `Staff` does, but an outsider gets 404 whatever their role.
+fn check_role(by: MaybeStaff<Text>, id: Str) {
+  if by.staff is not none { return }
+  _ = access.as_party(database.state(), by.caller.id, id)
+  fail error.forbidden("Only the sender can do that.")
 }
 
 fn next(caller: Staff<Text>, edit out: http.Stream, request: Request, id: Str, patience: Patience) {

@@ -77,11 +77,23 @@ pub State is saved_state.Stored {
     is_own = transfers.all_changes(before.transfers, (_, was, now) => {
       later = now else return was?.sender == tx.user_id
       earlier = was else return later.sender == tx.user_id and later.pieces_seen == 0
-      later.has_acknowledgments_of(earlier, except: tx.user_id)
+
+      // The next rule covers a change of recipients.
+      not later.has_recipients_of(earlier)
+        or later.has_acknowledgments_of(earlier, except: tx.user_id)
     })
 
     kept_own = tx.keeps_rule("nobody opens, cancels, acknowledges or returns for another", is_own)
     proved require kept_own
+
+    is_roster_allowed = transfers.all_changes(before.transfers, (_, was, now) => {
+      earlier = was else return true
+      later = now else return true
+      later.has_recipients_of(earlier) or later.has_roster_changed_by(earlier, tx.user_id, tx.now)
+    })
+
+    kept_roster = tx.keeps_rule("recipients come and go only as allowed", is_roster_allowed)
+    proved require kept_roster
 
     none_lost = pieces.all_changes(before.pieces, ((id, number), was, now) => {
       if was?.file is none or now?.file is not none { return true }
@@ -150,13 +162,14 @@ fn is_acknowledged(transfer: Transfer, pass: Int, number: Int) -> Bool {
   })
 }
 
-// Whether there are the same transfers, each has only gone forward, and only `user` has
-// acknowledged anything or returned.
+// Whether there are the same transfers and recipients, each has only gone forward, and only `user`
+// has acknowledged anything or returned.
 pub spec fn all_follow(before: State, after: State, user: Str) -> Bool {
   every id: Text {
     if before.transfers.row(id) is some(earlier) {
       after.transfers.row(id) is some(later)
         and later.follows(earlier)
+        and later.has_recipients_of(earlier)
         and later.has_acknowledgments_of(earlier, except: user)
     } else {
       after.transfers.row(id) is none
@@ -179,10 +192,12 @@ pub proof fn going_forward_loses_nothing(before: State, after: State, user: Str)
   claim if before.is_valid() and after.is_valid() { discards_only_acknowledged(before, after) }
 }
 
+// This leaves out a change of recipients, which has a stricter rule of its own.
 pub spec fn blames_nobody(before: State, after: State) -> Bool {
   every id: Text {
     if before.transfers.row(id) is some(earlier) and after.transfers.row(id) is some(later) {
-      has_same_standing(earlier.recipients, later.recipients)
+      not later.has_recipients_of(earlier)
+        or has_same_standing(earlier.recipients, later.recipients)
     }
   }
 }

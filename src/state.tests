@@ -85,6 +85,26 @@ test "nobody returns for another" {
   expect (broken is none) == (user == "rome")
 }
 
+const roster_rule = "recipients come and go only as allowed"
+
+test "only the sender adds a recipient" {
+  user = each("studio", "paris", "oslo", "")
+  var added = two_pieces_held()
+  added.add_recipient("oslo", Moment.epoch())
+  broken = broken_rule(user, state => state.transfers.put("t", added))
+  expect if user == "studio" { broken is none } else { broken == roster_rule }
+}
+
+test "a newcomer is away and dated, and nobody else changes as they come" {
+  var backdated = two_pieces_held(), acknowledged = two_pieces_held()
+  backdated.add_recipient("oslo", Moment.epoch() - 1s)
+  acknowledged.add_recipient("oslo", Moment.epoch())
+  acknowledged.acknowledge(each("oslo", "rome"), Range { from: 7, to: 8 }, Moment.epoch())
+  for changed in [backdated, acknowledged] {
+    expect broken_rule(state => state.transfers.put("t", changed)) == roster_rule
+  }
+}
+
 test "a piece always has the bytes that it first had" {
   expect is_allowed(state => state.pieces.put(("t", 0), piece_with("take")))
   expect not is_allowed(state => state.pieces.put(("t", 0), piece_with("fake")))
@@ -101,7 +121,6 @@ test "a transfer keeps its terms, and only goes forward" {
     two_pieces_held(sender: "rival"),
     two_pieces_held(size: 39),
     two_pieces_held(sha256: "0".repeat(64)),
-    two_pieces_held(names: ["paris", "rome", "oslo"]),
     Transfer("studio", "a.wav", Layout { size: 38, piece_size: 4 }, ["paris", "rome"], 1m),
   )
 

@@ -3,7 +3,7 @@
 // The relay holds a window of the file's pieces. The sender adds to its end, and its start follows
 // the slowest recipient in the pass. One who stalls the others for too long is deferred, and once
 // the others have finished, the window goes back for them in a new pass.
-part fault, stalls
+part fault, roster, stalls
 
 import server/store
 import ./layout { Layout, PieceNumber }
@@ -54,7 +54,8 @@ pub type Transfer {
   claim every method { @continues_pass(old self) or @begins_pass_after(old self) }
   claim every method except [append] { @holds_nothing_new(old self) }
   claim every method { @has_terms_of(old self) }
-  claim every method { @is_complete() or not (old self).is_complete() }
+  claim every method except [add_recipient] { @has_recipients_of(old self) }
+  claim every method except [add_recipient] { @is_complete() or not (old self).is_complete() }
   claim every method {
     if (old self).is_trimmed() { @is_trimmed() }
   }
@@ -63,7 +64,9 @@ pub type Transfer {
     if (old self).is_wait_true() { @is_wait_true() }
   }
   // Nothing else adds to what a recipient has acknowledged, or forgets any of it.
-  claim every method except [acknowledge] { has_same_acknowledgments(old @recipients, @recipients) }
+  claim every method except [acknowledge, add_recipient] {
+    has_same_acknowledgments(old @recipients, @recipients)
+  }
   // Nothing else returns someone who's away, not even a new pass.
   claim every method except [acknowledge, mark_ready] {
     every at, was in old @recipients { @recipients[at].is_away or not was.is_away }
@@ -74,7 +77,7 @@ pub type Transfer {
     @wait is none or @wait == old @wait
   }
   // Only a request from a waiting sender can count against anyone.
-  claim every method except [ask, count_crowding] {
+  claim every method except [ask, count_crowding, add_recipient] {
     has_same_standing(old @recipients, @recipients)
   }
   // Short of being deferred, nobody is let off any idle time without finishing a piece.
@@ -117,15 +120,13 @@ pub spec fn Transfer.holds_nothing_new(self, before: Transfer) -> Bool {
     or (before.first_held <= @first_held and @next_piece <= before.next_piece)
 }
 
-// Whether it's the same file, between the same people, with the same allowance.
+// Whether it's the same file, from the same sender, with the same allowance.
 fn Transfer.has_terms_of(self, other: Transfer) -> Bool {
   @sender == other.sender
     and @file_name == other.file_name
     and @sha256 == other.sha256
     and @layout == other.layout
     and @allowance == other.allowance
-    and @recipients.size == other.recipients.size
-    and every at, person in @recipients { person.name == other.recipients[at].name }
 }
 
 // Whether nobody else has acknowledged anything, or returned.

@@ -247,3 +247,17 @@ test "crowding counts once, and only against those who keep a transfer over its 
   transfer.count_crowding(Span { from: at(5s), to: at(11s) })
   expect transfer.recipients.map(person => person.pass) == [1, 2] and transfer.held_bytes() == 8
 }
+
+test "an addition ends the sender's wait, and leaves the time that was counted" {
+  var transfer = stalled_by_rome()
+  transfer.ask(at(4s), plenty)
+  transfer.add_recipient("oslo", at(20s))
+  for second in [21, 22] { transfer.ask(at(second * 1s), plenty) }
+  expect transfer.recipients.map(person => person.stalled) == [0s, 5s, 1s]
+}
+
+test "a transfer takes 100 recipients, and no more" {
+  var transfer = with_pieces_sent(0)
+  for number in 3..=100 { transfer.add_recipient("partner-{number}", at(0s)) }
+  expect transfer.add_recipient("oslo", at(0s)) fails Refusal.too_many_recipients
+}

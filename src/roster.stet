@@ -1,0 +1,66 @@
+// Changes to who a transfer's recipients are, while it's under way or once it's complete.
+part of transfer
+
+pub const max_recipients = 100
+
+pub fn Transfer.add_recipient(edit self, name: Str, now: Moment) {
+  require @position_of(name) is none
+  claim succeeds == (old @recipients.size < 100)
+  claim if fails { self == old self }
+
+  // They come last, and everyone else stays exactly as they were.
+  claim if succeeds {
+    @recipients.last() is some(added)
+      and added.name == name
+      and added.is_new_at(now)
+      and @recipients == old @recipients + [added]
+      and @wait is none
+  }
+
+  // They're deferred just if this pass has discarded something. Only a complete transfer's window
+  // moves, to the start of a new pass.
+  claim if succeeds {
+    if (old self).is_complete() and @layout.size > 0 {
+      @pass == old @pass + 1 and @next_piece == 0 and @recipients.last()?.pass == @pass
+    } else {
+      (@pass, @first_held, @next_piece) == (old @pass, old @first_held, old @next_piece)
+        and @recipients.last()?.pass == if @first_held == 0 { @pass } else { @pass + 1 }
+    }
+  }
+
+  // However long another transfer has waited for the disk, they answer only for what's still to
+  // come.
+  claim if succeeds and @recipients.last() is some(added) {
+    every from: Moment {
+      every to: Moment { @time_crowding(added, from, to) <= max(to - now, 0s) }
+    }
+  }
+
+  if @recipients.size >= max_recipients { fail Refusal.too_many_recipients }
+  if @is_complete() and @first_held > 0 {
+    @pass += 1
+    @first_held = 0
+    @next_piece = 0
+  }
+
+  pass = if @first_held == 0 { @pass } else { @pass + 1 }
+  @recipients.push(Recipient { name, pass, is_away: true, idle_counted_to: now })
+  @wait = none
+}
+
+pub fn Transfer.has_recipients_of(self, other: Transfer) -> Bool {
+  @recipients.size == other.recipients.size
+    and every at, person in @recipients { person.name == other.recipients[at].name }
+}
+
+// Whether `user` may have made this change of recipients. It has to leave the others exactly as
+// they were, and end the sender's wait.
+pub fn Transfer.has_roster_changed_by(self, earlier: Transfer, user: Str, now: Moment) -> Bool {
+  may_come = @recipients.all(person => {
+    earlier.recipients.has(person)
+      or (user == @sender and earlier.position_of(person.name) is none and person.is_new_at(now))
+  })
+
+  may_go = earlier.recipients.all(was => @recipients.has(was))
+  may_come and may_go and @wait is none
+}
