@@ -831,6 +831,184 @@ test "a newcomer isn't charged for another transfer's wait from before they were
   })
 }
 
+fn drop(path: Str, name: Str, by: Str = "studio") -> Reply {
+  person(by).delete("{path}/recipients/{name}")
+}
+
+test "only the sender can drop another, and nobody can drop the last" {
+  with_server(() => {
+    path = open_dubbing(["paris", "rome", "avocet", "a/b"])
+    before = person("paris").get(path).body
+    for name in ["rome", "studio", "lima", "nobody", "a%2Fb"] {
+      for recipient in ["paris", "avocet"] {
+        expect drop(path, name, by: recipient).status() == 403
+      }
+
+      for outsider in ["lima", "rival"] {
+        refused = drop(path, name, by: outsider)
+        expect refused.status() == 404
+        expect refused.body == drop("/transfers/none", name, by: outsider).body
+      }
+    }
+
+    for name in ["studio", "lima", "nobody"] { expect drop(path, name).status() == 404 }
+    expect person("paris").get(path).body == before
+
+    for name in ["rome", "a%2Fb", "avocet"] { expect drop(path, name).status() == 204 }
+    for by in ["studio", "paris"] {
+      refused = drop(path, "paris", by)
+      expect refused.status() == 409 and refused.text_at("error") == "last_recipient"
+    }
+  })
+}
+
+test "a recipient who leaves is an outsider, and a newcomer if they're added again" {
+  with_server(() => {
+    path = open_dubbing(["paris", "rome"])
+    _ = [ack(path, "paris", 0, 20), ack(path, "rome", 0, 5)]
+    expect drop(path, "rome", by: "rome").status() == 204
+    expect window(path) == (1, 20, 20) and of_each(path, "name") == [`"paris"`]
+    expect ask(path).text_at("step") == "send" and ask(path).int_at("piece") == 2
+    expect becomes_true(10s, () => count_files_containing(dubbing_piece(0)) == 0)
+
+    rome = person("rome")
+    refusals = [rome.get(path), rome.get("{path}/pieces/1"), ack(path, "rome", 0, 10)]
+    for refused in refusals[..] + [ready(path, "rome"), drop(path, "rome")] {
+      expect refused.status() == 404
+    }
+
+    expect rome.get("/transfers").int_at("transfers.size") == 0
+    expect drop(path, "paris").text_at("error") == "last_recipient"
+
+    added = add(path, "rome")
+    expect added.text_at("recipients.1.status") == "deferred"
+    expect added.json_at("recipients.1.acknowledged") == "[]"
+    expect drop(path, "paris").status() == 204
+    kill()
+    start(["DISK=20"])
+    expect window(path) == (2, 0, 0) and person("paris").get(path).status() == 404
+    expect finish_dubbing(path, ["rome"]) == [(2, 0), (2, 1), (2, 2), (2, 3)]
+  })
+}
+
+test "dropping a partner who never came completes the transfer, and gives back its share" {
+  with_server(() => {
+    start(["DISK=20"])
+    first = open_impatient(["paris", "rome"], size: 40, piece_size: 10)
+    for _ in 0..20 {
+      _ = keep_asking(first, 200ms)
+      _ = ack(first, "paris", 0, window(first).2)
+    }
+
+    expect keep_asking(first, 3s).is_empty() and window(first) == (2, 0, 20)
+    second = open_impatient(["paris"], size: 40, piece_size: 10)
+    expect person("paris").get(second).int_at("share") == 10
+    expect ask(second).text_at("step") == "wait_for_disk"
+
+    expect drop(first, "rome").status() == 204
+    expect person("paris").get(first).json_at("complete") == "true"
+    expect ask(first).text_at("step") == "done" and ask(second).text_at("step") == "send"
+    expect person("paris").get(second).int_at("share") == 20
+  })
+}
+
+test "dropping the absent partner frees someone who is stuck behind two abandoned passes" {
+  with_server(() => {
+    first = open(["paris"])
+    send(first, 0, 3)
+    second = open(["rome"])
+    send(second, 0, 1)
+    _ = [ack(second, "rome", 0, 4), add(second, "oslo"), ready(second, "oslo")]
+    send(second, 1, 2)
+    expect keep_asking(second, 25s).is_empty() and window(second) == (1, 4, 8)
+    expect drop(second, "rome").status() == 204
+    expect deliver(second, "oslo", 0, 10) == recording
+  })
+}
+
+test "a partner who lost their copy is dropped and added, even once the transfer is complete" {
+  with_server(() => {
+    path = open_dubbing(["paris", "rome"])
+    _ = finish_dubbing(path, ["paris", "rome"])
+    expect drop(path, "paris").status() == 204 and ask(path).text_at("step") == "done"
+    expect add(path, "paris").status() == 200 and of_each(path, "name") == [`"rome"`, `"paris"`]
+    expect finish_dubbing(path, ["paris"]) == [(2, 0), (2, 1), (2, 2), (2, 3)]
+  })
+}
+
+test "a sender who is dropped as a recipient stays the sender" {
+  with_server(() => {
+    path = open_dubbing(["studio", "paris"])
+    expect drop(path, "studio").status() == 204 and ack(path, "studio", 0, 10).status() == 403
+    expect person("studio").get("/transfers").int_at("transfers.size") == 1
+    expect finish_dubbing(path, ["paris"]) == [(1, 2), (1, 3)]
+  })
+}
+
+// Restarts with just these people, who have these roles.
+fn start_with(people: [(Str, Int)]) {
+  lines = people.map(((name, role)) => "{name} {role} {token_of(name)}\n")
+  scenarios.write_file("tokens.txt", lines.join(""))
+  start([])
+}
+
+test "a recipient whose token is gone can still be dropped, but not added again" {
+  with_server(() => {
+    path = open(["paris", "rome"])
+    start_with([("studio", 1), ("paris", 0)])
+    expect add(path, "rome").status() == 200 and drop(path, "rome").status() == 204
+    expect add(path, "rome").text_at("error") == "unknown_recipient"
+  })
+}
+
+test "a sender who may no longer send can drop only themselves" {
+  with_server(() => {
+    path = open(["paris", "studio"])
+    start_with([("studio", 0), ("paris", 0), ("rome", 0)])
+    expect add(path, "rome").status() == 403 and drop(path, "paris").status() == 403
+    expect drop(path, "studio").status() == 204
+  })
+}
+
+test "when both recipients leave at once, one of them stays" {
+  with_server(() => {
+    names = ["paris", "rome"]
+    path = open(["paris", "rome"])
+    statuses =
+      simulate(only: [], () => tasks.map(names, name => drop(path, name, by: name).status()))
+    expect statuses.sorted() == [204, 409] and of_each(path, "name").size == 1
+  })
+}
+
+test "a newcomer gets the first piece, whichever wins a race with its last acknowledgment" {
+  with_server(() => {
+    path = open_dubbing(["paris"])
+    replies = simulate(only: [], () => tasks.map_index(3, i => {
+      if i == 0 { ack(path, "paris", 0, 10) } else { add(path, "rome") }
+    }))
+
+    expect replies.all(reply => reply.status() == 200) and of_each(path, "name").size == 2
+    _ = finish_dubbing(path, ["paris", "rome"])
+  })
+}
+
+test "whatever fails, an accepted addition or drop is kept, and the rest get the file" {
+  set_time_limit(5m)
+  with_server(() => {
+    path = "/transfers/{try_open(new_transfer(["paris", "rome"], size: 4)).text_at("id")}"
+    send(path, 0, 1)
+    _ = ack(path, "paris", 0, 4)
+    (dropped, added) = simulate(() => (drop(path, "rome"), add(path, "oslo")))
+    if dropped.end is :status(204) { expect person("rome").get(path).status() == 404 }
+    if added.end is :status(200) { expect person("oslo").get(path).status() == 200 }
+
+    _ = [drop(path, "rome"), add(path, "oslo")]
+    if ask(path).text_at("step") == "send" { send(path, 0, 1) }
+    expect person("oslo").get("{path}/pieces/0").body == piece_of(0)
+    expect ack(path, "oslo", 0, 4).json_at("complete") == "true"
+  })
+}
+
 // A sender and its partner, in the middle of a transfer.
 fn set_up_customer(name: Str) -> Customer {
   (sender, partner) = (person(name), person("{name}-partner"))
@@ -840,6 +1018,7 @@ fn set_up_customer(name: Str) -> Customer {
   _ = partner.get("{path}/pieces/1")
   _ = partner.post("{path}/acks", `{"from":0,"to":1}`)
   _ = sender.put("{path}/recipients/{name}", "")
+  _ = sender.delete("{path}/recipients/{name}")
   Customer { people: [sender, partner] }
 }
 
@@ -874,6 +1053,7 @@ test "an outsider can't use any of a transfer's routes, or change it" {
       expect outsider.post("{path}/acks", `{"from":0,"to":4}`).status() == status
       expect outsider.post("{path}/ready", "").status() == status
       expect outsider.put("{path}/recipients/rival", "").status() == status
+      expect outsider.delete("{path}/recipients/paris").status() == status
       expect outsider.delete(path).status() == status
     }
 
@@ -894,6 +1074,7 @@ fn pry_into(opened: Reply) {
     _ = outsider.post("{path}/acks", `{"from":0,"to":4}`)
     _ = outsider.post("{path}/ready", "")
     _ = outsider.put("{path}/recipients/rome", "")
+    _ = outsider.delete("{path}/recipients/paris")
   }
 }
 

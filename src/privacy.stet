@@ -18,6 +18,7 @@ pub type Call =
   | ask(Moment)
   | append(PieceNumber, attachments.File)
   | add_recipient(Text, Bool, Moment)
+  | drop_recipient(Text)
   | remove
 
 fn make_call(edit state: State, name: Str, id: Str, call: Call) {
@@ -31,6 +32,7 @@ fn make_call(edit state: State, name: Str, id: Str, call: Call) {
     :append(piece, file) => relay.append(edit state, name, id, piece, file)
     :add_recipient(added, has_token, now) =>
       relay.add_recipient(edit state, name, id, added, has_token, now)
+    :drop_recipient(dropped) => relay.drop_recipient(edit state, name, id, dropped)
     :remove => relay.remove(edit state, name, id)
   }
 }

@@ -6,6 +6,7 @@ pub type Refusal =
   | share_too_small
   | unknown_recipient
   | too_many_recipients
+  | last_recipient
   | no_room
   | upload_in_progress
   | wrong_piece
@@ -24,6 +25,7 @@ pub fn Refusal.error(self) -> error.Error {
       error.conflict("A transfer's share of the disk wouldn't hold one piece.", code)
     :unknown_recipient => error.bad_request("A recipient has no token on this relay.", code)
     :too_many_recipients => error.conflict("A transfer may have at most 100 recipients.", code)
+    :last_recipient => error.conflict("That's the only recipient, so cancel instead.", code)
     :no_room => error.conflict("There's no room for that piece yet.", code)
     :upload_in_progress => error.conflict("Another piece is still arriving.", code)
     :wrong_piece => error.conflict("That isn't the next piece to send.", code)

@@ -95,6 +95,25 @@ pub fn add_recipient(
   if was_complete and not transfer.is_complete() { shares.divide_disk(edit state) }
 }
 
+pub fn drop_recipient(edit state: State, user: Str, id: Str, name: Str) {
+  claim if (old state).is_valid() { succeeds == may_drop(old state, user, id, name) }
+
+  // They're an outsider from now on, unless they're the sender.
+  claim if succeeds {
+    state.transfers.row(id) is some(saved) and saved.has_party(name) == (saved.sender == name)
+  }
+
+  var transfer = if user == name {
+    access.as_party(state, user, id)
+  } else {
+    access.as_sender(state, user, id)
+  }
+
+  if transfer.position_of(name) is none { fail error.not_found() }
+  transfer.drop_recipient(name) catch e { fail e.error() }
+  save(edit state, id, transfer)
+}
+
 pub fn ask(edit state: State, sender: Str, id: Str, now: Moment) {
   claim keeps_rules(old state, state, sender) by {
     going_forward_loses_nothing(old state, state, sender)

@@ -35,6 +35,13 @@ spec fn may_append(
     and (state.pieces.row((id, piece))?.sha256 else file.sha256) == file.sha256
 }
 
+spec fn may_drop(state: State, user: Str, id: Str, name: Str) -> Bool {
+  transfer = state.transfers.row(id) else return false
+  (user == transfer.sender or user == name)
+    and (any person in transfer.recipients { person.name == name })
+    and (any other in transfer.recipients { other.name != name })
+}
+
 spec fn has_ended_waits(state: State, free_bytes: Int) -> Bool {
   every id: Text {
     if state.transfers.row(id) is some(transfer) and transfer.wait?.is_for_disk == true {

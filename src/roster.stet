@@ -48,6 +48,24 @@ pub fn Transfer.add_recipient(edit self, name: Str, now: Moment) {
   @wait = none
 }
 
+pub fn Transfer.drop_recipient(edit self, name: Str) {
+  require @position_of(name) is not none
+  claim succeeds == any other in old @recipients { other.name != name }
+  claim if fails { self == old self }
+
+  // Everyone else stays exactly as they were, and the window follows them.
+  claim if succeeds {
+    @recipients == (old @recipients).filter(person => person.name != name)
+      and @wait is none
+      and @is_trimmed()
+  }
+
+  if @recipients.all(person => person.name == name) { fail Refusal.last_recipient }
+  @recipients.retain(person => person.name != name)
+  @wait = none
+  @move_window()
+}
+
 pub fn Transfer.has_recipients_of(self, other: Transfer) -> Bool {
   @recipients.size == other.recipients.size
     and every at, person in @recipients { person.name == other.recipients[at].name }
@@ -61,6 +79,10 @@ pub fn Transfer.has_roster_changed_by(self, earlier: Transfer, user: Str, now: M
       or (user == @sender and earlier.position_of(person.name) is none and person.is_new_at(now))
   })
 
-  may_go = earlier.recipients.all(was => @recipients.has(was))
+  may_go = earlier.recipients.all(was => {
+    @recipients.has(was)
+      or ((user == @sender or user == was.name) and @position_of(was.name) is none)
+  })
+
   may_come and may_go and @wait is none
 }

@@ -1,4 +1,4 @@
-// The routes that a sender calls.
+// The routes that a sender calls. A recipient may use one of them too, to drop themselves.
 import codec
 import error
 import json { Json }
@@ -22,6 +22,7 @@ pub fn add_routes(edit router: http.Router<Text>) {
   router.write("POST /transfers", open)
   router.write("DELETE /transfers/:id", remove)
   router.write("PUT /transfers/:id/recipients/:name*", add_recipient)
+  router.write("DELETE /transfers/:id/recipients/:name*", drop_recipient)
   router.write_stream("POST /transfers/:id/next", next)
   uploads = http.Options { max_body: layout.max_piece_size, stream_body: true, time_limit: 2h }
   router.with(uploads, group => group.write_stream("PUT /transfers/:id/pieces/:piece", append))
@@ -79,6 +80,15 @@ fn add_recipient(by: MaybeStaff<Text>, request: Request, id: Str, name: WithSlas
   database.write(request, by.caller, (state, tx) => {
     relay.add_recipient(edit state, tx.user_id, id, name.text, is_known, tx.now)
     http.json_of(200, views.of_transfer(id, access.as_sender(state, tx.user_id, id)))
+  })
+}
+
+fn drop_recipient(by: MaybeStaff<Text>, request: Request, id: Str, name: WithSlashes) -> Response {
+  if name.text != by.caller.id { check_role(by, id) }
+  database.write(request, by.caller, (state, tx) => {
+    tx.allow_when_full()
+    relay.drop_recipient(edit state, tx.user_id, id, name.text)
+    http.empty(204)
   })
 }
 

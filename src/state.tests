@@ -105,6 +105,17 @@ test "a newcomer is away and dated, and nobody else changes as they come" {
   }
 }
 
+test "only the sender or that recipient drops one, and nobody else changes as they go" {
+  user = each("studio", "paris", "rome", "")
+  var dropped = two_pieces_held()
+  dropped.drop_recipient("paris")
+  broken = broken_rule(user, state => state.transfers.put("t", dropped))
+  expect if user is "studio" | "paris" { broken is none } else { broken == roster_rule }
+
+  dropped.acknowledge("rome", Range { from: 7, to: 8 }, Moment.epoch())
+  expect broken_rule(user, state => state.transfers.put("t", dropped)) == roster_rule
+}
+
 test "a piece always has the bytes that it first had" {
   expect is_allowed(state => state.pieces.put(("t", 0), piece_with("take")))
   expect not is_allowed(state => state.pieces.put(("t", 0), piece_with("fake")))

@@ -54,7 +54,7 @@ pub type Transfer {
   claim every method { @continues_pass(old self) or @begins_pass_after(old self) }
   claim every method except [append] { @holds_nothing_new(old self) }
   claim every method { @has_terms_of(old self) }
-  claim every method except [add_recipient] { @has_recipients_of(old self) }
+  claim every method except [add_recipient, drop_recipient] { @has_recipients_of(old self) }
   claim every method except [add_recipient] { @is_complete() or not (old self).is_complete() }
   claim every method {
     if (old self).is_trimmed() { @is_trimmed() }
@@ -64,11 +64,11 @@ pub type Transfer {
     if (old self).is_wait_true() { @is_wait_true() }
   }
   // Nothing else adds to what a recipient has acknowledged, or forgets any of it.
-  claim every method except [acknowledge, add_recipient] {
+  claim every method except [acknowledge, add_recipient, drop_recipient] {
     has_same_acknowledgments(old @recipients, @recipients)
   }
   // Nothing else returns someone who's away, not even a new pass.
-  claim every method except [acknowledge, mark_ready] {
+  claim every method except [acknowledge, mark_ready, drop_recipient] {
     every at, was in old @recipients { @recipients[at].is_away or not was.is_away }
   }
   // Only the sender's own request begins a wait.
@@ -77,11 +77,11 @@ pub type Transfer {
     @wait is none or @wait == old @wait
   }
   // Only a request from a waiting sender can count against anyone.
-  claim every method except [ask, count_crowding, add_recipient] {
+  claim every method except [ask, count_crowding, add_recipient, drop_recipient] {
     has_same_standing(old @recipients, @recipients)
   }
   // Short of being deferred, nobody is let off any idle time without finishing a piece.
-  claim every method {
+  claim every method except [drop_recipient] {
     every at, was in old @recipients {
       person = @recipients[at]
       person.idle >= was.idle or person.pass > old @pass or @has_finished_a_piece(was, person)

@@ -261,3 +261,23 @@ test "a transfer takes 100 recipients, and no more" {
   for number in 3..=100 { transfer.add_recipient("partner-{number}", at(0s)) }
   expect transfer.add_recipient("oslo", at(0s)) fails Refusal.too_many_recipients
 }
+
+test "a drop ends the sender's wait, and leaves the time that was counted" {
+  var transfer = stalled_by_rome()
+  transfer.add_recipient("oslo", at(0s))
+  for second in [0, 4] { transfer.ask(at(second * 1s), plenty) }
+  transfer.drop_recipient("oslo")
+  for second in [21, 22] { transfer.ask(at(second * 1s), plenty) }
+  expect transfer.recipients.map(person => person.stalled) == [0s, 5s]
+}
+
+test "the restart follows those who remain" {
+  var transfer = with_rome_deferred()
+  transfer.acknowledge("rome", bytes(0, 4), at(12s))
+  transfer.add_recipient("oslo", at(12s))
+  expect transfer.restart_piece() == 0
+  transfer.drop_recipient("oslo")
+  expect transfer.restart_piece() == 1
+  transfer.drop_recipient("rome")
+  expect transfer.restart_piece() is none and transfer.pass == 1 and transfer.first_held == 2
+}
