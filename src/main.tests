@@ -945,6 +945,52 @@ test "a sender who is dropped as a recipient stays the sender" {
   })
 }
 
+test "a wait ends in 404 once its recipient is dropped, even if they're added again at once" {
+  with_server(() => {
+    path = open(["paris", "rome", "studio"])
+    is_added_again = each(false, true)
+    began = checkpoint().at
+    (dropped, sender, _) = tasks.all(
+      () => (person("rome").get("{path}/pieces/0?wait=20").status(), checkpoint().at - began),
+      () => person("studio").get("{path}/pieces/0?wait=20").body,
+      () => {
+        wait(3s)
+        _ = [drop(path, "studio"), drop(path, "rome")]
+        if is_added_again { _ = add(path, "rome") }
+        wait(3s)
+        send(path, 0, 1)
+      },
+    )
+
+    expect dropped.0 == 404 and dropped.1 < 3500 and sender == piece_of(0)
+    expect person("rome").get("{path}/pieces/0").status() == if is_added_again { 200 } else { 404 }
+  })
+}
+
+test "a download that races with its recipient's drop gets the piece, or 404" {
+  with_server(() => {
+    path = open(["paris", "rome"])
+    send(path, 0, 1)
+    _ = ack(path, "paris", 0, 4)
+    (reply, _) = simulate(
+      only: [],
+      () => tasks.all(() => person("rome").get("{path}/pieces/0"), () => drop(path, "rome")),
+    )
+    expect (reply.status() == 200 and reply.body == "<aa>") or reply.status() == 404
+  })
+}
+
+test "a dropped recipient can't get a view by repeating a request" {
+  with_server(() => {
+    path = open_dubbing(["paris", "rome"])
+    rome = person("rome").with_header("idempotency-key", "a-key-that-rome-chose")
+    (route, body) = each(("acks", `{"from":0,"to":4}`), ("ready", ""))
+    for _ in 0..2 { expect rome.post("{path}/{route}", body).status() == 200 }
+    expect drop(path, "rome").status() == 204
+    expect rome.post("{path}/{route}", body).status() == 404
+  })
+}
+
 // Restarts with just these people, who have these roles.
 fn start_with(people: [(Str, Int)]) {
   lines = people.map(((name, role)) => "{name} {role} {token_of(name)}\n")

@@ -100,7 +100,10 @@ pub fn drop_recipient(edit state: State, user: Str, id: Str, name: Str) {
 
   // They're an outsider from now on, unless they're the sender.
   claim if succeeds {
-    state.transfers.row(id) is some(saved) and saved.has_party(name) == (saved.sender == name)
+    state.transfers.row(id) is some(saved)
+      and saved.has_party(name) == (saved.sender == name)
+      and (saved.sender == name
+        or state.times_dropped(name, id) > (old state).times_dropped(name, id))
   }
 
   var transfer = if user == name {
@@ -112,6 +115,9 @@ pub fn drop_recipient(edit state: State, user: Str, id: Str, name: Str) {
   if transfer.position_of(name) is none { fail error.not_found() }
   transfer.drop_recipient(name) catch e { fail e.error() }
   save(edit state, id, transfer)
+  if name != transfer.sender {
+    state.drops.put((id, name), state.times_dropped(name, id) + 1)
+  }
 }
 
 pub fn ask(edit state: State, sender: Str, id: Str, now: Moment) {

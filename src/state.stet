@@ -14,6 +14,11 @@ pub type State {
   pub transfers: store.Table<Text, Transfer, store.InMemory, TransferIndexes> = store.Table(),
   pub pieces: store.Table<(Text, Int), Piece, store.InMemory, PieceIndexes> = store.Table(),
   pub disk_size: Size = 0,  // The bytes that pieces may take, as set at the last start.
+
+  // How often each person has lost their part in each transfer since the last start, by its id and
+  // their name. A download goes by this, since they may be added again, or the transfer canceled,
+  // before it next looks.
+  pub drops: store.Table<(Text, Text), Int, store.Unsaved> = store.Table(),
 }
 
 pub State is store.Tables
@@ -54,6 +59,8 @@ pub fn State.active_ids(self) -> List<Text> {
   @transfers.all_with_key(it => it.status, "active").keys()
 }
 
+pub fn State.times_dropped(self, name: Str, id: Str) -> Int { @drops.get((id, name)) else 0 }
+
 fn State.held_bytes(self) -> Size { @pieces.sum_by(it => it.bytes, "held") }
 
 // This is negative after a restart with a smaller disk than what's held.
@@ -63,7 +70,7 @@ pub State is saved_state.Stored {
   keeps_files = true
 
   fn rules(before: State, after: State, edit tx: Tx) {
-    State { transfers, pieces, disk_size } = after
+    State { transfers, pieces, disk_size, .. } = after
 
     goes_forward = transfers.all_changes(before.transfers, (_, was, now) => {
       earlier = was else return true

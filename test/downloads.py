@@ -1,6 +1,7 @@
 #!/usr/bin/env python3
-"""Measures the disk that unfinished downloads keep in use, by the files that the server has open."""
+"""Tests which unfinished downloads are cut off, and measures the disk that the rest keep in use."""
 import http.client, itertools, os, socket, sys, time
+from concurrent.futures import ThreadPoolExecutor
 from pathlib import Path
 from harness import call, open_transfer, running_server, token_of
 
@@ -52,9 +53,9 @@ def a_recipient_cannot_keep_the_whole_file_on_disk():
     expect_pieces_on_disk(0)
 
 
-def is_finished(download):
+def is_finished(download, rest=PIECE):
     try:
-        assert download.read() == PIECE
+        assert download.read() == rest
         return True
     except (http.client.IncompleteRead, ConnectionResetError):
         return False
@@ -120,6 +121,63 @@ def nobody_loses_a_download_to_another_or_while_its_piece_is_held():
     cancel(url)
 
 
+def drop(url, name="rome"):
+    call("studio", "DELETE", f"{url}/recipients/{name}")
+
+
+def drop_and_add(url):
+    drop(url)
+    call("studio", "PUT", f"{url}/recipients/rome")
+
+
+def drop_and_cancel(url):
+    drop(url)
+    cancel(url)
+
+
+def a_drop_ends_all_of_that_persons_downloads_and_nobody_elses():
+    """Piece 0 has been discarded or is held, and so has a late download or doesn't."""
+    for end, is_late in itertools.product([drop, drop_and_add, drop_and_cancel], [False, True]):
+        url = full_transfer()
+        kept = begin_download("paris", url, 1)
+        downloads = [begin_download("rome", url, piece) for piece in range(3)]
+        if is_late:
+            call("paris", "POST", f"{url}/acks", {"from": 0, "to": SIZE})
+            time.sleep(0.4)
+        end(url)
+        time.sleep(0.5)
+        assert not any(map(is_finished, downloads)) and is_finished(kept), (end, is_late)
+        if end != drop_and_cancel:
+            cancel(url)
+        expect_pieces_on_disk(0)
+
+
+def a_sender_who_is_dropped_as_a_recipient_keeps_their_downloads():
+    url = open_transfer(size=SIZE, piece_size=SIZE, recipients=["paris", "studio"])
+    send(url, 1)
+    download = begin_download("studio", url, 0)
+    drop(url, "studio")
+    time.sleep(0.5)
+    assert is_finished(download)
+    cancel(url)
+
+
+def a_drop_ends_a_wait_and_a_download_of_a_piece_that_is_still_held():
+    piece = os.urandom(40 << 20)
+    url = open_transfer(size=2 * len(piece), piece_size=len(piece), recipients=["paris", "rome"])
+    call("studio", "PUT", f"{url}/pieces/0", piece)
+    paris, rome = [begin_download(name, url, 0) for name in ["paris", "rome"]]
+    assert paris.read(1024) == rome.read(1024) == piece[:1024]
+    with ThreadPoolExecutor() as pool:
+        waiting = pool.submit(call, "rome", "GET", f"{url}/pieces/1?wait=20")
+        time.sleep(0.5)
+        drop(url)
+        time.sleep(0.5)
+        assert waiting.exception(timeout=0.5).code == 404
+    assert is_finished(paris, piece[1024:]) and not is_finished(rome, piece[1024:])
+    assert call("paris", "GET", url)["held_to"] == len(piece)
+
+
 if not Path("/proc/self/fd").exists():
     Path(os.environ["SKIP_FILE"]).write_text("There's no /proc to list the server's open files.")
     sys.exit()
@@ -128,3 +186,8 @@ with running_server(DISK=str(3 * SIZE)) as server:
     a_recipient_cannot_keep_the_whole_file_on_disk()
     each_person_finishes_just_one_discarded_piece()
     nobody_loses_a_download_to_another_or_while_its_piece_is_held()
+    a_drop_ends_all_of_that_persons_downloads_and_nobody_elses()
+    a_sender_who_is_dropped_as_a_recipient_keeps_their_downloads()
+
+with running_server(DISK="128MiB", DATA="large-pieces"):
+    a_drop_ends_a_wait_and_a_download_of_a_piece_that_is_still_held()
