@@ -54,9 +54,16 @@ while [ "$piece" -lt "$pieces" ]; do
   from=$((piece * piece_size))
   to=$((from + $(wc -c < "$part.piece")))
   if [ "$piece" -eq $((pieces - 1)) ]; then check_hash; is_checked=true; fi
-  call -f -o /dev/null --json "{\"from\": $from, \"to\": $to}" "$url/acks"
+  transfer=$(call -f --json "{\"from\": $from, \"to\": $to}" "$url/acks")
   piece=$((piece + 1))
 done
+
+# The relay forgets what was acknowledged by someone who's dropped, even if they're added again.
+status=$(printf %s "$transfer" | jq -r --arg name "$name" '.recipients[] | select(.name == $name) | .status')
+if [ "$status" != done ]; then
+  echo "the relay doesn't show $name as done, so run this again" >&2
+  exit 1
+fi
 
 # The file may be empty, or its last piece may have been acknowledged earlier.
 if ! $is_checked; then check_hash; fi

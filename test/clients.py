@@ -288,11 +288,85 @@ def receivers_that_need_longer_than_the_allowance_for_each_piece_finish():
     expect_delivery(transfer, transfer.sender(), rome, tokyo)
 
 
+def with_rome_one_piece_in(transfer):
+    rome = transfer.receiver_for("rome")
+    transfer.wait_until(lambda view: view["recipients"][1]["next_piece"] == 1)
+    return rome
+
+
+def change_rome(transfer, *methods):
+    for method in methods:
+        call("studio", method, transfer.url + "/recipients/rome")
+
+
+def expect_rome_to_finish(transfer, rome):
+    """It may take one more run."""
+    if rome.wait() != 0:
+        assert Path("rome.wav").read_bytes() == b"old"
+        assert transfer.receiver_for("rome").wait() == 0
+    assert Path("rome.wav").read_bytes() == transfer.original
+    assert transfer.view()["recipients"][1]["status"] == "done"
+    call("studio", "DELETE", transfer.url)
+
+
+def a_dropped_receiver_fails_and_succeeds_only_once_it_is_done():
+    transfer = Transfer(40, piece_size=10, recipients=["paris", "rome"])
+    transfer.send(0, 1)
+    Path("rome.wav").write_bytes(b"old")
+    rome = with_rome_one_piece_in(transfer)
+    change_rome(transfer, "DELETE")
+    assert rome.wait() != 0 and Path("rome.wav").read_bytes() == b"old"
+
+    change_rome(transfer, "PUT")
+    rome = with_rome_one_piece_in(transfer)
+    os.killpg(rome.pid, signal.SIGSTOP)
+    change_rome(transfer, "DELETE", "PUT")
+    transfer.send(1, 4)
+    os.killpg(rome.pid, signal.SIGCONT)
+    expect_rome_to_finish(transfer, rome)
+
+
+def a_receiver_notices_being_dropped_and_added_between_its_requests():
+    """That happens as it writes one of the pieces, so none of its requests is refused."""
+    meddling_dd = Path("meddling/dd").absolute()
+    meddling_dd.parent.mkdir()
+    meddling_dd.write_text(f"""#!/bin/sh
+case "$*" in *"seek=$PIECE "*)
+  for method in DELETE PUT; do curl -sf -o /dev/null -X $method -H "Authorization: Bearer {token_of("studio")}" "$ROME"; done
+esac
+exec {shutil.which("dd")} "$@"
+""")
+    meddling_dd.chmod(0o755)
+    path = f"{meddling_dd.parent}:{os.environ['PATH']}"
+
+    for piece in range(4):
+        transfer = Transfer(40, piece_size=10, recipients=["paris", "rome"])
+        transfer.send(0, 4)
+        Path("rome.wav").write_bytes(b"old")
+        rome = transfer.receiver_for("rome", PATH=path, PIECE=str(piece), ROME=transfer.url + "/recipients/rome")
+        assert rome.wait() == (0 if piece == 0 else 1), piece  # Before piece 0, there's nothing to forget.
+        expect_rome_to_finish(transfer, rome)
+
+
+def the_clients_deliver_a_complete_transfer_to_a_newcomer():
+    transfer = Transfer(40, piece_size=10)
+    transfer.file.write_bytes(transfer.original)
+    for name in ["paris", "rome"]:
+        call("studio", "PUT", f"{transfer.url}/recipients/{name}")
+        assert [client.wait() for client in [transfer.sender(), transfer.receiver_for(name)]] == [0, 0]
+        assert Path(f"{name}.wav").read_bytes() == transfer.original
+
+
 a_receiver_returns_when_it_starts_and_all_finish_after_a_restart()
 
 with running_server(DISK="20", DATA="two-pieces"):
     a_receiver_returns_if_it_is_deferred_while_it_waits()
     receivers_that_need_longer_than_the_allowance_for_each_piece_finish()
+    the_clients_deliver_a_complete_transfer_to_a_newcomer()
+
+with running_server(DISK="100", DATA="whole-file"):
+    a_dropped_receiver_fails_and_succeeds_only_once_it_is_done()
+    a_receiver_notices_being_dropped_and_added_between_its_requests()
 
 with running_server(DISK="4", DATA="one-piece"):
     a_sender_starts_only_with_the_declared_file()
