@@ -26,6 +26,7 @@ data IdleTime { at: Int, who: Int, from: Moment, length: Duration }
 data Delivery {
   id: Text,
   partners: List<Partner> = names.map(_ => Partner {}),
+  roster: List<Text> = names,  // Those who haven't been dropped, in the order that they came.
   told_to_wait_at: Moment? = none,
   share: Int = 0,
   pass: Int = 1,
@@ -96,9 +97,12 @@ fn World.compare(edit self, at: Int) {
   if not delivery.awaits_next_pass() { delivery.unconfirmed.retain(time => time.at != at) }
   if not is_piece_awaited { delivery.unconfirmed.retain(time => time.at == at) }
 
-  for who, person in transfer.recipients {
-    partner = delivery.partners[who]
-    expect person.pass == partner.pass
+  expect transfer.recipients.map(person => person.name) == delivery.roster
+  for person in transfer.recipients {
+    partner = delivery.partners[names.find(person.name) else panic("they're a partner")]
+    expect person.pass == partner.pass and person.is_away == partner.is_away
+    expect person.received.ranges.sum(range => range.to - range.from)
+      == partner.bytes.count(byte => byte is not none)
     expect person.stalled == partner.stalled and person.idle == partner.idle
   }
 }
@@ -108,6 +112,37 @@ fn World.begin(edit self, id: Str) {
     Transfer("studio", id, Layout { size: recording.size, piece_size: 2 }, names, allowance)
   @deliveries.push(Delivery { id })
   @change("studio", state => open(edit state, id, transfer))
+}
+
+fn World.add_or_drop(edit self, at: Int, who: Int) {
+  if @deliveries[at].roster.has(names[who]) { @drop(at, who) } else { @add(at, who) }
+}
+
+fn World.add(edit self, at: Int, who: Int) {
+  (id, now) = (copy @deliveries[at].id, @now)
+  is_late = @transfer(at).first_held > 0
+  edit delivery = @deliveries[at]
+  pass = if is_late { delivery.pass + 1 } else { delivery.pass }
+  delivery.partners[who] = Partner { pass, is_away: true, idle_counted_to: now }
+  delivery.roster.push(names[who])
+  delivery.told_to_wait_at = none
+  @change("studio", state => add_recipient(edit state, "studio", id, names[who], true, now))
+}
+
+// To the others, someone who's dropped is like someone who has the whole file.
+fn World.drop(edit self, at: Int, who: Int) {
+  edit delivery = @deliveries[at]
+  if delivery.roster.size == 1 { return }
+  id = copy delivery.id
+  delivery.partners[who] = Partner { bytes: recording.bytes.map(byte => some(byte)) }
+  delivery.roster.retain(name => name != names[who])
+  delivery.told_to_wait_at = none
+  for edit other in @deliveries {
+    other.unconfirmed.retain(time => (time.at, time.who) != (at, who))
+  }
+
+  user = sim.one_of([names[who], "studio"])
+  @change(user, state => drop_recipient(edit state, user, id, names[who]))
 }
 
 // The sender has asked again in time, so its wait counts.
@@ -171,6 +206,16 @@ fn World.come_back(edit self, at: Int, who: Int) {
 
 // Downloads and acknowledges any one byte that they lack, or else says that they're ready for one.
 fn World.read(edit self, at: Int, who: Int) {
+  if not @deliveries[at].roster.has(names[who]) {
+    expect file_of(
+      @state,
+      names[who],
+      @deliveries[at].id,
+      @transfer(at).first_held,
+    ) fails error.Error { status: 404, .. }
+    return
+  }
+
   wanted = List
     .filled_by(recording.size, byte => byte)
     .filter(byte => @deliveries[at].partners[who].bytes[byte] is none and @is_stored(at, byte))
@@ -243,7 +288,7 @@ fn World.let_pass(edit self, time: Duration) {
 }
 
 // The first transfer has the disk to itself for a while, and then one or two more begin.
-fn after_random_steps() -> World {
+fn after_random_steps(has_comings_and_goings: Bool = false) -> World {
   var world = World {}
   world.begin("first")
   second_begins = Sim.below(150)
@@ -252,6 +297,7 @@ fn after_random_steps() -> World {
     if step == second_begins { world.begin("second") }
     if step == third_begins { world.begin("third") }
     at = Sim.below(world.deliveries.size)
+    if has_comings_and_goings and Sim.below(12) == 0 { world.add_or_drop(at, Sim.below(3)) }
     match Sim.below(10) {
       0..=2 => world.send(at)
       3..=7 => world.read(at, sim.one_of([0, 0, 0, 1, 1, 2]))
@@ -299,6 +345,25 @@ test "once everyone is back, every transfer finishes and gives back the disk" (_
   expect world.state.active_ids().is_empty() and world.state.free_bytes() == 9
 }
 
+test "whoever comes or goes, waits are counted exactly, and the rest get the whole file" (
+  _seed: u64,
+) {
+  var world = after_random_steps(has_comings_and_goings: true)
+  gone = Sim.below(3)
+  world.carry_on(gone)
+  for at in 0..world.deliveries.size {
+    for _ in 0..Sim.below(3) { world.add_or_drop(at, Sim.below(3)) }
+  }
+
+  world.carry_on(gone: none)
+  for at, delivery in world.deliveries {
+    expect delivery.partners.all(partner => partner.first_missing() == recording.size)
+    expect world.transfer(at).next_step(0) == :done
+  }
+
+  expect world.state.active_ids().is_empty() and world.state.free_bytes() == 9
+}
+
 // Only the senders act. Returns each transfer's pass and next piece.
 fn World.keep_asking(edit self, rounds: Int) -> List<(Int, Int)> {
   for _ in 0..rounds {
@@ -310,7 +375,7 @@ fn World.keep_asking(edit self, rounds: Int) -> List<(Int, Int)> {
 }
 
 test "once nobody reads, the passes and uploads come to an end" (_seed: u64) {
-  var world = after_random_steps()
+  var world = after_random_steps(has_comings_and_goings: each(false, true))
   at_rest = world.keep_asking(40)
   expect world.keep_asking(20) == at_rest
 }
@@ -319,7 +384,8 @@ test "once nobody reads, the passes and uploads come to an end" (_seed: u64) {
 data Download { byte: Int, ends_at: Moment }
 
 test "if all keep reading, however slowly, all get the whole file" (_seed: u64) {
-  var world = after_random_steps(), downloads = Map<(Int, Int), Download>()
+  var world = after_random_steps(has_comings_and_goings: each(false, true))
+  var downloads = Map<(Int, Int), Download>()
   time_for_a_byte = names.map(_ => sim.one_of([1s, 8s, 20s, 50s, 2m]))
   for _ in 0..2000 {
     for at in 0..world.deliveries.size {
