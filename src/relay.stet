@@ -81,6 +81,11 @@ pub fn add_recipient(
   has_token: Bool,
   now: Moment,
 ) {
+  // Only a complete transfer can be refused for the sake of the shares.
+  claim if (old state).transfers.row(id) is some(stored) and not stored.is_complete() {
+    succeeds == may_add(stored, sender, name, has_token)
+  }
+
   claim if succeeds { state.transfers.row(id)?.position_of(name) is not none }
   claim if (old state).transfers.row(id)?.position_of(name) is not none {
     identical(state, old state)
@@ -97,6 +102,11 @@ pub fn add_recipient(
 
 pub fn drop_recipient(edit state: State, user: Str, id: Str, name: Str) {
   claim if (old state).is_valid() { succeeds == may_drop(old state, user, id, name) }
+  claim if succeeds and (old state).is_valid() {
+    state.is_valid() and discards_only_acknowledged(old state, state)
+  } by {
+    going_forward_loses_nothing(old state, state)
+  }
 
   // They're an outsider from now on, unless they're the sender.
   claim if succeeds {
@@ -121,9 +131,7 @@ pub fn drop_recipient(edit state: State, user: Str, id: Str, name: Str) {
 }
 
 pub fn ask(edit state: State, sender: Str, id: Str, now: Moment) {
-  claim keeps_rules(old state, state, sender) by {
-    going_forward_loses_nothing(old state, state, sender)
-  }
+  claim keeps_rules(old state, state, sender) by { going_forward_loses_nothing(old state, state) }
 
   // The only time that counts is this sender's wait, against its own recipients or the others'.
   claim if succeeds and (old state).is_valid() {
@@ -268,13 +276,14 @@ pub fn acknowledge(edit state: State, name: Str, id: Str, range: Range, now: Mom
   }
 
   claim blames_nobody(old state, state)
-  claim keeps_rules(old state, state, name) by {
-    going_forward_loses_nothing(old state, state, name)
-  }
+  claim keeps_rules(old state, state, name) by { going_forward_loses_nothing(old state, state) }
 
   var transfer = access.as_party(state, name, id)
+  spec earlier = transfer
   transfer.acknowledge(name, range, now) catch e { fail e.error() }
+  prove transfer.has_acknowledgments_of(earlier, except: name)
   save(edit state, id, transfer)
+  prove state.transfers.row(id)?.has_acknowledgments_of(earlier, except: name) == true
   transfer
 }
 
@@ -289,9 +298,7 @@ pub fn mark_ready(edit state: State, name: Str, id: Str, now: Moment) -> Transfe
   }
 
   claim blames_nobody(old state, state)
-  claim keeps_rules(old state, state, name) by {
-    going_forward_loses_nothing(old state, state, name)
-  }
+  claim keeps_rules(old state, state, name) by { going_forward_loses_nothing(old state, state) }
 
   var transfer = access.as_party(state, name, id)
   transfer.mark_ready(name, now) catch e { fail e.error() }

@@ -35,6 +35,11 @@ spec fn may_append(
     and (state.pieces.row((id, piece))?.sha256 else file.sha256) == file.sha256
 }
 
+spec fn may_add(transfer: Transfer, user: Str, name: Str, has_token: Bool) -> Bool {
+  is_recipient = any person in transfer.recipients { person.name == name }
+  user == transfer.sender and (is_recipient or (has_token and transfer.recipients.size < 100))
+}
+
 spec fn may_drop(state: State, user: Str, id: Str, name: Str) -> Bool {
   transfer = state.transfers.row(id) else return false
   (user == transfer.sender or user == name)

@@ -194,8 +194,13 @@ pub spec fn discards_only_acknowledged(before: State, after: State) -> Bool {
   }
 }
 
-pub proof fn going_forward_loses_nothing(before: State, after: State, user: Str) {
-  require all_follow(before, after, user)
+pub proof fn going_forward_loses_nothing(before: State, after: State) {
+  require every id: Text {
+    if before.transfers.row(id) is some(earlier) {
+      after.transfers.row(id) is some(later) and later.follows(earlier)
+    }
+  }
+
   claim if before.is_valid() and after.is_valid() { discards_only_acknowledged(before, after) }
 }
 
