@@ -12,12 +12,12 @@ local = threading.local()
 slowest = {}
 
 
-def request(name, method, path, body=None, headers={}):
+def request(name, method, path, body=None, headers={}, is_refused=False):
     if not hasattr(local, "connection"):
         local.connection = http.client.HTTPConnection("127.0.0.1", int(os.environ["PORT"]), timeout=120)
     local.connection.request(method, path, body, {"Authorization": f"Bearer [REDACTED]{name}", **headers})
     reply = local.connection.getresponse()
-    assert reply.status < 300, (method, path, reply.status, reply.read())
+    assert reply.status == 409 if is_refused else reply.status < 300, (method, path, reply.status, reply.read())
     return reply
 
 
@@ -28,6 +28,10 @@ def call(name, method, path, /, **fields):
     route = " ".join([method] + path.split("/")[1::2])
     slowest[route] = max(slowest.get(route, 0), round(time.monotonic() - began, 2))
     return json.loads(text or "null")
+
+
+def refusal_to_add(path, name):
+    return json.load(request("studio", "PUT", f"{path}/recipients/{name}", is_refused=True))["error"]
 
 
 def open_transfer(**fields):
@@ -52,14 +56,23 @@ def most_pieces():
             request("studio", "PUT", f"{path}/pieces/{piece}", b"a").read()
         return path
 
-    with ThreadPoolExecutor(2) as pool:
-        read, canceled = pool.map(fill, range(2))
+    with ThreadPoolExecutor(3) as pool:
+        read, canceled, left = pool.map(fill, range(3))
     assert call(NAMES[0], "POST", f"{read}/acks", **{"from": 0, "to": 10_000})["complete"]
-    for path in read, canceled:
+    assert call("studio", "PUT", f"{read}/recipients/{NAMES[1]}")["pass"] == 2
+
+    call("studio", "PUT", f"{left}/recipients/{NAMES[1]}")
+    assert call(NAMES[1], "POST", f"{left}/acks", **{"from": 0, "to": 10_000})["held_from"] == 0
+    call("studio", "DELETE", f"{left}/recipients/{NAMES[0]}")
+    assert call("studio", "GET", left)["complete"]
+    for path in read, canceled, left:
         call("studio", "DELETE", path)
 
 
 def most_transfers_and_recipients():
+    complete = open_transfer(size=1, recipients=NAMES[:1])
+    request("studio", "PUT", f"{complete}/pieces/0", b"a").read()
+    call(NAMES[0], "POST", f"{complete}/acks", **{"from": 0, "to": 1})
     paths = [open_transfer(size=400, piece_size=200, recipients=NAMES) for _ in range(100)]
     request("studio", "PUT", f"{paths[0]}/pieces/0", b"a" * 200).read()
 
@@ -69,8 +82,16 @@ def most_transfers_and_recipients():
 
     with ThreadPoolExecutor(8) as pool:
         list(pool.map(scatter, SCATTERERS))
-    shown = call("studio", "GET", "/transfers")["transfers"][0]
+    shown = call("studio", "GET", "/transfers")["transfers"][1]
     assert sum(len(person["acknowledged"]) for person in shown["recipients"]) == 100 * len(SCATTERERS)
+
+    assert refusal_to_add(paths[0], "studio") == "too_many_recipients"
+    assert refusal_to_add(complete, "studio") == "too_many_transfers"
+    call("studio", "DELETE", f"{paths[0]}/recipients/{NAMES[0]}")
+    assert call("studio", "PUT", f"{paths[0]}/recipients/{NAMES[0]}")["recipients"][99]["name"] == NAMES[0]
+    call("studio", "DELETE", paths.pop())
+    assert not call("studio", "PUT", f"{complete}/recipients/studio")["complete"]
+
     for path in reversed(paths):
         assert len(call(NAMES[-1], "POST", f"{path}/ready")["recipients"]) == 100
         assert call("studio", "POST", f"{path}/next")["step"] == "send"
