@@ -96,9 +96,13 @@ fn Download.wait_until_cut_off(self, file: attachments.File) {
   })
 }
 
-// Waits a moment, unless the person has been dropped. Returns false then, or if the download ends.
+// Wake this after a drop. A fast reader could finish a piece before its download next looked.
+pub const someone_dropped = tasks.Notify.new()
+
+// Waits a moment. Returns false as soon as the person is dropped, or the download ends.
 fn Download.goes_on(self) -> Bool {
-  not @is_dropped(database.state()) and tasks.sleep(250ms) is :woke
+  is_dropped = someone_dropped.wait_until(250ms, () => @is_dropped(database.state()))
+  not is_dropped and not tasks.is_canceled()
 }
 
 fn acknowledge(caller: SignedIn<Text>, request: Request, id: Str, range: Range) -> Response {

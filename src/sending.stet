@@ -12,6 +12,7 @@ import server/verbs { Verbs }
 import ./access
 import ./layout { Offset, PieceNumber, PieceSize }
 import ./polling { Patience }
+import ./receiving { someone_dropped }
 import ./refusal { Refusal }
 import ./relay
 import ./state { State, database }
@@ -85,11 +86,14 @@ fn add_recipient(by: MaybeStaff<Text>, request: Request, id: Str, name: WithSlas
 
 fn drop_recipient(by: MaybeStaff<Text>, request: Request, id: Str, name: WithSlashes) -> Response {
   if name.text != by.caller.id { check_role(by, id) }
-  database.write(request, by.caller, (state, tx) => {
+  reply = database.write(request, by.caller, (state, tx) => {
     tx.allow_when_full()
     relay.drop_recipient(edit state, tx.user_id, id, name.text)
     http.empty(204)
   })
+
+  someone_dropped.wake_all()
+  reply
 }
 
 // This asks for the role that `Staff` does, but an outsider gets 404 whatever their role.

@@ -172,9 +172,8 @@ def a_drop_ends_a_wait_and_a_download_of_a_piece_that_is_still_held():
         waiting = pool.submit(call, "rome", "GET", f"{url}/pieces/1?wait=20")
         time.sleep(0.5)
         drop(url)
-        time.sleep(0.5)
-        assert waiting.exception(timeout=0.5).code == 404
-    assert is_finished(paris, piece[1024:]) and not is_finished(rome, piece[1024:])
+        assert waiting.exception(timeout=1).code == 404
+    assert not is_finished(rome, piece[1024:]) and is_finished(paris, piece[1024:])
     assert call("paris", "GET", url)["held_to"] == len(piece)
 
 
