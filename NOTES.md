@@ -18,7 +18,7 @@
 - A sender may cancel a transfer at any time. Nothing expires by itself.
 - Senders are the studio's own people. They have no quota, so one may take up all of the limits below, and they can't cancel for each other.
 - Adding or dropping someone else needs role 1, like a sender's other calls. Adding someone who's already a recipient gets 200 even if their token is gone. A recipient gets 403 for dropping any other name, even one that isn't a recipient's.
-- A drop ends that person's downloads and waits within half a second, even if they're added again or the transfer is canceled meanwhile. A sender who's dropped as a recipient keeps theirs.
+- A drop ends that person's downloads and waits at once, even if they're added again or the transfer is canceled meanwhile. A sender who's dropped as a recipient keeps theirs.
 - An acknowledgment or a `/ready` that's repeated under an `idempotency-key` gets 404 once its caller has no part in the transfer.
 - A piece that's damaged or lost on the relay isn't sent again in that pass. Downloads of it fail, and never give wrong bytes.
 - "The others" that a slow recipient keeps waiting are those in the same pass, those who await the next pass, and those of another transfer that can't get its share of the disk.
