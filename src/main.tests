@@ -1038,6 +1038,18 @@ test "a newcomer gets the first piece, whichever wins a race with its last ackno
   })
 }
 
+test "a newcomer gets the file, whichever wins a race with the end of the transfer" {
+  with_server(() => {
+    path = "/transfers/{try_open(new_transfer(["paris"], size: 4)).text_at("id")}"
+    send(path, 0, 1)
+    (acked, added) =
+      simulate(only: [], () => tasks.all(() => ack(path, "paris", 0, 4), () => add(path, "rome")))
+    expect acked.status() == 200 and added.json_at("complete") == "false"
+    if added.int_at("pass") == 2 { send(path, 0, 1) }
+    expect person("rome").get("{path}/pieces/0").body == piece_of(0)
+  })
+}
+
 test "whatever fails, an accepted addition or drop is kept, and the rest get the file" {
   set_time_limit(5m)
   with_server(() => {
