@@ -1,9 +1,12 @@
 # Notes
 
+## Open questions
+- **May an embargo hold up other transfers?** A transfer that holds more than its share gives that back as its recipients read, or once they're deferred. Under an embargo they can't read, and rule 3 forbids deferring them. So it keeps those pieces, and another transfer may wait for the disk until the embargo is lifted. Rule 10 holds again from then on.
+
 ## Rules that must always hold
 1. Nothing is discarded until every recipient who remains in the current pass has acknowledged it, unless the sender cancels the whole transfer.
 2. What I download joins into exactly the original file, however many passes it takes. Whoever else comes or goes, I keep all that I've acknowledged.
-3. I'm never deferred for a wait that the sender caused.
+3. I'm never deferred for a wait that the sender caused. An embargo is such a wait, so no time under one counts against its recipients, or for their sake, in any transfer.
 4. I'm deferred only when I've kept someone waiting beyond the allowance, or was added after the first piece was discarded, and then the sender is told to restart early enough for me.
 5. The pieces that are held never take more than the disk that the relay was given, and no transfer grows past its share. After a restart with a smaller disk, they're kept, and no more are taken until they fit.
 6. Only a transfer's sender and its named recipients can see it, and nobody can acknowledge or return for me.
@@ -13,11 +16,13 @@
 10. If we all keep reading, however slowly, we all get the whole file. That includes waiting for your piece once you've returned.
 11. Once I've dropped a partner, they get nothing more of the transfer. Only I can add anyone, and nobody but me or that partner can drop them.
 12. No time from before I was added counts against me, or for my sake, in any transfer.
+13. From when I place an embargo until I lift it, no download of that transfer begins, even after a crash.
+14. Only I can place or lift it.
 
 ## Other rules
 - A sender may cancel a transfer at any time. Nothing expires by itself.
 - Senders are the studio's own people. They have no quota, so one may take up all of the limits below, and they can't cancel for each other.
-- Adding or dropping someone else needs role 1, like a sender's other calls. Adding someone who's already a recipient gets 200 even if their token is gone. A recipient gets 403 for dropping any other name, even one that isn't a recipient's.
+- Placing or lifting an embargo, and adding or dropping someone else, need role 1, like a sender's other calls. Adding someone who's already a recipient gets 200 even if their token is gone. A recipient gets 403 for dropping any other name, even one that isn't a recipient's.
 - A drop ends that person's downloads and waits at once, even if they're added again or the transfer is canceled meanwhile. A sender who's dropped as a recipient keeps theirs.
 - An acknowledgment or a `/ready` that's repeated under an `idempotency-key` gets 404 once its caller has no part in the transfer.
 - A piece that's damaged or lost on the relay isn't sent again in that pass. Downloads of it fail, and never give wrong bytes.
@@ -26,8 +31,9 @@
 - You stall your pass while the sender is waiting, its next piece can't fit until you acknowledge more, and another recipient in the pass has everything that's arrived. Your stalls add up over a pass. Recipients who are equally slow stall nobody.
 - You're idle while you either hold up a waiting sender while someone awaits the next pass, or keep your transfer over its share while another's sender and recipient wait for the disk. That's counted apart from stalls, against the same allowance, and starts again from zero only when an acknowledgment moves your `next_piece` forward. If several senders wait for you, each adds only the time since your idle time was last counted.
 - A recipient waits for the disk while their sender does, if they have all that their pass has sent. So does one who awaits the next pass while someone in this one has all that was sent, even if that someone is away.
+- An embargo pauses stalled and idle time, and doesn't clear what was counted before it. Once it's lifted, another transfer's wait for the disk counts only from then on.
 - Deferrals happen when a sender asks or offers a piece. If everyone in a pass is deferred, the next pass begins at once. Each pass has a fresh allowance.
-- A wait isn't counted if the relay restarts during it, the transfer's share changes, or one of its recipients is added or dropped. A wait for the disk counts only if there has been no room at any time since that sender last asked.
+- A wait isn't counted if the relay restarts during it, the transfer's share changes, one of its recipients is added or dropped, or its embargo is placed or lifted. A wait for the disk counts only if there has been no room at any time since that sender last asked.
 - A deferred recipient keeps what they acknowledged, and may still read what's held and acknowledge anything that was ever sent.
 - Pieces are discarded whole and in order. A later pass starts at the first piece that any of its recipients lacks.
 - A download that has to be cut off ends within a quarter of a second of its piece being discarded.
