@@ -1067,6 +1067,75 @@ test "whatever fails, an accepted addition or drop is kept, and the rest get the
   })
 }
 
+fn place(path: Str, by: Str = "studio") -> Reply { person(by).put("{path}/embargo", "") }
+
+fn lift(path: Str, by: Str = "studio") -> Reply { person(by).delete("{path}/embargo") }
+
+fn is_embargoed(view: Reply) -> Bool {
+  expect view.status() == 200 and view.json_at("embargoed") is "true" | "false"
+  view.json_at("embargoed") == "true"
+}
+
+test "every view shows an embargo, and placing or lifting it again changes nothing" {
+  with_server(() => {
+    opened = try_open(new_transfer(["paris", "rome"]))
+    path = "/transfers/{opened.text_at("id")}"
+    expect opened.json_at("embargoed") == "false"
+    send(path, 0, 1)
+    before = person("paris").get(path).body
+
+    placed = place(path)
+    expect is_embargoed(placed) and place(path).body == placed.body
+    expect person("paris").get(path).body == placed.body
+    expect person("paris").get("/transfers").json_at("transfers.0.embargoed") == "true"
+    for _ in 0..2 {
+      lifted = lift(path)
+      expect not is_embargoed(lifted) and lifted.body == before
+    }
+  })
+}
+
+test "only the sender can place or lift an embargo" {
+  with_server(() => {
+    path = open_dubbing(["paris", "avocet"])
+    for (method, is_placed) in [("PUT", false), ("DELETE", true)] {
+      if is_placed { _ = place(path) }
+      for recipient in ["paris", "avocet"] {
+        expect person(recipient).call(method, "{path}/embargo", "").status() == 403
+      }
+
+      for outsider in ["lima", "rival"] {
+        refused = person(outsider).call(method, "{path}/embargo", "")
+        expect refused.status() == 404
+        expect refused.body == person(outsider).call(method, "/transfers/none/embargo", "").body
+      }
+
+      expect is_embargoed(person("paris").get(path)) == is_placed
+    }
+
+    start_with([("studio", 0), ("paris", 0)])
+    expect lift(path).status() == 403
+  })
+}
+
+test "under an embargo, a transfer keeps its share and takes every other call" {
+  with_server(() => {
+    (path, other) = (open(["paris", "rome"]), open(["oslo"]))
+    expect place(path).int_at("share") == 8 and person("oslo").get(other).int_at("share") == 8
+    expect deliver(other, "oslo", 0, 1) == piece_of(0)
+    send(path, 0, 2)
+    expect put(path, 2, piece_of(2)).text_at("error") == "no_room"
+    for view in [add(path, "tokyo"), ready(path, "tokyo"), ack(path, "paris", 0, 4)] {
+      expect is_embargoed(view)
+    }
+
+    expect drop(path, "rome").status() == 204 and drop(path, "tokyo", by: "tokyo").status() == 204
+    send(path, 2, 3)
+    expect is_embargoed(person("paris").get(path)) and window(path) == (1, 4, 12)
+    expect person("studio").delete(path).status() == 204
+  })
+}
+
 // A sender and its partner, in the middle of a transfer.
 fn set_up_customer(name: Str) -> Customer {
   (sender, partner) = (person(name), person("{name}-partner"))
@@ -1077,6 +1146,8 @@ fn set_up_customer(name: Str) -> Customer {
   _ = partner.post("{path}/acks", `{"from":0,"to":1}`)
   _ = sender.put("{path}/recipients/{name}", "")
   _ = sender.delete("{path}/recipients/{name}")
+  _ = sender.put("{path}/embargo", "")
+  _ = sender.delete("{path}/embargo")
   Customer { people: [sender, partner] }
 }
 
@@ -1112,6 +1183,8 @@ test "an outsider can't use any of a transfer's routes, or change it" {
       expect outsider.post("{path}/ready", "").status() == status
       expect outsider.put("{path}/recipients/rival", "").status() == status
       expect outsider.delete("{path}/recipients/paris").status() == status
+      expect outsider.put("{path}/embargo", "").status() == status
+      expect outsider.delete("{path}/embargo").status() == status
       expect outsider.delete(path).status() == status
     }
 
@@ -1133,6 +1206,8 @@ fn pry_into(opened: Reply) {
     _ = outsider.post("{path}/ready", "")
     _ = outsider.put("{path}/recipients/rome", "")
     _ = outsider.delete("{path}/recipients/paris")
+    _ = outsider.put("{path}/embargo", "")
+    _ = outsider.delete("{path}/embargo")
   }
 }
 

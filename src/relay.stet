@@ -130,6 +130,19 @@ pub fn drop_recipient(edit state: State, user: Str, id: Str, name: Str) {
   }
 }
 
+pub fn set_embargo(edit state: State, sender: Str, id: Str, is_embargoed: Bool) {
+  claim succeeds == ((old state).transfers.row(id)?.sender == sender)
+  claim if succeeds { state.transfers.row(id)?.is_embargoed == is_embargoed }
+  claim if (old state).transfers.row(id)?.is_embargoed == is_embargoed {
+    identical(state, old state)
+  }
+
+  var transfer = access.as_sender(state, sender, id)
+  if transfer.is_embargoed == is_embargoed { return }
+  transfer.set_embargo(is_embargoed)
+  state.transfers.put(id, transfer)
+}
+
 pub fn ask(edit state: State, sender: Str, id: Str, now: Moment) {
   claim keeps_rules(old state, state, sender) by { going_forward_loses_nothing(old state, state) }
 

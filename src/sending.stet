@@ -24,6 +24,8 @@ pub fn add_routes(edit router: http.Router<Text>) {
   router.write("DELETE /transfers/:id", remove)
   router.write("PUT /transfers/:id/recipients/:name*", add_recipient)
   router.write("DELETE /transfers/:id/recipients/:name*", drop_recipient)
+  router.write("PUT /transfers/:id/embargo", place_embargo)
+  router.write("DELETE /transfers/:id/embargo", lift_embargo)
   router.write_stream("POST /transfers/:id/next", next)
   uploads = http.Options { max_body: layout.max_piece_size, stream_body: true, time_limit: 2h }
   router.with(uploads, group => group.write_stream("PUT /transfers/:id/pieces/:piece", append))
@@ -94,6 +96,23 @@ fn drop_recipient(by: MaybeStaff<Text>, request: Request, id: Str, name: WithSla
 
   someone_dropped.wake_all()
   reply
+}
+
+fn place_embargo(by: MaybeStaff<Text>, request: Request, id: Str) -> Response {
+  set_embargo(by, request, id, is_embargoed: true)
+}
+
+fn lift_embargo(by: MaybeStaff<Text>, request: Request, id: Str) -> Response {
+  set_embargo(by, request, id, is_embargoed: false)
+}
+
+fn set_embargo(by: MaybeStaff<Text>, request: Request, id: Str, is_embargoed: Bool) -> Response {
+  check_role(by, id)
+  database.write(request, by.caller, (state, tx) => {
+    tx.allow_when_full()  // Placing one can't wait, and lifting one lets a full disk drain.
+    relay.set_embargo(edit state, tx.user_id, id, is_embargoed)
+    http.json_of(200, views.of_transfer(id, access.as_sender(state, tx.user_id, id)))
+  })
 }
 
 // This asks for the role that `Staff` does, but an outsider gets 404 whatever their role.

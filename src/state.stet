@@ -102,6 +102,15 @@ pub State is saved_state.Stored {
     kept_roster = tx.keeps_rule("recipients come and go only as allowed", is_roster_allowed)
     proved require kept_roster
 
+    is_embargo_allowed = transfers.all_changes(before.transfers, (_, was, now) => {
+      earlier = was else return true
+      later = now else return true
+      later.is_embargoed == earlier.is_embargoed or earlier.sender == tx.user_id
+    })
+
+    kept_embargo = tx.keeps_rule("only the sender places or lifts an embargo", is_embargo_allowed)
+    proved require kept_embargo
+
     none_lost = pieces.all_changes(before.pieces, ((id, number), was, now) => {
       if was?.file is none or now?.file is not none { return true }
       earlier = before.transfers.get(id) else return false
@@ -169,14 +178,15 @@ fn is_acknowledged(transfer: Transfer, pass: Int, number: Int) -> Bool {
   })
 }
 
-// Whether there are the same transfers and recipients, each has only gone forward, and only `user`
-// has acknowledged anything or returned.
+// Whether there are the same transfers, recipients and embargoes, each has only gone forward, and
+// only `user` has acknowledged anything or returned.
 pub spec fn all_follow(before: State, after: State, user: Str) -> Bool {
   every id: Text {
     if before.transfers.row(id) is some(earlier) {
       after.transfers.row(id) is some(later)
         and later.follows(earlier)
         and later.has_recipients_of(earlier)
+        and later.is_embargoed == earlier.is_embargoed
         and later.has_acknowledgments_of(earlier, except: user)
     } else {
       after.transfers.row(id) is none

@@ -116,6 +116,19 @@ test "only the sender or that recipient drops one, and nobody else changes as th
   expect broken_rule(user, state => state.transfers.put("t", dropped)) == roster_rule
 }
 
+test "only the sender places or lifts an embargo" {
+  user = each("studio", "paris", "oslo", "")
+  var stored = two_pieces_held(), changed = two_pieces_held()
+  stored.set_embargo(each(false, true))
+  changed.set_embargo(not stored.is_embargoed)
+  broken = broken_rule(user, stored, state => state.transfers.put("t", changed))
+  expect if user == "studio" {
+    broken is none
+  } else {
+    broken == "only the sender places or lifts an embargo"
+  }
+}
+
 test "a piece always has the bytes that it first had" {
   expect is_allowed(state => state.pieces.put(("t", 0), piece_with("take")))
   expect not is_allowed(state => state.pieces.put(("t", 0), piece_with("fake")))

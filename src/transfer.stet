@@ -30,6 +30,7 @@ pub type Transfer {
   pub readonly share: Size,                   // The bytes of the disk that the window may grow to.
   pub readonly pieces_seen: PieceNumber = 0,  // The furthest that any pass has got.
   pub readonly wait: Wait? = none,
+  pub readonly is_embargoed: Bool = false,  // Whether the sender has stopped its downloads.
 }
   claim @layout.piece_size <= @share
   claim @first_held <= @next_piece <= @pieces_seen <= @layout.piece_count()
@@ -54,6 +55,8 @@ pub type Transfer {
   claim every method { @continues_pass(old self) or @begins_pass_after(old self) }
   claim every method except [append] { @holds_nothing_new(old self) }
   claim every method { @has_terms_of(old self) }
+  // An embargo lasts through new passes, the transfer's end and any change of recipients.
+  claim every method except [set_embargo] { @is_embargoed == old @is_embargoed }
   claim every method except [add_recipient, drop_recipient] { @has_recipients_of(old self) }
   claim every method except [add_recipient] { @is_complete() or not (old self).is_complete() }
   claim every method {
@@ -152,6 +155,7 @@ pub spec fn has_same_progress(before: Transfer?, after: Transfer?) -> Bool {
     and now.first_held == was.first_held
     and now.next_piece == was.next_piece
     and now.pieces_seen == was.pieces_seen
+    and now.is_embargoed == was.is_embargoed
     and (now.wait is none or (now.wait == was.wait and now.share == was.share))
 }
 
@@ -191,7 +195,7 @@ pub fn Transfer.new(
   sha256: Text? = none,
 ) -> Transfer {
   require not names.is_empty()
-  claim result.wait is none and result.is_trimmed()
+  claim result.wait is none and result.is_trimmed() and not result.is_embargoed
 
   recipients = names.map(name => Recipient { name })
   Transfer { sender, file_name, sha256, layout, recipients, allowance, share: layout.piece_size }
@@ -201,6 +205,13 @@ pub fn Transfer.set_share(edit self, share: Size) {
   if share < @layout.piece_size { fail Refusal.share_too_small }
   if share != @share { @wait = none }  // A wait is judged by one size of window.
   @share = share
+}
+
+pub fn Transfer.set_embargo(edit self, is_embargoed: Bool) {
+  claim @is_embargoed == is_embargoed
+  claim if is_embargoed == old @is_embargoed { self == old self }
+
+  @is_embargoed = is_embargoed
 }
 
 pub fn Transfer.is_complete(self) -> Bool { @first_held == @layout.piece_count() }

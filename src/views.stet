@@ -16,6 +16,7 @@ pub data TransferView is Json {
   piece_size: Int,
   pieces: Int,
   complete: Bool,
+  embargoed: Bool,
   pass: Int,
   allowance_seconds: time.Seconds,
   share: Int,
@@ -46,6 +47,7 @@ pub fn of_transfer(id: Str, transfer: Transfer) -> TransferView {
     piece_size: transfer.layout.piece_size,
     pieces: transfer.layout.piece_count(),
     complete: transfer.is_complete(),
+    embargoed: transfer.is_embargoed,
     pass: transfer.pass,
     allowance_seconds: transfer.allowance,
     share: transfer.share,
