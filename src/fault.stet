@@ -151,8 +151,10 @@ pub spec fn Transfer.crowded_out_since(self, now: Moment, free_bytes: Int) -> Mo
 }
 
 // How much of another transfer's wait for the disk they spent with more than this one's share left
-// to read, since they last finished a piece. Time that's already counted is left out.
+// to read, since they last finished a piece. Time that's already counted is left out, and there's
+// none under an embargo.
 spec fn Transfer.time_crowding(self, person: Recipient, from: Moment, to: Moment) -> Duration {
+  if @is_embargoed { return 0s }
   kept_from = person.received.first_missing() / @layout.piece_size * @layout.piece_size
   is_over_share = @has_unread(person) and @layout.start_of(@next_piece) - kept_from > @share
   if is_over_share { max(to - max(from, person.idle_counted_to), 0s) } else { 0s }

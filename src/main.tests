@@ -1136,6 +1136,56 @@ test "under an embargo, a transfer keeps its share and takes every other call" {
   })
 }
 
+test "nobody is deferred for an embargo, and a stall counts again once it's lifted" {
+  with_server(() => {
+    path = open_for_rome_and_tokyo()
+    _ = [ask(path), place(path)]
+    expect keep_asking(path, 5s).is_empty() and of_each(path, "stalled_seconds") == ["0", "0"]
+    wait(10s)
+    _ = lift(path)
+    expect keep_asking(path, 800ms).is_empty() and window(path) == (1, 0, 20)
+
+    // Lifting it again doesn't end the sender's wait.
+    wait(1s)
+    _ = lift(path)
+    expect ask(path).text_at("step") == "send" and of_each(path, "pass") == ["2", "1"]
+  })
+}
+
+test "another transfer's wait for the disk defers nobody who is under an embargo" {
+  with_server(() => {
+    (first, second) = open_two_on_a_full_disk()
+    _ = place(first)
+    expect keep_asking(second, 5s).is_empty() and window(first) == (1, 0, 1000)
+    wait(10s)
+    _ = lift(first)
+    expect keep_asking(second, 800ms).is_empty() and window(first) == (1, 0, 1000)
+    expect keep_asking(second, 1s) == [0] and window(first) == (2, 0, 0)
+  })
+}
+
+test "nobody is deferred for the sake of a transfer that's under an embargo" {
+  with_server(() => {
+    (first, second) = open_two_on_a_full_disk()
+    _ = [ask(second), place(second)]
+    expect keep_asking(second, 5s).is_empty() and ask(second).text_at("step") == "wait_for_disk"
+    wait(10s)
+    _ = lift(second)
+    expect keep_asking(second, 800ms).is_empty() and window(first) == (1, 0, 1000)
+    expect keep_asking(second, 1s) == [0] and window(first) == (2, 0, 0)
+  })
+}
+
+test "an embargo that races with a waiting sender lets nobody be deferred after it" {
+  with_server(() => {
+    path = open_stalled_by_rome()
+    _ = ask(path)
+    wait(21s)
+    (placed, _) = simulate(only: [], () => tasks.all(() => place(path), () => ask(path)))
+    expect is_embargoed(placed) and placed.body == person("rome").get(path).body
+  })
+}
+
 // A sender and its partner, in the middle of a transfer.
 fn set_up_customer(name: Str) -> Customer {
   (sender, partner) = (person(name), person("{name}-partner"))

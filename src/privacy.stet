@@ -19,7 +19,7 @@ pub type Call =
   | append(PieceNumber, attachments.File)
   | add_recipient(Text, Bool, Moment)
   | drop_recipient(Text)
-  | set_embargo(Bool)
+  | set_embargo(Bool, Moment)
   | remove
 
 fn make_call(edit state: State, name: Str, id: Str, call: Call) {
@@ -34,7 +34,7 @@ fn make_call(edit state: State, name: Str, id: Str, call: Call) {
     :add_recipient(added, has_token, now) =>
       relay.add_recipient(edit state, name, id, added, has_token, now)
     :drop_recipient(dropped) => relay.drop_recipient(edit state, name, id, dropped)
-    :set_embargo(is_embargoed) => relay.set_embargo(edit state, name, id, is_embargoed)
+    :set_embargo(is_embargoed, now) => relay.set_embargo(edit state, name, id, is_embargoed, now)
     :remove => relay.remove(edit state, name, id)
   }
 }

@@ -130,7 +130,7 @@ pub fn drop_recipient(edit state: State, user: Str, id: Str, name: Str) {
   }
 }
 
-pub fn set_embargo(edit state: State, sender: Str, id: Str, is_embargoed: Bool) {
+pub fn set_embargo(edit state: State, sender: Str, id: Str, is_embargoed: Bool, now: Moment) {
   claim succeeds == ((old state).transfers.row(id)?.sender == sender)
   claim if succeeds { state.transfers.row(id)?.is_embargoed == is_embargoed }
   claim if (old state).transfers.row(id)?.is_embargoed == is_embargoed {
@@ -139,7 +139,7 @@ pub fn set_embargo(edit state: State, sender: Str, id: Str, is_embargoed: Bool) 
 
   var transfer = access.as_sender(state, sender, id)
   if transfer.is_embargoed == is_embargoed { return }
-  transfer.set_embargo(is_embargoed)
+  transfer.set_embargo(is_embargoed, now)
   state.transfers.put(id, transfer)
 }
 

@@ -110,7 +110,7 @@ fn set_embargo(by: MaybeStaff<Text>, request: Request, id: Str, is_embargoed: Bo
   check_role(by, id)
   database.write(request, by.caller, (state, tx) => {
     tx.allow_when_full()  // Placing one can't wait, and lifting one lets a full disk drain.
-    relay.set_embargo(edit state, tx.user_id, id, is_embargoed)
+    relay.set_embargo(edit state, tx.user_id, id, is_embargoed, tx.now)
     http.json_of(200, views.of_transfer(id, access.as_sender(state, tx.user_id, id)))
   })
 }

@@ -14,14 +14,16 @@ pub fn Transfer.ask(edit self, now: Moment, free_bytes: Int) {
       or any other_at, other in old @recipients { other_at != at and not other.is_away }
   }
 
-  // The sender is waiting just if it's told to, and for the reason that it's given.
-  claim (@wait is none) == (@next_step(free_bytes) is :send | :done)
+  // Short of an embargo, the sender is waiting just if it's told to, and for the reason that it's
+  // given.
+  claim (@wait is none) == (@is_embargoed or @next_step(free_bytes) is :send | :done)
   claim if @wait is some(begun) {
     begun.asked_at == now and begun.is_for_disk == (@next_step(free_bytes) is :wait_for_disk)
   }
 
   claim @has_noted_who_waits(none, now)
 
+  if @is_embargoed { return }
   @recipients = @recipients.map(person => @judged(@charged(person, now)))
   @move_window()
   step = @next_step(free_bytes)
@@ -96,6 +98,9 @@ pub fn Transfer.crowded_out(self, now: Moment, free_bytes: Int) -> Span? {
   // No other transfer is charged for the sake of one whose recipients are all away.
   claim if @is_wait_true() and @recipients.all(person => person.is_away) { result is none }
 
+  // Nor for the sake of one whose recipients couldn't download the piece anyway.
+  claim if @is_embargoed { result is none }
+
   current = try @wait
   if current.is_for_disk and @next_step(free_bytes) is :wait_for_disk {
     current.confirmed(current.piece_awaited_at, now)
@@ -114,6 +119,7 @@ pub fn Transfer.count_crowding(edit self, span: Span) {
   claim @has_counted_crowding(old self, span.from, span.to)
   claim if (old self).is_trimmed() { @is_complete() == (old self).is_complete() }
 
+  if @is_embargoed { return }
   @recipients = @recipients.map(person => @judged(@charged_for_crowding(person, span)))
   @move_window()
 }

@@ -118,9 +118,10 @@ test "only the sender or that recipient drops one, and nobody else changes as th
 
 test "only the sender places or lifts an embargo" {
   user = each("studio", "paris", "oslo", "")
-  var stored = two_pieces_held(), changed = two_pieces_held()
-  stored.set_embargo(each(false, true))
-  changed.set_embargo(not stored.is_embargoed)
+  var stored = two_pieces_held()
+  if each(false, true) { stored.set_embargo(true, Moment.epoch()) }
+  var changed = copy stored
+  changed.set_embargo(not stored.is_embargoed, Moment.epoch())
   broken = broken_rule(user, stored, state => state.transfers.put("t", changed))
   expect if user == "studio" {
     broken is none

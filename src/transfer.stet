@@ -52,6 +52,8 @@ pub type Transfer {
   claim every person in @recipients {
     0s <= person.stalled <= @allowance and 0s <= person.idle <= @allowance
   }
+  // Under an embargo, it's the sender who keeps everyone waiting, so there's no wait to count.
+  claim if @is_embargoed { @wait is none }
   claim every method { @continues_pass(old self) or @begins_pass_after(old self) }
   claim every method except [append] { @holds_nothing_new(old self) }
   claim every method { @has_terms_of(old self) }
@@ -82,6 +84,10 @@ pub type Transfer {
   // Only a request from a waiting sender can count against anyone.
   claim every method except [ask, count_crowding, add_recipient, drop_recipient] {
     has_same_standing(old @recipients, @recipients)
+  }
+  // Under an embargo, nothing does.
+  claim every method except [add_recipient, drop_recipient] {
+    if old @is_embargoed { has_same_standing(old @recipients, @recipients) }
   }
   // Short of being deferred, nobody is let off any idle time without finishing a piece.
   claim every method except [drop_recipient] {
@@ -207,11 +213,22 @@ pub fn Transfer.set_share(edit self, share: Size) {
   @share = share
 }
 
-pub fn Transfer.set_embargo(edit self, is_embargoed: Bool) {
-  claim @is_embargoed == is_embargoed
-  claim if is_embargoed == old @is_embargoed { self == old self }
+pub fn Transfer.set_embargo(edit self, is_embargoed: Bool, now: Moment) {
+  require is_embargoed != @is_embargoed
+  claim @is_embargoed == is_embargoed and @wait is none
+  claim (@pass, @first_held, @next_piece) == (old @pass, old @first_held, old @next_piece)
 
+  // Another transfer's wait for the disk may span the embargo. Recipients answer only for what's
+  // still to come of it.
+  claim every person in @recipients {
+    every from: Moment {
+      every to: Moment { @time_crowding(person, from, to) <= max(to - now, 0s) }
+    }
+  }
+
+  @wait = none
   @is_embargoed = is_embargoed
+  @recipients = @recipients.map(person => Recipient { ..person, idle_counted_to: now })
 }
 
 pub fn Transfer.is_complete(self) -> Bool { @first_held == @layout.piece_count() }

@@ -281,3 +281,40 @@ test "the restart follows those who remain" {
   transfer.drop_recipient("rome")
   expect transfer.restart_piece() is none and transfer.pass == 1 and transfer.first_held == 2
 }
+
+test "an embargo pauses a stall, and leaves the time that was counted" {
+  var transfer = stalled_by_rome()
+  transfer.ask(at(4s), plenty)
+  transfer.set_embargo(true, at(5s))
+  if each(false, true) {
+    for second in 6..25 { transfer.ask(at(second * 1s), plenty) }
+  }
+
+  transfer.set_embargo(false, at(25s))
+  for second in [26, 27] { transfer.ask(at(second * 1s), plenty) }
+  expect transfer.recipients.map(person => person.stalled) == [0s, 5s]
+}
+
+test "an embargo pauses idle time, whoever returns or acknowledges meanwhile" {
+  var transfer = with_rome_deferred()
+  transfer.ask(at(15s), plenty)
+  transfer.set_embargo(true, at(15s))
+  transfer.ask(at(16s), plenty)
+  transfer.mark_ready("rome", at(17s))
+  transfer.acknowledge("paris", bytes(8, 9), at(18s))
+  transfer.ask(at(40s), plenty)
+  transfer.set_embargo(false, at(60s))
+  for second in [61, 62] { transfer.ask(at(second * 1s), plenty) }
+  expect transfer.pass == 1 and transfer.recipients[0].idle == 5s
+}
+
+test "crowding counts only from when an embargo is lifted" {
+  var transfer = with_pieces_sent(4)
+  transfer.set_share(8)
+  transfer.count_crowding(Span { from: at(0s), to: at(3s) })
+  transfer.set_embargo(true, at(20s))
+  transfer.count_crowding(Span { from: at(3s), to: at(33s) })
+  transfer.set_embargo(false, at(55s))
+  transfer.count_crowding(Span { from: at(33s), to: at(60s) })
+  expect transfer.rome().idle == 8s and transfer.rome().pass == 1
+}
