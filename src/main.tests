@@ -1186,6 +1186,157 @@ test "an embargo that races with a waiting sender lets nobody be deferred after 
   })
 }
 
+// The disk has room for two of its four pieces, and this many have been sent.
+fn open_take(pieces_sent: Int) -> Text {
+  start(["DISK=20"])
+  path = "/transfers/{try_open(new_transfer(["paris", "rome"], 40, 10, 600)).text_at("id")}"
+  for number in 0..pieces_sent {
+    expect put(path, number, dubbing_piece(number)).status() == 204
+  }
+
+  path
+}
+
+fn is_withheld(reply: Reply) -> Bool {
+  reply.status() == 409 and reply.text_at("error") == "embargoed"
+}
+
+test "under an embargo, nobody gets a piece or part of one, and other refusals are as before" {
+  with_server(() => {
+    path = open_take(pieces_sent: 1)
+    tag = person("paris").get("{path}/pieces/0").header("etag")
+    _ = [place(path), place(path)]
+    for reader in [person("paris"), person("studio")] {
+      resuming = reader.with_header("if-range", tag).with_header("range", "bytes=1-2")
+      for client in [reader, resuming, reader.with_header("if-none-match", tag)] {
+        expect is_withheld(client.get("{path}/pieces/0"))
+        expect client.call("HEAD", "{path}/pieces/0", "").status() == 409
+      }
+
+      expect reader.get("{path}/pieces/1").text_at("error") == "not_sent"
+      expect reader.get("{path}/pieces/4").status() == 404
+    }
+
+    expect person("lima").get("{path}/pieces/0").status() == 404
+    _ = [lift(path), lift(path)]
+    expect person("paris").get("{path}/pieces/0").body == dubbing_piece(0)
+  })
+}
+
+test "an embargo covers later pieces and newcomers, and both it and its end outlast a crash" {
+  with_server(() => {
+    path = open_take(pieces_sent: 0)
+    _ = place(path)
+    for number in 0..2 {
+      expect put(path, number, dubbing_piece(number)).status() == 204
+    }
+
+    expect add(path, "tokyo").status() == 200
+    names = ["paris", "rome", "tokyo"]
+    kill()
+    start(["DISK=20"])
+    for name in names { expect is_withheld(person(name).get("{path}/pieces/0")) }
+
+    _ = lift(path)
+    kill()
+    start(["DISK=20"])
+    for name in names {
+      expect person(name).get("{path}/pieces/0").body == dubbing_piece(0)
+    }
+  })
+}
+
+// Returns the reply, and the milliseconds that it took.
+fn timed_get(name: Str, path: Str) -> (Reply, Int) {
+  began = checkpoint().at
+  reply = person(name).get(path)
+  (reply, checkpoint().at - began)
+}
+
+test "a download that waits is answered as soon as the embargo is lifted" {
+  with_server(() => {
+    path = open_take(pieces_sent: 1)
+    _ = place(path)
+    (refused, waited) = timed_get("paris", "{path}/pieces/0?wait=1")
+    expect is_withheld(refused) and 1000 <= waited < 1500
+
+    ((reply, took), _) = tasks.all(
+      () => timed_get("rome", "{path}/pieces/0?wait=20"),
+      () => {
+        wait(2s)
+        lift(path)
+      },
+    )
+
+    expect reply.body == dubbing_piece(0) and 2000 <= took < 2500
+  })
+}
+
+test "a wait that began before an embargo doesn't get a piece that arrives under it" {
+  with_server(() => {
+    path = open_take(pieces_sent: 1)
+    ((reply, took), _) = tasks.all(
+      () => timed_get("paris", "{path}/pieces/1?wait=3"),
+      () => {
+        wait(1s)
+        _ = place(path)
+        expect put(path, 1, dubbing_piece(1)).status() == 204
+      },
+    )
+
+    expect is_withheld(reply) and 3000 <= took < 3500
+  })
+}
+
+test "a wait under an embargo ends in 404 as soon as its recipient is dropped, or it's canceled" {
+  with_server(() => {
+    path = open_take(pieces_sent: 1)
+    _ = place(path)
+    removed = each("{path}/recipients/rome", path)
+    ((reply, took), _) = tasks.all(
+      () => timed_get("rome", "{path}/pieces/0?wait=20"),
+      () => {
+        wait(2s)
+        person("studio").delete(removed)
+      },
+    )
+
+    expect reply.status() == 404 and took < 2500
+  })
+}
+
+test "an embargo outlasts the end of its transfer, and holds for a newcomer's pass" {
+  with_server(() => {
+    start(["DISK=20"])
+    path = "/transfers/{try_open(new_transfer(["paris"], 10, 10, 600)).text_at("id")}"
+    expect put(path, 0, dubbing_piece(0)).status() == 204
+    expect person("paris").get("{path}/pieces/0").body == dubbing_piece(0)
+    _ = place(path)
+    acknowledged = ack(path, "paris", 0, 10)
+    expect is_embargoed(acknowledged) and acknowledged.json_at("complete") == "true"
+    expect person("paris").get("{path}/pieces/0").status() == 410
+
+    expect add(path, "rome").int_at("pass") == 2 and put(path, 0, dubbing_piece(0)).status() == 204
+    expect is_withheld(person("rome").get("{path}/pieces/0"))
+  })
+}
+
+test "whatever fails, an embargo that was accepted holds, and so does its end" {
+  set_time_limit(5m)
+  with_server(() => {
+    path = open(["paris"])
+    send(path, 0, 1)
+    is_placing = each(true, false)
+    if not is_placing { _ = place(path) }
+    switched = simulate(() => if is_placing { place(path) } else { lift(path) })
+
+    is_placed = is_embargoed(person("paris").get(path))
+    if switched.end is :status(200) { expect is_placed == is_placing }
+    reply = person("paris").get("{path}/pieces/0")
+    expect if is_placed { is_withheld(reply) } else { reply.body == piece_of(0) }
+  })
+}
+
 // A sender and its partner, in the middle of a transfer.
 fn set_up_customer(name: Str) -> Customer {
   (sender, partner) = (person(name), person("{name}-partner"))

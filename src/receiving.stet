@@ -60,7 +60,7 @@ fn download(
   patience.wait_until(request, caller.id, edit out, () => {
     state = database.state()
     transfer = access.as_party(state, caller.id, id)
-    transfer.holds(piece)
+    (transfer.holds(piece) and not transfer.is_embargoed)
       or transfer.is_complete()
       or piece >= transfer.layout.piece_count()
       or wanted.is_dropped(state)

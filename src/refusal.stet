@@ -16,6 +16,7 @@ pub type Refusal =
   | not_sent
   | too_many_ranges
   | discarded
+  | embargoed
 
 pub fn Refusal.error(self) -> error.Error {
   code: error.Sentence = "{self}"
@@ -35,5 +36,6 @@ pub fn Refusal.error(self) -> error.Error {
     :not_sent => error.conflict("Those bytes haven't arrived yet.", code)
     :too_many_ranges => error.conflict("Fill in some of your gaps first.", code)
     :discarded => error.new(410, "That piece has been discarded.", code)
+    :embargoed => error.conflict("The sender has put this transfer under embargo.", code)
   }
 }

@@ -322,12 +322,16 @@ pub fn mark_ready(edit state: State, name: Str, id: Str, now: Moment) -> Transfe
 pub fn file_of(state: State, name: Str, id: Str, piece: PieceNumber) -> attachments.File {
   claim if succeeds { identical(state.pieces.row((id, piece))?.file, some(result)) }
   claim succeeds
-    == (state.transfers.row(id) is some(stored) and stored.has_party(name) and stored.holds(piece))
+    == (state.transfers.row(id) is some(stored)
+      and stored.has_party(name)
+      and stored.holds(piece)
+      and not stored.is_embargoed)
 
   transfer = access.as_party(state, name, id)
   if piece >= transfer.layout.piece_count() { fail error.not_found() }
   if piece >= transfer.next_piece { fail Refusal.not_sent.error() }
   if piece < transfer.first_held { fail Refusal.discarded.error() }
+  if transfer.is_embargoed { fail Refusal.embargoed.error() }
   state.pieces.get((id, piece))?.file else panic("each piece in the window has its file")
 }
 

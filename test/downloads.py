@@ -177,6 +177,15 @@ def a_drop_ends_a_wait_and_a_download_of_a_piece_that_is_still_held():
     assert call("paris", "GET", url)["held_to"] == len(piece)
 
 
+def downloads_that_are_sending_bytes_finish_under_an_embargo():
+    url = full_transfer()
+    downloads = [begin_download(name, url, piece) for name in ["paris", "studio"] for piece in range(3)]
+    assert call("studio", "PUT", f"{url}/embargo")["embargoed"]
+    time.sleep(0.5)
+    assert all(map(is_finished, downloads))
+    cancel(url)
+
+
 if not Path("/proc/self/fd").exists():
     Path(os.environ["SKIP_FILE"]).write_text("There's no /proc to list the server's open files.")
     sys.exit()
@@ -187,6 +196,7 @@ with running_server(DISK=str(3 * SIZE)) as server:
     nobody_loses_a_download_to_another_or_while_its_piece_is_held()
     a_drop_ends_all_of_that_persons_downloads_and_nobody_elses()
     a_sender_who_is_dropped_as_a_recipient_keeps_their_downloads()
+    downloads_that_are_sending_bytes_finish_under_an_embargo()
 
 with running_server(DISK="128MiB", DATA="large-pieces"):
     a_drop_ends_a_wait_and_a_download_of_a_piece_that_is_still_held()
