@@ -1,5 +1,6 @@
 // These tests run the real server on a simulated network, disk and clock.
 import json
+import sim
 import tasks
 import server/access_test { Customer }
 import server/request_search
@@ -1334,6 +1335,57 @@ test "whatever fails, an embargo that was accepted holds, and so does its end" {
     if switched.end is :status(200) { expect is_placed == is_placing }
     reply = person("paris").get("{path}/pieces/0")
     expect if is_placed { is_withheld(reply) } else { reply.body == piece_of(0) }
+  })
+}
+
+test "a download that races with an embargo is refused, unless it has begun" {
+  with_server(() => {
+    path = open(["paris"])
+    send(path, 0, 1)
+    sim.set_max_delay(0s)  // so that a reply that was sent first doesn't arrive later
+    ((reply, got_at), placed_at) = simulate(
+      only: [],
+      () => tasks.all(
+        () => (person("paris").get("{path}/pieces/0"), checkpoint().at),
+        () => {
+          expect is_embargoed(place(path))
+          checkpoint().at
+        },
+      ),
+    )
+
+    expect is_withheld(reply) or (reply.body == piece_of(0) and got_at <= placed_at)
+  })
+}
+
+// A stalled disk holds up one of the server's cores, so this tries until it reaches another.
+fn call_past_the_stall(method: Str, path: Str) {
+  studio = person("studio").with_timeout(1s)
+  expect becomes_true(20s, () => studio.call(method, path, "").end is :status(200 | 204))
+}
+
+test "a download that's waiting for the disk doesn't begin after an embargo, even if it's canceled" {
+  with_server(() => {
+    start(["DISK=1MiB", "STET_CORES=4"])
+    (size, is_canceled) = (each(4, 200_000), each(false, true))
+    path = open_impatient(["paris"], size, piece_size: size)
+    expect put(path, 0, "a".repeat(size)).status() == 204
+    scenarios.set_disk_fault(:stalled("data/blobs"))
+    (reply, _) = tasks.all(
+      () => person("paris").get("{path}/pieces/0"),
+      () => {
+        wait(1s)
+        call_past_the_stall("PUT", "{path}/embargo")
+        if is_canceled { call_past_the_stall("DELETE", path) }
+        scenarios.set_disk_fault(:ok)
+      },
+    )
+
+    if size > 4 {
+      expect reply.end is :truncated and reply.body == ""
+    } else {
+      expect if is_canceled { reply.status() == 404 } else { is_withheld(reply) }
+    }
   })
 }
 
