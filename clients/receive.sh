@@ -1,6 +1,7 @@
 #!/bin/sh
 # Usage: TOKEN=… receive.sh TRANSFER_URL NAME FILE
-# Downloads and acknowledges each piece, through any number of passes. Run it again to resume.
+# Downloads and acknowledges each piece, through any number of passes and embargoes. Run it again
+# to resume.
 # The pieces are joined in FILE.ID.part, which replaces FILE once it's whole and has the SHA-256
 # that the sender declared, if any.
 set -e
@@ -42,10 +43,16 @@ while [ "$piece" -lt "$pieces" ]; do
     is_away=false
   fi
 
-  status=$(call -o "$part.piece" -w '%{http_code}' "$url/pieces/$piece?wait=5")
+  status=$(call -o "$part.piece" -w '%{http_code}' "$url/pieces/$piece?wait=5") || {
+    # An embargo closes the connection if it's placed just as the download is about to begin.
+    code=$?
+    [ "$(call -f "$url" | jq .embargoed)" = true ] || exit $code
+    continue
+  }
+
   case $status in
     200) ;;
-    409 | 410) find_next_piece; continue ;; # It's still to come, in this pass or a later one.
+    409 | 410) find_next_piece; continue ;; # It's embargoed, or to come in this pass or a later one.
     *) cat "$part.piece" >&2; exit 1 ;;
   esac
 
