@@ -30,6 +30,7 @@ data Delivery {
   told_to_wait_at: Moment? = none,
   share: Int = 0,
   pass: Int = 1,
+  is_embargoed: Bool = false,
   is_crowded_out: Bool = false,      // Whether it has been, ever since the sender last asked.
   unconfirmed: List<IdleTime> = [],  // This counts once the sender asks again.
 }
@@ -97,6 +98,7 @@ fn World.compare(edit self, at: Int) {
   if not delivery.awaits_next_pass() { delivery.unconfirmed.retain(time => time.at != at) }
   if not is_piece_awaited { delivery.unconfirmed.retain(time => time.at == at) }
 
+  expect transfer.is_embargoed == delivery.is_embargoed
   expect transfer.recipients.map(person => person.name) == delivery.roster
   for person in transfer.recipients {
     partner = delivery.partners[names.find(person.name) else panic("they're a partner")]
@@ -143,6 +145,18 @@ fn World.drop(edit self, at: Int, who: Int) {
 
   user = sim.one_of([names[who], "studio"])
   @change(user, state => drop_recipient(edit state, user, id, names[who]))
+}
+
+// A wait that's under way doesn't count, for this transfer's sake or against its recipients.
+fn World.set_embargo(edit self, at: Int, is_embargoed: Bool) {
+  (id, now) = (copy @deliveries[at].id, @now)
+  if @deliveries[at].is_embargoed != is_embargoed {
+    @deliveries[at].is_embargoed = is_embargoed
+    @deliveries[at].told_to_wait_at = none
+    for edit other in @deliveries { other.unconfirmed.retain(time => time.at != at) }
+  }
+
+  @change("studio", state => set_embargo(edit state, "studio", id, is_embargoed, now))
 }
 
 // The sender has asked again in time, so its wait counts.
@@ -221,8 +235,19 @@ fn World.read(edit self, at: Int, who: Int) {
     .filter(byte => @deliveries[at].partners[who].bytes[byte] is none and @is_stored(at, byte))
   if wanted.is_empty() { return @come_back(at, who) }
   byte = sim.one_of(wanted)
-  file = file_of(@state, names[who], @deliveries[at].id, byte / 2)
-  expect file.sha256 == original(byte / 2).sha256
+  if @deliveries[at].is_embargoed {
+    expect file_of(@state, names[who], @deliveries[at].id, byte / 2) fails error.Error {
+      status: 409,
+      ..,
+    }
+
+    // They may have downloaded it earlier.
+    if Sim.below(4) > 0 { return @come_back(at, who) }
+  } else {
+    expect file_of(@state, names[who], @deliveries[at].id, byte / 2).sha256
+      == original(byte / 2).sha256
+  }
+
   @acknowledge_byte(at, who, byte)
 }
 
@@ -259,6 +284,7 @@ fn World.let_pass(edit self, time: Duration) {
   is_anyone_waiting =
     List.filled_by(@deliveries.size, at => @has_anyone_run_out(at, may_be_away: false))
   for at in 0..@deliveries.size {
+    if @deliveries[at].is_embargoed { continue }  // Its recipients can't read.
     transfer = @transfer(at)
     sent = min(transfer.next_piece * 2, recording.size)
     next_size = @next_size(at)
@@ -277,6 +303,7 @@ fn World.let_pass(edit self, time: Duration) {
       }
 
       for other in 0..@deliveries.size {
+        if @deliveries[other].is_embargoed { continue }  // Its recipients wait for their sender.
         if other != at and @is_piece_awaited(other) and kept > transfer.share {
           @deliveries[other].unconfirmed.push(idle)
         }
@@ -288,7 +315,7 @@ fn World.let_pass(edit self, time: Duration) {
 }
 
 // The first transfer has the disk to itself for a while, and then one or two more begin.
-fn after_random_steps(has_comings_and_goings: Bool = false) -> World {
+fn after_random_steps(has_comings_and_goings: Bool = false, has_embargoes: Bool = false) -> World {
   var world = World {}
   world.begin("first")
   second_begins = Sim.below(150)
@@ -298,6 +325,7 @@ fn after_random_steps(has_comings_and_goings: Bool = false) -> World {
     if step == third_begins { world.begin("third") }
     at = Sim.below(world.deliveries.size)
     if has_comings_and_goings and Sim.below(12) == 0 { world.add_or_drop(at, Sim.below(3)) }
+    if has_embargoes and Sim.below(8) == 0 { world.set_embargo(at, Sim.below(3) == 0) }
     match Sim.below(10) {
       0..=2 => world.send(at)
       3..=7 => world.read(at, sim.one_of([0, 0, 0, 1, 1, 2]))
@@ -359,6 +387,19 @@ test "whoever comes or goes, waits are counted exactly, and the rest get the who
   for at, delivery in world.deliveries {
     expect delivery.partners.all(partner => partner.first_missing() == recording.size)
     expect world.transfer(at).next_step(0) == :done
+  }
+
+  expect world.state.active_ids().is_empty() and world.state.free_bytes() == 9
+}
+
+test "no time counts under an embargo, and once they're all lifted, everyone gets the file" (
+  _seed: u64,
+) {
+  var world = after_random_steps(has_comings_and_goings: each(false, true), has_embargoes: true)
+  for at in 0..world.deliveries.size { world.set_embargo(at, false) }
+  world.carry_on(gone: none)
+  for delivery in world.deliveries {
+    expect delivery.partners.all(partner => partner.first_missing() == recording.size)
   }
 
   expect world.state.active_ids().is_empty() and world.state.free_bytes() == 9
