@@ -42,6 +42,9 @@ def largest_piece():
     path = open_transfer(size=10_000 << 30, recipients=NAMES[:1])
     block = os.urandom(1 << 20)
     request("studio", "PUT", f"{path}/pieces/0", [block] * 1024, {"Content-Length": 1 << 30}).read()
+    call("studio", "PUT", f"{path}/embargo")
+    assert json.load(request(NAMES[0], "GET", f"{path}/pieces/0", is_refused=True))["error"] == "embargoed"
+    call("studio", "DELETE", f"{path}/embargo")
     reply = request(NAMES[0], "GET", f"{path}/pieces/0")
     for _ in range(1024):
         assert reply.read(len(block)) == block
@@ -58,6 +61,8 @@ def most_pieces():
 
     with ThreadPoolExecutor(3) as pool:
         read, canceled, left = pool.map(fill, range(3))
+    assert call("studio", "PUT", f"{read}/embargo")["embargoed"]
+    assert not call("studio", "DELETE", f"{read}/embargo")["embargoed"]
     assert call(NAMES[0], "POST", f"{read}/acks", **{"from": 0, "to": 10_000})["complete"]
     assert call("studio", "PUT", f"{read}/recipients/{NAMES[1]}")["pass"] == 2
 
@@ -84,6 +89,10 @@ def most_transfers_and_recipients():
         list(pool.map(scatter, SCATTERERS))
     shown = call("studio", "GET", "/transfers")["transfers"][1]
     assert sum(len(person["acknowledged"]) for person in shown["recipients"]) == 100 * len(SCATTERERS)
+
+    for method in "PUT", "DELETE":
+        for path in paths:
+            assert call("studio", method, f"{path}/embargo")["embargoed"] == (method == "PUT")
 
     assert refusal_to_add(paths[0], "studio") == "too_many_recipients"
     assert refusal_to_add(complete, "studio") == "too_many_transfers"
