@@ -11,7 +11,7 @@ import ./shares
 import ./state {
   Piece, State, all_follow, blames_nobody, discards_only_acknowledged, going_forward_loses_nothing,
 }
-import ./transfer { Transfer, has_same_progress }
+import ./transfer { Transfer, has_same_progress, has_same_standing }
 import ./wait { Span }
 
 // Runs at each start. It fails if the disk has been made so small that a transfer couldn't finish.
@@ -166,6 +166,14 @@ pub fn ask(edit state: State, sender: Str, id: Str, now: Moment) {
       (asking.wait is none or (asking.wait is some(wait) and now - wait.asked_at > 30s))
         and asking.crowded_out_since(now, (old state).free_bytes()) is none
     }
+  }
+
+  // Nobody is charged or deferred under an embargo, or for the sake of a transfer that's under one.
+  claim if succeeds and (old state).is_valid() { spares_the_embargoed(old state, state) }
+  claim if succeeds
+      and (old state).is_valid()
+      and (old state).transfers.row(id)?.is_embargoed == true {
+    blames_nobody(old state, state)
   }
 
   if access.as_sender(state, sender, id).crowded_out(now, state.free_bytes()) is some(span) {

@@ -19,6 +19,15 @@ spec fn is_charged_for_crowding(
   after.transfers.row(id) is some(later) and later.has_counted_crowding(earlier, from, to)
 }
 
+spec fn spares_the_embargoed(before: State, after: State) -> Bool {
+  every id: Text {
+    if before.transfers.row(id) is some(earlier) and earlier.is_embargoed {
+      after.transfers.row(id) is some(later)
+        and has_same_standing(earlier.recipients, later.recipients)
+    }
+  }
+}
+
 spec fn may_append(
   state: State,
   sender: Str,
