@@ -26,6 +26,7 @@
 - A drop ends that person's downloads and waits at once, even if they're added again or the transfer is canceled meanwhile. A sender who's dropped as a recipient keeps theirs.
 - An acknowledgment or a `/ready` that's repeated under an `idempotency-key` gets 404 once its caller has no part in the transfer.
 - A download that has sent nothing yet doesn't begin if an embargo is placed, or the transfer canceled, while the relay reads its first bytes from the disk. If it's of more than about 64 kB, its connection is closed with no reply, in place of the 409 or 404.
+- Placing or lifting an embargo again under the same `idempotency-key` gets the first reply and changes nothing, even if it has been switched since.
 - A piece that's damaged or lost on the relay isn't sent again in that pass. Downloads of it fail, and never give wrong bytes.
 - "The others" that a slow recipient keeps waiting are those in the same pass, those who await the next pass, and those of another transfer that can't get its share of the disk.
 - Someone who's away isn't waiting, in any of the rules below. Otherwise they're a recipient like any other: pieces are kept for them in their pass, `restart_offset` and `done` take them into account, and they can be deferred again.
