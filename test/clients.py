@@ -1,66 +1,10 @@
 #!/usr/bin/env python3
 """Runs the sample clients against the built server, on files and transfers that aren't fresh."""
-import hashlib, itertools, os, shutil, signal, subprocess, time
+import hashlib, itertools, os, shutil, signal, time
 from pathlib import Path
-from harness import call, open_transfer, running_server, token_of
+from harness import PIECE_SIZE, Transfer, call, running_server, token_of
 
-CLIENTS = Path(__file__).parent.parent / "clients"
-PIECE_SIZE = 4
 HASH_OF_AAAABBBB = "e5c1edb50ff8b4fcc3ead3a845ffbe1ad51c9dae5d44335a5c333b57ac8df062"
-numbers = itertools.count()
-
-
-class Transfer:
-    """Random bytes on their way from the studio. `file` is a path for a client to use."""
-
-    def __init__(self, size, piece_size=PIECE_SIZE, recipients=("paris",), **terms):
-        self.original = os.urandom(size)
-        self.url = open_transfer(size=size, piece_size=piece_size, recipients=recipients, **terms)
-        self.piece_size = piece_size
-        self.pieces = -(-size // piece_size)
-        self.file = Path(f"voices-{next(numbers)}.wav")
-
-    def send(self, start, end):
-        for piece in range(start, end):
-            contents = self.original[piece * self.piece_size :][: self.piece_size]
-            call("studio", "PUT", f"{self.url}/pieces/{piece}", contents)
-
-    def view(self):
-        return call("studio", "GET", self.url)
-
-    def next_step(self):
-        return call("studio", "POST", self.url + "/next")["step"]
-
-    def wait_until(self, is_reached):
-        deadline = time.monotonic() + 60
-        while not is_reached(self.view()):
-            assert time.monotonic() < deadline, self.view()
-            time.sleep(0.02)
-
-    def run_until(self, client, is_reached):
-        self.wait_until(is_reached)
-        client.terminate()
-        client.communicate()
-
-    def wait_for_paris(self, piece):
-        self.wait_until(lambda view: view["recipients"][0]["next_piece"] >= piece)
-
-    def client(self, name, script, *args, **settings):
-        return subprocess.Popen(
-            ["timeout", "60", CLIENTS / script, self.url, *args],
-            env={**os.environ, "TOKEN": token_of(name), **settings},
-            stderr=subprocess.PIPE,
-        )
-
-    def receiver(self):
-        return self.client("paris", "receive.sh", "paris", self.file)
-
-    def receiver_for(self, name, **settings):
-        """Its file is NAME.wav."""
-        return self.client(name, "receive.sh", name, f"{name}.wav", **settings)
-
-    def sender(self):
-        return self.client("studio", "send.sh", self.file)
 
 
 def a_longer_file_is_replaced():
