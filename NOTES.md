@@ -18,6 +18,7 @@
 12. No time from before I was added counts against me, or for my sake, in any transfer.
 13. From when I place an embargo until I lift it, no download of that transfer begins, even after a crash.
 14. Only I can place or lift it.
+15. If receive.sh succeeds, no piece that I acknowledged is missing from my copy. Only a declared hash need catch bytes that were altered in place, or a part file that was swapped between runs.
 
 ## Other rules
 - A sender may cancel a transfer at any time. Nothing expires by itself.
