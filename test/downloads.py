@@ -1,6 +1,6 @@
 #!/usr/bin/env python3
 """Tests which unfinished downloads are cut off, and measures the disk that the rest keep in use."""
-import http.client, itertools, os, socket, sys, time
+import http.client, itertools, json, os, socket, sys, time, urllib.error, urllib.request
 from concurrent.futures import ThreadPoolExecutor
 from pathlib import Path
 from harness import call, open_transfer, running_server, token_of
@@ -186,6 +186,40 @@ def downloads_that_are_sending_bytes_finish_under_an_embargo():
     cancel(url)
 
 
+def each_download_that_meets_an_embargo_gets_its_piece_or_a_refusal():
+    piece = os.urandom(1 << 20)
+    url = open_transfer(size=len(piece), recipients=["paris"])
+    call("studio", "PUT", f"{url}/pieces/0", piece)
+    request = urllib.request.Request(f"{url}/pieces/0", headers={"Authorization": f"Bearer {token_of('paris')}"})
+    deadline = time.monotonic() + 8
+    deliveries, embargoes = [], []
+
+    def keep_downloading():
+        while (began := time.monotonic()) < deadline:
+            try:
+                with urllib.request.urlopen(request) as reply:
+                    assert reply.read() == piece
+                deliveries.append((began, time.monotonic()))
+            except urllib.error.HTTPError as refusal:
+                assert (refusal.code, json.load(refusal)["error"]) == (409, "embargoed")
+
+    with ThreadPoolExecutor(4) as pool:
+        readers = [pool.submit(keep_downloading) for _ in range(4)]
+        while time.monotonic() < deadline:
+            call("studio", "PUT", f"{url}/embargo")
+            placed = time.monotonic()
+            time.sleep(0.02)
+            embargoes.append((placed, time.monotonic()))
+            call("studio", "DELETE", f"{url}/embargo")
+            time.sleep(0.01)
+        for reader in readers:
+            reader.result()
+
+    assert deliveries
+    assert not any(placed < began and ended < lifted for began, ended in deliveries for placed, lifted in embargoes)
+    cancel(url)
+
+
 if not Path("/proc/self/fd").exists():
     Path(os.environ["SKIP_FILE"]).write_text("There's no /proc to list the server's open files.")
     sys.exit()
@@ -197,6 +231,7 @@ with running_server(DISK=str(3 * SIZE)) as server:
     a_drop_ends_all_of_that_persons_downloads_and_nobody_elses()
     a_sender_who_is_dropped_as_a_recipient_keeps_their_downloads()
     downloads_that_are_sending_bytes_finish_under_an_embargo()
+    each_download_that_meets_an_embargo_gets_its_piece_or_a_refusal()
 
 with running_server(DISK="128MiB", DATA="large-pieces"):
     a_drop_ends_a_wait_and_a_download_of_a_piece_that_is_still_held()
