@@ -8,3 +8,7 @@ limits src/main.stet
   // `including` lets an operator link a subfolder to another disk, which they name in MORE_DATA.
   may edit ($DATA or data) including $MORE_DATA
   nobody may use saved_state.Tx.skip_proof
+  // Code that stands between the server library and a connection breaks its replies and timeouts.
+  nobody may use Net.implement
+  // A route that reads needs no keys or opt-outs.
+  nobody may use verbs.Verbs.stream_with_access, verbs.Verbs.read_with_access
