@@ -13,10 +13,10 @@
 7. A piece, an acknowledgment, a return, an addition or a drop that was accepted survives a crash.
 8. If a hash was declared, it never changes, and receive.sh succeeds only with a file that has it.
 9. I'm never charged or deferred for the sake of someone who's away, not even once they return.
-10. If we all keep reading, however slowly, we all get the whole file. That includes waiting for your piece once you've returned.
+10. If we all keep reading, however slowly, we all get the whole file. That includes waiting for your piece once you've returned. But a download in which the relay sees no progress for a minute may be cut off.
 11. Once I've dropped a partner, they get nothing more of the transfer. Only I can add anyone, and nobody but me or that partner can drop them.
 12. No time from before I was added counts against me, or for my sake, in any transfer.
-13. From when I place an embargo until I lift it, no download of that transfer begins, even after a crash.
+13. From when I place an embargo until I lift it, no download of that transfer begins, even after a crash. A request has begun once it has found its piece free of embargo, and any number of those may finish. An embargo never closes a connection.
 14. Only I can place or lift it.
 15. If receive.sh succeeds, no piece that I acknowledged is missing from my copy. Only a declared hash need catch bytes that were altered in place, or a part file that was swapped between runs.
 
@@ -26,7 +26,6 @@
 - Placing or lifting an embargo, and adding or dropping someone else, need role 1, like a sender's other calls. Adding someone who's already a recipient gets 200 even if their token is gone. A recipient gets 403 for dropping any other name, even one that isn't a recipient's.
 - A drop ends that person's downloads and waits at once, even if they're added again or the transfer is canceled meanwhile. A sender who's dropped as a recipient keeps theirs.
 - An acknowledgment or a `/ready` that's repeated under an `idempotency-key` gets 404 once its caller has no part in the transfer.
-- A download that has sent nothing yet doesn't begin if an embargo is placed, or the transfer canceled, while the relay reads its first bytes from the disk. If it's of more than about 64 kB, its connection is closed with no reply, in place of the 409 or 404.
 - Placing or lifting an embargo again under the same `idempotency-key` gets the first reply and changes nothing, even if it has been switched since.
 - A piece that's damaged or lost on the relay isn't sent again in that pass. Downloads of it fail, and never give wrong bytes.
 - "The others" that a slow recipient keeps waiting are those in the same pass, those who await the next pass, and those of another transfer that can't get its share of the disk.

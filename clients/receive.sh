@@ -65,13 +65,7 @@ while [ "$piece" -lt "$pieces" ]; do
     is_away=false
   fi
 
-  status=$(call -o "$part.piece" -w '%{http_code}' "$url/pieces/$piece?wait=5") || {
-    # An embargo closes the connection if it's placed just as the download is about to begin.
-    code=$?
-    [ "$(call -f "$url" | jq .embargoed)" = true ] || exit $code
-    continue
-  }
-
+  status=$(call -o "$part.piece" -w '%{http_code}' "$url/pieces/$piece?wait=5")
   case $status in
     200) ;;
     409 | 410) find_next_piece; continue ;; # It's embargoed, or to come in this pass or a later one.

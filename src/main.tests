@@ -1,6 +1,5 @@
 // These tests run the real server on a simulated network, disk and clock.
 import json
-import sim
 import tasks
 import server/access_test { Customer }
 import server/request_search
@@ -1342,19 +1341,19 @@ test "a download that races with an embargo is refused, unless it has begun" {
   with_server(() => {
     path = open(["paris"])
     send(path, 0, 1)
-    sim.set_max_delay(0s)  // so that a reply that was sent first doesn't arrive later
-    ((reply, got_at), placed_at) = simulate(
+    (reply, later) = simulate(
       only: [],
       () => tasks.all(
-        () => (person("paris").get("{path}/pieces/0"), checkpoint().at),
+        () => person("paris").get("{path}/pieces/0"),
         () => {
           expect is_embargoed(place(path))
-          checkpoint().at
+          person("paris").get("{path}/pieces/0")
         },
       ),
     )
 
-    expect is_withheld(reply) or (reply.body == piece_of(0) and got_at <= placed_at)
+    expect is_withheld(reply) or reply.body == piece_of(0)
+    expect is_withheld(later)
   })
 }
 
@@ -1364,7 +1363,7 @@ fn call_past_the_stall(method: Str, path: Str) {
   expect becomes_true(20s, () => studio.call(method, path, "").end is :status(200 | 204))
 }
 
-test "a download that's waiting for the disk doesn't begin after an embargo, even if it's canceled" {
+test "a download that found no embargo finishes, even if one is placed before its first byte" {
   with_server(() => {
     start(["DISK=1MiB", "STET_CORES=4"])
     (size, is_canceled) = (each(4, 200_000), each(false, true))
@@ -1381,11 +1380,7 @@ test "a download that's waiting for the disk doesn't begin after an embargo, eve
       },
     )
 
-    if size > 4 {
-      expect reply.end is :truncated and reply.body == ""
-    } else {
-      expect if is_canceled { reply.status() == 404 } else { is_withheld(reply) }
-    }
+    expect reply.status() == 200 and reply.body == "a".repeat(size)
   })
 }
 

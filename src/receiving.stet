@@ -1,13 +1,11 @@
 // The routes that a recipient calls.
 import error
-import net { Net }
 import tasks
 import server/attachments
 import server/http { Request, Response, SignedIn }
 import server/slots
 import server/verbs { Verbs }
 import ./access
-import ./gate { Gate }
 import ./layout { PieceNumber }
 import ./polling { Patience }
 import ./ranges { Range }
@@ -18,7 +16,7 @@ import ./views
 pub fn add_routes(edit router: http.Router<Text>) {
   router.read("GET /transfers", list)
   router.read("GET /transfers/:id", show)
-  router.stream_with_access("GET /transfers/:id/pieces/:piece", download)  // for its gate
+  router.stream("GET /transfers/:id/pieces/:piece", download)
   router.write("POST /transfers/:id/acks", acknowledge)
   router.write("POST /transfers/:id/ready", mark_ready)
 }
@@ -69,26 +67,17 @@ fn download(
   })
 
   file = database.read(request, state => wanted.file(state))
-  wanted.send(request, file, edit out) catch e {
+  folder = database.upload_folder()
+  name = "piece-{piece}"
+  tasks.cancel_when(
+    () => attachments.send(request, folder, file, "application/octet-stream", name, edit out),
+    () => wanted.wait_until_cut_off(file),
+  ) catch e {
     // The piece may have been discarded since it was looked up, or the caller dropped, and then
     // that's the answer.
     _ = database.read(request, state => wanted.file(state))
     fail e
   }
-}
-
-fn Download.send(self, request: Request, file: attachments.File, edit out: http.Stream) {
-  folder = database.upload_folder()
-  name = "piece-{@piece}"
-  var gate = Gate(@id)
-  tasks.cancel_when(
-    () => with Net = edit gate {
-      attachments.send(request, folder, file, "application/octet-stream", name, edit out)
-    },
-    () => @wait_until_cut_off(file),
-  )
-
-  gate.finish(edit out)
 }
 
 // A discarded piece takes space until its downloads end, so they have to be limited. But someone

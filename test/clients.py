@@ -316,31 +316,6 @@ def the_clients_wait_through_an_embargo():
     assert Path("paris.wav").read_bytes() == transfer.original
 
 
-def a_receiver_outlasts_a_closed_connection_just_under_an_embargo():
-    """Its first download ends as curl's does when there's no reply."""
-    cut_curl = Path("cut/curl").absolute()
-    cut_curl.parent.mkdir()
-    cut_curl.write_text(f"""#!/bin/sh
-case "$*" in
-  *pieces/*) if [ -e was-cut ]; then touch asked-again; else touch was-cut; exit 52; fi ;;
-esac
-exec {shutil.which("curl")} "$@"
-""")
-    cut_curl.chmod(0o755)
-    path = f"{cut_curl.parent}:{os.environ['PATH']}"
-
-    transfer = Transfer(10, piece_size=10)
-    transfer.send(0, 1)
-    assert transfer.receiver_for("paris", PATH=path).wait() == 52
-
-    Path("was-cut").unlink()
-    call("studio", "PUT", transfer.url + "/embargo")
-    receiver = transfer.receiver_for("paris", PATH=path)
-    transfer.wait_until(lambda _: Path("asked-again").exists())
-    call("studio", "DELETE", transfer.url + "/embargo")
-    assert receiver.wait() == 0 and Path("paris.wav").read_bytes() == transfer.original
-
-
 a_receiver_returns_when_it_starts_and_all_finish_after_a_restart()
 
 with running_server(DISK="20", DATA="two-pieces"):
@@ -348,7 +323,6 @@ with running_server(DISK="20", DATA="two-pieces"):
     receivers_that_need_longer_than_the_allowance_for_each_piece_finish()
     the_clients_deliver_a_complete_transfer_to_a_newcomer()
     the_clients_wait_through_an_embargo()
-    a_receiver_outlasts_a_closed_connection_just_under_an_embargo()
 
 with running_server(DISK="100", DATA="whole-file"):
     a_dropped_receiver_fails_and_succeeds_only_once_it_is_done()
