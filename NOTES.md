@@ -1,7 +1,7 @@
 # Notes
 
 ## Open questions
-- **May an embargo hold up other transfers?** A transfer that holds more than its share gives that back as its recipients read, or once they're deferred. Under an embargo they can't read, and rule 3 forbids deferring them. So it keeps those pieces, and another transfer may wait for the disk until the embargo is lifted. Rule 10 holds again from then on.
+None.
 
 ## Rules that must always hold
 1. Nothing is discarded until every recipient who remains in the current pass has acknowledged it, unless the sender cancels the whole transfer.
@@ -13,7 +13,7 @@
 7. A piece, an acknowledgment, a return, an addition or a drop that was accepted survives a crash.
 8. If a hash was declared, it never changes, and receive.sh succeeds only with a file that has it.
 9. I'm never charged or deferred for the sake of someone who's away, not even once they return.
-10. If we all keep reading, however slowly, we all get the whole file. That includes waiting for your piece once you've returned. But a download in which the relay sees no progress for a minute may be cut off.
+10. If we all keep reading, however slowly, we all get the whole file. That includes waiting for your piece once you've returned. But a download in which the relay sees no progress for a minute may be cut off, and an embargoed transfer may hold up others until it's lifted.
 11. Once I've dropped a partner, they get nothing more of the transfer. Only I can add anyone, and nobody but me or that partner can drop them.
 12. No time from before I was added counts against me, or for my sake, in any transfer.
 13. From when I place an embargo until I lift it, no download of that transfer begins, even after a crash. A request has begun once it has found its piece free of embargo, and any number of those may finish. An embargo never closes a connection.
@@ -26,7 +26,6 @@
 - Placing or lifting an embargo, and adding or dropping someone else, need role 1, like a sender's other calls. Adding someone who's already a recipient gets 200 even if their token is gone. A recipient gets 403 for dropping any other name, even one that isn't a recipient's.
 - A drop ends that person's downloads and waits at once, even if they're added again or the transfer is canceled meanwhile. A sender who's dropped as a recipient keeps theirs.
 - An acknowledgment or a `/ready` that's repeated under an `idempotency-key` gets 404 once its caller has no part in the transfer.
-- Placing or lifting an embargo again under the same `idempotency-key` gets the first reply and changes nothing, even if it has been switched since.
 - A piece that's damaged or lost on the relay isn't sent again in that pass. Downloads of it fail, and never give wrong bytes.
 - "The others" that a slow recipient keeps waiting are those in the same pass, those who await the next pass, and those of another transfer that can't get its share of the disk.
 - Someone who's away isn't waiting, in any of the rules below. Otherwise they're a recipient like any other: pieces are kept for them in their pass, `restart_offset` and `done` take them into account, and they can be deferred again.
@@ -34,6 +33,7 @@
 - You're idle while you either hold up a waiting sender while someone awaits the next pass, or keep your transfer over its share while another's sender and recipient wait for the disk. That's counted apart from stalls, against the same allowance, and starts again from zero only when an acknowledgment moves your `next_piece` forward. If several senders wait for you, each adds only the time since your idle time was last counted.
 - A recipient waits for the disk while their sender does, if they have all that their pass has sent. So does one who awaits the next pass while someone in this one has all that was sent, even if that someone is away.
 - An embargo pauses stalled and idle time, and doesn't clear what was counted before it. Once it's lifted, another transfer's wait for the disk counts only from then on.
+- An embargoed transfer keeps what it holds beyond its share, since its recipients can neither read nor be deferred.
 - Deferrals happen when a sender asks or offers a piece. If everyone in a pass is deferred, the next pass begins at once. Each pass has a fresh allowance.
 - A wait isn't counted if the relay restarts during it, the transfer's share changes, one of its recipients is added or dropped, or its embargo is placed or lifted. A wait for the disk counts only if there has been no room at any time since that sender last asked.
 - A deferred recipient keeps what they acknowledged, and may still read what's held and acknowledge anything that was ever sent.
