@@ -1384,6 +1384,44 @@ test "a download that found no embargo finishes, even if one is placed before it
   })
 }
 
+fn open_as(sender: Str, recipient: Str, size: Int) -> Text {
+  opened = person(sender).post("/transfers", new_transfer([recipient], size, 10, 600))
+  "/transfers/{opened.text_at("id")}"
+}
+
+test "transfers that come and go during a wait don't spare a stalled recipient" {
+  with_server(() => {
+    start(["DISK=105"])
+    path = "/transfers/{try_open(new_transfer(["paris", "rome"], 400, 10, 2)).text_at("id")}"
+    expect keep_asking(path, 2s).size == 10 and ack(path, "paris", 0, 100).status() == 200
+    expect ask(path).text_at("step") == "wait_for_recipients"
+
+    wait(1s)
+    brief = open_as("rival", "tokyo", size: 1)
+    expect person("rival").put("{brief}/pieces/0", "a", :text).status() == 204
+    expect ack(brief, "tokyo", 0, 1).json_at("complete") == "true"
+    wait(1500ms)
+    expect ask(path).text_at("step") == "send" and of_each(path, "pass") == ["1", "2"]
+  })
+}
+
+test "a smaller share spares nobody, and charges nobody for the time before it" {
+  with_server(() => {
+    start(["DISK=45"])
+    path = open_impatient(["paris", "rome", "tokyo"], size: 400, piece_size: 10)
+    expect keep_asking(path, 800ms) == [0, 1, 2, 3]
+    _ = [ack(path, "paris", 0, 40), ack(path, "rome", 0, 20)]
+    expect ask(path).text_at("step") == "wait_for_recipients"
+
+    wait(1500ms)
+    _ = open_as("rival", "lima", size: 1)
+    expect ask(path).text_at("step") == "wait_for_recipients"
+    expect person("rome").get(path).int_at("share") == 22
+    expect of_each(path, "status") == [`"receiving"`, `"receiving"`, `"deferred"`]
+    expect of_each(path, "stalled_seconds")[1].to_float() is some(seconds) and seconds < 0.2
+  })
+}
+
 // A sender and its partner, in the middle of a transfer.
 fn set_up_customer(name: Str) -> Customer {
   (sender, partner) = (person(name), person("{name}-partner"))
