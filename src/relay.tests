@@ -20,15 +20,16 @@ data Partner {
   with_unread: Duration = 0s,  // How long they've had something to read, in this pass.
 }
 
-// A time in which recipient `who` of delivery `at` kept someone outside their pass waiting.
-data IdleTime { at: Int, who: Int, from: Moment, length: Duration }
+// A time in which recipient `who` of delivery `at` kept someone outside their pass waiting, by
+// keeping this many bytes.
+data IdleTime { at: Int, who: Int, from: Moment, length: Duration, kept: Int }
 
 data Delivery {
   id: Text,
   partners: List<Partner> = names.map(_ => Partner {}),
   roster: List<Text> = names,  // Those who haven't been dropped, in the order that they came.
   told_to_wait_at: Moment? = none,
-  share: Int = 0,
+  largest_share: Int = 0,  // That's since the sender last asked.
   pass: Int = 1,
   is_embargoed: Bool = false,
   is_crowded_out: Bool = false,      // Whether it has been, ever since the sender last asked.
@@ -59,13 +60,14 @@ fn World.stored_bytes(self, at: Int) -> Int {
 
 fn World.next_size(self, at: Int) -> Int { min(2, recording.size - @transfer(at).next_piece * 2) }
 
-// Whether the next piece would fit in its share, but not on the disk.
+fn World.fits_share(self, at: Int) -> Bool {
+  @stored_bytes(at) + @next_size(at) <= @transfer(at).share
+}
+
+// Whether there's a next piece, and it wouldn't fit on the disk.
 fn World.lacks_disk(self, at: Int) -> Bool {
-  next_size = @next_size(at)
   used = List.filled_by(@deliveries.size, other => @stored_bytes(other)).sum()
-  next_size > 0
-    and @stored_bytes(at) + next_size <= @transfer(at).share
-    and used + next_size > @state.disk_size
+  @next_size(at) > 0 and used + @next_size(at) > @state.disk_size
 }
 
 fn Delivery.awaits_next_pass(self) -> Bool {
@@ -88,11 +90,8 @@ fn World.compare(edit self, at: Int) {
   lacks_disk = @lacks_disk(at)
   is_piece_awaited = @is_piece_awaited(at)
   edit delivery = @deliveries[at]
-  if (delivery.share, delivery.pass) != (transfer.share, transfer.pass) {
-    delivery.told_to_wait_at = none
-  }
-
-  delivery.share = transfer.share
+  if delivery.pass != transfer.pass { delivery.told_to_wait_at = none }
+  delivery.largest_share = max(delivery.largest_share, transfer.share)
   delivery.pass = transfer.pass
   if not lacks_disk { delivery.is_crowded_out = false }
   if not delivery.awaits_next_pass() { delivery.unconfirmed.retain(time => time.at != at) }
@@ -114,6 +113,16 @@ fn World.begin(edit self, id: Str) {
     Transfer("studio", id, Layout { size: recording.size, piece_size: 2 }, names, allowance)
   @deliveries.push(Delivery { id })
   @change("studio", state => open(edit state, id, transfer))
+}
+
+// Opens a transfer that only takes a share, or cancels it if it's there.
+fn World.come_or_go(edit self) {
+  if @state.transfers.has("brief") {
+    @change("rival", state => remove(edit state, "rival", "brief"))
+  } else {
+    brief = Transfer("rival", "brief", Layout { size: 1, piece_size: 1 }, ["lima"], allowance)
+    @change("rival", state => open(edit state, "brief", brief))
+  }
 }
 
 fn World.add_or_drop(edit self, at: Int, who: Int) {
@@ -166,7 +175,7 @@ fn World.confirm_wait(edit self, at: Int) {
   asking = copy @deliveries[at]
   for time in asking.unconfirmed {
     edit partner = @deliveries[time.at].partners[time.who]
-    has_lasted = time.at == at or asking.is_crowded_out
+    has_lasted = time.at == at or (asking.is_crowded_out and time.kept > asking.largest_share)
     if has_lasted and time.from >= partner.idle_counted_to {
       partner.idle += time.length
       partner.idle_counted_to = time.from + time.length
@@ -198,7 +207,8 @@ fn World.send(edit self, at: Int) {
   @deliveries[at] = Delivery {
     ..@deliveries[at],
     told_to_wait_at: if may_send { none } else { now },
-    is_crowded_out: @lacks_disk(at),
+    is_crowded_out: @fits_share(at) and @lacks_disk(at),
+    largest_share: @transfer(at).share,
     unconfirmed: [],
   }
 
@@ -297,7 +307,7 @@ fn World.let_pass(edit self, time: Duration) {
       holds_up_sender = kept + next_size > transfer.share or sent == recording.size
       if is_anyone_waiting[at] and holds_up_sender { partner.unconfirmed += time }
 
-      idle = IdleTime { at, who, from: @now, length: time }
+      idle = IdleTime { at, who, from: @now, length: time, kept }
       if holds_up_sender and @deliveries[at].awaits_next_pass() {
         @deliveries[at].unconfirmed.push(idle)
       }
@@ -315,7 +325,11 @@ fn World.let_pass(edit self, time: Duration) {
 }
 
 // The first transfer has the disk to itself for a while, and then one or two more begin.
-fn after_random_steps(has_comings_and_goings: Bool = false, has_embargoes: Bool = false) -> World {
+fn after_random_steps(
+  has_comings_and_goings: Bool = false,
+  has_embargoes: Bool = false,
+  is_busy: Bool = false,
+) -> World {
   var world = World {}
   world.begin("first")
   second_begins = Sim.below(150)
@@ -326,6 +340,7 @@ fn after_random_steps(has_comings_and_goings: Bool = false, has_embargoes: Bool 
     at = Sim.below(world.deliveries.size)
     if has_comings_and_goings and Sim.below(12) == 0 { world.add_or_drop(at, Sim.below(3)) }
     if has_embargoes and Sim.below(8) == 0 { world.set_embargo(at, Sim.below(3) == 0) }
+    if is_busy and Sim.below(4) == 0 { world.come_or_go() }
     match Sim.below(10) {
       0..=2 => world.send(at)
       3..=7 => world.read(at, sim.one_of([0, 0, 0, 1, 1, 2]))
@@ -403,6 +418,18 @@ test "no time counts under an embargo, and once they're all lifted, everyone get
   }
 
   expect world.state.active_ids().is_empty() and world.state.free_bytes() == 9
+}
+
+test "while other transfers come and go, waits are counted exactly" (_seed: u64) {
+  var world = after_random_steps(is_busy: true)
+  gone = Sim.below(3)
+  for _ in 0..Sim.below(3) { world.come_or_go() }
+  world.carry_on(gone)
+  for delivery in world.deliveries {
+    for who, partner in delivery.partners {
+      expect who == gone or partner.first_missing() == recording.size
+    }
+  }
 }
 
 // Only the senders act. Returns each transfer's pass and next piece.

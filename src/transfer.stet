@@ -147,7 +147,8 @@ pub fn Transfer.has_acknowledgments_of(self, earlier: Transfer, except: Str) -> 
   }
 }
 
-// Whether a row is as it was, except that its share may have changed and its wait been forgotten.
+// Whether a row is as it was, apart from its share and how that bears on its wait. Whoever was
+// waiting still is.
 pub spec fn has_same_progress(before: Transfer?, after: Transfer?) -> Bool {
   was = before else return after is none
   now = after else return false
@@ -162,7 +163,10 @@ pub spec fn has_same_progress(before: Transfer?, after: Transfer?) -> Bool {
     and now.next_piece == was.next_piece
     and now.pieces_seen == was.pieces_seen
     and now.is_embargoed == was.is_embargoed
-    and (now.wait is none or (now.wait == was.wait and now.share == was.share))
+    and now.wait?.asked_at == was.wait?.asked_at
+    and now.wait?.starved_at == was.wait?.starved_at
+    and now.wait?.pass_awaited_at == was.wait?.pass_awaited_at
+    and now.wait?.piece_awaited_at == was.wait?.piece_awaited_at
 }
 
 pub spec fn has_same_standing(before: [Recipient], after: [Recipient]) -> Bool {
