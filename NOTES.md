@@ -19,6 +19,7 @@ None.
 13. From when I place an embargo until I lift it, no download of that transfer begins, even after a crash. A request has begun once it has found its piece free of embargo, and any number of those may finish. An embargo never closes a connection.
 14. Only I can place or lift it.
 15. If receive.sh succeeds, no piece that I acknowledged is missing from my copy. Only a declared hash need catch bytes that were altered in place, or a part file that was swapped between runs.
+16. Other transfers coming and going never spare someone who keeps me waiting. Nobody is charged for time before a smaller share put them in the way.
 
 ## Other rules
 - A sender may cancel a transfer at any time. Nothing expires by itself.
@@ -35,7 +36,8 @@ None.
 - An embargo pauses stalled and idle time, and doesn't clear what was counted before it. Once it's lifted, another transfer's wait for the disk counts only from then on.
 - An embargoed transfer keeps what it holds beyond its share, since its recipients can neither read nor be deferred.
 - Deferrals happen when a sender asks or offers a piece. If everyone in a pass is deferred, the next pass begins at once. Each pass has a fresh allowance.
-- A wait isn't counted if the relay restarts during it, the transfer's share changes, one of its recipients is added or dropped, or its embargo is placed or lifted. A wait for the disk counts only if there has been no room at any time since that sender last asked.
+- A wait isn't counted if the relay restarts during it, one of its recipients is added or dropped, or its embargo is placed or lifted. A wait for the disk counts only if there has been no room at any time since that sender last asked.
+- If the share changes during a wait, a transfer's own recipients answer for each part of it under the share that held then. A wait for the disk counts against those who were over every share that there was during it, even if the waiting transfer's own has become too small meanwhile.
 - A deferred recipient keeps what they acknowledged, and may still read what's held and acknowledge anything that was ever sent.
 - Pieces are discarded whole and in order. A later pass starts at the first piece that any of its recipients lacks.
 - A download that has to be cut off ends within a quarter of a second of its piece being discarded.

@@ -107,27 +107,45 @@ spec fn Transfer.is_in_the_way(self, person: Recipient) -> Bool {
   @has_unread(person) and (@is_all_sent() or @end_of_next_piece() - kept_from > @share)
 }
 
-// How much of the time since the sender last asked they spent in its way, leaving out any before
-// `since`. There's none if the sender wasn't told to wait, or was silent for too long.
+// How much of the time since the sender last asked they spent in its way under the present share,
+// leaving out any before `since`. There's none if the sender wasn't told to wait, or was silent for
+// too long.
 spec fn Transfer.time_in_the_way(self, person: Recipient, since: Moment, now: Moment) -> Duration {
   asked_at = @wait?.asked_at else return 0s
   if now - asked_at > 30s { return 0s }
+  from = max(max(asked_at, since), @wait?.earlier_shares?.ended_at else asked_at)
   until = if @is_in_the_way(person) { now } else { min(person.held_up_until else asked_at, now) }
-  max(until - max(asked_at, since), 0s)
+  max(until - from, 0s)
 }
 
-// The part of that in which someone else in the pass was left waiting.
-spec fn Transfer.time_stalling(self, person: Recipient, now: Moment) -> Duration {
+// What was put down to them when the share last changed, if that was after `since`.
+spec fn Transfer.put_down_to(self, at: Int, since: Moment, now: Moment) -> Blame? {
+  current = @wait else return none
+  earlier = current.earlier_shares else return none
+  if now - current.asked_at <= 30s and since < earlier.ended_at <= now {
+    earlier.blames.get(at)
+  } else {
+    none
+  }
+}
+
+// The part of both in which someone else in the pass was left waiting.
+spec fn Transfer.time_stalling(self, at: Int, now: Moment) -> Duration {
+  person = @recipients.get(at) else return 0s
   since = @wait?.starved_at else return 0s
   is_awaited = any other in @recipients { other.name != person.name and @is_left_waiting(other) }
-  if is_awaited { @time_in_the_way(person, since, now) } else { 0s }
+  if not is_awaited or person.pass > @pass { return 0s }
+  (@put_down_to(at, since, now)?.stall else 0s) + @time_in_the_way(person, since, now)
 }
 
 // The part in which someone awaited the next pass, since they last finished a piece.
-spec fn Transfer.time_delaying(self, person: Recipient, now: Moment) -> Duration {
-  since = @wait?.pass_awaited_at else return 0s
-  if not @is_next_pass_awaited() or not @is_in_the_way(person) { return 0s }
-  @time_in_the_way(person, max(since, person.idle_counted_to), now)
+spec fn Transfer.time_delaying(self, at: Int, now: Moment) -> Duration {
+  person = @recipients.get(at) else return 0s
+  awaited_at = @wait?.pass_awaited_at else return 0s
+  if not @is_next_pass_awaited() or person.pass > @pass { return 0s }
+  since = max(awaited_at, person.idle_counted_to)
+  lately = if @is_in_the_way(person) { @time_in_the_way(person, since, now) } else { 0s }
+  (@put_down_to(at, since, now)?.idle else 0s) + lately
 }
 
 // Whether there's another piece to send, and its share would hold that.
@@ -136,27 +154,34 @@ pub spec fn Transfer.has_room_in_share(self) -> Bool {
 }
 
 // When this transfer's wait for the disk began to count, if its sender asks again now. It has to
-// have been told to wait within the last 30 seconds, have room in its share but none on the disk,
-// and have a recipient who is waiting too.
+// have been told to wait for the disk within the last 30 seconds, still have no room there, and
+// have a recipient who is waiting too.
 pub spec fn Transfer.crowded_out_since(self, now: Moment, free_bytes: Int) -> Moment? {
   current = @wait else return none
   awaited_at = current.piece_awaited_at else return none
   if not current.is_for_disk or now - current.asked_at > 30s { return none }
   since = max(current.asked_at, awaited_at)
-  if @has_room_in_share() and free_bytes < @layout.size_of(@next_piece) and since < now {
+  if not @is_all_sent() and free_bytes < @layout.size_of(@next_piece) and since < now {
     since
   } else {
     none
   }
 }
 
-// How much of another transfer's wait for the disk they spent with more than this one's share left
-// to read, since they last finished a piece. Time that's already counted is left out, and there's
-// none under an embargo.
-spec fn Transfer.time_crowding(self, person: Recipient, from: Moment, to: Moment) -> Duration {
+// How much of another transfer's wait for the disk they spent with more left to read than any share
+// that there was during it, since they last finished a piece. Time that's already counted is left
+// out, and there's none under an embargo.
+spec fn Transfer.time_crowding(
+  self,
+  person: Recipient,
+  from: Moment,
+  to: Moment,
+  largest_share: Size,
+) -> Duration {
   if @is_embargoed { return 0s }
   kept_from = person.received.first_missing() / @layout.piece_size * @layout.piece_size
-  is_over_share = @has_unread(person) and @layout.start_of(@next_piece) - kept_from > @share
+  kept = @layout.start_of(@next_piece) - kept_from
+  is_over_share = @has_unread(person) and kept > @share and kept > largest_share
   if is_over_share { max(to - max(from, person.idle_counted_to), 0s) } else { 0s }
 }
 
@@ -166,8 +191,8 @@ pub spec fn Transfer.has_counted_wait(self, before: Transfer, now: Moment) -> Bo
     before.is_charged(
       was,
       @recipients[at],
-      before.time_stalling(was, now),
-      before.time_delaying(was, now),
+      before.time_stalling(at, now),
+      before.time_delaying(at, now),
       now,
     )
   }
@@ -179,8 +204,15 @@ pub spec fn Transfer.has_counted_crowding(
   before: Transfer,
   from: Moment,
   to: Moment,
+  largest_share: Size,
 ) -> Bool {
   @recipients.size == before.recipients.size and every at, was in before.recipients {
-    before.is_charged(was, @recipients[at], 0s, before.time_crowding(was, from, to), to)
+    before.is_charged(
+      was,
+      @recipients[at],
+      0s,
+      before.time_crowding(was, from, to, largest_share),
+      to,
+    )
   }
 }

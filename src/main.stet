@@ -47,7 +47,7 @@ fn main() {
   with saved_state.Store = database.open(store_options), settings.Given = settings.give(people) {
     database.change(rules.no_caller(), (state, tx) => {
       tx.allow_when_full()
-      relay.resume(edit state, disk_size)
+      relay.resume(edit state, disk_size, tx.now)
     })
 
     cores.each(config.core_count(port), _ => {

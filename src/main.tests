@@ -1405,6 +1405,20 @@ test "transfers that come and go during a wait don't spare a stalled recipient" 
   })
 }
 
+test "a wait for the disk counts against just those who were over each share during it" {
+  with_server(() => {
+    start(["DISK=60"])
+    first = open_impatient(["paris", "rome"], size: 400, piece_size: 10)
+    expect keep_asking(first, 1200ms).size == 6 and ack(first, "rome", 0, 30).status() == 200
+    second = open_impatient(["oslo"], size: 400, piece_size: 10)
+    expect ask(second).text_at("step") == "wait_for_disk"
+
+    wait(1500ms)
+    _ = open_as("rival", "lima", size: 1)
+    expect ask(second).text_at("step") == "send" and of_each(first, "pass") == ["2", "1"]
+  })
+}
+
 test "a smaller share spares nobody, and charges nobody for the time before it" {
   with_server(() => {
     start(["DISK=45"])

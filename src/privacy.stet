@@ -16,11 +16,11 @@ pub type Call =
   | acknowledge(Range, Moment)
   | mark_ready(Moment)
   | ask(Moment)
-  | append(PieceNumber, attachments.File)
+  | append(PieceNumber, attachments.File, Moment)
   | add_recipient(Text, Bool, Moment)
-  | drop_recipient(Text)
+  | drop_recipient(Text, Moment)
   | set_embargo(Bool, Moment)
-  | remove
+  | remove(Moment)
 
 fn make_call(edit state: State, name: Str, id: Str, call: Call) {
   match call {
@@ -30,12 +30,12 @@ fn make_call(edit state: State, name: Str, id: Str, call: Call) {
     :acknowledge(range, now) => _ = relay.acknowledge(edit state, name, id, range, now)
     :mark_ready(now) => _ = relay.mark_ready(edit state, name, id, now)
     :ask(now) => relay.ask(edit state, name, id, now)
-    :append(piece, file) => relay.append(edit state, name, id, piece, file)
+    :append(piece, file, now) => relay.append(edit state, name, id, piece, file, now)
     :add_recipient(added, has_token, now) =>
       relay.add_recipient(edit state, name, id, added, has_token, now)
-    :drop_recipient(dropped) => relay.drop_recipient(edit state, name, id, dropped)
+    :drop_recipient(dropped, now) => relay.drop_recipient(edit state, name, id, dropped, now)
     :set_embargo(is_embargoed, now) => relay.set_embargo(edit state, name, id, is_embargoed, now)
-    :remove => relay.remove(edit state, name, id)
+    :remove(now) => relay.remove(edit state, name, id, now)
   }
 }
 

@@ -15,7 +15,7 @@ import ./transfer { Transfer, has_same_progress, has_same_standing }
 import ./wait { Span }
 
 // Runs at each start. It fails if the disk has been made so small that a transfer couldn't finish.
-pub fn resume(edit state: State, disk_size: Size) {
+pub fn resume(edit state: State, disk_size: Size, now: Moment) {
   claim if succeeds {
     every id: Text {
       if state.transfers.row(id) is some(transfer) {
@@ -25,7 +25,7 @@ pub fn resume(edit state: State, disk_size: Size) {
   }
 
   state.disk_size = disk_size
-  shares.divide_disk(edit state)
+  shares.divide_disk(edit state, now)
 
   // Nobody could read while the relay was down, so that time mustn't count against them.
   active = state.active_ids()
@@ -41,16 +41,16 @@ pub fn resume(edit state: State, disk_size: Size) {
   }
 }
 
-pub fn open(edit state: State, id: Str, transfer: Transfer) {
+pub fn open(edit state: State, id: Str, transfer: Transfer, now: Moment) {
   state.transfers.insert(id, transfer)
-  shares.divide_disk(edit state)
+  shares.divide_disk(edit state, now)
 }
 
-pub fn remove(edit state: State, sender: Str, id: Str) {
+pub fn remove(edit state: State, sender: Str, id: Str, now: Moment) {
   _ = access.as_sender(state, sender, id)
   state.transfers.remove(id)
   remove_pieces(edit state, id)
-  shares.divide_disk(edit state)
+  shares.divide_disk(edit state, now)
 }
 
 fn remove_pieces(edit state: State, id: Str) {
@@ -97,10 +97,10 @@ pub fn add_recipient(
   was_complete = transfer.is_complete()
   transfer.add_recipient(name, now) catch e { fail e.error() }
   state.transfers.put(id, transfer)
-  if was_complete and not transfer.is_complete() { shares.divide_disk(edit state) }
+  if was_complete and not transfer.is_complete() { shares.divide_disk(edit state, now) }
 }
 
-pub fn drop_recipient(edit state: State, user: Str, id: Str, name: Str) {
+pub fn drop_recipient(edit state: State, user: Str, id: Str, name: Str, now: Moment) {
   claim if (old state).is_valid() { succeeds == may_drop(old state, user, id, name) }
   claim if succeeds and (old state).is_valid() {
     state.is_valid() and discards_only_acknowledged(old state, state)
@@ -124,7 +124,7 @@ pub fn drop_recipient(edit state: State, user: Str, id: Str, name: Str) {
 
   if transfer.position_of(name) is none { fail error.not_found() }
   transfer.drop_recipient(name) catch e { fail e.error() }
-  save(edit state, id, transfer)
+  save(edit state, id, transfer, now)
   if name != transfer.sender {
     state.drops.put((id, name), state.times_dropped(name, id) + 1)
   }
@@ -153,7 +153,8 @@ pub fn ask(edit state: State, sender: Str, id: Str, now: Moment) {
       and state.transfers.row(id)?.has_counted_wait(asking, now) == true
       and every other: Text {
         since = asking.crowded_out_since(now, (old state).free_bytes()) else now
-        other == id or is_charged_for_crowding(old state, state, other, since, now)
+        other == id
+          or is_charged_for_crowding(old state, state, other, since, now, asking.largest_share())
       }
   }
 
@@ -176,14 +177,15 @@ pub fn ask(edit state: State, sender: Str, id: Str, now: Moment) {
     blames_nobody(old state, state)
   }
 
-  if access.as_sender(state, sender, id).crowded_out(now, state.free_bytes()) is some(span) {
-    count_crowding(edit state, id, span)
+  waiting = access.as_sender(state, sender, id)
+  if waiting.crowded_out(now, state.free_bytes()) is some(span) {
+    count_crowding(edit state, id, span, waiting.largest_share())
   }
 
   var transfer = access.as_sender(state, sender, id)
   transfer.ask(now, state.free_bytes())
   spec charged = state
-  save(edit state, id, transfer)
+  save(edit state, id, transfer, now)
 
   // Saving this transfer leaves the others' recipients as they were.
   prove every other: Text {
@@ -192,14 +194,15 @@ pub fn ask(edit state: State, sender: Str, id: Str, now: Moment) {
   }
 }
 
-fn count_crowding(edit state: State, crowded_id: Str, span: Span) {
+fn count_crowding(edit state: State, crowded_id: Str, span: Span, largest_share: Size) {
   claim if (old state).is_valid() { succeeds and state.is_valid() }
   claim state.file_bytes() <= (old state).file_bytes()
   claim every user: Text { all_follow(old state, state, user) }
   claim if (old state).is_valid() {
     identical(state.transfers.row(crowded_id), (old state).transfers.row(crowded_id))
       and every id: Text {
-        id == crowded_id or is_charged_for_crowding(old state, state, id, span.from, span.to)
+        id == crowded_id
+          or is_charged_for_crowding(old state, state, id, span.from, span.to, largest_share)
       }
   }
 
@@ -208,7 +211,7 @@ fn count_crowding(edit state: State, crowded_id: Str, span: Span) {
     invariant if (old state).is_valid() {
       every other: Text {
         if other != crowded_id and active[..done].has(other) {
-          is_charged_for_crowding(old state, state, other, span.from, span.to)
+          is_charged_for_crowding(old state, state, other, span.from, span.to, largest_share)
         } else {
           identical(state.transfers.row(other), (old state).transfers.row(other))
         }
@@ -221,12 +224,19 @@ fn count_crowding(edit state: State, crowded_id: Str, span: Span) {
 
     if id == crowded_id { continue }
     var transfer = state.transfers.get(id) else panic("an active transfer is stored")
-    transfer.count_crowding(span)
-    save(edit state, id, transfer)
+    transfer.count_crowding(span, largest_share)
+    save(edit state, id, transfer, span.to)
   }
 }
 
-pub fn append(edit state: State, sender: Str, id: Str, piece: PieceNumber, file: attachments.File) {
+pub fn append(
+  edit state: State,
+  sender: Str,
+  id: Str,
+  piece: PieceNumber,
+  file: attachments.File,
+  now: Moment,
+) {
   claim if (old state).is_valid() {
     succeeds == may_append(old state, sender, id, piece, file, (old state).free_bytes())
   }
@@ -246,7 +256,7 @@ pub fn append(edit state: State, sender: Str, id: Str, piece: PieceNumber, file:
 
   end_waits_for_disk(edit state)
   state.pieces.put((id, piece), Piece { sha256: file.sha256, file })
-  save(edit state, id, transfer)
+  save(edit state, id, transfer, now)
 }
 
 // Call this before taking any of the disk. A sender that has had room since it last asked would
@@ -274,7 +284,7 @@ fn end_waits_for_disk(edit state: State) {
     invariant if (old state).is_disk_divided() { state.is_disk_divided() }
 
     if state.transfers.read(id, transfer => transfer.is_disk_wait_over(free_bytes)) == true {
-      _ = state.transfers.update(id, transfer => transfer.forget_wait())
+      _ = state.transfers.update(id, transfer => transfer.end_wait_for_disk())
     }
   }
 }
@@ -303,7 +313,7 @@ pub fn acknowledge(edit state: State, name: Str, id: Str, range: Range, now: Mom
   spec earlier = transfer
   transfer.acknowledge(name, range, now) catch e { fail e.error() }
   prove transfer.has_acknowledgments_of(earlier, except: name)
-  save(edit state, id, transfer)
+  save(edit state, id, transfer, now)
   prove state.transfers.row(id)?.has_acknowledgments_of(earlier, except: name) == true
   transfer
 }
@@ -323,7 +333,7 @@ pub fn mark_ready(edit state: State, name: Str, id: Str, now: Moment) -> Transfe
 
   var transfer = access.as_party(state, name, id)
   transfer.mark_ready(name, now) catch e { fail e.error() }
-  save(edit state, id, transfer)
+  save(edit state, id, transfer, now)
   transfer
 }
 
@@ -344,7 +354,7 @@ pub fn file_of(state: State, name: Str, id: Str, piece: PieceNumber) -> attachme
 }
 
 // Saves a transfer, and discards the pieces that have left its window.
-fn save(edit state: State, id: Str, transfer: Transfer) {
+fn save(edit state: State, id: Str, transfer: Transfer, now: Moment) {
   proved require state.transfers.row(id) is some(stored)
     and transfer.share == stored.share
     and (transfer.is_complete() or not stored.is_complete())
@@ -374,5 +384,5 @@ fn save(edit state: State, id: Str, transfer: Transfer) {
   }
 
   state.transfers.put(id, transfer)
-  if transfer.is_complete() and not was.is_complete() { shares.divide_disk(edit state) }
+  if transfer.is_complete() and not was.is_complete() { shares.divide_disk(edit state, now) }
 }

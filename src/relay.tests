@@ -112,16 +112,18 @@ fn World.begin(edit self, id: Str) {
   transfer =
     Transfer("studio", id, Layout { size: recording.size, piece_size: 2 }, names, allowance)
   @deliveries.push(Delivery { id })
-  @change("studio", state => open(edit state, id, transfer))
+  now = @now
+  @change("studio", state => open(edit state, id, transfer, now))
 }
 
 // Opens a transfer that only takes a share, or cancels it if it's there.
 fn World.come_or_go(edit self) {
+  now = @now
   if @state.transfers.has("brief") {
-    @change("rival", state => remove(edit state, "rival", "brief"))
+    @change("rival", state => remove(edit state, "rival", "brief", now))
   } else {
     brief = Transfer("rival", "brief", Layout { size: 1, piece_size: 1 }, ["lima"], allowance)
-    @change("rival", state => open(edit state, "brief", brief))
+    @change("rival", state => open(edit state, "brief", brief, now))
   }
 }
 
@@ -152,8 +154,8 @@ fn World.drop(edit self, at: Int, who: Int) {
     other.unconfirmed.retain(time => (time.at, time.who) != (at, who))
   }
 
-  user = sim.one_of([names[who], "studio"])
-  @change(user, state => drop_recipient(edit state, user, id, names[who]))
+  (user, now) = (sim.one_of([names[who], "studio"]), @now)
+  @change(user, state => drop_recipient(edit state, user, id, names[who], now))
 }
 
 // A wait that's under way doesn't count, for this transfer's sake or against its recipients.
@@ -214,7 +216,7 @@ fn World.send(edit self, at: Int) {
 
   piece = @transfer(at).next_piece
   if may_send {
-    @change("studio", state => append(edit state, "studio", id, piece, original(piece)))
+    @change("studio", state => append(edit state, "studio", id, piece, original(piece), now))
   }
 }
 

@@ -14,9 +14,11 @@ spec fn is_charged_for_crowding(
   id: Str,
   from: Moment,
   to: Moment,
+  largest_share: Size,
 ) -> Bool {
   earlier = before.transfers.row(id) else return true
-  after.transfers.row(id) is some(later) and later.has_counted_crowding(earlier, from, to)
+  after.transfers.row(id) is some(later)
+    and later.has_counted_crowding(earlier, from, to, largest_share)
 }
 
 spec fn spares_the_embargoed(before: State, after: State) -> Bool {
@@ -59,7 +61,7 @@ spec fn may_drop(state: State, user: Str, id: Str, name: Str) -> Bool {
 spec fn has_ended_waits(state: State, free_bytes: Int) -> Bool {
   every id: Text {
     if state.transfers.row(id) is some(transfer) and transfer.wait?.is_for_disk == true {
-      not transfer.has_room_in_share() or free_bytes < transfer.layout.size_of(transfer.next_piece)
+      transfer.is_all_sent() or free_bytes < transfer.layout.size_of(transfer.next_piece)
     }
   }
 }

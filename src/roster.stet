@@ -32,7 +32,7 @@ pub fn Transfer.add_recipient(edit self, name: Str, now: Moment) {
   // come.
   claim if succeeds and @recipients.last() is some(added) {
     every from: Moment {
-      every to: Moment { @time_crowding(added, from, to) <= max(to - now, 0s) }
+      every to: Moment { @time_crowding(added, from, to, @share) <= max(to - now, 0s) }
     }
   }
 

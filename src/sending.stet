@@ -55,7 +55,7 @@ fn open(caller: Staff<Text>, request: Request, new: NewTransfer) -> Response {
     allowance = new.allowance_seconds * 1s
     sha256 = new.sha256.map(digits => digits.lower_ascii())
     transfer = Transfer(tx.user_id, new.name, pieces, new.recipients, allowance, sha256)
-    relay.open(edit state, id, transfer)
+    relay.open(edit state, id, transfer, tx.now)
     Created(views.of_transfer(id, access.as_sender(state, tx.user_id, id))).respond()
   })
 }
@@ -72,7 +72,7 @@ fn check_recipients(names: [Text]) {
 fn remove(caller: Staff<Text>, request: Request, id: Str) -> Response {
   database.write(request, caller, (state, tx) => {
     tx.allow_when_full()
-    relay.remove(edit state, tx.user_id, id)
+    relay.remove(edit state, tx.user_id, id, tx.now)
     http.empty(204)
   })
 }
@@ -90,7 +90,7 @@ fn drop_recipient(by: MaybeStaff<Text>, request: Request, id: Str, name: WithSla
   if name.text != by.caller.id { check_role(by, id) }
   reply = database.write(request, by.caller, (state, tx) => {
     tx.allow_when_full()
-    relay.drop_recipient(edit state, tx.user_id, id, name.text)
+    relay.drop_recipient(edit state, tx.user_id, id, name.text, tx.now)
     http.empty(204)
   })
 
@@ -170,7 +170,7 @@ fn append(
       database,
       (_, _) => id,
       (state, tx, file) => {
-        relay.append(edit state, tx.user_id, id, piece, file)
+        relay.append(edit state, tx.user_id, id, piece, file, tx.now)
         http.empty(204)
       },
     )

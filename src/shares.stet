@@ -15,7 +15,7 @@ fn share_of(disk_size: Size, active_count: Size) -> Size {
 // Call this whenever a transfer begins or ends. It fails if some transfer would have no room for
 // even one piece, since that could never finish. A transfer may be left holding more than its new
 // share, and then takes no more until it has drained.
-pub fn divide_disk(edit state: State) {
+pub fn divide_disk(edit state: State, now: Moment) {
   claim identical(state.pieces, (old state).pieces) and state.disk_size == (old state).disk_size
   claim every id: Text {
     has_same_progress((old state).transfers.row(id), state.transfers.row(id))
@@ -38,7 +38,9 @@ pub fn divide_disk(edit state: State) {
     }
 
     share = share_of(state.disk_size, active.size)
-    _ = state.transfers.update(id, transfer => transfer.set_share(share)) catch e { fail e.error() }
+    _ = state.transfers.update(id, transfer => transfer.set_share(share, now)) catch e {
+      fail e.error()
+    }
   }
 }
 

@@ -24,7 +24,7 @@ pub fn Transfer.ask(edit self, now: Moment, free_bytes: Int) {
   claim @has_noted_who_waits(none, now)
 
   if @is_embargoed { return }
-  @recipients = @recipients.map(person => @judged(@charged(person, now)))
+  @recipients = List.filled_by(@recipients.size, at => @judged(@charged(at, now)))
   @move_window()
   step = @next_step(free_bytes)
   @wait = match step {
@@ -64,29 +64,58 @@ fn Transfer.judged(self, take person: Recipient) -> Recipient {
 }
 
 // Returns this recipient with their part in the sender's wait counted.
-fn Transfer.charged(self, person: Recipient, now: Moment) -> Recipient {
-  var charged = Recipient { ..person, held_up_until: none }
-  if @stall_by(person, now) is some(stall) { charged.stalled += stall.length() }
-  if @delay_by(person, now) is some(delay) { charged.count_idle(delay) }
+fn Transfer.charged(self, position: Size, now: Moment) -> Recipient {
+  require position < @recipients.size
+
+  blame = @blame(position, now)
+  var charged = Recipient { ..@recipients[position], held_up_until: none }
+  charged.stalled += blame.stall
+  charged.idle += blame.idle
+  if blame.idle > 0s { charged.idle_counted_to = now }
   charged
 }
 
-// Returns the part of the sender's wait in which this recipient left another with nothing to read.
-fn Transfer.stall_by(self, person: Recipient, now: Moment) -> Span? {
-  current = try @wait
-  starved = try current.confirmed(current.starved_at, now)
-  until = if @is_held_up_by(person) { now } else { try person.held_up_until }
+fn Transfer.blame(self, position: Size, now: Moment) -> Blame {
+  require position < @recipients.size
+  claim result.stall == @time_stalling(position, now)
+  claim result.idle == @time_delaying(position, now)
+
+  if @is_deferred(@recipients[position]) { return Blame {} }
+  Blame { stall: @stall_by(position, now), idle: @delay_by(position, now) }
+}
+
+// Returns how much of the sender's wait this recipient left another with nothing to read.
+fn Transfer.stall_by(self, position: Size, now: Moment) -> Duration {
+  require position < @recipients.size
+
+  person = @recipients[position]
+  current = @wait else return 0s
+  since = current.starved_at else return 0s
+  var stall = current.earlier_blame(position, since, now)?.stall else 0s
+  until = if @is_held_up_by(person) { now } else { person.held_up_until else since }
+  if current.confirmed_lately(since, now)?.before(until) is some(span) { stall += span.length() }
+  if stall == 0s { return stall }
 
   // The times alone can't show that it was another who waited, since the clock may be set back.
   is_another_starved = @recipients.any(other => other.name != person.name and @is_starved(other))
-  if is_another_starved { starved.before(until) } else { none }
+  if is_another_starved { stall } else { 0s }
 }
 
-// Returns the part of the sender's wait in which this recipient kept the next pass from beginning.
-fn Transfer.delay_by(self, person: Recipient, now: Moment) -> Span? {
-  current = try @wait
-  awaited = try current.confirmed(current.pass_awaited_at, now)
-  if @does_anyone_await_next_pass() and @is_held_up_by(person) { awaited } else { none }
+// Returns how much of the sender's wait this recipient kept the next pass from beginning, since
+// their idle time was last counted.
+fn Transfer.delay_by(self, position: Size, now: Moment) -> Duration {
+  require position < @recipients.size
+
+  person = @recipients[position]
+  current = @wait else return 0s
+  since = max(current.pass_awaited_at else return 0s, person.idle_counted_to)
+  if not @does_anyone_await_next_pass() { return 0s }
+  var delay = current.earlier_blame(position, since, now)?.idle else 0s
+  if @is_held_up_by(person) and current.confirmed_lately(since, now) is some(span) {
+    delay += span.length()
+  }
+
+  delay
 }
 
 // Returns the span in which both the sender and a recipient have waited for other transfers to give
@@ -102,31 +131,46 @@ pub fn Transfer.crowded_out(self, now: Moment, free_bytes: Int) -> Span? {
   claim if @is_embargoed { result is none }
 
   current = try @wait
-  if current.is_for_disk and @next_step(free_bytes) is :wait_for_disk {
+  if current.is_for_disk and @lacks_disk(free_bytes) {
     current.confirmed(current.piece_awaited_at, now)
   } else {
     none
   }
 }
 
-pub fn Transfer.is_disk_wait_over(self, free_bytes: Int) -> Bool {
-  @wait?.is_for_disk == true and @next_step(free_bytes) is :send
+fn Transfer.lacks_disk(self, free_bytes: Int) -> Bool {
+  not @is_all_sent() and free_bytes < @layout.size_of(@next_piece)
 }
 
-// Another transfer was crowded out for this span. It counts against those who keep this one over
-// its share.
-pub fn Transfer.count_crowding(edit self, span: Span) {
-  claim @has_counted_crowding(old self, span.from, span.to)
+pub fn Transfer.is_disk_wait_over(self, free_bytes: Int) -> Bool {
+  @wait?.is_for_disk == true and not @lacks_disk(free_bytes)
+}
+
+// The sender may still be waiting for its own recipients, if its share has been cut.
+pub fn Transfer.end_wait_for_disk(edit self) {
+  if edit @wait is some(current) { current.is_for_disk = false }
+}
+
+// Another transfer was crowded out for this span. It counts against those who kept this one over
+// its share throughout, even if that was once as large as `largest_share`.
+pub fn Transfer.count_crowding(edit self, span: Span, largest_share: Size) {
+  claim @has_counted_crowding(old self, span.from, span.to, largest_share)
   claim if (old self).is_trimmed() { @is_complete() == (old self).is_complete() }
 
   if @is_embargoed { return }
-  @recipients = @recipients.map(person => @judged(@charged_for_crowding(person, span)))
+  share = max(@share, largest_share)
+  @recipients = @recipients.map(person => @judged(@charged_for_crowding(person, span, share)))
   @move_window()
 }
 
-fn Transfer.charged_for_crowding(self, take person: Recipient, span: Span) -> Recipient {
+fn Transfer.charged_for_crowding(
+  self,
+  take person: Recipient,
+  span: Span,
+  share: Size,
+) -> Recipient {
   kept_bytes = @bytes_from(person.first_needed(@layout))
-  if not @is_deferred(person) and kept_bytes > @share { person.count_idle(span) }
+  if not @is_deferred(person) and kept_bytes > share { person.count_idle(span) }
   person
 }
 

@@ -16,7 +16,7 @@ fn two_pieces_held(
   sha256: Text? = none,
 ) -> Transfer {
   var transfer = Transfer(sender, "a.wav", Layout { size, piece_size: 4 }, names, 1m, sha256)
-  transfer.set_share(10)
+  transfer.set_share(10, Moment.epoch())
   for number in 0..2 { transfer.append(number, 4) }
   transfer.acknowledge("paris", Range { from: 0, to: 8 }, Moment.epoch())
   transfer.acknowledge("rome", Range { from: 0, to: 7 }, Moment.epoch())
@@ -76,7 +76,7 @@ test "nobody opens a transfer or acknowledges for another" {
 test "nobody returns for another" {
   user = each("studio", "paris", "rome", "")
   var stored = two_pieces_held()
-  stored.set_share(4)
+  stored.set_share(4, Moment.epoch())
   for turn in 0..4 { stored.ask(Moment.epoch() + turn * 30s, 4) }
 
   var returned = copy stored

@@ -10,7 +10,7 @@ import ./layout { Layout, PieceNumber }
 import ./ranges { Range }
 import ./recipient { Recipient }
 import ./refusal { Refusal }
-import ./wait { Span, Wait }
+import ./wait { Blame, EarlierShares, Span, Wait }
 
 // What the sender has to do next.
 pub type Step = send | wait_for_recipients | wait_for_disk | done
@@ -78,9 +78,14 @@ pub type Transfer {
   }
   // Only the sender's own request begins a wait.
   claim every method except [ask] { @wait is none or @wait?.asked_at == (old @wait)?.asked_at }
-  claim every method except [ask, acknowledge, mark_ready, note_who_waits] {
-    @wait is none or @wait == old @wait
-  }
+  claim every method except [
+    ask,
+    acknowledge,
+    mark_ready,
+    note_who_waits,
+    set_share,
+    end_wait_for_disk,
+  ] { @wait is none or @wait == old @wait }
   // Only a request from a waiting sender can count against anyone.
   claim every method except [ask, count_crowding, add_recipient, drop_recipient] {
     has_same_standing(old @recipients, @recipients)
@@ -163,6 +168,7 @@ pub spec fn has_same_progress(before: Transfer?, after: Transfer?) -> Bool {
     and now.next_piece == was.next_piece
     and now.pieces_seen == was.pieces_seen
     and now.is_embargoed == was.is_embargoed
+    and (now.wait is none) == (was.wait is none)
     and now.wait?.asked_at == was.wait?.asked_at
     and now.wait?.starved_at == was.wait?.starved_at
     and now.wait?.pass_awaited_at == was.wait?.pass_awaited_at
@@ -211,11 +217,25 @@ pub fn Transfer.new(
   Transfer { sender, file_name, sha256, layout, recipients, allowance, share: layout.piece_size }
 }
 
-pub fn Transfer.set_share(edit self, share: Size) {
+pub fn Transfer.set_share(edit self, share: Size, now: Moment) {
+  // It neither lets anyone off the time so far, nor charges them for more of it.
+  claim every at in 0..@recipients.size {
+    @time_stalling(at, now) == (old self).time_stalling(at, now)
+      and @time_delaying(at, now) == (old self).time_delaying(at, now)
+  }
+
   if share < @layout.piece_size { fail Refusal.share_too_small }
-  if share != @share { @wait = none }  // A wait is judged by one size of window.
+  if share != @share and @wait is some(current) {
+    blames = List.filled_by(@recipients.size, at => @blame(at, now))
+    earlier = EarlierShares { ended_at: now, largest: @largest_share(), blames }
+    @wait = Wait { ..current, earlier_shares: earlier }
+  }
+
   @share = share
 }
+
+// The largest that it has had during the sender's wait.
+pub fn Transfer.largest_share(self) -> Size { max(@share, @wait?.earlier_shares?.largest else 0) }
 
 pub fn Transfer.set_embargo(edit self, is_embargoed: Bool, now: Moment) {
   require is_embargoed != @is_embargoed
@@ -226,7 +246,9 @@ pub fn Transfer.set_embargo(edit self, is_embargoed: Bool, now: Moment) {
   // still to come of it.
   claim every person in @recipients {
     every from: Moment {
-      every to: Moment { @time_crowding(person, from, to) <= max(to - now, 0s) }
+      every to: Moment {
+        @time_crowding(person, from, to, @share) <= max(to - now, 0s)
+      }
     }
   }
 

@@ -4,7 +4,7 @@ const plenty = 1000
 fn with_pieces_sent(count: PieceNumber, share: Size = plenty) -> Transfer {
   var transfer =
     Transfer("studio", "a.wav", Layout { size: 38, piece_size: 4 }, ["paris", "rome"], 10s)
-  transfer.set_share(share)
+  transfer.set_share(share, at(0s))
   for piece in 0..count { transfer.append(piece, plenty) }
   transfer
 }
@@ -98,7 +98,7 @@ test "recipients who are equally slow stall nobody" {
 
 test "a transfer's only recipient stalls nobody, even if the clock is set back" {
   var transfer = Transfer("studio", "a.wav", Layout { size: 38, piece_size: 4 }, ["rome"], 10s)
-  transfer.set_share(8)
+  transfer.set_share(8, at(0s))
   for piece in 0..2 { transfer.append(piece, plenty) }
   transfer.ask(at(0s), plenty)
   transfer.acknowledge("rome", bytes(0, 4), at(20s))
@@ -182,12 +182,12 @@ test "a stall counts only from when the other returns, which a repeated acknowle
 test "a wait for the disk counts only once someone returns, to this pass or for the next" {
   var transfer = with_pieces_sent(6)
   transfer.acknowledge("paris", bytes(0, 12), at(0s))
-  transfer.set_share(8)
-  transfer.count_crowding(Span { from: at(0s), to: at(11s) })
-  transfer.set_share(12)
+  transfer.set_share(8, at(0s))
+  transfer.count_crowding(Span { from: at(0s), to: at(11s) }, transfer.share)
+  transfer.set_share(12, at(0s))
   for piece in 0..3 { transfer.append(piece, plenty) }
-  transfer.set_share(8)
-  transfer.count_crowding(Span { from: at(11s), to: at(22s) })
+  transfer.set_share(8, at(0s))
+  transfer.count_crowding(Span { from: at(11s), to: at(22s) }, transfer.share)
   expect transfer.recipients.map(person => (person.pass, person.is_away)) == [(2, true), (3, true)]
 
   transfer.ask(at(22s), 0)
@@ -221,18 +221,18 @@ test "a recipient who finishes a piece in each allowance isn't deferred for the 
 test "time in which nobody awaited the next pass isn't idle time" {
   names: List<Text> = ["paris", "rome", "oslo"]
   var transfer = Transfer("studio", "a.wav", Layout { size: 16, piece_size: 4 }, names, 10s)
-  transfer.set_share(16)
+  transfer.set_share(16, at(0s))
   for piece in 0..4 { transfer.append(piece, plenty) }
-  transfer.set_share(4)
+  transfer.set_share(4, at(0s))
   transfer.acknowledge("paris", bytes(0, 12), at(0s))
   transfer.acknowledge("oslo", bytes(0, 4), at(11s))
-  transfer.count_crowding(Span { from: at(0s), to: at(11s) })
+  transfer.count_crowding(Span { from: at(0s), to: at(11s) }, transfer.share)
   transfer.mark_ready("rome", at(11s))
   transfer.ask(at(11s), plenty)
 
   // Rome awaits the next pass until 12 s, and Oslo only from 22 s.
   transfer.acknowledge("rome", bytes(0, 16), at(12s))
-  transfer.count_crowding(Span { from: at(11s), to: at(22s) })
+  transfer.count_crowding(Span { from: at(11s), to: at(22s) }, transfer.share)
   transfer.mark_ready("oslo", at(22s))
   transfer.ask(at(23s), plenty)
   expect transfer.recipients.map(person => person.pass) == [1, 2, 2]
@@ -241,10 +241,13 @@ test "time in which nobody awaited the next pass isn't idle time" {
 test "crowding counts once, and only against those who keep a transfer over its share" {
   var transfer = with_pieces_sent(4)
   transfer.acknowledge("paris", bytes(0, 8), at(0s))
-  transfer.set_share(8)
-  for _ in 0..2 { transfer.count_crowding(Span { from: at(0s), to: at(10s) }) }
+  transfer.set_share(8, at(0s))
+  for _ in 0..2 {
+    transfer.count_crowding(Span { from: at(0s), to: at(10s) }, transfer.share)
+  }
+
   expect transfer.rome().pass == 1
-  transfer.count_crowding(Span { from: at(5s), to: at(11s) })
+  transfer.count_crowding(Span { from: at(5s), to: at(11s) }, transfer.share)
   expect transfer.recipients.map(person => person.pass) == [1, 2] and transfer.held_bytes() == 8
 }
 
@@ -310,11 +313,33 @@ test "an embargo pauses idle time, whoever returns or acknowledges meanwhile" {
 
 test "crowding counts only from when an embargo is lifted" {
   var transfer = with_pieces_sent(4)
-  transfer.set_share(8)
-  transfer.count_crowding(Span { from: at(0s), to: at(3s) })
+  transfer.set_share(8, at(0s))
+  transfer.count_crowding(Span { from: at(0s), to: at(3s) }, transfer.share)
   transfer.set_embargo(true, at(20s))
-  transfer.count_crowding(Span { from: at(3s), to: at(33s) })
+  transfer.count_crowding(Span { from: at(3s), to: at(33s) }, transfer.share)
   transfer.set_embargo(false, at(55s))
-  transfer.count_crowding(Span { from: at(33s), to: at(60s) })
+  transfer.count_crowding(Span { from: at(33s), to: at(60s) }, transfer.share)
   expect transfer.rome().idle == 8s and transfer.rome().pass == 1
+}
+
+// Rome is in the way under a share of 8, but not of 12.
+test "a stall counts under each share that it was one under, once the sender asks again in time" {
+  var transfer = stalled_by_rome()
+  for (second, share) in [(2, 12), (3, 8), (6, 12), (7, 8)] {
+    transfer.set_share(share, at(second * 1s))
+  }
+
+  (asks_at, stalled) = each((8s, 6s), (31s, 0s), (-1s, 0s))
+  transfer.ask(at(asks_at), plenty)
+  expect transfer.rome().stalled == stalled
+}
+
+test "idle time outlasts a change of share, unless they go on to finish a piece" {
+  var transfer = with_rome_deferred()
+  transfer.set_share(12, at(14s))
+  transfer.set_share(4, at(15s))
+  (finishes, idle) = each((false, 6s), (true, 2s))
+  if finishes { transfer.acknowledge("paris", bytes(8, 12), at(16s)) }
+  transfer.ask(at(18s), plenty)
+  expect transfer.recipients[0].idle == idle
 }
