@@ -1436,6 +1436,68 @@ test "a smaller share spares nobody, and charges nobody for the time before it" 
   })
 }
 
+// Lima never reads, and holds all of the disk but 10 bytes.
+fn open_hoard(disk: Int = 60, allowance: Int = 600) -> Text {
+  start(["DISK={disk}"])
+  path = "/transfers/{try_open(new_transfer(["lima"], disk - 10, 10, allowance)).text_at("id")}"
+  for number in 0..disk / 10 - 1 { expect put(path, number, dubbing_piece(0)).status() == 204 }
+  path
+}
+
+fn step_for(sender: Str, path: Str) -> Text {
+  person(sender).post("{path}/next", "").text_at("step")
+}
+
+// The sender uploads a piece if it's told to. Returns whether one was accepted.
+fn do_as_told(sender: Str, path: Str, upload_time: Duration = 0s) -> Bool {
+  told = person(sender).post("{path}/next", "")
+  if told.text_at("step") != "send" { return false }
+  link = person(sender).with_slow_body(upload_time).with_timeout(2h)
+  reply = link.put("{path}/pieces/{told.int_at("piece")}", "a".repeat(told.int_at("size")), :text)
+  expect reply.status() == 204 or reply.text_at("error") == "no_room"
+  reply.status() == 204
+}
+
+fn read_all(path: Str, name: Str) {
+  arrived = person(name).get(path).int_at("held_to")
+  if arrived > 0 { expect ack(path, name, 0, arrived).status() == 200 }
+}
+
+test "a busy transfer can't take the room that a slow upload was offered" {
+  with_server(() => {
+    _ = open_hoard()
+    (busy, slow) = (open_as("studio", "paris", 1000), open_as("rival", "rome", 10))
+    upload_time = each(2s, 100s)
+    (is_accepted, _) = tasks.all(
+      () => do_as_told("rival", slow, upload_time),
+      () => {
+        wait(upload_time * 3 / 4)
+        _ = do_as_told("studio", busy)
+      },
+    )
+
+    expect is_accepted and step_for("studio", busy) == "wait_for_disk"
+    read_all(slow, "rome")
+    expect step_for("studio", busy) == "send"
+  })
+}
+
+test "a sender that never uploads loses its turn after 30 seconds, and nobody is deferred for that" {
+  with_server(() => {
+    hoard = open_hoard(allowance: 1)
+    (busy, idle) = (open_as("studio", "paris", 1000), open_as("rival", "rome", 10))
+    for _ in 0..28 {
+      expect step_for("rival", idle) == "send" and step_for("studio", busy) == "wait_for_disk"
+      expect put(busy, 0, dubbing_piece(0)).text_at("error") == "no_room"
+      wait(1s)
+    }
+
+    wait(2100ms)
+    expect step_for("rival", idle) == "wait_for_disk" and do_as_told("studio", busy)
+    expect of_each(hoard, "pass") == ["1"]
+  })
+}
+
 // A sender and its partner, in the middle of a transfer.
 fn set_up_customer(name: Str) -> Customer {
   (sender, partner) = (person(name), person("{name}-partner"))
