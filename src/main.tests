@@ -1,5 +1,6 @@
 // These tests run the real server on a simulated network, disk and clock.
 import json
+import sim
 import tasks
 import server/access_test { Customer }
 import server/request_search
@@ -1495,6 +1496,65 @@ test "a sender that never uploads loses its turn after 30 seconds, and nobody is
     wait(2100ms)
     expect step_for("rival", idle) == "wait_for_disk" and do_as_told("studio", busy)
     expect of_each(hoard, "pass") == ["1"]
+  })
+}
+
+// A sender whose file is too long to finish, and whose recipient reads now and then.
+data Rival { path: Text, piece_size: Int, upload_time: Duration, read_time: Duration }
+
+fn pieces_sent(rivals: [Rival]) -> List<Int> {
+  rivals.map(rival => window(rival.path).2 / rival.piece_size)
+}
+
+fn Rival.keep_reading(self) {
+  while tasks.sleep(@read_time) is :woke {
+    (_, from, to) = window(@path)
+    if from < to { _ = ack(@path, "paris", 0, from + @piece_size) }
+  }
+}
+
+// Does as it's told until one more of its pieces is accepted.
+fn Rival.send_a_piece(self, rivals: [Rival]) {
+  began = checkpoint().at
+  var refusals = 0
+  loop {
+    _ = ask(@path)
+    before = pieces_sent(rivals)
+    while person("studio").post("{@path}/next?wait=20", "").text_at("step") != "send" {
+      expect checkpoint().at - began < 300_000
+    }
+
+    // Wherever such a piece fits, so does this one, but they can't both have the room.
+    for at, sent in pieces_sent(rivals) {
+      size = rivals[at].piece_size
+      if size >= @piece_size and size + @piece_size > 10 { expect sent - before[at] <= 1 }
+    }
+
+    if do_as_told("studio", @path, @upload_time) { return }
+    refusals += 1
+    expect refusals < rivals.size  // Each of the others may have come first.
+  }
+}
+
+test "whatever their pieces and links, senders take turns, and each gets its room" (_seed: u64) {
+  with_server(() => {
+    _ = open_hoard(disk: 100)
+    rivals = List.filled_by(sim.one_of([2, 3]), _ => {
+      piece_size = sim.one_of([3, 5, 10, 10])
+      Rival {
+        path: "/transfers/{try_open(new_transfer(["paris"], 9000, piece_size, 600)).text_at("id")}",
+        piece_size,
+        upload_time: sim.one_of([0s, 0s, 4s, 40s]),
+        read_time: sim.one_of([3s, 7s, 11s]),
+      }
+    })
+
+    _ = tasks.cancel_when(
+      () => tasks.map(rivals, rival => {
+        while pieces_sent(rivals).any(sent => sent < 2) { rival.send_a_piece(rivals) }
+      }),
+      () => tasks.map(rivals, rival => rival.keep_reading()),
+    )
   })
 }
 
