@@ -20,6 +20,7 @@ None.
 14. Only I can place or lift it.
 15. If receive.sh succeeds, no piece that I acknowledged is missing from my copy. Only a declared hash need catch bytes that were altered in place, or a part file that was swapped between runs.
 16. Other transfers coming and going never spare someone who keeps me waiting. Nobody is charged for time before a smaller share put them in the way.
+17. Other transfers can't keep taking the room that my next piece needs. If I do as I'm told, each whose piece fits the same free room passes me over at most once, however slow my link. A wait for my turn counts against nobody.
 
 ## Other rules
 - A sender may cancel a transfer at any time. Nothing expires by itself.
@@ -33,6 +34,8 @@ None.
 - You stall your pass while the sender is waiting, its next piece can't fit until you acknowledge more, and another recipient in the pass has everything that's arrived. Your stalls add up over a pass. Recipients who are equally slow stall nobody.
 - You're idle while you either hold up a waiting sender while someone awaits the next pass, or keep your transfer over its share while another's sender and recipient wait for the disk. That's counted apart from stalls, against the same allowance, and starts again from zero only when an acknowledgment moves your `next_piece` forward. If several senders wait for you, each adds only the time since your idle time was last counted.
 - A recipient waits for the disk while their sender does, if they have all that their pass has sent. So does one who awaits the next pass while someone in this one has all that was sent, even if that someone is away.
+- A sender's place in the queue for the disk dates from its first request since its last piece, even one that's told to wait for the recipients. It loses that place if its upload fails other than with `no_room`, if it doesn't begin within 30 seconds of being told `send`, or if it's told to wait and is silent for 30 seconds. Being told to wait again starts that time afresh.
+- Room is kept for a sender once its piece fits both its share and the free disk, even if that gets a later sender's upload refused. It's also kept if the piece would fit but for what's held by the transfers that have passed it over, though only while one of its recipients waits for that piece, outside an embargo. Otherwise smaller pieces go ahead of it.
 - An embargo pauses stalled and idle time, and doesn't clear what was counted before it. Once it's lifted, another transfer's wait for the disk counts only from then on.
 - An embargoed transfer keeps what it holds beyond its share, since its recipients can neither read nor be deferred.
 - Deferrals happen when a sender asks or offers a piece. If everyone in a pass is deferred, the next pass begins at once. Each pass has a fresh allowance.

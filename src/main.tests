@@ -372,6 +372,7 @@ test "nobody is deferred because another transfer's sender let its turn at the d
     send(first, 0, 3)
     (second, third) = (open(["rome"]), open(["oslo"]))
     send(third, 0, 1)
+    _ = ask(third)  // This puts it ahead of the second.
     expect ask(second).text_at("step") == "wait_for_disk"
 
     // There's room for the second transfer all this time, until the third takes it again.
@@ -1496,6 +1497,100 @@ test "a sender that never uploads loses its turn after 30 seconds, and nobody is
     wait(2100ms)
     expect step_for("rival", idle) == "wait_for_disk" and do_as_told("studio", busy)
     expect of_each(hoard, "pass") == ["1"]
+  })
+}
+
+test "a turn lasts 30 seconds from the end of a long poll, and then it's the next sender's" {
+  with_server(() => {
+    _ = open_hoard()
+    (busy, idle) = (open_as("studio", "paris", 1000), open_as("rival", "rome", 10))
+    expect do_as_told("studio", busy)
+    (told, _) = tasks.all(
+      () => person("rival").post("{idle}/next?wait=20", ""),
+      () => {
+        wait(15s)
+        read_all(busy, "paris")
+      },
+    )
+
+    expect told.text_at("step") == "send"
+    wait(28s)
+    began = checkpoint().at
+    expect person("studio").post("{busy}/next?wait=20", "").text_at("step") == "send"
+    expect 1500 < checkpoint().at - began < 3500
+  })
+}
+
+test "a sender keeps no room once its upload fails, or it has left, or the relay has restarted" {
+  with_server(() => {
+    _ = open_hoard()
+    (busy, other) = (open_as("studio", "paris", 1000), open_as("rival", "rome", 10))
+    expect step_for("rival", other) == "send" and step_for("studio", busy) == "wait_for_disk"
+    match each(0..5) {
+      0 => expect person("rival").put("{other}/pieces/0", "short", :text).status() == 400
+      1 => {
+        scenarios.set_disk_fault(:full)
+        expect person("rival").put("{other}/pieces/0", dubbing_piece(0), :text).status() == 507
+        scenarios.set_disk_fault(:ok)
+      }
+      2 => expect person("rival").delete(other).status() == 204
+      3 => wait(31s)
+      else => start(["DISK=60"])
+    }
+
+    expect do_as_told("studio", busy)
+  })
+}
+
+fn open_in_small_pieces() -> Text {
+  "/transfers/{try_open(new_transfer(["paris"], 1000, 5, 600)).text_at("id")}"
+}
+
+test "small pieces can't keep a large one from fitting, once someone is waiting for it" {
+  with_server(() => {
+    _ = open_hoard()
+    (small, large) = (open_in_small_pieces(), open_as("rival", "rome", 10))
+    is_awaited = each(true, false)
+    if not is_awaited { _ = place(large, by: "rival") }
+    expect do_as_told("studio", small) and step_for("rival", large) == "wait_for_disk"
+    expect do_as_told("studio", small) and ack(small, "paris", 0, 5).status() == 200
+    expect do_as_told("studio", small) == not is_awaited
+    read_all(small, "paris")
+    expect step_for("studio", small) == "wait_for_disk" and do_as_told("rival", large)
+  })
+}
+
+test "a piece that wouldn't fit anyway holds up no smaller one" {
+  with_server(() => {
+    _ = open_hoard()
+    start(["DISK=59"])
+    (small, large) = (open_in_small_pieces(), open_as("rival", "rome", 10))
+    for _ in 0..3 {
+      expect step_for("rival", large) == "wait_for_disk" and do_as_told("studio", small)
+      read_all(small, "paris")
+    }
+  })
+}
+
+test "an upload that has to give way to an earlier sender keeps its place" {
+  with_server(() => {
+    _ = open_hoard()
+    (small, other) = (open_in_small_pieces(), open_in_small_pieces())
+    large = open_as("rival", "rome", 10)
+    expect do_as_told("studio", other) and step_for("rival", large) == "wait_for_disk"
+    (is_accepted, _) = tasks.all(
+      () => do_as_told("studio", small, upload_time: 8s),
+      () => {
+        wait(6s)
+        read_all(other, "paris")
+        expect do_as_told("rival", large)
+      },
+    )
+
+    expect not is_accepted
+    last = open_as("rival", "oslo", 10)
+    read_all(large, "rome")
+    expect step_for("rival", last) == "wait_for_disk" and do_as_told("studio", small)
   })
 }
 

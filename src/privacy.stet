@@ -7,6 +7,7 @@ import ./layout { PieceNumber }
 import ./ranges { Range }
 import ./relay
 import ./state { State }
+import ./turns
 
 // Each way in which a route reaches a transfer by its id. Add a case for each new one.
 pub type Call =
@@ -16,6 +17,8 @@ pub type Call =
   | acknowledge(Range, Moment)
   | mark_ready(Moment)
   | ask(Moment)
+  | ask_for_turn(Moment)
+  | begin_upload(PieceNumber, Moment)
   | append(PieceNumber, attachments.File, Moment)
   | add_recipient(Text, Bool, Moment)
   | drop_recipient(Text, Moment)
@@ -30,6 +33,8 @@ fn make_call(edit state: State, name: Str, id: Str, call: Call) {
     :acknowledge(range, now) => _ = relay.acknowledge(edit state, name, id, range, now)
     :mark_ready(now) => _ = relay.mark_ready(edit state, name, id, now)
     :ask(now) => relay.ask(edit state, name, id, now)
+    :ask_for_turn(now) => turns.ask(edit state, name, id, now)
+    :begin_upload(piece, now) => turns.begin_upload(edit state, name, id, piece, now)
     :append(piece, file, now) => relay.append(edit state, name, id, piece, file, now)
     :add_recipient(added, has_token, now) =>
       relay.add_recipient(edit state, name, id, added, has_token, now)

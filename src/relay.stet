@@ -12,6 +12,7 @@ import ./state {
   Piece, State, all_follow, blames_nobody, discards_only_acknowledged, going_forward_loses_nothing,
 }
 import ./transfer { Transfer, has_same_progress, has_same_standing }
+import ./turns
 import ./wait { Span }
 
 // Runs at each start. It fails if the disk has been made so small that a transfer couldn't finish.
@@ -238,7 +239,7 @@ pub fn append(
   now: Moment,
 ) {
   claim if (old state).is_valid() {
-    succeeds == may_append(old state, sender, id, piece, file, (old state).free_bytes())
+    succeeds == may_append(old state, sender, id, piece, file, turns.room_for(old state, id, now))
   }
 
   claim if succeeds { identical(state.pieces.row((id, piece))?.file, some(file)) }
@@ -248,7 +249,7 @@ pub fn append(
   claim if succeeds { has_ended_waits(state, (old state).free_bytes()) }
 
   var transfer = access.as_sender(state, sender, id)
-  transfer.append(piece, state.free_bytes()) catch e { fail e.error() }
+  transfer.append(piece, turns.room_for(state, id, now)) catch e { fail e.error() }
   if file.blob.size != transfer.layout.size_of(piece) { fail Refusal.wrong_size.error() }
   if state.pieces.get((id, piece)) is some(first) and first.sha256 != file.sha256 {
     fail Refusal.piece_differs.error()
@@ -257,6 +258,7 @@ pub fn append(
   end_waits_for_disk(edit state)
   state.pieces.put((id, piece), Piece { sha256: file.sha256, file })
   save(edit state, id, transfer, now)
+  turns.finish(edit state, id, now)
 }
 
 // Call this before taking any of the disk. A sender that has had room since it last asked would

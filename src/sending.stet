@@ -17,6 +17,7 @@ import ./refusal { Refusal }
 import ./relay
 import ./state { State, database }
 import ./transfer { Transfer, max_recipients }
+import ./turns
 import ./views
 
 pub fn add_routes(edit router: http.Router<Text>) {
@@ -27,7 +28,12 @@ pub fn add_routes(edit router: http.Router<Text>) {
   router.write("PUT /transfers/:id/embargo", place_embargo)
   router.write("DELETE /transfers/:id/embargo", lift_embargo)
   router.write_stream("POST /transfers/:id/next", next)
-  uploads = http.Options { max_body: layout.max_piece_size, stream_body: true, time_limit: 2h }
+  uploads = http.Options {
+    max_body: layout.max_piece_size,
+    stream_body: true,
+    time_limit: turns.max_upload_time,
+  }
+
   router.with(uploads, group => group.write_stream("PUT /transfers/:id/pieces/:piece", append))
 }
 
@@ -125,19 +131,31 @@ fn check_role(by: MaybeStaff<Text>, id: Str) {
 fn next(caller: Staff<Text>, edit out: http.Stream, request: Request, id: Str, patience: Patience) {
   ask(caller, id)
   patience.wait_until(request, caller.id, edit out, () => {
-    instruction(database.state(), caller.id, id).step is :send | :done
+    instruction(database.state(), caller.id, id, Clock.now()).step is :send | :done
   })
 
-  out.send(http.json_of(200, database.read(request, state => instruction(state, caller.id, id))))
+  var told = instruction(database.state(), caller.id, id, Clock.now())
+  if told.step is :send
+      and turns.stage_of(database.state(), id, Clock.now()) is not some(:told_to_send) {
+    told = database.change(rules.staff(caller), (state, tx) => {
+      turns.ask(edit state, tx.user_id, id, tx.now)  // Its time to begin uploading runs from here.
+      instruction(state, tx.user_id, id, tx.now)
+    })
+  }
+
+  out.send(http.json_of(200, told))
 }
 
 // Call this only as a request arrives. By the end of a long poll, the sender may have gone.
 fn ask(caller: Staff<Text>, id: Str) {
-  database.change(rules.staff(caller), (state, tx) => relay.ask(edit state, tx.user_id, id, tx.now))
+  database.change(rules.staff(caller), (state, tx) => {
+    relay.ask(edit state, tx.user_id, id, tx.now)
+    turns.ask(edit state, tx.user_id, id, tx.now)
+  })
 }
 
-fn instruction(state: State, sender: Str, id: Str) -> views.Instruction {
-  views.instruction(access.as_sender(state, sender, id), state.free_bytes())
+fn instruction(state: State, sender: Str, id: Str, now: Moment) -> views.Instruction {
+  views.instruction(access.as_sender(state, sender, id), turns.room_for(state, id, now))
 }
 
 // A piece takes space while it arrives, so several tries at once could overrun the share.
@@ -154,13 +172,14 @@ fn append(
   ask(caller, id)
 
   // Refuse before the body is read. The change that saves the piece checks again.
-  size = database.read(request, state => {
-    transfer = access.as_sender(state, caller.id, id)
-    transfer.check_append(piece, state.free_bytes()) catch e { fail e.error() }
-    transfer.layout.size_of(piece)
-  })
+  now = Clock.now()
+  size = database.read(request, state => turns.check_upload(state, caller.id, id, piece, now))
 
   slots.try_run(one_upload, id, () => {
+    database.change(rules.staff(caller), (state, tx) => {
+      turns.begin_upload(edit state, tx.user_id, id, piece, tx.now)
+    })
+
     attachments.receive(
       request,
       rules.staff(caller),
@@ -173,6 +192,20 @@ fn append(
         relay.append(edit state, tx.user_id, id, piece, file, tx.now)
         http.empty(204)
       },
-    )
+    ) catch e {
+      end_upload(caller, id, had_no_room: e.code == Refusal.no_room.error().code)
+      fail e
+    }
+
+    end_upload(caller, id, had_no_room: false)  // A repeat under an idempotency key stores nothing.
   }) else fail Refusal.upload_in_progress.error()
+}
+
+// Gives up the turn of an upload whose piece wasn't stored.
+fn end_upload(caller: Staff<Text>, id: Str, had_no_room: Bool) {
+  if turns.stage_of(database.state(), id, Clock.now()) is not some(:uploading) { return }
+  as_cleanup(() => database.change(rules.staff(caller), (state, tx) => {
+    tx.allow_when_full()
+    turns.abandon_upload(edit state, id, had_no_room, tx.now)
+  }))
 }

@@ -42,15 +42,22 @@ pub fn Transfer.ask(edit self, now: Moment, free_bytes: Int) {
 fn Transfer.note_who_waits(edit self, now: Moment) {
   is_starved = @recipients.any(person => @is_starved(person))
   is_pass_awaited = @does_anyone_await_next_pass()
-
-  // The next pass can't begin before this one has gone on, even if those who need that are away.
-  is_piece_awaited =
-    is_starved or (is_pass_awaited and @recipients.any(person => @has_run_out(person)))
+  is_piece_awaited = @is_piece_awaited()
   if edit @wait is some(current) {
     note_waiting(edit current.starved_at, is_starved, now)
     note_waiting(edit current.pass_awaited_at, is_pass_awaited, now)
     note_waiting(edit current.piece_awaited_at, is_piece_awaited, now)
   }
+}
+
+// Whether a wait for the disk would be a recipient's too.
+pub fn Transfer.is_piece_awaited(self) -> Bool {
+  claim result == (not @is_embargoed and @is_next_piece_awaited())
+
+  // The next pass can't begin before this one has gone on, even if those who need that are away.
+  is_pass_awaited = @does_anyone_await_next_pass()
+  not @is_embargoed
+    and @recipients.any(person => @has_run_out(person) and (is_pass_awaited or not person.is_away))
 }
 
 fn note_waiting(edit since: Moment?, is_waiting: Bool, now: Moment) {

@@ -5,6 +5,7 @@ import server/attachments
 import server/saved_state { Tx }
 import server/store
 import ./transfer { Transfer, has_same_standing }
+import ./turns { Turn }
 
 // Its key is its transfer's id and its number. The hash outlives the file, so that the piece can be
 // checked if it's ever sent again.
@@ -19,6 +20,9 @@ pub type State {
   // their name. A download goes by this, since they may be added again, or the transfer canceled,
   // before it next looks.
   pub drops: store.Table<(Text, Text), Int, store.Unsaved> = store.Table(),
+
+  // Row 0 is the queue of senders. It's a table just so that it needn't be saved.
+  pub turns: store.Table<Int, List<Turn>, store.Unsaved> = store.Table(),
 }
 
 pub State is store.Tables
