@@ -1653,6 +1653,30 @@ test "whatever their pieces and links, senders take turns, and each gets its roo
   })
 }
 
+// These many transfers fill the disk for Paris. Returns them, and one that has waited long enough.
+fn open_crowd(count: Int) -> (List<Text>, Text) {
+  start(["DISK={count * 8}"])
+  unread = List.filled_by(count, _ => open(["paris"]))
+  for path in unread { send(path, 0, 2) }
+  waiting = open(["rome"])
+  expect ask(waiting).text_at("step") == "wait_for_disk"
+  wait(21s)
+  (unread, waiting)
+}
+
+test "one wait defers all who are due, in however many transfers" {
+  with_server(() => {
+    (unread, waiting) = open_crowd(each(1, 2, 7))
+    if each(true, false) {
+      expect ask(waiting).text_at("step") == "send"
+    } else {
+      send(waiting, 0, 1)
+    }
+
+    for path in unread { expect window(path) == (2, 0, 0) }
+  })
+}
+
 // A sender and its partner, in the middle of a transfer.
 fn set_up_customer(name: Str) -> Customer {
   (sender, partner) = (person(name), person("{name}-partner"))

@@ -124,6 +124,15 @@ pub State is saved_state.Stored {
 
     tx.guard_rule("a piece is kept until everyone in the pass has it", none_lost)
 
+    // A change has little time, and a few transfers may hold more pieces than it could discard.
+    var discarding_ids = Set<Text>()
+    is_from_one = pieces.all_changes(before.pieces, ((id, _), was, now) => {
+      if was?.file is not none and now?.file is none { discarding_ids.add(id) }
+      discarding_ids.size <= 1
+    })
+
+    tx.guard_rule("a change discards pieces of only one transfer", is_from_one)
+
     is_original = pieces.all_changes(before.pieces, ((id, _), was, now) => {
       piece = now else return not transfers.has(id)  // A later pass would need its hash.
       if was is some(first) and first.sha256 != piece.sha256 { return false }

@@ -157,3 +157,21 @@ test "the pieces never outgrow the disk" {
   expect is_allowed(state => state.pieces.insert(("t", 2), piece_with("ab")))
   expect not is_allowed(state => state.pieces.insert(("t", 2), piece_with("abc")))
 }
+
+test "a change discards pieces of only one transfer" {
+  var before = State { disk_size: 16 }
+  for id in ["t", "u"] {
+    before.transfers.insert(id, two_pieces_held())
+    before.pieces.insert((id, 1), piece_with("take"))
+  }
+
+  canceled: List<Text> = each(["t"], ["t", "u"])
+  var after = copy before, tx = saved_state.fake_tx("studio", Moment.epoch())
+  for id in canceled {
+    after.transfers.remove(id)
+    after.pieces.remove((id, 1))
+  }
+
+  saved_state.run_rules(before, after, edit tx)
+  expect (tx.broken_rule is none) == (canceled.size == 1)
+}
