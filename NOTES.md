@@ -21,6 +21,7 @@ None.
 15. If receive.sh succeeds, no piece that I acknowledged is missing from my copy. Only a declared hash need catch bytes that were altered in place, or a part file that was swapped between runs.
 16. Other transfers coming and going never spare someone who keeps me waiting. Nobody is charged for time before a smaller share put them in the way.
 17. Other transfers can't keep taking the room that my next piece needs. If I do as I'm told, each whose piece fits the same free room passes me over at most once, however slow my link. A wait for my turn counts against nobody.
+18. Within the limits, a deferral that's due happens, and the sender who waits never gets an error for it.
 
 ## Other rules
 - A sender may cancel a transfer at any time. Nothing expires by itself.
@@ -39,6 +40,7 @@ None.
 - An embargo pauses stalled and idle time, and doesn't clear what was counted before it. Once it's lifted, another transfer's wait for the disk counts only from then on.
 - An embargoed transfer keeps what it holds beyond its share, since its recipients can neither read nor be deferred.
 - Deferrals happen when a sender asks or offers a piece. If everyone in a pass is deferred, the next pass begins at once. Each pass has a fresh allowance.
+- Everyone who's due is deferred in the same request. If that's for another transfer's sake, their pieces are discarded afterward, a transfer at a time, and only then can their next pass begin. A request stops once it has discarded 10,000 such pieces, and any sender's next one carries on.
 - A wait isn't counted if the relay restarts during it, one of its recipients is added or dropped, or its embargo is placed or lifted. A wait for the disk counts only if there has been no room at any time since that sender last asked.
 - If the share changes during a wait, a transfer's own recipients answer for each part of it under the share that held then. A wait for the disk counts against those who were over every share that there was during it, even if the waiting transfer's own has become too small meanwhile.
 - A deferred recipient keeps what they acknowledged, and may still read what's held and acknowledge anything that was ever sent.

@@ -10,3 +10,5 @@ sys.path.append(str(Path(__file__).parent.parent / "test"))
 from deferrals import a_waiting_sender_gets_the_disk
 
 a_waiting_sender_gets_the_disk(transfers=4, piece_size=32 << 10, pieces=8192)
+a_waiting_sender_gets_the_disk(transfers=12, recipients=100)
+a_waiting_sender_gets_the_disk(transfers=99, piece_size=3, pieces=500, recipients=100)

@@ -1677,6 +1677,20 @@ test "one wait defers all who are due, in however many transfers" {
   })
 }
 
+test "whatever fails as several transfers are deferred, the sender gets the disk, and they go on" {
+  set_time_limit(5m)
+  with_server(() => {
+    (unread, waiting) = open_crowd(2)
+    _ = simulate(() => ask(waiting))
+    _ = ask(waiting)
+    wait(21s)
+    expect ask(waiting).text_at("step") == "send"
+    for path in unread {
+      expect window(path) == (2, 0, 0) and deliver(path, "paris", 0, 1) == piece_of(0)
+    }
+  })
+}
+
 // A sender and its partner, in the middle of a transfer.
 fn set_up_customer(name: Str) -> Customer {
   (sender, partner) = (person(name), person("{name}-partner"))

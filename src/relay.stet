@@ -230,6 +230,21 @@ fn count_crowding(edit state: State, crowded_id: Str, span: Span, largest_share:
   }
 }
 
+// Discards what deferrals have left in one transfer. Returns how many pieces that was.
+pub fn discard_leftovers(edit state: State, now: Moment) -> Int {
+  claim blames_nobody(old state, state)
+  claim every user: Text { keeps_rules(old state, state, user) } by {
+    going_forward_loses_nothing(old state, state)
+  }
+
+  id = state.id_with_leftovers() else return 0
+  var transfer = state.transfers.get(id) else panic("an indexed transfer is stored")
+  held = transfer.next_piece - transfer.first_held
+  transfer.move_window()
+  save(edit state, id, transfer, now)
+  held - (transfer.next_piece - transfer.first_held)
+}
+
 pub fn append(
   edit state: State,
   sender: Str,

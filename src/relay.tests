@@ -205,6 +205,10 @@ fn World.send(edit self, at: Int) {
   for edit partner in @deliveries[at].partners { partner.unconfirmed = 0s }
 
   @change("studio", state => ask(edit state, "studio", id, now))
+  while @state.id_with_leftovers() is not none {
+    @change("studio", state => { _ = discard_leftovers(edit state, now) })
+  }
+
   may_send = @transfer(at).next_step(@state.free_bytes()) is :send
   @deliveries[at] = Delivery {
     ..@deliveries[at],

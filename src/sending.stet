@@ -27,15 +27,24 @@ pub fn add_routes(edit router: http.Router<Text>) {
   router.write("DELETE /transfers/:id/recipients/:name*", drop_recipient)
   router.write("PUT /transfers/:id/embargo", place_embargo)
   router.write("DELETE /transfers/:id/embargo", lift_embargo)
-  router.write_stream("POST /transfers/:id/next", next)
-  uploads = http.Options {
-    max_body: layout.max_piece_size,
-    stream_body: true,
-    time_limit: turns.max_upload_time,
-  }
+  router.with(http.Options { cpu: time_to_discard }, asking => {
+    asking.write_stream("POST /transfers/:id/next", next)
+    uploads = http.Options {
+      max_body: layout.max_piece_size,
+      stream_body: true,
+      time_limit: turns.max_upload_time,
+    }
 
-  router.with(uploads, group => group.write_stream("PUT /transfers/:id/pieces/:piece", append))
+    asking.with(uploads, group => group.write_stream("PUT /transfers/:id/pieces/:piece", append))
+  })
 }
+
+// Once a sender's request has discarded this many leftovers, it leaves other transfers' to the
+// next.
+const enough_discards = 10_000
+
+// Those, and its own transfer's pieces, can take longer than a request usually gets.
+const time_to_discard = 10s
 
 type FileName = Text where 1 <= it.size <= 255
 type Sha256 = Text where it.size == 64 and codec.from_hex(it) is not none, "must be 64 hex digits"
@@ -152,6 +161,14 @@ fn ask(caller: Staff<Text>, id: Str) {
     relay.ask(edit state, tx.user_id, id, tx.now)
     turns.ask(edit state, tx.user_id, id, tx.now)
   })
+
+  var discarded = 0
+  while discarded < enough_discards and database.state().id_with_leftovers() is not none {
+    discarded += database.change(rules.staff(caller), (state, tx) => {
+      tx.allow_when_full()
+      relay.discard_leftovers(edit state, tx.now)
+    })
+  }
 }
 
 fn instruction(state: State, sender: Str, id: Str, now: Moment) -> views.Instruction {

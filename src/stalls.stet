@@ -159,15 +159,17 @@ pub fn Transfer.end_wait_for_disk(edit self) {
 }
 
 // Another transfer was crowded out for this span. It counts against those who kept this one over
-// its share throughout, even if that was once as large as `largest_share`.
+// its share throughout, even if that was once as large as `largest_share`. The window stays where
+// it is, since many transfers may have pieces to discard at once.
 pub fn Transfer.count_crowding(edit self, span: Span, largest_share: Size) {
   claim @has_counted_crowding(old self, span.from, span.to, largest_share)
-  claim if (old self).is_trimmed() { @is_complete() == (old self).is_complete() }
+  claim (@pass, @first_held, @next_piece) == (old @pass, old @first_held, old @next_piece)
 
   if @is_embargoed { return }
   share = max(@share, largest_share)
-  @recipients = @recipients.map(person => @judged(@charged_for_crowding(person, span, share)))
-  @move_window()
+  judged = @recipients.map(person => @judged(@charged_for_crowding(person, span, share)))
+  if any at, person in judged { person.pass != @recipients[at].pass } { @has_leftovers = true }
+  @recipients = judged
 }
 
 fn Transfer.charged_for_crowding(

@@ -29,7 +29,11 @@ pub State is store.Tables
 
 pub const database = saved_state.Database<State>.new()
 
-pub data TransferIndexes { status: store.Index<Text>, party: store.Index<Text> }
+pub data TransferIndexes {
+  status: store.Index<Text>,
+  party: store.Index<Text>,
+  chore: store.Index<Text>,
+}
 
 TransferIndexes is store.Indexes<Text, Transfer> {
   fn add_keys(edit self, _id: Text, transfer: Transfer) {
@@ -39,6 +43,7 @@ TransferIndexes is store.Indexes<Text, Transfer> {
     }
 
     if not transfer.is_complete() { @status.add("active") }
+    if transfer.has_leftovers { @chore.add("discard") }
     @party.add(transfer.sender)
     for person in transfer.recipients { @party.add(person.name) }
   }
@@ -61,6 +66,10 @@ pub fn State.active_ids(self) -> List<Text> {
   claim result.size == @active_count() by { index_counts_the_active(self, result) }
 
   @transfers.all_with_key(it => it.status, "active").keys()
+}
+
+pub fn State.id_with_leftovers(self) -> Text? {
+  @transfers.all_with_key(it => it.chore, "discard").limit(1).keys().first()
 }
 
 pub fn State.times_dropped(self, name: Str, id: Str) -> Int { @drops.get((id, name)) else 0 }
@@ -117,9 +126,9 @@ pub State is saved_state.Stored {
 
     none_lost = pieces.all_changes(before.pieces, ((id, number), was, now) => {
       if was?.file is none or now?.file is not none { return true }
-      earlier = before.transfers.get(id) else return false
-      transfer = transfers.get(id) else return earlier.sender == tx.user_id  // It was canceled.
-      is_acknowledged(transfer, earlier.pass, number)
+      (sender, pass) = before.transfers.read(id, it => (copy it.sender, it.pass)) else return false
+      is_spent = transfers.read(id, transfer => is_acknowledged(transfer, pass, number))
+      is_spent else (sender == tx.user_id)  // It was canceled.
     })
 
     tx.guard_rule("a piece is kept until everyone in the pass has it", none_lost)

@@ -31,6 +31,8 @@ pub type Transfer {
   pub readonly pieces_seen: PieceNumber = 0,  // The furthest that any pass has got.
   pub readonly wait: Wait? = none,
   pub readonly is_embargoed: Bool = false,  // Whether the sender has stopped its downloads.
+  // Whether someone was deferred for another transfer's sake, and the window has yet to follow.
+  pub readonly has_leftovers: Bool = false,
 }
   claim @layout.piece_size <= @share
   claim @first_held <= @next_piece <= @pieces_seen <= @layout.piece_count()
@@ -64,6 +66,7 @@ pub type Transfer {
   claim every method {
     if (old self).is_trimmed() { @is_trimmed() }
   }
+  claim every method except [count_crowding] { old @has_leftovers or not @has_leftovers }
   // A wait says that a recipient is waiting too only for as long as one is.
   claim every method {
     if (old self).is_wait_true() { @is_wait_true() }
@@ -121,10 +124,11 @@ spec fn Transfer.begins_pass_after(self, before: Transfer) -> Bool {
   }
 }
 
-// Unless the transfer is complete, someone in the pass needs the piece that the window starts at.
-// So what everyone has is discarded at once, and a pass ends as soon as they all have the file.
+// Unless the transfer is complete or has leftovers, someone in the pass needs the piece that the
+// window starts at. So what everyone has is discarded at once, and a pass ends as soon as they all
+// have the file.
 pub spec fn Transfer.is_trimmed(self) -> Bool {
-  @is_complete() or any person in @recipients {
+  @is_complete() or @has_leftovers or any person in @recipients {
     person.pass == @pass and person.first_needed(@layout) == @first_held
   }
 }
@@ -168,6 +172,7 @@ pub spec fn has_same_progress(before: Transfer?, after: Transfer?) -> Bool {
     and now.next_piece == was.next_piece
     and now.pieces_seen == was.pieces_seen
     and now.is_embargoed == was.is_embargoed
+    and now.has_leftovers == was.has_leftovers
     and (now.wait is none) == (was.wait is none)
     and now.wait?.asked_at == was.wait?.asked_at
     and now.wait?.starved_at == was.wait?.starved_at
@@ -449,9 +454,10 @@ fn Transfer.first_needed_by(self, is_deferred: Bool) -> PieceNumber {
   earliest
 }
 
-fn Transfer.move_window(edit self) {
-  claim @is_trimmed()
+pub fn Transfer.move_window(edit self) {
+  claim @is_trimmed() and not @has_leftovers
 
+  @has_leftovers = false
   slowest = @first_needed_by(is_deferred: false)
   if slowest == @layout.piece_count() and @restart_piece() is some(restart) {
     @pass += 1

@@ -179,15 +179,20 @@ test "a stall counts only from when the other returns, which a repeated acknowle
   expect transfer.rome().pass == 2 and transfer.rome().stalled == 3s
 }
 
+fn Transfer.crowd_out_another(edit self, span: Span) {
+  @count_crowding(span, @share)
+  @move_window()
+}
+
 test "a wait for the disk counts only once someone returns, to this pass or for the next" {
   var transfer = with_pieces_sent(6)
   transfer.acknowledge("paris", bytes(0, 12), at(0s))
   transfer.set_share(8, at(0s))
-  transfer.count_crowding(Span { from: at(0s), to: at(11s) }, transfer.share)
+  transfer.crowd_out_another(Span { from: at(0s), to: at(11s) })
   transfer.set_share(12, at(0s))
   for piece in 0..3 { transfer.append(piece, plenty) }
   transfer.set_share(8, at(0s))
-  transfer.count_crowding(Span { from: at(11s), to: at(22s) }, transfer.share)
+  transfer.crowd_out_another(Span { from: at(11s), to: at(22s) })
   expect transfer.recipients.map(person => (person.pass, person.is_away)) == [(2, true), (3, true)]
 
   transfer.ask(at(22s), 0)
@@ -226,13 +231,13 @@ test "time in which nobody awaited the next pass isn't idle time" {
   transfer.set_share(4, at(0s))
   transfer.acknowledge("paris", bytes(0, 12), at(0s))
   transfer.acknowledge("oslo", bytes(0, 4), at(11s))
-  transfer.count_crowding(Span { from: at(0s), to: at(11s) }, transfer.share)
+  transfer.crowd_out_another(Span { from: at(0s), to: at(11s) })
   transfer.mark_ready("rome", at(11s))
   transfer.ask(at(11s), plenty)
 
   // Rome awaits the next pass until 12 s, and Oslo only from 22 s.
   transfer.acknowledge("rome", bytes(0, 16), at(12s))
-  transfer.count_crowding(Span { from: at(11s), to: at(22s) }, transfer.share)
+  transfer.crowd_out_another(Span { from: at(11s), to: at(22s) })
   transfer.mark_ready("oslo", at(22s))
   transfer.ask(at(23s), plenty)
   expect transfer.recipients.map(person => person.pass) == [1, 2, 2]
@@ -243,11 +248,11 @@ test "crowding counts once, and only against those who keep a transfer over its 
   transfer.acknowledge("paris", bytes(0, 8), at(0s))
   transfer.set_share(8, at(0s))
   for _ in 0..2 {
-    transfer.count_crowding(Span { from: at(0s), to: at(10s) }, transfer.share)
+    transfer.crowd_out_another(Span { from: at(0s), to: at(10s) })
   }
 
   expect transfer.rome().pass == 1
-  transfer.count_crowding(Span { from: at(5s), to: at(11s) }, transfer.share)
+  transfer.crowd_out_another(Span { from: at(5s), to: at(11s) })
   expect transfer.recipients.map(person => person.pass) == [1, 2] and transfer.held_bytes() == 8
 }
 
@@ -314,11 +319,11 @@ test "an embargo pauses idle time, whoever returns or acknowledges meanwhile" {
 test "crowding counts only from when an embargo is lifted" {
   var transfer = with_pieces_sent(4)
   transfer.set_share(8, at(0s))
-  transfer.count_crowding(Span { from: at(0s), to: at(3s) }, transfer.share)
+  transfer.crowd_out_another(Span { from: at(0s), to: at(3s) })
   transfer.set_embargo(true, at(20s))
-  transfer.count_crowding(Span { from: at(3s), to: at(33s) }, transfer.share)
+  transfer.crowd_out_another(Span { from: at(3s), to: at(33s) })
   transfer.set_embargo(false, at(55s))
-  transfer.count_crowding(Span { from: at(33s), to: at(60s) }, transfer.share)
+  transfer.crowd_out_another(Span { from: at(33s), to: at(60s) })
   expect transfer.rome().idle == 8s and transfer.rome().pass == 1
 }
 

@@ -2,7 +2,7 @@
 """Has a sender wait for a disk that's full of unread pieces, which are all due to be discarded."""
 import http.client, os, time
 from concurrent.futures import ThreadPoolExecutor
-from harness import call, open_transfer, running_server, token_of
+from harness import PARTNERS, call, open_transfer, running_server, token_of
 
 
 def fill(recipients, piece_size, pieces):
@@ -17,11 +17,11 @@ def fill(recipients, piece_size, pieces):
     return url
 
 
-def a_waiting_sender_gets_the_disk(transfers, piece_size=1, pieces=10_000, recipients=("paris",)):
+def a_waiting_sender_gets_the_disk(transfers, piece_size=1, pieces=10_000, recipients=1):
     disk = transfers * piece_size * pieces
-    with running_server(DISK=str(disk), DATA=f"data-{transfers}-{disk}-{len(recipients)}"):
+    with running_server(DISK=str(disk), DATA=f"data-{disk}"):
         with ThreadPoolExecutor(transfers) as pool:
-            unread = list(pool.map(lambda _: fill(recipients, piece_size, pieces), range(transfers)))
+            unread = list(pool.map(lambda _: fill(PARTNERS[:recipients], piece_size, pieces), range(transfers)))
 
         waiting = open_transfer(size=1000, recipients=["rome"])
         deadline = time.monotonic() + 5
@@ -30,6 +30,11 @@ def a_waiting_sender_gets_the_disk(transfers, piece_size=1, pieces=10_000, recip
             assert time.monotonic() < deadline
         for url in unread:
             assert all(person["pass"] == 2 for person in call("studio", "GET", url)["recipients"])
+
+        call("studio", "PUT", waiting + "/pieces/0", b"a" * 1000)
+        for _ in unread:
+            call("studio", "POST", waiting + "/next")
+        assert all(call("studio", "GET", url)["held_to"] == 0 for url in unread)
 
 
 if __name__ == "__main__":

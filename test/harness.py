@@ -4,6 +4,7 @@ from pathlib import Path
 
 CLIENTS = Path(__file__).parent.parent / "clients"
 PIECE_SIZE = 4
+PARTNERS = ["paris", "rome", "tokyo"] + [f"partner-{i}" for i in range(97)]
 numbers = itertools.count()
 
 
@@ -13,7 +14,7 @@ def token_of(name):
 
 @contextlib.contextmanager
 def running_server(**settings):
-    roles = {"studio": 1, "paris": 0, "rome": 0, "tokyo": 0}
+    roles = {"studio": 1} | {name: 0 for name in PARTNERS}
     Path("tokens.txt").write_text("".join(f"{name} {role} {token_of(name)}\n" for name, role in roles.items()))
     server = subprocess.Popen(
         os.environ["PROGRAM"], env={**os.environ, **settings}, stdout=subprocess.PIPE, stderr=open("log", "w")
