@@ -1,7 +1,7 @@
 # Notes
 
 ## Open questions
-None.
+- **Should room be saved up for a piece that nobody is waiting for?** Rule 17 could be read that way. But if the smaller pieces that passed it are never read, only a wait that counts can free the disk, and everyone behind it would be stuck. So until such a piece fits, smaller ones go ahead of it.
 
 ## Rules that must always hold
 1. Nothing is discarded until every recipient who remains in the current pass has acknowledged it, unless the sender cancels the whole transfer.

@@ -25,6 +25,8 @@ pub fn resume(edit state: State, disk_size: Size, now: Moment) {
     }
   }
 
+  claim if succeeds and (old state).is_valid() { state.is_valid() }
+
   state.disk_size = disk_size
   shares.divide_disk(edit state, now)
 
@@ -32,6 +34,7 @@ pub fn resume(edit state: State, disk_size: Size, now: Moment) {
   active = state.active_ids()
   for done, id in active {
     invariant state.is_disk_divided()
+    invariant if (old state).is_valid() { state.is_valid() }
     invariant every other: Text {
       if state.transfers.row(other) is some(stored) and not active[done..].has(other) {
         stored.is_complete() or stored.wait is none
@@ -263,6 +266,11 @@ pub fn append(
   // Only this takes room, so whoever is still waiting for the disk has had none since they asked.
   claim if succeeds { has_ended_waits(state, (old state).free_bytes()) }
 
+  // Its next piece comes after those of all who are waiting now.
+  claim if succeeds {
+    every turn in state.turns.row(0) else [] { turn.id != id }
+  }
+
   var transfer = access.as_sender(state, sender, id)
   transfer.append(piece, turns.room_for(state, id, now)) catch e { fail e.error() }
   if file.blob.size != transfer.layout.size_of(piece) { fail Refusal.wrong_size.error() }
@@ -389,6 +397,14 @@ fn save(edit state: State, id: Str, transfer: Transfer, now: Moment) {
   }
 
   claim has_discarded(old state, state, id, transfer, layout.max_pieces)
+  claim if (old state).is_valid()
+      and (old state).transfers.row(id) is some(stored)
+      and transfer.layout == stored.layout
+      and transfer.holds_nothing_new(stored)
+      and transfer.is_trimmed()
+      and transfer.is_wait_true() {
+    state.is_valid()
+  }
 
   was = state.transfers.get(id) else panic("only a stored transfer is changed")
   if transfer == was { return }

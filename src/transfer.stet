@@ -229,6 +229,10 @@ pub fn Transfer.set_share(edit self, share: Size, now: Moment) {
       and @time_delaying(at, now) == (old self).time_delaying(at, now)
   }
 
+  claim if succeeds and @wait is not none {
+    @largest_share() == max((old self).largest_share(), share)
+  }
+
   if share < @layout.piece_size { fail Refusal.share_too_small }
   if share != @share and @wait is some(current) {
     blames = List.filled_by(@recipients.size, at => @blame(at, now))
@@ -356,7 +360,10 @@ pub fn Transfer.acknowledge(edit self, name: Str, range: Range, now: Moment) {
   if range.to > @layout.start_of(@pieces_seen) { fail Refusal.not_sent }
   if not @recipients[position].has_room_for(range) { fail Refusal.too_many_ranges }
   if @is_held_up_by(@recipients[position]) { @recipients[position].held_up_until = now }
+  spec before = @recipients[position]
   @recipients[position].acknowledge(range, @layout, now)
+  prove @has_finished_a_piece(before, @recipients[position])
+    == (@recipients[position].first_needed(@layout) > before.first_needed(@layout))
   @move_window()
   @note_who_waits(now)
 }
