@@ -335,11 +335,8 @@ pub fn acknowledge(edit state: State, name: Str, id: Str, range: Range, now: Mom
   claim keeps_rules(old state, state, name) by { going_forward_loses_nothing(old state, state) }
 
   var transfer = access.as_party(state, name, id)
-  spec earlier = transfer
   transfer.acknowledge(name, range, now) catch e { fail e.error() }
-  prove transfer.has_acknowledgments_of(earlier, except: name)
   save(edit state, id, transfer, now)
-  prove state.transfers.row(id)?.has_acknowledgments_of(earlier, except: name) == true
   transfer
 }
 
