@@ -1,4 +1,5 @@
 # Reviews
+Bugs 1 to 4 below have since been fixed, and so has the stream of small transfers. NOTES.md has today's rules.
 
 ## 2027-01-08, at 552dab5
 Two bugs, both seen in the built program. I found no way around an embargo, and no lost or wrong bytes from the relay.

@@ -1,8 +1,7 @@
 // Senders take turns at the disk's free room.
 //
 // A sender joins a queue when it asks, and leaves it when its piece is accepted. It may use only
-// the room that isn't kept for those ahead of it, so none of them is passed over by it a second
-// time.
+// the room that isn't kept for those ahead of it, so it never passes anyone over twice.
 import ./access
 import ./layout { PieceNumber }
 import ./state { State }
