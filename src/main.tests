@@ -18,10 +18,10 @@ const partners: [Str] = [
   "paris", "rome", "oslo", "tokyo", "lima", "a/b", "avocet-partner", "bittern-partner",
 ]
 
-fn token_of(name: Str) -> Text { "a-long-token-for-{name}" }
+pub fn token_of(name: Str) -> Text { "a-long-token-for-{name}" }
 
 // The disk has room for four pieces.
-fn with_server(scene: fn()) {
+pub fn with_server(scene: fn()) {
   lines = senders.map(name => "{name} 1 {token_of(name)}\n")
     + partners.map(name => "{name} 0 {token_of(name)}\n")
   scenarios.run(main, settings: ["DISK=16"], files: [("tokens.txt", lines.join(""))], scene)
@@ -73,59 +73,6 @@ fn ack(path: Str, name: Str, from: Int, to: Int) -> Reply {
 fn ready(path: Str, name: Str) -> Reply { person(name).post("{path}/ready", "") }
 
 fn ask(path: Str) -> Reply { person("studio").post("{path}/next", "") }
-
-test "only a sender can open a transfer" {
-  with_server(() => {
-    body = new_transfer(["paris", "rome"])
-    opened = try_open(body)
-    expect opened.status() == 201 and opened.int_at("pieces") == 10
-    expect person("paris").post("/transfers", body).status() == 403
-    expect anonymous().post("/transfers", body).status() == 401
-  })
-}
-
-test "a transfer that couldn't be delivered is refused" {
-  with_server(() => {
-    expect try_open(new_transfer([])).status() == 400
-    expect try_open(new_transfer(["paris"], size: -1)).status() == 400
-    expect try_open(new_transfer(["paris"], piece_size: 0)).status() == 400
-    expect try_open(new_transfer(["pariss"])).text_at("error") == "unknown_recipient"
-    expect try_open(new_transfer(["rome", "rome"])).text_at("error") == "repeated_recipient"
-    expect try_open(new_transfer(["rome"], size: 40_001)).text_at("error") == "too_many_pieces"
-  })
-}
-
-const hash = "e5c1edb50ff8b4fcc3ead3a845ffbe1ad51c9dae5d44335a5c333b57ac8df062"
-
-fn open_with_hash(sha256: Str) -> Reply {
-  try_open(new_transfer(["paris"], size: 8).replace(`"size"`, `"sha256":"` + sha256 + `","size"`))
-}
-
-test "every view shows a declared hash in lower case, and none otherwise" {
-  with_server(() => {
-    opened = open_with_hash(hash.upper_ascii())
-    path = "/transfers/{opened.text_at("id")}"
-    send(path, 0, 1)
-    kill()
-    start([])
-    for view in [opened, person("paris").get(path), ack(path, "paris", 0, 4)] {
-      expect view.text_at("sha256") == hash
-    }
-
-    expect person("paris").get("/transfers").text_at("transfers.0.sha256") == hash
-    expect not person("paris").get(open(["paris"])).contains("sha256")
-  })
-}
-
-test "a hash has to be 64 hex digits" {
-  with_server(() => {
-    for ending in ["", "0", "0g", "0 ", "é", "000", "0000"] {
-      expect open_with_hash(hash[..62] + ending).status() == 400
-    }
-
-    expect open_with_hash("").status() == 400
-  })
-}
 
 test "a piece can be read, whole or by range, while the rest is still to come" {
   with_server(() => {
@@ -509,29 +456,6 @@ test "a recipient who finishes a piece in each allowance gives back the disk at 
     }
 
     expect keep_asking(second, 400ms) == [0] and window(first) == (1, 500, 1000)
-  })
-}
-
-test "people find the transfers that they have a part in" {
-  with_server(() => {
-    _ = [open(["paris"]), open(["paris", "rome", "studio"])]
-    counts = ["studio", "paris", "rome", "oslo"].map(
-      name => person(name).get("/transfers").int_at("transfers.size")
-    )
-    expect counts == [2, 2, 1, 0]
-  })
-}
-
-test "canceling a transfer gives back its pieces and its share" {
-  with_server(() => {
-    first = open(["rival"])
-    send(first, 0, 4)
-    second = open(["rome"])
-    expect person("rival").delete(first).status() == 403
-    expect person("studio").delete(first).status() == 204
-    expect person("rival").get(first).status() == 404
-    expect becomes_true(10s, () => count_files_containing("<aa>") == 0)
-    send(second, 0, 4)
   })
 }
 
