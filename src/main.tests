@@ -74,50 +74,6 @@ fn ready(path: Str, name: Str) -> Reply { person(name).post("{path}/ready", "") 
 
 fn ask(path: Str) -> Reply { person("studio").post("{path}/next", "") }
 
-test "a piece can be read, whole or by range, while the rest is still to come" {
-  with_server(() => {
-    path = open(["paris"])
-    send(path, 0, 2)
-    paris = person("paris")
-    whole = paris.get("{path}/pieces/1")
-    expect whole.body == "<bb>"
-    tag = paris.call("HEAD", "{path}/pieces/1", "").header("etag")
-    expect tag == whole.header("etag")
-    part =
-      paris.with_header("if-range", tag).with_header("range", "bytes=1-2").get("{path}/pieces/1")
-    expect part.status() == 206 and part.body == "bb"
-    expect paris.get("{path}/pieces/2").text_at("error") == "not_sent"
-    expect paris.get("{path}/pieces/10").status() == 404
-  })
-}
-
-test "a piece leaves the disk once everyone has acknowledged it" {
-  with_server(() => {
-    path = open(["paris", "rome"])
-    send(path, 0, 2)
-    expect ack(path, "paris", 0, 8).int_at("held_from") == 0
-    expect count_files_containing("<aa>") == 1
-    expect ack(path, "rome", 0, 7).int_at("held_from") == 4
-    expect becomes_true(10s, () => count_files_containing("<aa>") == 0)
-    expect person("rome").get("{path}/pieces/0").status() == 410
-    expect person("rome").get("{path}/pieces/1").body == "<bb>"
-  })
-}
-
-test "a bad piece or range is refused" {
-  with_server(() => {
-    path = open(["paris"])
-    send(path, 0, 1)
-    expect put(path, 0, "<aa>").text_at("error") == "wrong_piece"
-    expect put(path, 2, "<cc>").text_at("error") == "wrong_piece"
-    expect put(path, 1, "<b>").text_at("error") == "wrong_size"
-    expect put(path, 1, "<bbb>").status() == 413
-    expect ack(path, "paris", 3, 1).status() == 400
-    expect ack(path, "paris", -1, 1).status() == 400
-    expect ack(path, "paris", 0, 5).text_at("error") == "not_sent"
-  })
-}
-
 test "each person can play only their own part" {
   with_server(() => {
     path = open(["paris", "rival"])
@@ -127,25 +83,6 @@ test "each person can play only their own part" {
     expect ack(path, "rome", 0, 4).status() == 404
     expect ack(path, "studio", 0, 4).status() == 403
     expect person("rival").call_with_bytes("PUT", "{path}/pieces/1", "<xx>").status() == 403
-  })
-}
-
-test "a file larger than the disk gets through" {
-  with_server(() => {
-    path = open(["paris"])
-    var joined = ""
-    for first in 0..10 by 4 {
-      last = min(first + 4, 10)
-      send(path, first, last)
-      expect ask(path).text_at("step") == "wait_for_recipients"
-      for number in first..last {
-        joined.add(person("paris").get("{path}/pieces/{number}").body)
-      }
-
-      _ = ack(path, "paris", first * 4, joined.size)
-    }
-
-    expect joined == recording and ask(path).text_at("step") == "done"
   })
 }
 
@@ -459,39 +396,6 @@ test "a recipient who finishes a piece in each allowance gives back the disk at 
   })
 }
 
-test "a recipient who waits gets the piece as soon as it arrives" {
-  with_server(() => {
-    path = open(["paris"])
-    expect person("paris").get("{path}/pieces/0?wait=2").text_at("error") == "not_sent"
-    began = checkpoint().at
-    (reply, _) = tasks.all(
-      () => person("paris").get("{path}/pieces/0?wait=20"),
-      () => {
-        wait(3s)
-        send(path, 0, 1)
-      },
-    )
-
-    expect reply.body == "<aa>" and checkpoint().at - began < 4000
-  })
-}
-
-test "a sender who waits is told as soon as there's room" {
-  with_server(() => {
-    path = open_stalled_by_rome()
-    began = checkpoint().at
-    (reply, _) = tasks.all(
-      () => person("studio").post("{path}/next?wait=20", ""),
-      () => {
-        wait(3s)
-        ack(path, "rome", 4, 8)
-      },
-    )
-
-    expect reply.text_at("step") == "send" and checkpoint().at - began < 4000
-  })
-}
-
 test "a download that races with its recipient's deferral gets the piece, or hears that it's gone" {
   with_server(() => {
     path = open_stalled_by_rome()
@@ -518,43 +422,6 @@ test "several downloads that race with a deferral each get their piece, or hear 
       reply = replies[i]
       expect (reply.status() == 200 and reply.body == piece_of(i)) or reply.status() == 410
     }
-  })
-}
-
-test "acknowledgments and an upload at the same time all count" {
-  with_server(() => {
-    path = open(["paris", "rome"])
-    send(path, 0, 2)
-    replies = simulate(only: [], () => tasks.map_index(3, i => match i {
-      0 => ack(path, "paris", 0, 8)
-      1 => ack(path, "rome", 0, 4)
-      else => put(path, 2, piece_of(2))
-    }))
-
-    expect replies.map(reply => reply.status()) == [200, 200, 204]
-    shown = person("rome").get(path)
-    expect shown.int_at("held_from") == 4 and shown.int_at("held_to") == 12
-  })
-}
-
-test "whatever fails, what was accepted is kept, and the file still arrives whole" {
-  set_time_limit(5m)
-  with_server(() => {
-    path = open(["paris"])
-    send(path, 0, 2)
-    (sent, acked) = simulate(() => (put(path, 2, piece_of(2)), ack(path, "paris", 0, 4)))
-
-    shown = person("paris").get(path)
-    if sent.end is :status(204) { expect shown.int_at("held_to") == 12 }
-    if acked.end is :status(200) { expect shown.int_at("held_from") == 4 }
-
-    send(path, ask(path).int_at("piece"), 3)
-    for number in 1..3 {
-      expect person("paris").get("{path}/pieces/{number}").body == piece_of(number)
-    }
-
-    _ = ack(path, "paris", 0, 12)
-    expect deliver(path, "paris", 3, 10) == recording[12..]
   })
 }
 

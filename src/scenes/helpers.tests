@@ -1,11 +1,18 @@
 // What the scenes share: a transfer with a method for each call to it, and a sender that does as
 // it's told. ../main.tests has the server and its people.
 import json
-import server/scenarios { Reply, TestClient, as_user, wait }
+import server/scenarios { Reply, TestClient, as_user, checkpoint, wait }
 import ../main { token_of }
 
 pub fn person(name: Str) -> TestClient {
   as_user(name).with_header("authorization", "Bearer {token_of(name)}")
+}
+
+// Returns the reply, and the milliseconds that it took.
+pub fn timed(call: fn() -> Reply) -> (Reply, Int) {
+  began = checkpoint().at
+  reply = call()
+  (reply, checkpoint().at - began)
 }
 
 pub data Transfer { path: Text, sender: Text, size: Int, piece_size: Int }
