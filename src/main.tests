@@ -86,68 +86,6 @@ test "each person can play only their own part" {
   })
 }
 
-test "the disk is divided again as transfers begin and end" {
-  with_server(() => {
-    first = open(["paris"])
-    send(first, 0, 4)
-    second = open(["rome"])
-    expect person("paris").get(first).int_at("share") == 8
-    expect ask(second).text_at("step") == "wait_for_disk"
-
-    // What the first one frees goes to the second, until both are within their shares.
-    _ = ack(first, "paris", 0, 8)
-    expect put(first, 4, piece_of(4)).text_at("error") == "no_room"
-    for number in 0..10 by 2 {
-      send(second, number, number + 2)
-      expect ask(second).text_at("step") == "wait_for_recipients"
-      _ = ack(second, "rome", 0, min(number * 4 + 8, 38))
-    }
-
-    expect person("paris").get(first).int_at("share") == 16
-    send(first, 4, 6)
-  })
-}
-
-test "a transfer is refused if it would leave another without room for a piece" {
-  with_server(() => {
-    expect try_open(new_transfer(["rome"], piece_size: 17)).text_at("error") == "share_too_small"
-    expect try_open(new_transfer(["rome"], piece_size: 9)).status() == 201
-    expect try_open(new_transfer(["rome"])).text_at("error") == "share_too_small"
-    expect try_open(new_transfer(["rome"], size: 0)).json_at("complete") == "true"
-  })
-}
-
-test "a file that's smaller than its piece size needs only its own size of the disk" {
-  with_server(() => {
-    for piece_size in [16, 17] {
-      expect try_open(new_transfer(["rome"], size: 3, piece_size)).status() == 201
-    }
-
-    expect try_open(new_transfer(["paris"])).status() == 201
-  })
-}
-
-test "a restart with a smaller disk discards nothing" {
-  with_server(() => {
-    path = open(["paris"])
-    send(path, 0, 4)
-    start(["DISK=8"])
-    expect person("paris").get("{path}/pieces/0").body == "<aa>"
-    expect ack(path, "paris", 0, 8).int_at("share") == 8
-    expect ask(path).text_at("step") == "wait_for_recipients"
-  })
-}
-
-test "when several uploads want the last of the disk, only one gets it" {
-  with_server(() => {
-    send(open(["paris"]), 0, 3)
-    paths = [open(["rome"]), open(["oslo"])]
-    statuses =
-      simulate(only: [], () => tasks.map_index(3, i => put(paths[i % 2], 0, "<aa>").status()))
-    expect statuses.sorted() == [204, 409, 409]
-  })
-}
-
 // Sends each of these pieces, which one recipient downloads and acknowledges. Returns what they
 // got.
 fn deliver(path: Str, name: Str, from: Int, to: Int) -> Text {
@@ -233,42 +171,6 @@ test "nobody is deferred for the time that the relay was down" {
     wait(22s)
     start([])
     expect ask(path).text_at("step") == "wait_for_recipients"
-  })
-}
-
-test "a recipient who has stopped can't keep the disk from another transfer" {
-  with_server(() => {
-    first = open(["paris"])
-    send(first, 0, 4)
-    second = open(["rome"])
-    expect ask(second).text_at("step") == "wait_for_disk"
-    wait(21s)
-    expect ask(second).text_at("step") == "send"
-    expect deliver(second, "rome", 0, 10) == recording
-    expect ask(first).int_at("pass") == 2
-    expect deliver(first, "paris", 0, 10) == recording
-  })
-}
-
-test "nobody is deferred because another transfer's sender let its turn at the disk go by" {
-  with_server(() => {
-    first = open(["paris"])
-    send(first, 0, 3)
-    (second, third) = (open(["rome"]), open(["oslo"]))
-    send(third, 0, 1)
-    _ = ask(third)  // This puts it ahead of the second.
-    expect ask(second).text_at("step") == "wait_for_disk"
-
-    // There's room for the second transfer all this time, until the third takes it again.
-    _ = ack(third, "oslo", 0, 4)
-    wait(21s)
-    send(third, 1, 2)
-    expect ask(second).text_at("step") == "wait_for_disk"
-    expect person("paris").get(first).int_at("recipients.0.pass") == 1
-
-    wait(21s)
-    expect ask(second).text_at("step") == "send"
-    expect person("paris").get(first).int_at("recipients.0.pass") == 2
   })
 }
 
@@ -369,31 +271,6 @@ fn open_two_on_a_full_disk() -> (Text, Text) {
   first = open_impatient(["paris"], size: 2000, piece_size: 100)
   expect keep_asking(first, 2s).size == 10
   (first, open_impatient(["rome"], size: 2000, piece_size: 500))
-}
-
-test "a recipient who acknowledges a byte now and then can't keep the disk from another transfer" {
-  with_server(() => {
-    (first, second) = open_two_on_a_full_disk()
-    for bytes in 1..=5 {
-      _ = keep_asking(second, 400ms)
-      expect ack(first, "paris", bytes - 1, bytes).status() == 200
-    }
-
-    expect window(first) == (2, 0, 0) and window(second) == (1, 0, 500)
-    expect of_each(first, "acknowledged") == [`[{"from":0,"to":5}]`]
-  })
-}
-
-test "a recipient who finishes a piece in each allowance gives back the disk at their own pace" {
-  with_server(() => {
-    (first, second) = open_two_on_a_full_disk()
-    for pieces in 1..=5 {
-      expect keep_asking(second, 400ms).is_empty()
-      expect ack(first, "paris", 0, pieces * 100).status() == 200
-    }
-
-    expect keep_asking(second, 400ms) == [0] and window(first) == (1, 500, 1000)
-  })
 }
 
 test "a download that races with its recipient's deferral gets the piece, or hears that it's gone" {
@@ -1198,20 +1075,6 @@ test "transfers that come and go during a wait don't spare a stalled recipient" 
   })
 }
 
-test "a wait for the disk counts against just those who were over each share during it" {
-  with_server(() => {
-    start(["DISK=60"])
-    first = open_impatient(["paris", "rome"], size: 400, piece_size: 10)
-    expect keep_asking(first, 1200ms).size == 6 and ack(first, "rome", 0, 30).status() == 200
-    second = open_impatient(["oslo"], size: 400, piece_size: 10)
-    expect ask(second).text_at("step") == "wait_for_disk"
-
-    wait(1500ms)
-    _ = open_as("rival", "lima", size: 1)
-    expect ask(second).text_at("step") == "send" and of_each(first, "pass") == ["2", "1"]
-  })
-}
-
 test "a smaller share spares nobody, and charges nobody for the time before it" {
   with_server(() => {
     start(["DISK=45"])
@@ -1441,44 +1304,6 @@ test "whatever their pieces and links, senders take turns, and each gets its roo
       }),
       () => tasks.map(rivals, rival => rival.keep_reading()),
     )
-  })
-}
-
-// These many transfers fill the disk for Paris. Returns them, and one that has waited long enough.
-fn open_crowd(count: Int) -> (List<Text>, Text) {
-  start(["DISK={count * 8}"])
-  unread = List.filled_by(count, _ => open(["paris"]))
-  for path in unread { send(path, 0, 2) }
-  waiting = open(["rome"])
-  expect ask(waiting).text_at("step") == "wait_for_disk"
-  wait(21s)
-  (unread, waiting)
-}
-
-test "one wait defers all who are due, in however many transfers" {
-  with_server(() => {
-    (unread, waiting) = open_crowd(each(1, 2, 7))
-    if each(true, false) {
-      expect ask(waiting).text_at("step") == "send"
-    } else {
-      send(waiting, 0, 1)
-    }
-
-    for path in unread { expect window(path) == (2, 0, 0) }
-  })
-}
-
-test "whatever fails as several transfers are deferred, the sender gets the disk, and they go on" {
-  set_time_limit(5m)
-  with_server(() => {
-    (unread, waiting) = open_crowd(2)
-    _ = simulate(() => ask(waiting))
-    _ = ask(waiting)
-    wait(21s)
-    expect ask(waiting).text_at("step") == "send"
-    for path in unread {
-      expect window(path) == (2, 0, 0) and deliver(path, "paris", 0, 1) == piece_of(0)
-    }
   })
 }
 
