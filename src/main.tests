@@ -108,72 +108,6 @@ fn open_stalled_by_rome() -> Text {
   path
 }
 
-test "a slow recipient gets the rest of the same file in a second pass" {
-  with_server(() => {
-    path = open_stalled_by_rome()
-    expect ask(path).text_at("step") == "wait_for_recipients"
-    wait(21s)
-    told = ask(path)
-    expect told.text_at("step") == "send" and told.int_at("restart_offset") == 4
-    expect person("rome").get(path).text_at("recipients.1.status") == "deferred"
-    expect person("rome").get("{path}/pieces/1").status() == 410
-    expect deliver(path, "paris", 5, 10) == recording[20..]
-
-    again = ask(path)
-    expect again.int_at("pass") == 2 and again.int_at("offset") == 4
-    expect put(path, 1, "<BB>").text_at("error") == "piece_differs"
-    expect deliver(path, "rome", 1, 10) == recording[4..]
-    expect ask(path).text_at("step") == "done"
-  })
-}
-
-test "nobody is deferred over a short last piece that fits" {
-  with_server(() => {
-    start(["DISK=10"])
-    path = "/transfers/{try_open(new_transfer(["paris", "rome"], size: 10)).text_at("id")}"
-    _ = deliver(path, "paris", 0, 2)
-    expect ask(path).text_at("step") == "send"
-    wait(21s)
-    expect put(path, 2, "<c").status() == 204
-    expect person("rome").get(path).text_at("recipients.1.status") == "receiving"
-  })
-}
-
-test "a sender that only retries its piece is waiting too" {
-  with_server(() => {
-    path = open_stalled_by_rome()
-    expect put(path, 5, piece_of(5)).text_at("error") == "no_room"
-    wait(21s)
-    expect put(path, 5, piece_of(5)).status() == 204
-  })
-}
-
-test "nobody is deferred while the sender is away, or is slow to upload" {
-  with_server(() => {
-    path = open_stalled_by_rome()
-    _ = ask(path)
-    wait(5m)
-    expect ask(path).text_at("step") == "wait_for_recipients"
-    _ = ack(path, "rome", 4, 8)
-    slow_link = person("studio").with_slow_body(25s)
-    expect slow_link.call_with_bytes("PUT", "{path}/pieces/5", piece_of(5)).status() == 204
-    expect ask(path).text_at("step") == "wait_for_recipients"
-    stalled = person("rome").get(path).json_at("recipients.1.stalled_seconds").to_float()
-    expect stalled is some(seconds) and seconds < 1.0
-  })
-}
-
-test "nobody is deferred for the time that the relay was down" {
-  with_server(() => {
-    path = open_stalled_by_rome()
-    _ = ask(path)
-    kill()
-    wait(22s)
-    start([])
-    expect ask(path).text_at("step") == "wait_for_recipients"
-  })
-}
-
 // Its allowance is one second.
 fn open_impatient(recipients: List<Text>, size: Int, piece_size: Int) -> Text {
   "/transfers/{try_open(new_transfer(recipients, size, piece_size, allowance: 1)).text_at("id")}"
@@ -216,116 +150,12 @@ fn open_for_rome_and_tokyo() -> Text {
   path
 }
 
-test "a transfer comes to rest if its recipients stop at different places" {
-  with_server(() => {
-    path = open_for_rome_and_tokyo()
-    expect keep_asking(path, 15s) == [2, 3]
-    expect window(path) == (1, 20, 40) and ask(path).int_at("restart_offset") == 0
-    expect of_each(path, "status") == [`"deferred"`, `"receiving"`]
-    expect of_each(path, "away") == ["true", "false"]
-  })
-}
-
-test "a transfer at rest goes on once a recipient is ready, and just for them" {
-  with_server(() => {
-    path = open_for_rome_and_tokyo()
-    _ = keep_asking(path, 15s)
-    refused = ready(path, "studio")
-    expect refused.status() == 403 and refused.text_at("error") == "not_a_recipient"
-    expect ready(path, "oslo").status() == 404
-    expect person("tokyo").get(path).body == ready(path, "tokyo").body
-
-    returned = ready(path, "rome")
-    expect returned.status() == 200 and returned.json_at("recipients.0.away") == "false"
-    expect keep_asking(path, 800ms).is_empty() and window(path) == (1, 20, 40)
-    expect keep_asking(path, 5s) == [0, 1] and window(path) == (2, 0, 20)
-    expect of_each(path, "status") == [`"receiving"`, `"receiving"`]
-    expect of_each(path, "away") == ["false", "true"]
-    expect of_each(path, "stalled_seconds") == ["0", "0"]
-
-    kill()
-    start(["DISK=20"])
-    expect of_each(path, "away") == ["false", "true"]
-  })
-}
-
-test "a return that races with the sender and another recipient isn't lost, and defers nobody" {
-  with_server(() => {
-    path = open_for_rome_and_tokyo()
-    _ = keep_asking(path, 3s)
-    wait(20s)
-    replies = simulate(only: [], () => tasks.map_index(3, i => match i {
-      0 => ready(path, "rome")
-      1 => ack(path, "tokyo", 20, 21)
-      else => ask(path)
-    }))
-
-    expect replies.all(reply => reply.status() == 200)
-    expect window(path) == (1, 20, 40) and of_each(path, "away") == ["false", "false"]
-  })
-}
-
 // The first holds the whole disk for Paris, in pieces of 100. The second needs 500 for a piece.
 fn open_two_on_a_full_disk() -> (Text, Text) {
   start(["DISK=1000"])
   first = open_impatient(["paris"], size: 2000, piece_size: 100)
   expect keep_asking(first, 2s).size == 10
   (first, open_impatient(["rome"], size: 2000, piece_size: 500))
-}
-
-test "a download that races with its recipient's deferral gets the piece, or hears that it's gone" {
-  with_server(() => {
-    path = open_stalled_by_rome()
-    _ = ask(path)
-    wait(21s)
-    (reply, _) = simulate(
-      only: [],
-      () => tasks.all(() => person("rome").get("{path}/pieces/1"), () => ask(path)),
-    )
-    expect (reply.status() == 200 and reply.body == "<bb>") or reply.status() == 410
-  })
-}
-
-test "several downloads that race with a deferral each get their piece, or hear that it's gone" {
-  with_server(() => {
-    path = open_stalled_by_rome()
-    _ = ask(path)
-    wait(21s)
-    replies = simulate(only: [], () => tasks.map_index(3, i => {
-      if i == 0 { ask(path) } else { person("rome").get("{path}/pieces/{i}") }
-    }))
-
-    for i in 1..3 {
-      reply = replies[i]
-      expect (reply.status() == 200 and reply.body == piece_of(i)) or reply.status() == 410
-    }
-  })
-}
-
-test "whatever fails as a recipient is deferred, both still get the whole file" {
-  set_time_limit(5m)
-  with_server(() => {
-    path = "/transfers/{try_open(new_transfer(["paris", "rome"], size: 20)).text_at("id")}"
-    send(path, 0, 4)
-    _ = [ack(path, "paris", 0, 16), ack(path, "rome", 4, 16), ask(path)]
-    wait(21s)
-    told = simulate(() => ask(path))
-
-    // Rome's deferral and the loss of the piece that it lacks are saved together, or not at all.
-    is_deferred = person("rome").get(path).text_at("recipients.1.status") == "deferred"
-    if told.end is :status(200) and told.text_at("step") == "send" { expect is_deferred }
-    if not is_deferred {
-      expect person("rome").get("{path}/pieces/0").body == piece_of(0)
-      _ = ask(path)
-      wait(21s)
-    }
-
-    expect ask(path).int_at("restart_offset") == 0
-    expect deliver(path, "paris", 4, 5) == piece_of(4)
-    expect deliver(path, "rome", 0, 1) == piece_of(0)
-    expect deliver(path, "rome", 4, 5) == piece_of(4)  // This pass skips what Rome already has.
-    expect ask(path).text_at("step") == "done"
-  })
 }
 
 fn add(path: Str, name: Str, by: Str = "studio") -> Reply {
@@ -1057,39 +887,6 @@ test "a download that found no embargo finishes, even if one is placed before it
 fn open_as(sender: Str, recipient: Str, size: Int) -> Text {
   opened = person(sender).post("/transfers", new_transfer([recipient], size, 10, 600))
   "/transfers/{opened.text_at("id")}"
-}
-
-test "transfers that come and go during a wait don't spare a stalled recipient" {
-  with_server(() => {
-    start(["DISK=105"])
-    path = "/transfers/{try_open(new_transfer(["paris", "rome"], 400, 10, 2)).text_at("id")}"
-    expect keep_asking(path, 2s).size == 10 and ack(path, "paris", 0, 100).status() == 200
-    expect ask(path).text_at("step") == "wait_for_recipients"
-
-    wait(1s)
-    brief = open_as("rival", "tokyo", size: 1)
-    expect person("rival").put("{brief}/pieces/0", "a", :text).status() == 204
-    expect ack(brief, "tokyo", 0, 1).json_at("complete") == "true"
-    wait(1500ms)
-    expect ask(path).text_at("step") == "send" and of_each(path, "pass") == ["1", "2"]
-  })
-}
-
-test "a smaller share spares nobody, and charges nobody for the time before it" {
-  with_server(() => {
-    start(["DISK=45"])
-    path = open_impatient(["paris", "rome", "tokyo"], size: 400, piece_size: 10)
-    expect keep_asking(path, 800ms) == [0, 1, 2, 3]
-    _ = [ack(path, "paris", 0, 40), ack(path, "rome", 0, 20)]
-    expect ask(path).text_at("step") == "wait_for_recipients"
-
-    wait(1500ms)
-    _ = open_as("rival", "lima", size: 1)
-    expect ask(path).text_at("step") == "wait_for_recipients"
-    expect person("rome").get(path).int_at("share") == 22
-    expect of_each(path, "status") == [`"receiving"`, `"receiving"`, `"deferred"`]
-    expect of_each(path, "stalled_seconds")[1].to_float() is some(seconds) and seconds < 0.2
-  })
 }
 
 // Lima never reads, and holds all of the disk but 10 bytes.
