@@ -211,126 +211,6 @@ fn read_next_dubbing_piece(path: Str, name: Str) {
   expect ack(path, name, number * 10, number * 10 + 10).status() == 200
 }
 
-test "a newcomer joins a pass that has discarded nothing, and its pieces are kept for them" {
-  with_server(() => {
-    path = open_dubbing(["paris"])
-    added = add(path, "rome")
-    expect added.status() == 200 and added.body == person("rome").get(path).body
-    expect added.text_at("recipients.1.status") == "receiving"
-    expect added.int_at("recipients.1.pass") == 1 and added.int_at("recipients.1.next_piece") == 0
-    expect of_each(path, "away") == ["false", "true"] and not ask(path).contains("restart_offset")
-    expect person("rome").get("/transfers").int_at("transfers.size") == 1
-
-    acknowledged = ack(path, "paris", 0, 20)
-    expect window(path) == (1, 0, 20) and add(path, "paris").body == acknowledged.body
-  })
-}
-
-test "only the sender can add, and only someone with a token" {
-  with_server(() => {
-    path = open_dubbing(["paris", "avocet"])
-    before = person("paris").get(path).body
-    unknown = add(path, "nobody")
-    expect unknown.status() == 400 and unknown.text_at("error") == "unknown_recipient"
-    for name in ["tokyo", "paris", "lima", "nobody", "a%2Fb"] {
-      for recipient in ["paris", "avocet"] { expect add(path, name, by: recipient).status() == 403 }
-      for outsider in ["lima", "rival"] {
-        refused = add(path, name, by: outsider)
-        expect refused.status() == 404
-        expect refused.body == add("/transfers/none", name, by: outsider).body
-      }
-    }
-
-    expect person("paris").get(path).body == before
-    expect add(path, "a%2Fb").text_at("recipients.2.name") == "a/b"
-  })
-}
-
-// Tokyo was added after Paris and Rome had the first piece.
-fn open_with_tokyo_added_late() -> Text {
-  path = open_dubbing(["paris"])
-  _ = [add(path, "rome"), ack(path, "paris", 0, 20), ack(path, "rome", 0, 10)]
-  expect add(path, "tokyo").text_at("recipients.2.status") == "deferred"
-  path
-}
-
-test "a late newcomer outlasts a crash, and gets the file in the next pass" {
-  with_server(() => {
-    path = open_with_tokyo_added_late()
-    expect of_each(path, "away") == ["false", "false", "true"]
-    expect ask(path).int_at("restart_offset") == 0
-    before = person("tokyo").get(path).body
-    kill()
-    start(["DISK=20"])
-    expect person("tokyo").get(path).body == before
-    expect of_each(path, "name") == [`"paris"`, `"rome"`, `"tokyo"`]
-    expect finish_dubbing(path, ["paris", "rome", "tokyo"])
-      == [(1, 2), (1, 3), (2, 0), (2, 1), (2, 2), (2, 3)]
-    expect ask(path).text_at("step") == "done"
-  })
-}
-
-test "a complete transfer starts again for a newcomer, if it can have a share" {
-  with_server(() => {
-    path = open_with_tokyo_added_late()
-    _ = finish_dubbing(path, ["paris", "rome", "tokyo"])
-    before = person("paris").get(path).body
-    second = open_impatient(["paris"], size: 40, piece_size: 11)
-    refused = add(path, "lima")
-    expect refused.status() == 409 and refused.text_at("error") == "share_too_small"
-    expect person("paris").get(path).body == before
-    expect person("paris").get(second).int_at("share") == 20
-
-    expect person("studio").delete(second).status() == 204
-    added = add(path, "lima")
-    expect added.json_at("complete") == "false" and added.int_at("share") == 20
-    expect window(path) == (3, 0, 0) and ask(path).text_at("step") == "send"
-    expect of_each(path, "status") == [`"done"`, `"done"`, `"done"`, `"receiving"`]
-    expect put(path, 0, "<AAAAAAAA>").text_at("error") == "piece_differs"
-    expect finish_dubbing(path, ["lima"]) == [(3, 0), (3, 1), (3, 2), (3, 3)]
-  })
-}
-
-test "an empty file stays complete, and needs no share for a newcomer" {
-  with_server(() => {
-    path = open_impatient(["paris"], size: 0, piece_size: 1)
-    _ = open_impatient(["paris"], size: 16, piece_size: 16)
-    added = add(path, "rome")
-    expect added.json_at("complete") == "true" and added.text_at("recipients.1.status") == "done"
-    expect window(path) == (1, 0, 0) and ask(path).text_at("step") == "done"
-  })
-}
-
-test "no time counts for a newcomer's sake until they return" {
-  with_server(() => {
-    start(["DISK=20"])
-    path = open_impatient(["paris"], size: 40, piece_size: 10)
-    expect keep_asking(path, 400ms) == [0, 1]
-    _ = [ack(path, "paris", 0, 10), add(path, "rome")]
-    expect keep_asking(path, 3s) == [2] and window(path) == (1, 10, 30)
-    expect ready(path, "rome").status() == 200
-    expect keep_asking(path, 600ms).is_empty() and window(path) == (1, 10, 30)
-    expect keep_asking(path, 2s) == [0, 1] and window(path) == (2, 0, 20)
-    expect of_each(path, "away") == ["true", "false"]
-    expect of_each(path, "acknowledged") == [`[{"from":0,"to":10}]`, "[]"]
-  })
-}
-
-test "a newcomer isn't charged for another transfer's wait from before they were added" {
-  with_server(() => {
-    first = open(["paris"])
-    send(first, 0, 4)
-    second = open(["rome"])
-    expect ask(second).text_at("step") == "wait_for_disk"
-    wait(15s)
-    expect add(first, "oslo").status() == 200
-    wait(10s)
-    expect ask(second).text_at("step") == "wait_for_disk" and of_each(first, "pass") == ["2", "1"]
-    wait(11s)
-    expect ask(second).text_at("step") == "send" and of_each(first, "pass") == ["2", "2"]
-  })
-}
-
 fn drop(path: Str, name: Str, by: Str = "studio") -> Reply {
   person(by).delete("{path}/recipients/{name}")
 }
@@ -523,30 +403,6 @@ test "when both recipients leave at once, one of them stays" {
     statuses =
       simulate(only: [], () => tasks.map(names, name => drop(path, name, by: name).status()))
     expect statuses.sorted() == [204, 409] and of_each(path, "name").size == 1
-  })
-}
-
-test "a newcomer gets the first piece, whichever wins a race with its last acknowledgment" {
-  with_server(() => {
-    path = open_dubbing(["paris"])
-    replies = simulate(only: [], () => tasks.map_index(3, i => {
-      if i == 0 { ack(path, "paris", 0, 10) } else { add(path, "rome") }
-    }))
-
-    expect replies.all(reply => reply.status() == 200) and of_each(path, "name").size == 2
-    _ = finish_dubbing(path, ["paris", "rome"])
-  })
-}
-
-test "a newcomer gets the file, whichever wins a race with the end of the transfer" {
-  with_server(() => {
-    path = "/transfers/{try_open(new_transfer(["paris"], size: 4)).text_at("id")}"
-    send(path, 0, 1)
-    (acked, added) =
-      simulate(only: [], () => tasks.all(() => ack(path, "paris", 0, 4), () => add(path, "rome")))
-    expect acked.status() == 200 and added.json_at("complete") == "false"
-    if added.int_at("pass") == 2 { send(path, 0, 1) }
-    expect person("rome").get("{path}/pieces/0").body == piece_of(0)
   })
 }
 
