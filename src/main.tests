@@ -178,249 +178,15 @@ fn open_dubbing(recipients: List<Text>) -> Text {
   path
 }
 
-// The sender sends what it's told to while these recipients read, until they have the rest of the
-// original. Returns the pass and the number of each piece that was uploaded.
-fn finish_dubbing(path: Str, readers: [Str]) -> List<(Int, Int)> {
-  var uploaded = List<(Int, Int)>()
-  for _ in 0..20 {
-    told = ask(path)
-    if told.text_at("step") == "done" { break }
-    if told.text_at("step") == "send" {
-      number = told.int_at("piece")
-      expect put(path, number, dubbing_piece(number)).status() == 204
-      uploaded.push((told.int_at("pass"), number))
-    }
-
-    for name in readers { read_next_dubbing_piece(path, name) }
-  }
-
-  expect readers.all(name => next_piece_of(path, name) == 4)
-  uploaded
-}
-
-fn next_piece_of(path: Str, name: Str) -> Int {
-  at = of_each(path, "name").find(json.quote(name)) else panic("they're a recipient")
-  person(name).get(path).int_at("recipients.{at}.next_piece")
-}
-
-fn read_next_dubbing_piece(path: Str, name: Str) {
-  number = next_piece_of(path, name)
-  reply = person(name).get("{path}/pieces/{number}")
-  if reply.status() != 200 { return }
-  expect reply.body == dubbing_piece(number)
-  expect ack(path, name, number * 10, number * 10 + 10).status() == 200
-}
-
 fn drop(path: Str, name: Str, by: Str = "studio") -> Reply {
   person(by).delete("{path}/recipients/{name}")
 }
 
-test "only the sender can drop another, and nobody can drop the last" {
-  with_server(() => {
-    path = open_dubbing(["paris", "rome", "avocet", "a/b"])
-    before = person("paris").get(path).body
-    for name in ["rome", "studio", "lima", "nobody", "a%2Fb"] {
-      for recipient in ["paris", "avocet"] {
-        expect drop(path, name, by: recipient).status() == 403
-      }
-
-      for outsider in ["lima", "rival"] {
-        refused = drop(path, name, by: outsider)
-        expect refused.status() == 404
-        expect refused.body == drop("/transfers/none", name, by: outsider).body
-      }
-    }
-
-    for name in ["studio", "lima", "nobody"] { expect drop(path, name).status() == 404 }
-    expect person("paris").get(path).body == before
-
-    for name in ["rome", "a%2Fb", "avocet"] { expect drop(path, name).status() == 204 }
-    for by in ["studio", "paris"] {
-      refused = drop(path, "paris", by)
-      expect refused.status() == 409 and refused.text_at("error") == "last_recipient"
-    }
-  })
-}
-
-test "a recipient who leaves is an outsider, and a newcomer if they're added again" {
-  with_server(() => {
-    path = open_dubbing(["paris", "rome"])
-    _ = [ack(path, "paris", 0, 20), ack(path, "rome", 0, 5)]
-    expect drop(path, "rome", by: "rome").status() == 204
-    expect window(path) == (1, 20, 20) and of_each(path, "name") == [`"paris"`]
-    expect ask(path).text_at("step") == "send" and ask(path).int_at("piece") == 2
-    expect becomes_true(10s, () => count_files_containing(dubbing_piece(0)) == 0)
-
-    rome = person("rome")
-    refusals = [rome.get(path), rome.get("{path}/pieces/1"), ack(path, "rome", 0, 10)]
-    for refused in refusals[..] + [ready(path, "rome"), drop(path, "rome")] {
-      expect refused.status() == 404
-    }
-
-    expect rome.get("/transfers").int_at("transfers.size") == 0
-    expect drop(path, "paris").text_at("error") == "last_recipient"
-
-    added = add(path, "rome")
-    expect added.text_at("recipients.1.status") == "deferred"
-    expect added.json_at("recipients.1.acknowledged") == "[]"
-    expect drop(path, "paris").status() == 204
-    kill()
-    start(["DISK=20"])
-    expect window(path) == (2, 0, 0) and person("paris").get(path).status() == 404
-    expect finish_dubbing(path, ["rome"]) == [(2, 0), (2, 1), (2, 2), (2, 3)]
-  })
-}
-
-test "dropping a partner who never came completes the transfer, and gives back its share" {
-  with_server(() => {
-    start(["DISK=20"])
-    first = open_impatient(["paris", "rome"], size: 40, piece_size: 10)
-    for _ in 0..20 {
-      _ = keep_asking(first, 200ms)
-      _ = ack(first, "paris", 0, window(first).2)
-    }
-
-    expect keep_asking(first, 3s).is_empty() and window(first) == (2, 0, 20)
-    second = open_impatient(["paris"], size: 40, piece_size: 10)
-    expect person("paris").get(second).int_at("share") == 10
-    expect ask(second).text_at("step") == "wait_for_disk"
-
-    expect drop(first, "rome").status() == 204
-    expect person("paris").get(first).json_at("complete") == "true"
-    expect ask(first).text_at("step") == "done" and ask(second).text_at("step") == "send"
-    expect person("paris").get(second).int_at("share") == 20
-  })
-}
-
-test "dropping the absent partner frees someone who is stuck behind two abandoned passes" {
-  with_server(() => {
-    first = open(["paris"])
-    send(first, 0, 3)
-    second = open(["rome"])
-    send(second, 0, 1)
-    _ = [ack(second, "rome", 0, 4), add(second, "oslo"), ready(second, "oslo")]
-    send(second, 1, 2)
-    expect keep_asking(second, 25s).is_empty() and window(second) == (1, 4, 8)
-    expect drop(second, "rome").status() == 204
-    expect deliver(second, "oslo", 0, 10) == recording
-  })
-}
-
-test "a partner who lost their copy is dropped and added, even once the transfer is complete" {
-  with_server(() => {
-    path = open_dubbing(["paris", "rome"])
-    _ = finish_dubbing(path, ["paris", "rome"])
-    expect drop(path, "paris").status() == 204 and ask(path).text_at("step") == "done"
-    expect add(path, "paris").status() == 200 and of_each(path, "name") == [`"rome"`, `"paris"`]
-    expect finish_dubbing(path, ["paris"]) == [(2, 0), (2, 1), (2, 2), (2, 3)]
-  })
-}
-
-test "a sender who is dropped as a recipient stays the sender" {
-  with_server(() => {
-    path = open_dubbing(["studio", "paris"])
-    expect drop(path, "studio").status() == 204 and ack(path, "studio", 0, 10).status() == 403
-    expect person("studio").get("/transfers").int_at("transfers.size") == 1
-    expect finish_dubbing(path, ["paris"]) == [(1, 2), (1, 3)]
-  })
-}
-
-test "a wait ends in 404 once its recipient is dropped, even if they're added again at once" {
-  with_server(() => {
-    path = open(["paris", "rome", "studio"])
-    is_added_again = each(false, true)
-    began = checkpoint().at
-    (dropped, sender, _) = tasks.all(
-      () => (person("rome").get("{path}/pieces/0?wait=20").status(), checkpoint().at - began),
-      () => person("studio").get("{path}/pieces/0?wait=20").body,
-      () => {
-        wait(3s)
-        _ = [drop(path, "studio"), drop(path, "rome")]
-        if is_added_again { _ = add(path, "rome") }
-        wait(3s)
-        send(path, 0, 1)
-      },
-    )
-
-    expect dropped.0 == 404 and dropped.1 < 3500 and sender == piece_of(0)
-    expect person("rome").get("{path}/pieces/0").status() == if is_added_again { 200 } else { 404 }
-  })
-}
-
-test "a download that races with its recipient's drop gets the piece, or 404" {
-  with_server(() => {
-    path = open(["paris", "rome"])
-    send(path, 0, 1)
-    _ = ack(path, "paris", 0, 4)
-    (reply, _) = simulate(
-      only: [],
-      () => tasks.all(() => person("rome").get("{path}/pieces/0"), () => drop(path, "rome")),
-    )
-    expect (reply.status() == 200 and reply.body == "<aa>") or reply.status() == 404
-  })
-}
-
-test "a dropped recipient can't get a view by repeating a request" {
-  with_server(() => {
-    path = open_dubbing(["paris", "rome"])
-    rome = person("rome").with_header("idempotency-key", "a-key-that-rome-chose")
-    (route, body) = each(("acks", `{"from":0,"to":4}`), ("ready", ""))
-    for _ in 0..2 { expect rome.post("{path}/{route}", body).status() == 200 }
-    expect drop(path, "rome").status() == 204
-    expect rome.post("{path}/{route}", body).status() == 404
-  })
-}
-
 // Restarts with just these people, who have these roles.
-fn start_with(people: [(Str, Int)]) {
+pub fn start_with(people: [(Str, Int)]) {
   lines = people.map(((name, role)) => "{name} {role} {token_of(name)}\n")
   scenarios.write_file("tokens.txt", lines.join(""))
   start([])
-}
-
-test "a recipient whose token is gone can still be dropped, but not added again" {
-  with_server(() => {
-    path = open(["paris", "rome"])
-    start_with([("studio", 1), ("paris", 0)])
-    expect add(path, "rome").status() == 200 and drop(path, "rome").status() == 204
-    expect add(path, "rome").text_at("error") == "unknown_recipient"
-  })
-}
-
-test "a sender who may no longer send can drop only themselves" {
-  with_server(() => {
-    path = open(["paris", "studio"])
-    start_with([("studio", 0), ("paris", 0), ("rome", 0)])
-    expect add(path, "rome").status() == 403 and drop(path, "paris").status() == 403
-    expect drop(path, "studio").status() == 204
-  })
-}
-
-test "when both recipients leave at once, one of them stays" {
-  with_server(() => {
-    names = ["paris", "rome"]
-    path = open(["paris", "rome"])
-    statuses =
-      simulate(only: [], () => tasks.map(names, name => drop(path, name, by: name).status()))
-    expect statuses.sorted() == [204, 409] and of_each(path, "name").size == 1
-  })
-}
-
-test "whatever fails, an accepted addition or drop is kept, and the rest get the file" {
-  set_time_limit(5m)
-  with_server(() => {
-    path = "/transfers/{try_open(new_transfer(["paris", "rome"], size: 4)).text_at("id")}"
-    send(path, 0, 1)
-    _ = ack(path, "paris", 0, 4)
-    (dropped, added) = simulate(() => (drop(path, "rome"), add(path, "oslo")))
-    if dropped.end is :status(204) { expect person("rome").get(path).status() == 404 }
-    if added.end is :status(200) { expect person("oslo").get(path).status() == 200 }
-
-    _ = [drop(path, "rome"), add(path, "oslo")]
-    if ask(path).text_at("step") == "send" { send(path, 0, 1) }
-    expect person("oslo").get("{path}/pieces/0").body == piece_of(0)
-    expect ack(path, "oslo", 0, 4).json_at("complete") == "true"
-  })
 }
 
 fn place(path: Str, by: Str = "studio") -> Reply { person(by).put("{path}/embargo", "") }
