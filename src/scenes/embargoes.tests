@@ -37,6 +37,18 @@ test "every view shows an embargo, and placing or lifting it again changes nothi
   })
 }
 
+test "an embargo that's placed again under an old idempotency key only seems to be" {
+  with_server(() => {
+    transfer = open_four_pieces(["paris", "rome"], pieces_sent: 1)
+    studio = person("studio").with_header("idempotency-key", "a-key-that-the-studio-chose")
+    expect is_embargoed(studio.put("{transfer.path}/embargo", ""))
+    expect not is_embargoed(transfer.lift_embargo())
+    expect is_embargoed(studio.put("{transfer.path}/embargo", ""))
+    expect not is_embargoed(transfer.view("paris"))
+    expect transfer.download("paris", 0).body == transfer.piece(0)
+  })
+}
+
 test "only the sender can place or lift an embargo" {
   with_server(() => {
     transfer = open_four_pieces(["paris", "avocet"])

@@ -63,6 +63,24 @@ test "people find the transfers that they have a part in" {
   })
 }
 
+test "the list has pages of 20, oldest first, and the allowance is ten minutes by default" {
+  with_server(() => {
+    start(["DISK=100"])
+    terms = `{"name":"voices.wav","size":1,"recipients":["paris"]}`
+    ids = List.filled_by(21, _ => person("studio").post("/transfers", terms).text_at("id"))
+    first = person("paris").get("/transfers")
+    second = person("paris").get("/transfers?from={first.text_at("next").percent_encode()}")
+    expect not second.contains(`"next"`)
+    for (page, listed) in [(first, ids[..20]), (second, ids[20..])] {
+      expect page.int_at("transfers.size") == listed.size
+      for at, id in listed {
+        expect page.text_at("transfers.{at}.id") == id
+        expect page.int_at("transfers.{at}.allowance_seconds") == 600
+      }
+    }
+  })
+}
+
 test "canceling a transfer gives back its pieces and its share" {
   with_server(() => {
     first = open(["rival"])

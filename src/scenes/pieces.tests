@@ -1,9 +1,9 @@
 // Sending, downloading and acknowledging pieces.
 import tasks
-import server/scenarios { becomes_true, count_files_containing, wait }
+import server/scenarios { becomes_true, count_files_containing, main_host, wait }
 import ../main { with_server }
 import ./helpers { open, person, timed }
-import ./setups { open_stalled_by_rome }
+import ./setups { open_four_pieces, open_stalled_by_rome }
 
 with scenarios
 
@@ -21,6 +21,14 @@ test "a piece can be read, whole or by range, while the rest is still to come" {
     expect part.status() == 206 and part.body == "bb"
     expect transfer.download("paris", 2).text_at("error") == "not_sent"
     expect transfer.download("paris", 10).status() == 404
+  })
+}
+
+test "a range with no If-Range gets the whole piece" {
+  with_server(() => {
+    transfer = open_four_pieces(["paris", "rome"], pieces_sent: 1)
+    reply = person("paris").with_header("range", "bytes=2-4").get(transfer.piece_path(0))
+    expect reply.status() == 200 and reply.body == transfer.piece(0)
   })
 }
 
@@ -48,6 +56,38 @@ test "a bad piece or range is refused" {
     expect transfer.ack("paris", 3, 1).status() == 400
     expect transfer.ack("paris", -1, 1).status() == 400
     expect transfer.ack("paris", 0, 5).text_at("error") == "not_sent"
+  })
+}
+
+test "a second upload is refused while the first is still arriving" {
+  with_server(() => {
+    transfer = open_four_pieces(["paris", "rome"], pieces_sent: 0)
+    (first, second) = tasks.all(
+      () => transfer.put(0, "aaaaaaaaaa", upload_time: 10s),
+      () => {
+        wait(7s)
+        transfer.put(0, "bbbbbbbbbb")
+      },
+    )
+
+    expect second.status() == 409 and second.text_at("error") == "upload_in_progress"
+    expect first.status() == 204 and transfer.download("paris", 0).body == "aaaaaaaaaa"
+  })
+}
+
+test "a piece that's damaged on the relay's disk can't be downloaded, or sent again" {
+  with_server(() => {
+    transfer = open_four_pieces(["paris", "rome"], pieces_sent: 1)
+    main_host().edit_disk(disk => {
+      for _, edit contents in disk.files {
+        if contents.find_bytes(transfer.piece(0)) is some(at) { contents[at] = '!' }
+      }
+    })
+
+    damaged = transfer.download("paris", 0)
+    expect damaged.status() == 503 and not damaged.contains("aaaa")
+    again = transfer.offer(0)
+    expect again.status() == 409 and again.text_at("error") == "wrong_piece"
   })
 }
 
@@ -96,6 +136,16 @@ test "a sender who waits is told as soon as there's room" {
     )
 
     expect reply.text_at("step") == "send" and took < 4000
+  })
+}
+
+test "a request may ask to wait for 20 seconds, and no more" {
+  with_server(() => {
+    transfer = open_four_pieces(["paris", "rome"], pieces_sent: 1)
+    (reply, took) = timed(() => transfer.download("paris", 0, wait_seconds: 20))
+    expect reply.body == transfer.piece(0) and took < 500
+    expect transfer.download("paris", 0, wait_seconds: 21).status() == 400
+    expect transfer.ask(wait_seconds: 21).status() == 400
   })
 }
 

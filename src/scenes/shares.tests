@@ -1,9 +1,9 @@
 // Dividing the disk, and what happens when one transfer keeps it from another.
 import tasks
-import server/scenarios { start, wait }
+import server/scenarios { checkpoint, send_sigterm, start, wait }
 import ../main { with_server }
 import ./helpers { Transfer, open, try_open }
-import ./setups { open_two_on_a_full_disk }
+import ./setups { open_four_pieces, open_two_on_a_full_disk }
 
 with scenarios
 
@@ -56,6 +56,18 @@ test "a restart with a smaller disk discards nothing" {
     expect transfer.download("paris", 0).body == "<aa>"
     expect transfer.ack("paris", 0, 8).int_at("share") == 8
     expect transfer.step() == "wait_for_recipients"
+  })
+}
+
+test "the relay won't start with a disk that's too small for a transfer's piece" {
+  with_server(() => {
+    transfer = open_four_pieces(["paris", "rome"], pieces_sent: 1)
+    send_sigterm()
+    stopped = checkpoint()
+    start(["DISK=9"])
+    expect stopped.exit_codes() == [1] and transfer.view("paris").end is :refused
+    start(["DISK=10"])
+    expect transfer.download("paris", 0).body == transfer.piece(0)
   })
 }
 

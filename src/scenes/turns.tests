@@ -120,6 +120,26 @@ test "small pieces can't keep a large one from fitting, once someone is waiting 
   })
 }
 
+test "room isn't saved up for a piece whose only recipient is away, until they return" {
+  with_server(() => {
+    _ = open_hoard()
+    (small, large) = (open_busy(piece_size: 5), open_one_piece("tokyo"))
+    expect large.add("rome", by: "rival").status() == 200
+    expect large.drop("tokyo", by: "rival").status() == 204
+    small.send(0, 1)
+    expect large.step() == "wait_for_disk"
+    small.send(1, 2)
+    expect small.ack("paris", 0, 5).status() == 200
+    if each(false, true) {
+      expect large.ready("rome").status() == 200
+      refused = small.offer(2)
+      expect refused.status() == 409 and refused.text_at("error") == "no_room"
+    } else {
+      expect small.offer(2).status() == 204
+    }
+  })
+}
+
 test "a piece that wouldn't fit anyway holds up no smaller one" {
   with_server(() => {
     _ = open_hoard()
