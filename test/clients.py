@@ -2,7 +2,7 @@
 """Runs the sample clients against the built server, on files and transfers that aren't fresh."""
 import hashlib, itertools, os, shutil, signal, time
 from pathlib import Path
-from harness import PIECE_SIZE, Transfer, call, running_server, token_of
+from harness import PIECE_SIZE, Transfer, running_server, token_of
 
 HASH_OF_AAAABBBB = "e5c1edb50ff8b4fcc3ead3a845ffbe1ad51c9dae5d44335a5c333b57ac8df062"
 
@@ -18,7 +18,7 @@ def a_longer_file_is_replaced():
 def resuming_without_the_first_pieces_is_refused():
     transfer = Transfer(10)
     transfer.send(0, 3)
-    call("paris", "POST", transfer.url + "/acks", {"from": 0, "to": 4})
+    transfer.acknowledge("paris", 0, 4)
     assert transfer.receiver().wait() == 1
 
 
@@ -49,7 +49,7 @@ def a_receiver_ends_with_the_original_or_leaves_the_file_alone():
             other = Transfer(20)
             other.file = transfer.file
             interrupt_a_download(other, 4)
-            call("studio", "DELETE", other.url)
+            other.cancel()
 
         if history == "interrupted":
             interrupt_a_download(transfer, 1)
@@ -57,14 +57,14 @@ def a_receiver_ends_with_the_original_or_leaves_the_file_alone():
             transfer.send(0, 1)
 
         if history == "acknowledged before":
-            call("paris", "POST", transfer.url + "/acks", {"from": 0, "to": 4})
+            transfer.acknowledge("paris", 0, 4)
 
         receiver = transfer.receiver()
         if history == "acknowledged during":
             transfer.wait_for_paris(1)
             os.killpg(receiver.pid, signal.SIGSTOP)
             transfer.send(1, transfer.pieces)
-            call("paris", "POST", transfer.url + "/acks", {"from": 0, "to": size})
+            transfer.acknowledge("paris", 0, size)
             os.killpg(receiver.pid, signal.SIGCONT)
         else:
             transfer.send(1, transfer.pieces)
@@ -72,7 +72,7 @@ def a_receiver_ends_with_the_original_or_leaves_the_file_alone():
         outcome = (receiver.wait(), transfer.file.read_bytes() if transfer.file.exists() else None)
         expected = (1, old) if history.startswith("acknowledged") else (0, transfer.original)
         assert outcome == expected, (size, old_size, history, outcome, expected)
-        call("studio", "DELETE", transfer.url)
+        transfer.cancel()
 
 
 def receivers_that_run_at_once_leave_the_original():
@@ -94,7 +94,7 @@ def a_sender_succeeds_just_if_its_whole_file_arrives():
             assert transfer.file.read_bytes() == sent.read_bytes(), size
         else:
             assert sender.wait() == 1, (size, file_size)
-            assert call("studio", "GET", transfer.url)["held_to"] == 0, (size, file_size)
+            assert transfer.view()["held_to"] == 0, (size, file_size)
 
 
 def a_file_that_is_replaced_partway_is_refused():
@@ -115,7 +115,7 @@ def a_file_that_is_replaced_partway_is_refused():
 
     sender.terminate()
     sender.communicate()
-    call("studio", "DELETE", transfer.url)
+    transfer.cancel()
 
 
 def a_sender_starts_only_with_the_declared_file():
@@ -161,7 +161,7 @@ def a_receiver_with_nothing_to_acknowledge_checks_the_hash_too():
         transfer = Transfer(size, sha256=hashlib.sha256(joined if is_declared else b"other").hexdigest())
         if size > 0:
             transfer.send(0, transfer.pieces)
-            call("paris", "POST", transfer.url + "/acks", {"from": 0, "to": size})
+            transfer.acknowledge("paris", 0, size)
             Path(f"{transfer.file}.{transfer.view()['id']}.part").write_bytes(joined)
 
         transfer.file.write_bytes(b"old")
@@ -175,7 +175,7 @@ def stalled_by_rome(size=100):
     transfer.file.write_bytes(transfer.original)
     transfer.send(0, 2)
     Path(f"tokyo.wav.{transfer.view()['id']}.part").write_bytes(transfer.original[:20])
-    call("tokyo", "POST", transfer.url + "/acks", {"from": 0, "to": 20})
+    transfer.acknowledge("tokyo", 0, 20)
     assert transfer.next_step() == "wait_for_recipients"
     return transfer
 
@@ -222,7 +222,7 @@ def receivers_that_need_longer_than_the_allowance_for_each_piece_finish():
     transfer = stalled_by_rome(size=40)
     rome = transfer.receiver_for("rome", PATH=path, DELAY="1.5")
     tokyo = transfer.receiver_for("tokyo", PATH=path, DELAY="4")
-    while (told := call("studio", "POST", transfer.url + "/next"))["step"] != "done":
+    while (told := transfer.ask())["step"] != "done":
         assert not rome.poll() and not tokyo.poll()
         if told["step"] == "send":
             transfer.send(told["piece"], told["piece"] + 1)
@@ -238,11 +238,6 @@ def with_rome_one_piece_in(transfer):
     return rome
 
 
-def change_rome(transfer, *methods):
-    for method in methods:
-        call("studio", method, transfer.url + "/recipients/rome")
-
-
 def expect_rome_to_finish(transfer, rome):
     """It may take one more run."""
     if rome.wait() != 0:
@@ -250,7 +245,7 @@ def expect_rome_to_finish(transfer, rome):
         assert transfer.receiver_for("rome").wait() == 0
     assert Path("rome.wav").read_bytes() == transfer.original
     assert transfer.view()["recipients"][1]["status"] == "done"
-    call("studio", "DELETE", transfer.url)
+    transfer.cancel()
 
 
 def a_dropped_receiver_fails_and_succeeds_only_once_it_is_done():
@@ -258,13 +253,14 @@ def a_dropped_receiver_fails_and_succeeds_only_once_it_is_done():
     transfer.send(0, 1)
     Path("rome.wav").write_bytes(b"old")
     rome = with_rome_one_piece_in(transfer)
-    change_rome(transfer, "DELETE")
+    transfer.drop("rome")
     assert rome.wait() != 0 and Path("rome.wav").read_bytes() == b"old"
 
-    change_rome(transfer, "PUT")
+    transfer.add("rome")
     rome = with_rome_one_piece_in(transfer)
     os.killpg(rome.pid, signal.SIGSTOP)
-    change_rome(transfer, "DELETE", "PUT")
+    transfer.drop("rome")
+    transfer.add("rome")
     transfer.send(1, 4)
     os.killpg(rome.pid, signal.SIGCONT)
     expect_rome_to_finish(transfer, rome)
@@ -296,7 +292,7 @@ def the_clients_deliver_a_complete_transfer_to_a_newcomer():
     transfer = Transfer(40, piece_size=10)
     transfer.file.write_bytes(transfer.original)
     for name in ["paris", "rome"]:
-        call("studio", "PUT", f"{transfer.url}/recipients/{name}")
+        transfer.add(name)
         assert [client.wait() for client in [transfer.sender(), transfer.receiver_for(name)]] == [0, 0]
         assert Path(f"{name}.wav").read_bytes() == transfer.original
 
@@ -305,13 +301,13 @@ def the_clients_wait_through_an_embargo():
     transfer = Transfer(40, piece_size=10)
     transfer.file.write_bytes(transfer.original)
     Path("paris.wav").write_bytes(b"old")
-    call("studio", "PUT", transfer.url + "/embargo")
+    transfer.place_embargo()
     clients = [transfer.sender(), transfer.receiver_for("paris")]
     time.sleep(7)
     assert [client.poll() for client in clients] == [None, None]
     assert transfer.view()["recipients"][0]["acknowledged"] == [] and Path("paris.wav").read_bytes() == b"old"
 
-    call("studio", "DELETE", transfer.url + "/embargo")
+    transfer.lift_embargo()
     assert [client.wait() for client in clients] == [0, 0]
     assert Path("paris.wav").read_bytes() == transfer.original
 

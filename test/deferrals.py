@@ -1,20 +1,15 @@
 #!/usr/bin/env python3
 """Has a sender wait for a disk that's full of unread pieces, which are all due to be discarded."""
-import http.client, os, time
+import time
 from concurrent.futures import ThreadPoolExecutor
-from harness import PARTNERS, call, open_transfer, running_server, token_of
+from harness import PARTNERS, Transfer, running_server
 
 
 def fill(recipients, piece_size, pieces):
-    """Returns the URL of a transfer of 10,000 pieces, of which this many have been sent."""
-    url = open_transfer(size=10_000 * piece_size, piece_size=piece_size, recipients=recipients, allowance_seconds=1)
-    connection = http.client.HTTPConnection("127.0.0.1", int(os.environ["PORT"]), timeout=120)
-    for piece in range(pieces):
-        path = f"{url.removeprefix(os.environ['URL'])}/pieces/{piece}"
-        connection.request("PUT", path, os.urandom(piece_size), {"Authorization": f"Bearer {token_of('studio')}"})
-        reply = connection.getresponse()
-        assert (reply.status, reply.read()) == (204, b"")
-    return url
+    """Returns a transfer of 10,000 pieces, of which this many have been sent."""
+    transfer = Transfer(10_000 * piece_size, piece_size, recipients, allowance_seconds=1)
+    transfer.send(0, pieces)
+    return transfer
 
 
 def a_waiting_sender_gets_the_disk(transfers, piece_size=1, pieces=10_000, recipients=1):
@@ -23,18 +18,18 @@ def a_waiting_sender_gets_the_disk(transfers, piece_size=1, pieces=10_000, recip
         with ThreadPoolExecutor(transfers) as pool:
             unread = list(pool.map(lambda _: fill(PARTNERS[:recipients], piece_size, pieces), range(transfers)))
 
-        waiting = open_transfer(size=1000, recipients=["rome"])
+        waiting = Transfer(1000, piece_size=None, recipients=["rome"])
         deadline = time.monotonic() + 5
-        while call("studio", "POST", waiting + "/next")["step"] != "send":
+        while waiting.next_step() != "send":
             time.sleep(0.7)
             assert time.monotonic() < deadline
-        for url in unread:
-            assert all(person["pass"] == 2 for person in call("studio", "GET", url)["recipients"])
+        for transfer in unread:
+            assert all(person["pass"] == 2 for person in transfer.view()["recipients"])
 
-        call("studio", "PUT", waiting + "/pieces/0", b"a" * 1000)
+        waiting.send(0, 1)
         for _ in unread:
-            call("studio", "POST", waiting + "/next")
-        assert all(call("studio", "GET", url)["held_to"] == 0 for url in unread)
+            waiting.ask()
+        assert all(transfer.view()["held_to"] == 0 for transfer in unread)
 
 
 if __name__ == "__main__":

@@ -1,23 +1,19 @@
 #!/usr/bin/env python3
 """Tests which unfinished downloads are cut off, and measures the disk that the rest keep in use."""
-import http.client, itertools, json, os, socket, sys, time, urllib.error, urllib.request
+import http.client, itertools, os, sys, time
 from concurrent.futures import ThreadPoolExecutor
 from pathlib import Path
-from harness import call, open_transfer, running_server, token_of
+from harness import Refusal, Transfer, running_server
 
 PIECE = os.urandom(16 << 20)  # This is more than a connection's buffers take.
 SIZE = len(PIECE)
 
 
-def begin_download(name, url, piece):
-    connection = http.client.HTTPConnection("127.0.0.1", int(os.environ["PORT"]), timeout=60)
-    connection.connect()
-    connection.sock.setsockopt(socket.SOL_SOCKET, socket.SO_RCVBUF, 1 << 18)
-    path = url.removeprefix(os.environ["URL"])
-    connection.request("GET", f"{path}/pieces/{piece}", headers={"Authorization": f"Bearer {token_of(name)}"})
-    reply = connection.getresponse()
-    assert reply.status == 200
-    return reply
+def open_repeating(pieces, recipients, **terms):
+    """Each of its pieces is PIECE."""
+    transfer = Transfer(pieces * SIZE, SIZE, recipients, **terms)
+    transfer.original = PIECE * pieces
+    return transfer
 
 
 def pieces_on_disk():
@@ -41,12 +37,12 @@ def expect_pieces_on_disk(count):
 
 
 def a_recipient_cannot_keep_the_whole_file_on_disk():
-    url = open_transfer(size=8 * SIZE, piece_size=SIZE, recipients=["paris"])
+    transfer = open_repeating(8, ["paris"])
     downloads = []
     for piece in range(8):
-        call("studio", "PUT", f"{url}/pieces/{piece}", PIECE)
-        downloads.append(begin_download("paris", url, piece))
-        call("paris", "POST", f"{url}/acks", {"from": 0, "to": (piece + 1) * SIZE})
+        transfer.send(piece, piece + 1)
+        downloads.append(transfer.begin_download("paris", piece))
+        transfer.acknowledge("paris", 0, (piece + 1) * SIZE)
     expect_pieces_on_disk(1)
     for download in downloads:
         download.close()
@@ -61,163 +57,156 @@ def is_finished(download, rest=PIECE):
         return False
 
 
-def send(url, pieces):
-    for piece in range(pieces):
-        call("studio", "PUT", f"{url}/pieces/{piece}", PIECE)
-
-
 def full_transfer():
     """The studio has filled the disk, and Rome has all of that."""
-    url = open_transfer(size=4 * SIZE, piece_size=SIZE, recipients=["paris", "rome"], allowance_seconds=1)
-    send(url, 3)
-    call("rome", "POST", f"{url}/acks", {"from": 0, "to": 3 * SIZE})
-    return url
+    transfer = open_repeating(4, ["paris", "rome"], allowance_seconds=1)
+    transfer.send(0, 3)
+    transfer.acknowledge("rome", 0, 3 * SIZE)
+    return transfer
 
 
 # Each way to discard the pieces of a full transfer returns how many the relay then holds.
-def acknowledge(url):
-    call("paris", "POST", f"{url}/acks", {"from": 0, "to": 3 * SIZE})
+def acknowledge(transfer):
+    transfer.acknowledge("paris", 0, 3 * SIZE)
     return 0
 
 
-def cancel(url):
-    call("studio", "DELETE", url)
+def cancel(transfer):
+    transfer.cancel()
     return 0
 
 
-def defer(url):
-    while call("studio", "POST", f"{url}/next?wait=1")["step"] != "send":
+def defer(transfer):
+    while transfer.next_step(wait=1) != "send":
         pass
     return 0
 
 
-def defer_and_send_again(url):
-    defer(url)
-    call("studio", "PUT", f"{url}/pieces/3", PIECE)
-    call("rome", "POST", f"{url}/acks", {"from": 0, "to": 4 * SIZE})
-    send(url, 3)
+def defer_and_send_again(transfer):
+    defer(transfer)
+    transfer.send(3, 4)
+    transfer.acknowledge("rome", 0, 4 * SIZE)
+    transfer.send(0, 3)
     return 3
 
 
 def each_person_finishes_just_one_discarded_piece():
     for name, discard in itertools.product(["studio", "paris"], [acknowledge, cancel, defer, defer_and_send_again]):
-        url = full_transfer()
-        downloads = [begin_download(name, url, piece) for piece in range(3)]
-        held = discard(url)
+        transfer = full_transfer()
+        downloads = [transfer.begin_download(name, piece) for piece in range(3)]
+        held = discard(transfer)
         expect_pieces_on_disk(held + 1)
         assert sum(map(is_finished, downloads)) == 1, (name, discard)
         expect_pieces_on_disk(held)
         if discard != cancel:
-            cancel(url)
+            transfer.cancel()
 
 
 def nobody_loses_a_download_to_another_or_while_its_piece_is_held():
-    url = full_transfer()
-    downloads = [begin_download(name, url, 0) for name in ["paris", "rome", "studio"]]
-    downloads += [begin_download("paris", url, piece) for piece in [1, 1, 2, 2]]
-    call("paris", "POST", f"{url}/acks", {"from": 0, "to": SIZE})
+    transfer = full_transfer()
+    downloads = [transfer.begin_download(name, 0) for name in ["paris", "rome", "studio"]]
+    downloads += [transfer.begin_download("paris", piece) for piece in [1, 1, 2, 2]]
+    transfer.acknowledge("paris", 0, SIZE)
     time.sleep(1)
     assert all(map(is_finished, downloads))
-    cancel(url)
+    transfer.cancel()
 
 
-def drop(url, name="rome"):
-    call("studio", "DELETE", f"{url}/recipients/{name}")
+def drop(transfer):
+    transfer.drop("rome")
 
 
-def drop_and_add(url):
-    drop(url)
-    call("studio", "PUT", f"{url}/recipients/rome")
+def drop_and_add(transfer):
+    drop(transfer)
+    transfer.add("rome")
 
 
-def drop_and_cancel(url):
-    drop(url)
-    cancel(url)
+def drop_and_cancel(transfer):
+    drop(transfer)
+    transfer.cancel()
 
 
 def a_drop_ends_all_of_that_persons_downloads_and_nobody_elses():
     """Piece 0 has been discarded or is held, and so has a late download or doesn't."""
     for end, is_late in itertools.product([drop, drop_and_add, drop_and_cancel], [False, True]):
-        url = full_transfer()
-        kept = begin_download("paris", url, 1)
-        downloads = [begin_download("rome", url, piece) for piece in range(3)]
+        transfer = full_transfer()
+        kept = transfer.begin_download("paris", 1)
+        downloads = [transfer.begin_download("rome", piece) for piece in range(3)]
         if is_late:
-            call("paris", "POST", f"{url}/acks", {"from": 0, "to": SIZE})
+            transfer.acknowledge("paris", 0, SIZE)
             time.sleep(0.4)
-        end(url)
+        end(transfer)
         time.sleep(0.5)
         assert not any(map(is_finished, downloads)) and is_finished(kept), (end, is_late)
         if end != drop_and_cancel:
-            cancel(url)
+            transfer.cancel()
         expect_pieces_on_disk(0)
 
 
 def a_sender_who_is_dropped_as_a_recipient_keeps_their_downloads():
-    url = open_transfer(size=SIZE, piece_size=SIZE, recipients=["paris", "studio"])
-    send(url, 1)
-    download = begin_download("studio", url, 0)
-    drop(url, "studio")
+    transfer = open_repeating(1, ["paris", "studio"])
+    transfer.send(0, 1)
+    download = transfer.begin_download("studio", 0)
+    transfer.drop("studio")
     time.sleep(0.5)
     assert is_finished(download)
-    cancel(url)
+    transfer.cancel()
 
 
 def a_drop_ends_a_wait_and_a_download_of_a_piece_that_is_still_held():
-    piece = os.urandom(40 << 20)
-    url = open_transfer(size=2 * len(piece), piece_size=len(piece), recipients=["paris", "rome"])
-    call("studio", "PUT", f"{url}/pieces/0", piece)
-    paris, rome = [begin_download(name, url, 0) for name in ["paris", "rome"]]
+    transfer = Transfer(80 << 20, piece_size=40 << 20, recipients=["paris", "rome"])
+    piece = transfer.piece(0)
+    transfer.send(0, 1)
+    paris, rome = [transfer.begin_download(name, 0) for name in ["paris", "rome"]]
     assert paris.read(1024) == rome.read(1024) == piece[:1024]
     with ThreadPoolExecutor() as pool:
-        waiting = pool.submit(call, "rome", "GET", f"{url}/pieces/1?wait=20")
+        waiting = pool.submit(transfer.begin_download, "rome", 1, wait=20)
         time.sleep(0.5)
-        drop(url)
-        assert waiting.exception(timeout=1).code == 404
+        drop(transfer)
+        assert waiting.exception(timeout=1).status == 404
     assert not is_finished(rome, piece[1024:]) and is_finished(paris, piece[1024:])
-    assert call("paris", "GET", url)["held_to"] == len(piece)
+    assert transfer.view("paris")["held_to"] == len(piece)
 
 
 def downloads_that_are_sending_bytes_finish_under_an_embargo():
-    url = full_transfer()
-    downloads = [begin_download(name, url, piece) for name in ["paris", "studio"] for piece in range(3)]
-    assert call("studio", "PUT", f"{url}/embargo")["embargoed"]
+    transfer = full_transfer()
+    downloads = [transfer.begin_download(name, piece) for name in ["paris", "studio"] for piece in range(3)]
+    assert transfer.place_embargo()["embargoed"]
     time.sleep(0.5)
     assert all(map(is_finished, downloads))
-    cancel(url)
+    transfer.cancel()
 
 
 def each_download_that_meets_an_embargo_gets_its_piece_or_a_refusal():
-    piece = os.urandom(1 << 20)
-    url = open_transfer(size=len(piece), recipients=["paris"])
-    call("studio", "PUT", f"{url}/pieces/0", piece)
-    request = urllib.request.Request(f"{url}/pieces/0", headers={"Authorization": f"Bearer {token_of('paris')}"})
+    transfer = Transfer(1 << 20, piece_size=None)
+    transfer.send(0, 1)
     deadline = time.monotonic() + 8
     deliveries, embargoes = [], []
 
     def keep_downloading():
         while (began := time.monotonic()) < deadline:
             try:
-                with urllib.request.urlopen(request) as reply:
-                    assert reply.read() == piece
+                with transfer.begin_download("paris", 0) as reply:
+                    assert reply.read() == transfer.original
                 deliveries.append((began, time.monotonic()))
-            except urllib.error.HTTPError as refusal:
-                assert (refusal.code, json.load(refusal)["error"]) == (409, "embargoed")
+            except Refusal as refusal:
+                assert (refusal.status, refusal.code) == (409, "embargoed")
 
     with ThreadPoolExecutor(4) as pool:
         readers = [pool.submit(keep_downloading) for _ in range(4)]
         while time.monotonic() < deadline:
-            call("studio", "PUT", f"{url}/embargo")
+            transfer.place_embargo()
             placed = time.monotonic()
             time.sleep(0.02)
             embargoes.append((placed, time.monotonic()))
-            call("studio", "DELETE", f"{url}/embargo")
+            transfer.lift_embargo()
             time.sleep(0.01)
         for reader in readers:
             reader.result()
 
     assert deliveries
     assert not any(placed < began and ended < lifted for began, ended in deliveries for placed, lifted in embargoes)
-    cancel(url)
+    transfer.cancel()
 
 
 if not Path("/proc/self/fd").exists():

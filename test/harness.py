@@ -1,11 +1,12 @@
 """What the scripts share: the built server, calls to it, and the sample clients."""
-import contextlib, itertools, json, os, subprocess, time, urllib.request
+import contextlib, functools, http.client, itertools, json, os, socket, subprocess, time
 from pathlib import Path
 
 CLIENTS = Path(__file__).parent.parent / "clients"
 PIECE_SIZE = 4
 PARTNERS = ["paris", "rome", "tokyo"] + [f"partner-{i}" for i in range(97)]
 numbers = itertools.count()
+slowest_calls = {}  # In seconds, by route.
 
 
 def token_of(name):
@@ -27,39 +28,127 @@ def running_server(**settings):
         server.wait()
 
 
-def call(name, method, url, body=None):
-    headers = {"Authorization": f"Bearer {token_of(name)}", "Content-Type": "application/json"}
-    data = json.dumps(body).encode() if isinstance(body, dict) else body
-    with urllib.request.urlopen(urllib.request.Request(url, data, headers, method=method)) as reply:
-        return json.loads(reply.read() or "null")
+class Refusal(Exception):
+    """A reply with an error."""
+
+    def __init__(self, status, body):
+        super().__init__(status, body)
+        self.status, self.code = status, json.loads(body)["error"]
 
 
-def open_transfer(**terms):
-    """Returns its URL."""
-    transfers = os.environ["URL"] + "/transfers"
-    return transfers + "/" + call("studio", "POST", transfers, {"name": "voices.wav", **terms})["id"]
+def refusal_of(action, *args):
+    """Returns the status and the error code."""
+    try:
+        action(*args)
+    except Refusal as refusal:
+        return refusal.status, refusal.code
+    raise AssertionError(f"{action.__name__}{args} wasn't refused")
+
+
+class Connection(http.client.HTTPConnection):
+    """For many calls in a row, or one whose body is sent or read a part at a time."""
+
+    def __init__(self):
+        super().__init__("127.0.0.1", int(os.environ["PORT"]), timeout=120)
+
+    def begin(self, name, method, path, body=None, size=None):
+        """`size` is the whole body's, if this is only its start, or a list of its parts."""
+        headers = {"Authorization": f"Bearer {token_of(name)}", "Content-Type": "application/json"}
+        if size is not None:
+            headers["Content-Length"] = size
+        self.request(method, path, json.dumps(body) if isinstance(body, dict) else body, headers)
+
+    def reply(self):
+        """Its body is still to be read."""
+        reply = self.getresponse()
+        if reply.status >= 300:
+            raise Refusal(reply.status, reply.read())
+        return reply
+
+
+def call(name, method, path, body=None):
+    """Returns the reply's JSON."""
+    began = time.monotonic()
+    with contextlib.closing(Connection()) as connection:
+        connection.begin(name, method, path, body)
+        text = connection.reply().read()
+    route = " ".join([method] + path.partition("?")[0].split("/")[1::2])
+    slowest_calls[route] = max(slowest_calls.get(route, 0), round(time.monotonic() - began, 2))
+    return json.loads(text or "null")
 
 
 class Transfer:
     """Random bytes on their way from the studio. `file` is a path for a client to use."""
 
     def __init__(self, size, piece_size=PIECE_SIZE, recipients=("paris",), **terms):
-        self.original = os.urandom(size)
-        self.url = open_transfer(size=size, piece_size=piece_size, recipients=recipients, **terms)
-        self.piece_size = piece_size
-        self.pieces = -(-size // piece_size)
+        """With None for `piece_size`, the relay chooses it."""
+        terms |= {"name": "voices.wav", "size": size, "piece_size": piece_size, "recipients": recipients}
+        view = call("studio", "POST", "/transfers", terms)
+        self.id, self.size, self.piece_size, self.pieces = view["id"], size, view["piece_size"], view["pieces"]
+        self.path = f"/transfers/{self.id}"
+        self.url = os.environ["URL"] + self.path
         self.file = Path(f"voices-{next(numbers)}.wav")
 
+    @functools.cached_property
+    def original(self):
+        return os.urandom(self.size)
+
+    def piece(self, number):
+        return self.original[number * self.piece_size : (number + 1) * self.piece_size]
+
     def send(self, start, end):
-        for piece in range(start, end):
-            contents = self.original[piece * self.piece_size :][: self.piece_size]
-            call("studio", "PUT", f"{self.url}/pieces/{piece}", contents)
+        with contextlib.closing(Connection()) as connection:
+            for number in range(start, end):
+                connection.begin("studio", "PUT", f"{self.path}/pieces/{number}", self.piece(number))
+                reply = connection.reply()
+                assert (reply.status, reply.read()) == (204, b"")
 
-    def view(self):
-        return call("studio", "GET", self.url)
+    def begin_upload(self, number, body):
+        """Returns the connection, to send any more of the piece and to get the reply."""
+        connection = Connection()
+        size = min(self.piece_size, self.size - number * self.piece_size)
+        connection.begin("studio", "PUT", f"{self.path}/pieces/{number}", body, size)
+        return connection
 
-    def next_step(self):
-        return call("studio", "POST", self.url + "/next")["step"]
+    def begin_download(self, name, number, wait=0):
+        """Returns the reply, of which the system buffers only a few MB until it's read."""
+        connection = Connection()
+        connection.connect()
+        connection.sock.setsockopt(socket.SOL_SOCKET, socket.SO_RCVBUF, 1 << 18)
+        connection.begin(name, "GET", f"{self.path}/pieces/{number}?wait={wait}")
+        reply = connection.reply()
+        assert reply.status == 200
+        return reply
+
+    def view(self, name="studio"):
+        return call(name, "GET", self.path)
+
+    def ask(self, wait=0):
+        return call("studio", "POST", f"{self.path}/next?wait={wait}")
+
+    def next_step(self, wait=0):
+        return self.ask(wait)["step"]
+
+    def acknowledge(self, name, start, end):
+        return call(name, "POST", f"{self.path}/acks", {"from": start, "to": end})
+
+    def ready(self, name):
+        return call(name, "POST", f"{self.path}/ready")
+
+    def add(self, name):
+        return call("studio", "PUT", f"{self.path}/recipients/{name}")
+
+    def drop(self, name):
+        call("studio", "DELETE", f"{self.path}/recipients/{name}")
+
+    def place_embargo(self):
+        return call("studio", "PUT", f"{self.path}/embargo")
+
+    def lift_embargo(self):
+        return call("studio", "DELETE", f"{self.path}/embargo")
+
+    def cancel(self):
+        call("studio", "DELETE", self.path)
 
     def wait_until(self, is_reached):
         deadline = time.monotonic() + 60

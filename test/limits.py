@@ -3,123 +3,84 @@
 
 Only 20 recipients scatter their acknowledgments, unless it's run with --full, which takes longer.
 """
-import http.client, json, os, subprocess, sys, threading, time
+import os, sys, time
 from concurrent.futures import ThreadPoolExecutor
+from harness import PARTNERS, Transfer, call, refusal_of, running_server, slowest_calls
 
-NAMES = [f"partner-{i}" for i in range(100)]
-SCATTERERS = NAMES if "--full" in sys.argv else NAMES[:20]
-local = threading.local()
-slowest = {}
-
-
-def request(name, method, path, body=None, headers={}, is_refused=False):
-    if not hasattr(local, "connection"):
-        local.connection = http.client.HTTPConnection("127.0.0.1", int(os.environ["PORT"]), timeout=120)
-    local.connection.request(method, path, body, {"Authorization": f"Bearer [REDACTED]{name}", **headers})
-    reply = local.connection.getresponse()
-    assert reply.status == 409 if is_refused else reply.status < 300, (method, path, reply.status, reply.read())
-    return reply
-
-
-def call(name, method, path, /, **fields):
-    began = time.monotonic()
-    body = json.dumps(fields).encode() if fields else None
-    text = request(name, method, path, body, {"Content-Type": "application/json"}).read()
-    route = " ".join([method] + path.split("/")[1::2])
-    slowest[route] = max(slowest.get(route, 0), round(time.monotonic() - began, 2))
-    return json.loads(text or "null")
-
-
-def refusal_to_add(path, name):
-    return json.load(request("studio", "PUT", f"{path}/recipients/{name}", is_refused=True))["error"]
-
-
-def open_transfer(**fields):
-    return "/transfers/" + call("studio", "POST", "/transfers", name="voices.wav", **fields)["id"]
+SCATTERERS = PARTNERS if "--full" in sys.argv else PARTNERS[:20]
 
 
 def largest_piece():
-    path = open_transfer(size=10_000 << 30, recipients=NAMES[:1])
+    transfer = Transfer(10_000 << 30, piece_size=None)
     block = os.urandom(1 << 20)
-    request("studio", "PUT", f"{path}/pieces/0", [block] * 1024, {"Content-Length": 1 << 30}).read()
-    call("studio", "PUT", f"{path}/embargo")
-    assert json.load(request(NAMES[0], "GET", f"{path}/pieces/0", is_refused=True))["error"] == "embargoed"
-    call("studio", "DELETE", f"{path}/embargo")
-    reply = request(NAMES[0], "GET", f"{path}/pieces/0")
+    transfer.begin_upload(0, [block] * 1024).reply().read()
+    transfer.place_embargo()
+    assert refusal_of(transfer.begin_download, "paris", 0) == (409, "embargoed")
+    transfer.lift_embargo()
+    download = transfer.begin_download("paris", 0)
     for _ in range(1024):
-        assert reply.read(len(block)) == block
-    assert reply.read() == b""
-    call("studio", "DELETE", path)
+        assert download.read(len(block)) == block
+    assert download.read() == b""
+    transfer.cancel()
 
 
 def most_pieces():
     def fill(_):
-        path = open_transfer(size=10_000, piece_size=1, recipients=NAMES[:1])
-        for piece in range(10_000):
-            request("studio", "PUT", f"{path}/pieces/{piece}", b"a").read()
-        return path
+        transfer = Transfer(10_000, piece_size=1)
+        transfer.send(0, 10_000)
+        return transfer
 
     with ThreadPoolExecutor(3) as pool:
         read, canceled, left = pool.map(fill, range(3))
-    assert call("studio", "PUT", f"{read}/embargo")["embargoed"]
-    assert not call("studio", "DELETE", f"{read}/embargo")["embargoed"]
-    assert call(NAMES[0], "POST", f"{read}/acks", **{"from": 0, "to": 10_000})["complete"]
-    assert call("studio", "PUT", f"{read}/recipients/{NAMES[1]}")["pass"] == 2
+    assert read.place_embargo()["embargoed"]
+    assert not read.lift_embargo()["embargoed"]
+    assert read.acknowledge("paris", 0, 10_000)["complete"]
+    assert read.add("rome")["pass"] == 2
 
-    call("studio", "PUT", f"{left}/recipients/{NAMES[1]}")
-    assert call(NAMES[1], "POST", f"{left}/acks", **{"from": 0, "to": 10_000})["held_from"] == 0
-    call("studio", "DELETE", f"{left}/recipients/{NAMES[0]}")
-    assert call("studio", "GET", left)["complete"]
-    for path in read, canceled, left:
-        call("studio", "DELETE", path)
+    left.add("rome")
+    assert left.acknowledge("rome", 0, 10_000)["held_from"] == 0
+    left.drop("paris")
+    assert left.view()["complete"]
+    for transfer in read, canceled, left:
+        transfer.cancel()
 
 
 def most_transfers_and_recipients():
-    complete = open_transfer(size=1, recipients=NAMES[:1])
-    request("studio", "PUT", f"{complete}/pieces/0", b"a").read()
-    call(NAMES[0], "POST", f"{complete}/acks", **{"from": 0, "to": 1})
-    paths = [open_transfer(size=400, piece_size=200, recipients=NAMES) for _ in range(100)]
-    request("studio", "PUT", f"{paths[0]}/pieces/0", b"a" * 200).read()
+    complete = Transfer(1)
+    complete.send(0, 1)
+    complete.acknowledge("paris", 0, 1)
+    transfers = [Transfer(400, piece_size=200, recipients=PARTNERS) for _ in range(100)]
+    scattered = transfers[0]
+    scattered.send(0, 1)
 
     def scatter(name):
         for byte in range(0, 200, 2):
-            call(name, "POST", f"{paths[0]}/acks", **{"from": byte, "to": byte + 1})
+            scattered.acknowledge(name, byte, byte + 1)
 
     with ThreadPoolExecutor(8) as pool:
         list(pool.map(scatter, SCATTERERS))
     shown = call("studio", "GET", "/transfers")["transfers"][1]
     assert sum(len(person["acknowledged"]) for person in shown["recipients"]) == 100 * len(SCATTERERS)
 
-    for method in "PUT", "DELETE":
-        for path in paths:
-            assert call("studio", method, f"{path}/embargo")["embargoed"] == (method == "PUT")
+    assert all(transfer.place_embargo()["embargoed"] for transfer in transfers)
+    assert not any(transfer.lift_embargo()["embargoed"] for transfer in transfers)
 
-    assert refusal_to_add(paths[0], "studio") == "too_many_recipients"
-    assert refusal_to_add(complete, "studio") == "too_many_transfers"
-    call("studio", "DELETE", f"{paths[0]}/recipients/{NAMES[0]}")
-    assert call("studio", "PUT", f"{paths[0]}/recipients/{NAMES[0]}")["recipients"][99]["name"] == NAMES[0]
-    call("studio", "DELETE", paths.pop())
-    assert not call("studio", "PUT", f"{complete}/recipients/studio")["complete"]
+    assert refusal_of(scattered.add, "studio") == (409, "too_many_recipients")
+    assert refusal_of(complete.add, "studio") == (409, "too_many_transfers")
+    scattered.drop("paris")
+    assert scattered.add("paris")["recipients"][99]["name"] == "paris"
+    transfers.pop().cancel()
+    assert not complete.add("studio")["complete"]
 
-    for path in reversed(paths):
-        assert len(call(NAMES[-1], "POST", f"{path}/ready")["recipients"]) == 100
-        assert call("studio", "POST", f"{path}/next")["step"] == "send"
-        call("studio", "DELETE", path)
+    for transfer in reversed(transfers):
+        assert len(transfer.ready(PARTNERS[-1])["recipients"]) == 100
+        assert transfer.next_step() == "send"
+        transfer.cancel()
 
 
-with open("tokens.txt", "w") as tokens:
-    tokens.writelines(f"{name} 1 [REDACTED]{name}\n" for name in ["studio"] + NAMES)
-server = subprocess.Popen(
-    os.environ["PROGRAM"], env={**os.environ, "DISK": "1GiB"}, stdout=subprocess.PIPE, stderr=open("log", "w")
-)
-try:
-    server.stdout.readline()
+with running_server(DISK="1GiB"):
     for check in largest_piece, most_pieces, most_transfers_and_recipients:
         began = time.monotonic()
         check()
-        local.connection.close()  # The server may close one that's left idle.
-        print(f"{check.__name__}: {time.monotonic() - began:.0f} s, slowest calls: {slowest}")
-        slowest.clear()
-finally:
-    server.terminate()
-    server.wait()
+        print(f"{check.__name__}: {time.monotonic() - began:.0f} s, slowest calls: {slowest_calls}")
+        slowest_calls.clear()

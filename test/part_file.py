@@ -2,7 +2,7 @@
 """Takes receive.sh's part file away from it, in one way or another, while it runs."""
 import itertools, json, os, shutil
 from pathlib import Path
-from harness import Transfer, call, running_server, token_of
+from harness import Transfer, running_server, token_of
 
 
 def part_of(transfer):
@@ -35,7 +35,7 @@ def a_part_that_is_lost_during_a_wait_is_noticed():
         sender.terminate()
         sender.communicate()
         assert outcome == (1, b"old", 2), (spoil, outcome)
-        call("studio", "DELETE", transfer.url)
+        transfer.cancel()
 
 
 SPOILERS = [
@@ -95,7 +95,7 @@ def a_receiver_succeeds_only_with_every_piece_whenever_its_part_is_spoiled():
             else:
                 assert outcome == (0, transfer.original), case
 
-            call("studio", "DELETE", transfer.url)
+            transfer.cancel()
             if len(Path("steps").read_text()) < step:
                 break
 
