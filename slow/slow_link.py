@@ -3,11 +3,11 @@
 
 Run it in an empty folder, with PROGRAM, PORT and URL set as they are for the scripts in test/.
 """
-import contextlib, os, socket, subprocess, sys, threading, time
+import contextlib, os, socket, sys, threading, time
 from pathlib import Path
 
 sys.path.append(str(Path(__file__).parent.parent / "test"))
-from harness import CLIENTS, Transfer, running_server, token_of
+from harness import Transfer, running_server, start_client
 
 
 def forward(source, target, slow_until):
@@ -40,6 +40,6 @@ with running_server():
     link = socket.create_server(("127.0.0.1", 0))
     threading.Thread(target=serve_link, args=[link], daemon=True).start()
     url = transfer.url.replace(os.environ["URL"], f"http://127.0.0.1:{link.getsockname()[1]}")
-    receiver = [CLIENTS / "receive.sh", url, "paris", transfer.file]
-    subprocess.run(receiver, env={**os.environ, "TOKEN": token_of("paris")}, timeout=300, check=True)
-    assert transfer.file.read_bytes() == transfer.original
+    receiver = start_client("paris", ["receive.sh", url, "paris", transfer.copy_of("paris")], time_limit=300)
+    assert receiver.wait() == 0, receiver.stderr.read()
+    assert transfer.copy_of("paris").read_bytes() == transfer.original

@@ -1,14 +1,13 @@
 #!/usr/bin/env python3
 """Runs transfers through the built server while others compete with them for its disk."""
 import contextlib, subprocess, time
-from pathlib import Path
 from harness import Transfer, running_server
 
 
 def an_absent_recipient_is_deferred_while_other_transfers_come_and_go():
     transfer = Transfer(400, piece_size=10, recipients=["paris", "rome"], allowance_seconds=2)
-    transfer.file.write_bytes(transfer.original)
-    sender, paris = transfer.sender(), transfer.receiver_for("paris")
+    transfer.source.write_bytes(transfer.original)
+    sender, paris = transfer.sender(), transfer.receiver("paris")
     for _ in range(5):
         brief = Transfer(1, recipients=["tokyo"])
         brief.send(0, 1)
@@ -20,7 +19,7 @@ def an_absent_recipient_is_deferred_while_other_transfers_come_and_go():
     for client in sender, paris:
         client.terminate()
     assert exit_code == 0, transfer.view()
-    assert Path("paris.wav").read_bytes() == transfer.original
+    assert transfer.copy_of("paris").read_bytes() == transfer.original
     assert transfer.view()["recipients"][1]["pass"] == 2
 
 

@@ -1,8 +1,7 @@
 #!/usr/bin/env python3
 """Runs the sample clients against the built server, on files and transfers that aren't fresh."""
-import hashlib, itertools, os, shutil, signal, time
-from pathlib import Path
-from harness import PIECE_SIZE, Transfer, running_server, token_of
+import hashlib, itertools, os, signal, time
+from harness import PIECE_SIZE, Transfer, path_with_stand_ins, running_server, stop
 
 HASH_OF_AAAABBBB = "e5c1edb50ff8b4fcc3ead3a845ffbe1ad51c9dae5d44335a5c333b57ac8df062"
 
@@ -10,30 +9,29 @@ HASH_OF_AAAABBBB = "e5c1edb50ff8b4fcc3ead3a845ffbe1ad51c9dae5d44335a5c333b57ac8d
 def a_longer_file_is_replaced():
     transfer = Transfer(10)
     transfer.send(0, 3)
-    transfer.file.write_bytes(b"an earlier and longer take")
-    assert transfer.receiver().wait() == 0
-    assert transfer.file.read_bytes() == transfer.original
+    transfer.copy_of("paris").write_bytes(b"an earlier and longer take")
+    assert transfer.receiver("paris").wait() == 0
+    assert transfer.copy_of("paris").read_bytes() == transfer.original
 
 
 def resuming_without_the_first_pieces_is_refused():
     transfer = Transfer(10)
     transfer.send(0, 3)
     transfer.acknowledge("paris", 0, 4)
-    assert transfer.receiver().wait() == 1
+    assert transfer.receiver("paris").wait() == 1
 
 
 def a_file_that_is_longer_than_its_transfer_is_refused():
     transfer = Transfer(0)
-    transfer.file.write_bytes(b"recorded since the transfer was opened")
+    transfer.source.write_bytes(b"recorded since the transfer was opened")
     assert transfer.sender().wait() == 1
 
 
 def interrupt_a_download(transfer, pieces):
     transfer.send(0, pieces)
-    receiver = transfer.receiver()
-    transfer.wait_for_paris(pieces)
-    receiver.terminate()
-    receiver.communicate()  # This waits for its curl to end too.
+    receiver = transfer.receiver("paris")
+    transfer.wait_for("paris", pieces)
+    stop(receiver)
 
 
 def a_receiver_ends_with_the_original_or_leaves_the_file_alone():
@@ -41,13 +39,13 @@ def a_receiver_ends_with_the_original_or_leaves_the_file_alone():
     histories = ["none", "interrupted", "other transfer", "acknowledged before", "acknowledged during"]
     for size, old_size, history in itertools.product([10, 12], [None, 3, 10, 99], histories):
         transfer = Transfer(size)
+        copy = transfer.copy_of("paris")
         old = None if old_size is None else os.urandom(old_size)
         if old is not None:
-            transfer.file.write_bytes(old)
+            copy.write_bytes(old)
 
         if history == "other transfer":
-            other = Transfer(20)
-            other.file = transfer.file
+            other = Transfer(20, file_name=transfer.file_name)
             interrupt_a_download(other, 4)
             other.cancel()
 
@@ -59,9 +57,9 @@ def a_receiver_ends_with_the_original_or_leaves_the_file_alone():
         if history == "acknowledged before":
             transfer.acknowledge("paris", 0, 4)
 
-        receiver = transfer.receiver()
+        receiver = transfer.receiver("paris")
         if history == "acknowledged during":
-            transfer.wait_for_paris(1)
+            transfer.wait_for("paris", 1)
             os.killpg(receiver.pid, signal.SIGSTOP)
             transfer.send(1, transfer.pieces)
             transfer.acknowledge("paris", 0, size)
@@ -69,7 +67,7 @@ def a_receiver_ends_with_the_original_or_leaves_the_file_alone():
         else:
             transfer.send(1, transfer.pieces)
 
-        outcome = (receiver.wait(), transfer.file.read_bytes() if transfer.file.exists() else None)
+        outcome = (receiver.wait(), copy.read_bytes() if copy.exists() else None)
         expected = (1, old) if history.startswith("acknowledged") else (0, transfer.original)
         assert outcome == expected, (size, old_size, history, outcome, expected)
         transfer.cancel()
@@ -77,21 +75,20 @@ def a_receiver_ends_with_the_original_or_leaves_the_file_alone():
 
 def receivers_that_run_at_once_leave_the_original():
     transfer = Transfer(80)
-    receivers = [transfer.receiver() for _ in range(3)]
+    receivers = [transfer.receiver("paris") for _ in range(3)]
     transfer.send(0, transfer.pieces)
     assert sorted(receiver.wait() for receiver in receivers) == [0, 1, 1]
-    assert transfer.file.read_bytes() == transfer.original
+    assert transfer.copy_of("paris").read_bytes() == transfer.original
 
 
 def a_sender_succeeds_just_if_its_whole_file_arrives():
     for size, file_size in itertools.product([0, 4, 10], repeat=2):
         transfer = Transfer(size)
-        transfer.file.write_bytes(os.urandom(file_size))
+        transfer.source.write_bytes(os.urandom(file_size))
         sender = transfer.sender()
         if size == file_size:
-            sent, transfer.file = transfer.file, Path("copy.wav")
-            assert (transfer.receiver().wait(), sender.wait()) == (0, 0), size
-            assert transfer.file.read_bytes() == sent.read_bytes(), size
+            assert (transfer.receiver("paris").wait(), sender.wait()) == (0, 0), size
+            assert transfer.copy_of("paris").read_bytes() == transfer.source.read_bytes(), size
         else:
             assert sender.wait() == 1, (size, file_size)
             assert transfer.view()["held_to"] == 0, (size, file_size)
@@ -99,41 +96,38 @@ def a_sender_succeeds_just_if_its_whole_file_arrives():
 
 def a_file_that_is_replaced_partway_is_refused():
     transfer = Transfer(8, sha256=HASH_OF_AAAABBBB.upper())
-    transfer.file.write_bytes(b"aaaabbbb")
+    transfer.source.write_bytes(b"aaaabbbb")
     sender = transfer.sender()
     transfer.wait_until(lambda view: view["held_to"] == 4)
-    transfer.file.write_bytes(b"ccccdddd")
+    transfer.source.write_bytes(b"ccccdddd")
 
-    transfer.file = Path("copy.wav")
-    transfer.file.write_bytes(b"old")
+    transfer.copy_of("paris").write_bytes(b"old")
     for _ in range(2):
-        receiver = transfer.receiver()
+        receiver = transfer.receiver("paris")
         assert receiver.wait() == 1 and b"SHA-256" in receiver.stderr.read()
-        assert transfer.file.read_bytes() == b"old"
+        assert transfer.copy_of("paris").read_bytes() == b"old"
         assert transfer.view()["recipients"][0]["acknowledged"] == [{"from": 0, "to": 4}]
         assert transfer.next_step() == "wait_for_recipients"
 
-    sender.terminate()
-    sender.communicate()
+    stop(sender)
     transfer.cancel()
 
 
 def a_sender_starts_only_with_the_declared_file():
     for pieces_sent in [0, 1]:
-        transfer = Transfer(8, sha256=HASH_OF_AAAABBBB.upper())
-        transfer.original = b"aaaabbbb"
-        copy, receiver = transfer.file, transfer.receiver()
+        file_name = f"take \\{pieces_sent}.wav"  # sha256sum marks its output for such a name.
+        transfer = Transfer(8, file_name=file_name, original=b"aaaabbbb", sha256=HASH_OF_AAAABBBB.upper())
+        receiver = transfer.receiver("paris")
         transfer.send(0, pieces_sent)
-        transfer.wait_for_paris(pieces_sent)
+        transfer.wait_for("paris", pieces_sent)
 
-        transfer.file = Path("take \\2.wav")  # sha256sum marks its output for such a name.
-        transfer.file.write_bytes(b"ccccdddd")
+        transfer.source.write_bytes(b"ccccdddd")
         assert transfer.sender().wait() == 1
         assert transfer.view()["held_to"] == pieces_sent * PIECE_SIZE
 
-        transfer.file.write_bytes(b"aaaabbbb")
+        transfer.source.write_bytes(b"aaaabbbb")
         assert (transfer.sender().wait(), receiver.wait()) == (0, 0)
-        assert copy.read_bytes() == b"aaaabbbb"
+        assert transfer.copy_of("paris").read_bytes() == b"aaaabbbb"
 
 
 def with_byte_changed(contents, at):
@@ -145,11 +139,11 @@ def a_receiver_succeeds_just_if_its_file_has_the_declared_hash():
     for size in [1, 4, 10]:
         for wrong_byte in [None, *range(size)]:
             declared = os.urandom(size)
-            transfer = Transfer(size, sha256=hashlib.sha256(declared).hexdigest())
-            transfer.original = with_byte_changed(declared, wrong_byte)
+            sent = with_byte_changed(declared, wrong_byte)
+            transfer = Transfer(size, original=sent, sha256=hashlib.sha256(declared).hexdigest())
             transfer.send(0, transfer.pieces)
-            transfer.file.write_bytes(b"old")
-            outcome = (transfer.receiver().wait(), transfer.file.read_bytes(), transfer.next_step())
+            transfer.copy_of("paris").write_bytes(b"old")
+            outcome = (transfer.receiver("paris").wait(), transfer.copy_of("paris").read_bytes(), transfer.next_step())
             expected = (0, declared, "done") if wrong_byte is None else (1, b"old", "wait_for_recipients")
             assert outcome == expected, (size, wrong_byte, outcome)
 
@@ -162,19 +156,19 @@ def a_receiver_with_nothing_to_acknowledge_checks_the_hash_too():
         if size > 0:
             transfer.send(0, transfer.pieces)
             transfer.acknowledge("paris", 0, size)
-            Path(f"{transfer.file}.{transfer.view()['id']}.part").write_bytes(joined)
+            transfer.part_of("paris").write_bytes(joined)
 
-        transfer.file.write_bytes(b"old")
-        outcome = (transfer.receiver().wait(), transfer.file.read_bytes())
+        transfer.copy_of("paris").write_bytes(b"old")
+        outcome = (transfer.receiver("paris").wait(), transfer.copy_of("paris").read_bytes())
         assert outcome == ((0, joined) if is_declared else (1, b"old")), (size, is_declared, outcome)
 
 
 def stalled_by_rome(size=100):
     """Tokyo has the two pieces that fill the disk, and the sender has been told to wait."""
     transfer = Transfer(size, piece_size=10, recipients=["rome", "tokyo"], allowance_seconds=1)
-    transfer.file.write_bytes(transfer.original)
+    transfer.source.write_bytes(transfer.original)
     transfer.send(0, 2)
-    Path(f"tokyo.wav.{transfer.view()['id']}.part").write_bytes(transfer.original[:20])
+    transfer.part_of("tokyo").write_bytes(transfer.original[:20])
     transfer.acknowledge("tokyo", 0, 20)
     assert transfer.next_step() == "wait_for_recipients"
     return transfer
@@ -186,42 +180,37 @@ def who_is_away(view):
 
 def expect_delivery(transfer, *clients):
     assert [client.wait() for client in clients] == [0, 0, 0]
-    assert Path("rome.wav").read_bytes() == Path("tokyo.wav").read_bytes() == transfer.original
+    assert transfer.copy_of("rome").read_bytes() == transfer.copy_of("tokyo").read_bytes() == transfer.original
 
 
 def a_receiver_returns_when_it_starts_and_all_finish_after_a_restart():
     with running_server(DISK="20", DATA="restarted"):
         transfer = stalled_by_rome()
         transfer.run_until(transfer.sender(), lambda view: (view["held_to"], who_is_away(view)) == (40, ["rome"]))
-        transfer.run_until(transfer.receiver_for("rome"), lambda view: who_is_away(view) == [])
+        transfer.run_until(transfer.receiver("rome"), lambda view: who_is_away(view) == [])
         transfer.run_until(transfer.sender(), lambda view: (view["pass"], view["held_to"]) == (2, 20))
 
     with running_server(DISK="20", DATA="restarted"):
         assert who_is_away(transfer.view()) == ["tokyo"]
-        expect_delivery(transfer, transfer.sender(), transfer.receiver_for("rome"), transfer.receiver_for("tokyo"))
+        expect_delivery(transfer, transfer.sender(), transfer.receiver("rome"), transfer.receiver("tokyo"))
 
 
 def a_receiver_returns_if_it_is_deferred_while_it_waits():
     transfer = stalled_by_rome()
     time.sleep(1.1)
-    rome = transfer.receiver_for("rome")
+    rome = transfer.receiver("rome")
     transfer.wait_until(lambda view: view["held_from"] == 20)
     assert transfer.next_step() == "send"  # Only now is Rome's stall counted.
     assert transfer.view()["recipients"][0]["status"] == "deferred"
     transfer.wait_until(lambda view: who_is_away(view) == [])
-    expect_delivery(transfer, transfer.sender(), rome, transfer.receiver_for("tokyo"))
+    expect_delivery(transfer, transfer.sender(), rome, transfer.receiver("tokyo"))
 
 
 def receivers_that_need_longer_than_the_allowance_for_each_piece_finish():
-    slow_dd = Path("slow/dd").absolute()
-    slow_dd.parent.mkdir()
-    slow_dd.write_text(f'#!/bin/sh\nsleep $DELAY\nexec {shutil.which("dd")} "$@"\n')
-    slow_dd.chmod(0o755)
-    path = f"{slow_dd.parent}:{os.environ['PATH']}"
-
+    path = path_with_stand_ins(dd='sleep $DELAY; exec $real "$@"')
     transfer = stalled_by_rome(size=40)
-    rome = transfer.receiver_for("rome", PATH=path, DELAY="1.5")
-    tokyo = transfer.receiver_for("tokyo", PATH=path, DELAY="4")
+    rome = transfer.receiver("rome", PATH=path, DELAY="1.5")
+    tokyo = transfer.receiver("tokyo", PATH=path, DELAY="4")
     while (told := transfer.ask())["step"] != "done":
         assert not rome.poll() and not tokyo.poll()
         if told["step"] == "send":
@@ -233,17 +222,17 @@ def receivers_that_need_longer_than_the_allowance_for_each_piece_finish():
 
 
 def with_rome_one_piece_in(transfer):
-    rome = transfer.receiver_for("rome")
-    transfer.wait_until(lambda view: view["recipients"][1]["next_piece"] == 1)
+    rome = transfer.receiver("rome")
+    transfer.wait_for("rome", 1)
     return rome
 
 
 def expect_rome_to_finish(transfer, rome):
     """It may take one more run."""
     if rome.wait() != 0:
-        assert Path("rome.wav").read_bytes() == b"old"
-        assert transfer.receiver_for("rome").wait() == 0
-    assert Path("rome.wav").read_bytes() == transfer.original
+        assert transfer.copy_of("rome").read_bytes() == b"old"
+        assert transfer.receiver("rome").wait() == 0
+    assert transfer.copy_of("rome").read_bytes() == transfer.original
     assert transfer.view()["recipients"][1]["status"] == "done"
     transfer.cancel()
 
@@ -251,10 +240,10 @@ def expect_rome_to_finish(transfer, rome):
 def a_dropped_receiver_fails_and_succeeds_only_once_it_is_done():
     transfer = Transfer(40, piece_size=10, recipients=["paris", "rome"])
     transfer.send(0, 1)
-    Path("rome.wav").write_bytes(b"old")
+    transfer.copy_of("rome").write_bytes(b"old")
     rome = with_rome_one_piece_in(transfer)
     transfer.drop("rome")
-    assert rome.wait() != 0 and Path("rome.wav").read_bytes() == b"old"
+    assert rome.wait() != 0 and transfer.copy_of("rome").read_bytes() == b"old"
 
     transfer.add("rome")
     rome = with_rome_one_piece_in(transfer)
@@ -268,48 +257,44 @@ def a_dropped_receiver_fails_and_succeeds_only_once_it_is_done():
 
 def a_receiver_notices_being_dropped_and_added_between_its_requests():
     """That happens as it writes one of the pieces, so none of its requests is refused."""
-    meddling_dd = Path("meddling/dd").absolute()
-    meddling_dd.parent.mkdir()
-    meddling_dd.write_text(f"""#!/bin/sh
-case "$*" in *"seek=$PIECE "*)
-  for method in DELETE PUT; do curl -sf -o /dev/null -X $method -H "Authorization: Bearer {token_of("studio")}" "$ROME"; done
-esac
-exec {shutil.which("dd")} "$@"
-""")
-    meddling_dd.chmod(0o755)
-    path = f"{meddling_dd.parent}:{os.environ['PATH']}"
+    path = path_with_stand_ins(dd="""
+      case "$*" in *"seek=$PIECE "*)
+        for method in DELETE PUT; do as_studio -o /dev/null -X $method "$ROME"; done
+      esac
+      exec $real "$@"
+    """)
 
     for piece in range(4):
         transfer = Transfer(40, piece_size=10, recipients=["paris", "rome"])
         transfer.send(0, 4)
-        Path("rome.wav").write_bytes(b"old")
-        rome = transfer.receiver_for("rome", PATH=path, PIECE=str(piece), ROME=transfer.url + "/recipients/rome")
+        transfer.copy_of("rome").write_bytes(b"old")
+        rome = transfer.receiver("rome", PATH=path, PIECE=str(piece), ROME=transfer.url + "/recipients/rome")
         assert rome.wait() == (0 if piece == 0 else 1), piece  # Before piece 0, there's nothing to forget.
         expect_rome_to_finish(transfer, rome)
 
 
 def the_clients_deliver_a_complete_transfer_to_a_newcomer():
     transfer = Transfer(40, piece_size=10)
-    transfer.file.write_bytes(transfer.original)
+    transfer.source.write_bytes(transfer.original)
     for name in ["paris", "rome"]:
         transfer.add(name)
-        assert [client.wait() for client in [transfer.sender(), transfer.receiver_for(name)]] == [0, 0]
-        assert Path(f"{name}.wav").read_bytes() == transfer.original
+        assert [client.wait() for client in [transfer.sender(), transfer.receiver(name)]] == [0, 0]
+        assert transfer.copy_of(name).read_bytes() == transfer.original
 
 
 def the_clients_wait_through_an_embargo():
     transfer = Transfer(40, piece_size=10)
-    transfer.file.write_bytes(transfer.original)
-    Path("paris.wav").write_bytes(b"old")
+    transfer.source.write_bytes(transfer.original)
+    transfer.copy_of("paris").write_bytes(b"old")
     transfer.place_embargo()
-    clients = [transfer.sender(), transfer.receiver_for("paris")]
+    clients = [transfer.sender(), transfer.receiver("paris")]
     time.sleep(7)
     assert [client.poll() for client in clients] == [None, None]
-    assert transfer.view()["recipients"][0]["acknowledged"] == [] and Path("paris.wav").read_bytes() == b"old"
+    assert transfer.view()["recipients"][0]["acknowledged"] == [] and transfer.copy_of("paris").read_bytes() == b"old"
 
     transfer.lift_embargo()
     assert [client.wait() for client in clients] == [0, 0]
-    assert Path("paris.wav").read_bytes() == transfer.original
+    assert transfer.copy_of("paris").read_bytes() == transfer.original
 
 
 a_receiver_returns_when_it_starts_and_all_finish_after_a_restart()

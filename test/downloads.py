@@ -11,9 +11,7 @@ SIZE = len(PIECE)
 
 def open_repeating(pieces, recipients, **terms):
     """Each of its pieces is PIECE."""
-    transfer = Transfer(pieces * SIZE, SIZE, recipients, **terms)
-    transfer.original = PIECE * pieces
-    return transfer
+    return Transfer(pieces * SIZE, SIZE, recipients, original=PIECE * pieces, **terms)
 
 
 def pieces_on_disk():

@@ -1,5 +1,5 @@
 """What the scripts share: the built server, calls to it, and the sample clients."""
-import contextlib, functools, http.client, itertools, json, os, socket, subprocess, time
+import contextlib, functools, http.client, itertools, json, os, shutil, socket, subprocess, time
 from pathlib import Path
 
 CLIENTS = Path(__file__).parent.parent / "clients"
@@ -78,19 +78,28 @@ def call(name, method, path, body=None):
 
 
 class Transfer:
-    """Random bytes on their way from the studio. `file` is a path for a client to use."""
+    """A file on its way from the studio.
 
-    def __init__(self, size, piece_size=PIECE_SIZE, recipients=("paris",), **terms):
+    `original` is the bytes that `send` uploads, which are random unless they're given. The sample
+    clients use files instead: send.sh reads `source`, and receive.sh writes `copy_of(name)`.
+    """
+
+    def __init__(self, size, piece_size=PIECE_SIZE, recipients=("paris",), file_name=None, original=None, **terms):
         """With None for `piece_size`, the relay chooses it."""
-        terms |= {"name": "voices.wav", "size": size, "piece_size": piece_size, "recipients": recipients}
+        self.file_name = file_name or f"voices-{next(numbers)}.wav"
+        self.source = Path(f"studio-{self.file_name}")
+        if original is not None:
+            self.original = original
+
+        terms |= {"name": self.file_name, "size": size, "piece_size": piece_size, "recipients": recipients}
         view = call("studio", "POST", "/transfers", terms)
         self.id, self.size, self.piece_size, self.pieces = view["id"], size, view["piece_size"], view["pieces"]
         self.path = f"/transfers/{self.id}"
         self.url = os.environ["URL"] + self.path
-        self.file = Path(f"voices-{next(numbers)}.wav")
 
     @functools.cached_property
     def original(self):
+        """It's drawn only if it's needed, since some transfers wouldn't fit in memory."""
         return os.urandom(self.size)
 
     def piece(self, number):
@@ -156,27 +165,51 @@ class Transfer:
             assert time.monotonic() < deadline, self.view()
             time.sleep(0.02)
 
+    def wait_for(self, name, piece):
+        """Returns once they need this piece, or a later one."""
+        self.wait_until(lambda view: any(it["name"] == name and it["next_piece"] >= piece for it in view["recipients"]))
+
     def run_until(self, client, is_reached):
         self.wait_until(is_reached)
-        client.terminate()
-        client.communicate()
+        stop(client)
 
-    def wait_for_paris(self, piece):
-        self.wait_until(lambda view: view["recipients"][0]["next_piece"] >= piece)
+    def copy_of(self, name):
+        return Path(f"{name}-{self.file_name}")
 
-    def client(self, name, script, *args, **settings):
-        return subprocess.Popen(
-            ["timeout", "60", CLIENTS / script, self.url, *args],
-            env={**os.environ, "TOKEN": token_of(name), **settings},
-            stderr=subprocess.PIPE,
-        )
-
-    def receiver(self):
-        return self.client("paris", "receive.sh", "paris", self.file)
-
-    def receiver_for(self, name, **settings):
-        """Its file is NAME.wav."""
-        return self.client(name, "receive.sh", name, f"{name}.wav", **settings)
+    def part_of(self, name):
+        return Path(f"{self.copy_of(name)}.{self.id}.part")
 
     def sender(self):
-        return self.client("studio", "send.sh", self.file)
+        return start_client("studio", ["send.sh", self.url, self.source])
+
+    def receiver(self, name, **settings):
+        return start_client(name, ["receive.sh", self.url, name, self.copy_of(name)], **settings)
+
+
+def start_client(name, command, time_limit=60, **settings):
+    script, *args = command
+    return subprocess.Popen(
+        ["timeout", str(time_limit), CLIENTS / script, *args],
+        env={**os.environ, "TOKEN": token_of(name), **settings},
+        stderr=subprocess.PIPE,
+    )
+
+
+def stop(client):
+    client.terminate()
+    client.communicate()  # This waits for its curl to end too.
+
+
+def path_with_stand_ins(**scripts):
+    """Returns a PATH on which each of these programs is a shell script, with the real one in $real.
+
+    A script can call the relay as the studio, by `as_studio` and curl's arguments.
+    """
+    folder = Path(f"stand-ins-{next(numbers)}").absolute()
+    folder.mkdir()
+    as_studio = f'{shutil.which("curl")} -sf -H "Authorization: Bearer {token_of("studio")}" "$@"'
+    for program, script in scripts.items():
+        stand_in = folder / program
+        stand_in.write_text(f"#!/bin/sh\nreal={shutil.which(program)}\nas_studio() {{ {as_studio}; }}\n{script}\n")
+        stand_in.chmod(0o755)
+    return f"{folder}:{os.environ['PATH']}"

@@ -1,12 +1,8 @@
 #!/usr/bin/env python3
 """Takes receive.sh's part file away from it, in one way or another, while it runs."""
-import itertools, json, os, shutil
+import itertools, json, os
 from pathlib import Path
-from harness import Transfer, running_server, token_of
-
-
-def part_of(transfer):
-    return Path(f"{transfer.file}.{transfer.view()['id']}.part")
+from harness import Transfer, path_with_stand_ins, running_server, stop
 
 
 def cut_in_half(part):
@@ -22,18 +18,16 @@ def a_part_that_is_lost_during_a_wait_is_noticed():
     for spoil in [Path.unlink, cut_in_half, swap]:
         transfer = Transfer(40, piece_size=10)
         transfer.send(0, 2)
-        copy = transfer.file
+        copy = transfer.copy_of("paris")
         copy.write_bytes(b"old")
-        receiver = transfer.receiver()
-        transfer.wait_for_paris(2)
-        spoil(part_of(transfer))
+        receiver = transfer.receiver("paris")
+        transfer.wait_for("paris", 2)
+        spoil(transfer.part_of("paris"))
 
-        transfer.file = Path("original.wav")
-        transfer.file.write_bytes(transfer.original)
+        transfer.source.write_bytes(transfer.original)
         sender = transfer.sender()
         outcome = (receiver.wait(), copy.read_bytes(), transfer.view()["recipients"][0]["next_piece"])
-        sender.terminate()
-        sender.communicate()
+        stop(sender)
         assert outcome == (1, b"old", 2), (spoil, outcome)
         transfer.cancel()
 
@@ -46,51 +40,40 @@ SPOILERS = [
 ]
 
 
-def meddling_path():
-    """Its curl and dd run $SPOIL at step number $AT, if the part has any bytes by then.
-
-    There's a step after each request, and before and after each write.
-    """
-    Path("meddling").mkdir()
-    for program, first_step in [("curl", ""), ("dd", "step")]:
-        wrapper = Path("meddling", program)
-        wrapper.write_text(f"""#!/bin/sh
-step() {{
-  echo >> steps
-  [ "$(wc -l < steps)" -eq "$AT" ] && [ -s "$PART" ] || return
-  eval "$SPOIL"
-  {shutil.which("curl")} -s -H "Authorization: Bearer {token_of("studio")}" "$TRANSFER" > view-when-spoiled
-}}
-{first_step}
-{shutil.which(program)} "$@"
-code=$?
-step
-exit $code
-""")
-        wrapper.chmod(0o755)
-    return f"{Path('meddling').absolute()}:{os.environ['PATH']}"
+# With these stand-ins there's a step after each request, and before and after each write. Step
+# number $AT runs $SPOIL, if the part has any bytes by then.
+STEP = """
+  step() {
+    echo >> steps
+    [ "$(wc -l < steps)" -eq "$AT" ] && [ -s "$PART" ] || return
+    eval "$SPOIL"
+    as_studio "$TRANSFER" > view-when-spoiled
+  }
+"""
+RUN_AND_STEP = '$real "$@"; code=$?; step; exit $code'
 
 
 def a_receiver_succeeds_only_with_every_piece_whenever_its_part_is_spoiled():
     """An earlier run may have left bytes that it didn't acknowledge."""
-    path, copy, spoiled = meddling_path(), Path("paris.wav"), Path("view-when-spoiled")
+    path = path_with_stand_ins(curl=STEP + RUN_AND_STEP, dd=STEP + "step; " + RUN_AND_STEP)
+    spoiled = Path("view-when-spoiled")
     for spoiler, bytes_left in itertools.product(SPOILERS, [0, 6]):
         for step in itertools.count(1):
             transfer = Transfer(10)
             transfer.send(0, transfer.pieces)
-            part = Path(f"{copy}.{transfer.view()['id']}.part")
+            copy, part = transfer.copy_of("paris"), transfer.part_of("paris")
             part.write_bytes(b"?" * bytes_left)
             copy.write_bytes(b"old")
             Path("steps").write_text("")
             spoiled.unlink(missing_ok=True)
 
             settings = dict(PATH=path, SPOIL=spoiler, AT=str(step), PART=str(part), TRANSFER=transfer.url)
-            outcome = (transfer.receiver_for("paris", **settings).wait(), copy.read_bytes())
+            outcome = (transfer.receiver("paris", **settings).wait(), copy.read_bytes())
             case = (spoiler, bytes_left, step, outcome)
             if spoiled.exists():
                 assert outcome == (1, b"old"), case
                 assert transfer.view() == json.loads(spoiled.read_text()), case
-                outcome = (transfer.receiver_for("paris").wait(), copy.read_bytes())
+                outcome = (transfer.receiver("paris").wait(), copy.read_bytes())
                 assert outcome in [(1, b"old"), (0, transfer.original)], ("run again", case, outcome)
             else:
                 assert outcome == (0, transfer.original), case
