@@ -10,7 +10,7 @@ def cut_in_half(part):
 
 
 def swap(part):
-    Path("other").write_bytes(b"x" * 20)
+    Path("other").write_bytes(b"z" * 20)
     Path("other").rename(part)
 
 
@@ -30,6 +30,21 @@ def a_part_that_is_lost_during_a_wait_is_noticed():
         stop(sender)
         assert outcome == (1, b"old", 2), (spoil, outcome)
         transfer.cancel()
+
+
+def a_part_that_is_swapped_is_set_aside_and_never_trusted():
+    transfer = Transfer(40, piece_size=10)
+    transfer.send(0, 2)
+    receiver, part = transfer.receiver("paris"), transfer.part_of("paris")
+    transfer.wait_for("paris", 2)
+    swap(part)
+    transfer.send(2, 3)
+    assert receiver.wait() == 1 and Path(f"{part}.bad").read_bytes() == b"z" * 20
+
+    assert transfer.receiver("paris").wait() == 1
+    assert not transfer.copy_of("paris").exists() and not part.exists()
+    assert transfer.view()["recipients"][0]["next_piece"] == 2
+    transfer.cancel()
 
 
 SPOILERS = [
@@ -88,3 +103,4 @@ with running_server():
 
 with running_server(DISK="20", DATA="two-pieces"):
     a_part_that_is_lost_during_a_wait_is_noticed()
+    a_part_that_is_swapped_is_set_aside_and_never_trusted()
