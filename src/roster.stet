@@ -65,24 +65,3 @@ pub fn Transfer.drop_recipient(edit self, name: Str) {
   @wait = none
   @move_window()
 }
-
-pub fn Transfer.has_recipients_of(self, other: Transfer) -> Bool {
-  @recipients.size == other.recipients.size
-    and every at, person in @recipients { person.name == other.recipients[at].name }
-}
-
-// Whether `user` may have made this change of recipients. It has to leave the others exactly as
-// they were, and end the sender's wait.
-pub fn Transfer.has_roster_changed_by(self, earlier: Transfer, user: Str, now: Moment) -> Bool {
-  may_come = @recipients.all(person => {
-    earlier.recipients.has(person)
-      or (user == @sender and earlier.position_of(person.name) is none and person.is_new_at(now))
-  })
-
-  may_go = earlier.recipients.all(was => {
-    @recipients.has(was)
-      or ((user == @sender or user == was.name) and @position_of(was.name) is none)
-  })
-
-  may_come and may_go and @wait is none
-}

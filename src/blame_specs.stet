@@ -1,5 +1,5 @@
-// What the claims mean by fault. It's worded apart from stalls.stet, so that one slip can't change
-// both.
+// What the claims mean by being to blame for a wait. It's worded apart from stalls.stet, so that
+// one slip can't change both.
 part of transfer
 
 spec fn is_unblamed(before: Recipient, after: Recipient) -> Bool {
