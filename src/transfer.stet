@@ -34,12 +34,16 @@ pub type Transfer {
   // Whether someone was deferred for another transfer's sake, and the window has yet to follow.
   pub readonly has_leftovers: Bool = false,
 }
+  // The share holds a piece, and the window lies within what has been sent.
   claim @layout.piece_size <= @share
   claim @first_held <= @next_piece <= @pieces_seen <= @layout.piece_count()
   claim not @recipients.is_empty()
+  // Nobody has acknowledged a byte that was never sent.
   claim every person in @recipients {
     every range in person.received.ranges { range.to <= @layout.start_of(@pieces_seen) }
   }
+  // The window hasn't moved past anyone in the pass, and reaches the end only once all have the
+  // file.
   claim every person in @recipients {
     person.pass > @pass or @first_held <= person.first_needed(@layout)
   }
@@ -56,44 +60,40 @@ pub type Transfer {
   }
   // Under an embargo, it's the sender who keeps everyone waiting, so there's no wait to count.
   claim if @is_embargoed { @wait is none }
-  claim every method { @continues_pass(old self) or @begins_pass_after(old self) }
-  claim every method except [append] { @holds_nothing_new(old self) }
+  // It stays the same file from the same sender, and only goes forward.
   claim every method { @has_terms_of(old self) }
-  // An embargo lasts through new passes, the transfer's end and any change of recipients.
-  claim every method except [set_embargo] { @is_embargoed == old @is_embargoed }
-  claim every method except [add_recipient, drop_recipient] { @has_recipients_of(old self) }
-  claim every method except [add_recipient] { @is_complete() or not (old self).is_complete() }
+  claim every method { @continues_pass(old self) or @begins_pass_after(old self) }
+  // Only a new piece adds to what's held.
+  claim every method except [append] { @holds_nothing_new(old self) }
+  // What the pass no longer needs is discarded at once. Only a deferral for another transfer's sake
+  // leaves it for later, since one change can't discard the pieces of many transfers.
   claim every method {
     if (old self).is_trimmed() { @is_trimmed() }
   }
   claim every method except [count_crowding] { old @has_leftovers or not @has_leftovers }
-  // A wait says that a recipient is waiting too only for as long as one is.
-  claim every method {
-    if (old self).is_wait_true() { @is_wait_true() }
-  }
-  // Nothing else adds to what a recipient has acknowledged, or forgets any of it.
+  // Only a newcomer makes a complete transfer active again.
+  claim every method except [add_recipient] { @is_complete() or not (old self).is_complete() }
+  // An embargo lasts through new passes, the transfer's end and any change of recipients.
+  claim every method except [set_embargo] { @is_embargoed == old @is_embargoed }
+  // Only an addition or a drop changes who the recipients are. The next five claims compare them by
+  // position, so they leave out a drop, which moves them, and an addition if they need as many as
+  // before. Those two have claims of their own, that everyone else stays exactly as they were.
+  claim every method except [add_recipient, drop_recipient] { @has_recipients_of(old self) }
+  // Only an acknowledgment adds to what a recipient has, and nothing forgets any of it.
   claim every method except [acknowledge, add_recipient, drop_recipient] {
     has_same_acknowledgments(old @recipients, @recipients)
   }
-  // Nothing else returns someone who's away, not even a new pass.
+  // Someone who's away returns only by acknowledging or saying that they're ready, and not even by
+  // a new pass.
   claim every method except [acknowledge, mark_ready, drop_recipient] {
     every at, was in old @recipients { @recipients[at].is_away or not was.is_away }
   }
-  // Only the sender's own request begins a wait.
-  claim every method except [ask] { @wait is none or @wait?.asked_at == (old @wait)?.asked_at }
-  claim every method except [
-    ask,
-    acknowledge,
-    mark_ready,
-    note_who_waits,
-    set_share,
-    end_wait_for_disk,
-  ] { @wait is none or @wait == old @wait }
-  // Only a request from a waiting sender can count against anyone.
+  // Only a request from a waiting sender can count against anyone, be it this transfer's sender or
+  // another's.
   claim every method except [ask, count_crowding, add_recipient, drop_recipient] {
     has_same_standing(old @recipients, @recipients)
   }
-  // Under an embargo, nothing does.
+  // Under an embargo, not even that does.
   claim every method except [add_recipient, drop_recipient] {
     if old @is_embargoed { has_same_standing(old @recipients, @recipients) }
   }
@@ -103,6 +103,21 @@ pub type Transfer {
       person = @recipients[at]
       person.idle >= was.idle or person.pass > old @pass or @has_finished_a_piece(was, person)
     }
+  }
+  // Only the sender's own request begins a wait.
+  claim every method except [ask] { @wait is none or @wait?.asked_at == (old @wait)?.asked_at }
+  // Any method may end a wait, but only these can change one.
+  claim every method except [
+    ask,                // It begins the next.
+    acknowledge,        // A recipient may begin or cease to wait too, as they catch up or return.
+    mark_ready,         // So may one who only returns.
+    note_who_waits,     // Those three call this to record it.
+    set_share,          // It records each recipient's part under the share that's ending.
+    end_wait_for_disk,  // It records that the disk has had room.
+  ] { @wait is none or @wait == old @wait }
+  // A wait says that a recipient is waiting too only for as long as one is.
+  claim every method {
+    if (old self).is_wait_true() { @is_wait_true() }
   }
 
 pub Transfer is store.Row
