@@ -139,7 +139,7 @@ spec fn Transfer.time_stalling(self, at: Int, now: Moment) -> Duration {
 }
 
 // The part in which someone awaited the next pass, since they last finished a piece.
-spec fn Transfer.time_delaying(self, at: Int, now: Moment) -> Duration {
+spec fn Transfer.time_idle_for_next_pass(self, at: Int, now: Moment) -> Duration {
   person = @recipients.get(at) else return 0s
   awaited_at = @wait?.pass_awaited_at else return 0s
   if not @is_next_pass_awaited() or person.pass > @pass { return 0s }
@@ -156,7 +156,7 @@ pub spec fn Transfer.has_room_in_share(self) -> Bool {
 // When this transfer's wait for the disk began to count, if its sender asks again now. It has to
 // have been told to wait for the disk within the last 30 seconds, still have no room there, and
 // have a recipient who is waiting too.
-pub spec fn Transfer.crowded_out_since(self, now: Moment, free_bytes: Int) -> Moment? {
+pub spec fn Transfer.disk_wait_since(self, now: Moment, free_bytes: Int) -> Moment? {
   current = @wait else return none
   awaited_at = current.piece_awaited_at else return none
   if not current.is_for_disk or now - current.asked_at > 30s { return none }
@@ -171,7 +171,7 @@ pub spec fn Transfer.crowded_out_since(self, now: Moment, free_bytes: Int) -> Mo
 // How much of another transfer's wait for the disk they spent with more left to read than any share
 // that there was during it, since they last finished a piece. Time that's already counted is left
 // out, and there's none under an embargo.
-spec fn Transfer.time_crowding(
+spec fn Transfer.time_idle_for_disk(
   self,
   person: Recipient,
   from: Moment,
@@ -192,14 +192,14 @@ pub spec fn Transfer.has_counted_wait(self, before: Transfer, now: Moment) -> Bo
       was,
       @recipients[at],
       before.time_stalling(at, now),
-      before.time_delaying(at, now),
+      before.time_idle_for_next_pass(at, now),
       now,
     )
   }
 }
 
 // The same for another transfer's wait.
-pub spec fn Transfer.has_counted_crowding(
+pub spec fn Transfer.has_counted_disk_wait(
   self,
   before: Transfer,
   from: Moment,
@@ -211,7 +211,7 @@ pub spec fn Transfer.has_counted_crowding(
       was,
       @recipients[at],
       0s,
-      before.time_crowding(was, from, to, largest_share),
+      before.time_idle_for_disk(was, from, to, largest_share),
       to,
     )
   }

@@ -156,9 +156,9 @@ pub fn ask(edit state: State, sender: Str, id: Str, now: Moment) {
       and asking.sender == sender
       and state.transfers.row(id)?.has_counted_wait(asking, now) == true
       and every other: Text {
-        since = asking.crowded_out_since(now, (old state).free_bytes()) else now
+        since = asking.disk_wait_since(now, (old state).free_bytes()) else now
         other == id
-          or is_charged_for_crowding(old state, state, other, since, now, asking.largest_share())
+          or is_charged_for_disk_wait(old state, state, other, since, now, asking.largest_share())
       }
   }
 
@@ -169,7 +169,7 @@ pub fn ask(edit state: State, sender: Str, id: Str, now: Moment) {
     prove if (old state).transfers.row(id) is some(asking)
         and not (old state).has_waiting_sender(sender, now) {
       (asking.wait is none or (asking.wait is some(wait) and now - wait.asked_at > 30s))
-        and asking.crowded_out_since(now, (old state).free_bytes()) is none
+        and asking.disk_wait_since(now, (old state).free_bytes()) is none
     }
   }
 
@@ -182,8 +182,8 @@ pub fn ask(edit state: State, sender: Str, id: Str, now: Moment) {
   }
 
   waiting = access.as_sender(state, sender, id)
-  if waiting.crowded_out(now, state.free_bytes()) is some(span) {
-    count_crowding(edit state, id, span, waiting.largest_share())
+  if waiting.disk_wait(now, state.free_bytes()) is some(span) {
+    count_disk_wait(edit state, id, span, waiting.largest_share())
   }
 
   var transfer = access.as_sender(state, sender, id)
@@ -198,15 +198,15 @@ pub fn ask(edit state: State, sender: Str, id: Str, now: Moment) {
   }
 }
 
-fn count_crowding(edit state: State, crowded_id: Str, span: Span, largest_share: Size) {
+fn count_disk_wait(edit state: State, waiting_id: Str, span: Span, largest_share: Size) {
   claim if (old state).is_valid() { succeeds and state.is_valid() }
   claim state.file_bytes() <= (old state).file_bytes()
   claim every user: Text { all_follow(old state, state, user) }
   claim if (old state).is_valid() {
-    identical(state.transfers.row(crowded_id), (old state).transfers.row(crowded_id))
+    identical(state.transfers.row(waiting_id), (old state).transfers.row(waiting_id))
       and every id: Text {
-        id == crowded_id
-          or is_charged_for_crowding(old state, state, id, span.from, span.to, largest_share)
+        id == waiting_id
+          or is_charged_for_disk_wait(old state, state, id, span.from, span.to, largest_share)
       }
   }
 
@@ -214,8 +214,8 @@ fn count_crowding(edit state: State, crowded_id: Str, span: Span, largest_share:
   for done, id in active {
     invariant if (old state).is_valid() {
       every other: Text {
-        if other != crowded_id and active[..done].has(other) {
-          is_charged_for_crowding(old state, state, other, span.from, span.to, largest_share)
+        if other != waiting_id and active[..done].has(other) {
+          is_charged_for_disk_wait(old state, state, other, span.from, span.to, largest_share)
         } else {
           identical(state.transfers.row(other), (old state).transfers.row(other))
         }
@@ -226,9 +226,9 @@ fn count_crowding(edit state: State, crowded_id: Str, span: Span, largest_share:
     invariant state.file_bytes() <= (old state).file_bytes()
     invariant if (old state).is_valid() { state.is_valid() }
 
-    if id == crowded_id { continue }
+    if id == waiting_id { continue }
     var transfer = state.transfers.get(id) else panic("an active transfer is stored")
-    transfer.count_crowding(span, largest_share)
+    transfer.count_disk_wait(span, largest_share)
     save(edit state, id, transfer, span.to)
   }
 }
@@ -264,7 +264,7 @@ pub fn append(
   claim if succeeds and (old state).is_valid() { state.is_valid() }
 
   // Only this takes room, so whoever is still waiting for the disk has had none since they asked.
-  claim if succeeds { has_ended_waits(state, (old state).free_bytes()) }
+  claim if succeeds { has_noted_who_had_room(state, (old state).free_bytes()) }
 
   // Its next piece comes after those of all who are waiting now.
   claim if succeeds {
@@ -278,7 +278,7 @@ pub fn append(
     fail Refusal.piece_differs.error()
   }
 
-  end_waits_for_disk(edit state)
+  note_who_had_room(edit state)
   state.pieces.put((id, piece), Piece { sha256: file.sha256, file })
   save(edit state, id, transfer, now)
   turns.finish(edit state, id, now)
@@ -286,7 +286,7 @@ pub fn append(
 
 // Call this before taking any of the disk. A sender that has had room since it last asked would
 // otherwise seem to have waited all along, and its own delay would count against a recipient.
-fn end_waits_for_disk(edit state: State) {
+fn note_who_had_room(edit state: State) {
   claim identical(state.pieces, (old state).pieces) and state.disk_size == (old state).disk_size
   claim every id: Text {
     has_same_progress((old state).transfers.row(id), state.transfers.row(id))
@@ -297,19 +297,19 @@ fn end_waits_for_disk(edit state: State) {
     state.transfers.row(id)?.share == (old state).transfers.row(id)?.share
   }
 
-  claim has_ended_waits(state, (old state).free_bytes())
+  claim has_noted_who_had_room(state, (old state).free_bytes())
 
   free_bytes = state.free_bytes()
   active = state.active_ids()
   for done, id in active {
     invariant every at in 0..done {
-      state.transfers.row(active[at])?.is_disk_wait_over(free_bytes) != true
+      state.transfers.row(active[at])?.has_unnoted_room(free_bytes) != true
     }
 
     invariant if (old state).is_disk_divided() { state.is_disk_divided() }
 
-    if state.transfers.read(id, transfer => transfer.is_disk_wait_over(free_bytes)) == true {
-      _ = state.transfers.update(id, transfer => transfer.end_wait_for_disk())
+    if state.transfers.read(id, transfer => transfer.has_unnoted_room(free_bytes)) == true {
+      _ = state.transfers.update(id, transfer => transfer.note_disk_had_room())
     }
   }
 }

@@ -32,7 +32,7 @@ data Delivery {
   largest_share: Int = 0,  // That's since the sender last asked.
   pass: Int = 1,
   is_embargoed: Bool = false,
-  is_crowded_out: Bool = false,      // Whether it has been, ever since the sender last asked.
+  waits_for_disk: Bool = false,      // Whether it has, ever since the sender last asked.
   unconfirmed: List<IdleTime> = [],  // This counts once the sender asks again.
 }
 
@@ -93,7 +93,7 @@ fn World.compare(edit self, at: Int) {
   if delivery.pass != transfer.pass { delivery.told_to_wait_at = none }
   delivery.largest_share = max(delivery.largest_share, transfer.share)
   delivery.pass = transfer.pass
-  if not lacks_disk { delivery.is_crowded_out = false }
+  if not lacks_disk { delivery.waits_for_disk = false }
   if not delivery.awaits_next_pass() { delivery.unconfirmed.retain(time => time.at != at) }
   if not is_piece_awaited { delivery.unconfirmed.retain(time => time.at == at) }
 
@@ -177,7 +177,7 @@ fn World.confirm_wait(edit self, at: Int) {
   asking = copy @deliveries[at]
   for time in asking.unconfirmed {
     edit partner = @deliveries[time.at].partners[time.who]
-    has_lasted = time.at == at or (asking.is_crowded_out and time.kept > asking.largest_share)
+    has_lasted = time.at == at or (asking.waits_for_disk and time.kept > asking.largest_share)
     if has_lasted and time.from >= partner.idle_counted_to {
       partner.idle += time.length
       partner.idle_counted_to = time.from + time.length
@@ -213,7 +213,7 @@ fn World.send(edit self, at: Int) {
   @deliveries[at] = Delivery {
     ..@deliveries[at],
     told_to_wait_at: if may_send { none } else { now },
-    is_crowded_out: @fits_share(at) and @lacks_disk(at),
+    waits_for_disk: @fits_share(at) and @lacks_disk(at),
     largest_share: @transfer(at).share,
     unconfirmed: [],
   }

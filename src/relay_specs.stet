@@ -8,7 +8,7 @@ spec fn keeps_rules(before: State, after: State, user: Str) -> Bool {
     and (not before.is_valid() or (after.is_valid() and discards_only_acknowledged(before, after)))
 }
 
-spec fn is_charged_for_crowding(
+spec fn is_charged_for_disk_wait(
   before: State,
   after: State,
   id: Str,
@@ -18,7 +18,7 @@ spec fn is_charged_for_crowding(
 ) -> Bool {
   earlier = before.transfers.row(id) else return true
   after.transfers.row(id) is some(later)
-    and later.has_counted_crowding(earlier, from, to, largest_share)
+    and later.has_counted_disk_wait(earlier, from, to, largest_share)
 }
 
 spec fn spares_the_embargoed(before: State, after: State) -> Bool {
@@ -58,7 +58,8 @@ spec fn may_drop(state: State, user: Str, id: Str, name: Str) -> Bool {
     and (any other in transfer.recipients { other.name != name })
 }
 
-spec fn has_ended_waits(state: State, free_bytes: Int) -> Bool {
+// Whether everyone whose wait is still for the disk would find no room in this many bytes.
+spec fn has_noted_who_had_room(state: State, free_bytes: Int) -> Bool {
   every id: Text {
     if state.transfers.row(id) is some(transfer) and transfer.wait?.is_for_disk == true {
       transfer.is_all_sent() or free_bytes < transfer.layout.size_of(transfer.next_piece)

@@ -32,7 +32,9 @@ pub fn Transfer.add_recipient(edit self, name: Str, now: Moment) {
   // come.
   claim if succeeds and @recipients.last() is some(added) {
     every from: Moment {
-      every to: Moment { @time_crowding(added, from, to, @share) <= max(to - now, 0s) }
+      every to: Moment {
+        @time_idle_for_disk(added, from, to, @share) <= max(to - now, 0s)
+      }
     }
   }
 

@@ -85,14 +85,14 @@ fn Transfer.charged(self, position: Size, now: Moment) -> Recipient {
 fn Transfer.blame(self, position: Size, now: Moment) -> Blame {
   require position < @recipients.size
   claim result.stall == @time_stalling(position, now)
-  claim result.idle == @time_delaying(position, now)
+  claim result.idle == @time_idle_for_next_pass(position, now)
 
   if @is_deferred(@recipients[position]) { return Blame {} }
-  Blame { stall: @stall_by(position, now), idle: @delay_by(position, now) }
+  Blame { stall: @stall_in_wait(position, now), idle: @idle_for_next_pass(position, now) }
 }
 
 // Returns how much of the sender's wait this recipient left another with nothing to read.
-fn Transfer.stall_by(self, position: Size, now: Moment) -> Duration {
+fn Transfer.stall_in_wait(self, position: Size, now: Moment) -> Duration {
   require position < @recipients.size
 
   person = @recipients[position]
@@ -110,25 +110,25 @@ fn Transfer.stall_by(self, position: Size, now: Moment) -> Duration {
 
 // Returns how much of the sender's wait this recipient kept the next pass from beginning, since
 // their idle time was last counted.
-fn Transfer.delay_by(self, position: Size, now: Moment) -> Duration {
+fn Transfer.idle_for_next_pass(self, position: Size, now: Moment) -> Duration {
   require position < @recipients.size
 
   person = @recipients[position]
   current = @wait else return 0s
   since = max(current.pass_awaited_at else return 0s, person.idle_counted_to)
   if not @does_anyone_await_next_pass() { return 0s }
-  var delay = current.earlier_blame(position, since, now)?.idle else 0s
+  var idle = current.earlier_blame(position, since, now)?.idle else 0s
   if @is_held_up_by(person) and current.confirmed_lately(since, now) is some(span) {
-    delay += span.length()
+    idle += span.length()
   }
 
-  delay
+  idle
 }
 
 // Returns the span in which both the sender and a recipient have waited for other transfers to give
 // back the disk, if the sender asks again now.
-pub fn Transfer.crowded_out(self, now: Moment, free_bytes: Int) -> Span? {
-  claim result?.from == @crowded_out_since(now, free_bytes)
+pub fn Transfer.disk_wait(self, now: Moment, free_bytes: Int) -> Span? {
+  claim result?.from == @disk_wait_since(now, free_bytes)
   claim result is none or result?.to == now
 
   // No other transfer is charged for the sake of one whose recipients are all away.
@@ -149,30 +149,32 @@ fn Transfer.lacks_disk(self, free_bytes: Int) -> Bool {
   not @is_all_sent() and free_bytes < @layout.size_of(@next_piece)
 }
 
-pub fn Transfer.is_disk_wait_over(self, free_bytes: Int) -> Bool {
+// Whether the disk has room for the next piece, though the wait says that it has had none.
+pub fn Transfer.has_unnoted_room(self, free_bytes: Int) -> Bool {
   @wait?.is_for_disk == true and not @lacks_disk(free_bytes)
 }
 
-// The sender may still be waiting for its own recipients, if its share has been cut.
-pub fn Transfer.end_wait_for_disk(edit self) {
+// The wait no longer counts against other transfers. It goes on, since it may still count against
+// this one's recipients, if the share has been cut.
+pub fn Transfer.note_disk_had_room(edit self) {
   if edit @wait is some(current) { current.is_for_disk = false }
 }
 
-// Another transfer was crowded out for this span. It counts against those who kept this one over
-// its share throughout, even if that was once as large as `largest_share`. The window stays where
-// it is, since many transfers may have pieces to discard at once.
-pub fn Transfer.count_crowding(edit self, span: Span, largest_share: Size) {
-  claim @has_counted_crowding(old self, span.from, span.to, largest_share)
+// Another transfer waited for the disk in this span. That's idle time for those who kept this one
+// over its share throughout, even if that was once as large as `largest_share`. The window stays
+// where it is, since many transfers may have pieces to discard at once.
+pub fn Transfer.count_disk_wait(edit self, span: Span, largest_share: Size) {
+  claim @has_counted_disk_wait(old self, span.from, span.to, largest_share)
   claim (@pass, @first_held, @next_piece) == (old @pass, old @first_held, old @next_piece)
 
   if @is_embargoed { return }
   share = max(@share, largest_share)
-  judged = @recipients.map(person => @judged(@charged_for_crowding(person, span, share)))
+  judged = @recipients.map(person => @judged(@charged_for_disk_wait(person, span, share)))
   if any at, person in judged { person.pass != @recipients[at].pass } { @has_leftovers = true }
   @recipients = judged
 }
 
-fn Transfer.charged_for_crowding(
+fn Transfer.charged_for_disk_wait(
   self,
   take person: Recipient,
   span: Span,

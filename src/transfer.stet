@@ -70,7 +70,7 @@ pub type Transfer {
   claim every method {
     if (old self).is_trimmed() { @is_trimmed() }
   }
-  claim every method except [count_crowding] { old @has_leftovers or not @has_leftovers }
+  claim every method except [count_disk_wait] { old @has_leftovers or not @has_leftovers }
   // Only a newcomer makes a complete transfer active again.
   claim every method except [add_recipient] { @is_complete() or not (old self).is_complete() }
   // An embargo lasts through new passes, the transfer's end and any change of recipients.
@@ -90,7 +90,7 @@ pub type Transfer {
   }
   // Only a request from a waiting sender can count against anyone, be it this transfer's sender or
   // another's.
-  claim every method except [ask, count_crowding, add_recipient, drop_recipient] {
+  claim every method except [ask, count_disk_wait, add_recipient, drop_recipient] {
     has_same_standing(old @recipients, @recipients)
   }
   // Under an embargo, not even that does.
@@ -108,12 +108,12 @@ pub type Transfer {
   claim every method except [ask] { @wait is none or @wait?.asked_at == (old @wait)?.asked_at }
   // Any method may end a wait, but only these can change one.
   claim every method except [
-    ask,                // It begins the next.
-    acknowledge,        // A recipient may begin or cease to wait too, as they catch up or return.
-    mark_ready,         // So may one who only returns.
-    note_who_waits,     // Those three call this to record it.
-    set_share,          // It records each recipient's part under the share that's ending.
-    end_wait_for_disk,  // It records that the disk has had room.
+    ask,                 // It begins the next.
+    acknowledge,         // A recipient may begin or cease to wait too, as they catch up or return.
+    mark_ready,          // So may one who only returns.
+    note_who_waits,      // Those three call this to record it.
+    set_share,           // It records each recipient's part under the share that's ending.
+    note_disk_had_room,  // It records that the disk has had room.
   ] { @wait is none or @wait == old @wait }
   // A wait says that a recipient is waiting too only for as long as one is.
   claim every method {
@@ -141,7 +141,7 @@ pub fn Transfer.set_share(edit self, share: Size, now: Moment) {
   // It neither lets anyone off the time so far, nor charges them for more of it.
   claim every at in 0..@recipients.size {
     @time_stalling(at, now) == (old self).time_stalling(at, now)
-      and @time_delaying(at, now) == (old self).time_delaying(at, now)
+      and @time_idle_for_next_pass(at, now) == (old self).time_idle_for_next_pass(at, now)
   }
 
   claim if succeeds and @wait is not none {
@@ -171,7 +171,7 @@ pub fn Transfer.set_embargo(edit self, is_embargoed: Bool, now: Moment) {
   claim every person in @recipients {
     every from: Moment {
       every to: Moment {
-        @time_crowding(person, from, to, @share) <= max(to - now, 0s)
+        @time_idle_for_disk(person, from, to, @share) <= max(to - now, 0s)
       }
     }
   }

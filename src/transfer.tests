@@ -179,8 +179,8 @@ test "a stall counts only from when the other returns, which a repeated acknowle
   expect transfer.rome().pass == 2 and transfer.rome().stalled == 3s
 }
 
-fn Transfer.crowd_out_another(edit self, span: Span) {
-  @count_crowding(span, @share)
+fn Transfer.keep_another_waiting(edit self, span: Span) {
+  @count_disk_wait(span, @share)
   @move_window()
 }
 
@@ -188,17 +188,17 @@ test "a wait for the disk counts only once someone returns, to this pass or for 
   var transfer = with_pieces_sent(6)
   transfer.acknowledge("paris", bytes(0, 12), at(0s))
   transfer.set_share(8, at(0s))
-  transfer.crowd_out_another(Span { from: at(0s), to: at(11s) })
+  transfer.keep_another_waiting(Span { from: at(0s), to: at(11s) })
   transfer.set_share(12, at(0s))
   for piece in 0..3 { transfer.append(piece, plenty) }
   transfer.set_share(8, at(0s))
-  transfer.crowd_out_another(Span { from: at(11s), to: at(22s) })
+  transfer.keep_another_waiting(Span { from: at(11s), to: at(22s) })
   expect transfer.recipients.map(person => (person.pass, person.is_away)) == [(2, true), (3, true)]
 
   transfer.ask(at(22s), 0)
-  expect transfer.crowded_out(at(40s), 0) is none
+  expect transfer.disk_wait(at(40s), 0) is none
   transfer.mark_ready(each("paris", "rome"), at(40s))
-  expect transfer.crowded_out(at(43s), 0) == Span { from: at(40s), to: at(43s) }
+  expect transfer.disk_wait(at(43s), 0) == Span { from: at(40s), to: at(43s) }
 }
 
 test "a recipient who has stopped can't put off the next pass for ever" {
@@ -231,28 +231,28 @@ test "time in which nobody awaited the next pass isn't idle time" {
   transfer.set_share(4, at(0s))
   transfer.acknowledge("paris", bytes(0, 12), at(0s))
   transfer.acknowledge("oslo", bytes(0, 4), at(11s))
-  transfer.crowd_out_another(Span { from: at(0s), to: at(11s) })
+  transfer.keep_another_waiting(Span { from: at(0s), to: at(11s) })
   transfer.mark_ready("rome", at(11s))
   transfer.ask(at(11s), plenty)
 
   // Rome awaits the next pass until 12 s, and Oslo only from 22 s.
   transfer.acknowledge("rome", bytes(0, 16), at(12s))
-  transfer.crowd_out_another(Span { from: at(11s), to: at(22s) })
+  transfer.keep_another_waiting(Span { from: at(11s), to: at(22s) })
   transfer.mark_ready("oslo", at(22s))
   transfer.ask(at(23s), plenty)
   expect transfer.recipients.map(person => person.pass) == [1, 2, 2]
 }
 
-test "crowding counts once, and only against those who keep a transfer over its share" {
+test "a wait for the disk counts once, and only against those who keep a transfer over its share" {
   var transfer = with_pieces_sent(4)
   transfer.acknowledge("paris", bytes(0, 8), at(0s))
   transfer.set_share(8, at(0s))
   for _ in 0..2 {
-    transfer.crowd_out_another(Span { from: at(0s), to: at(10s) })
+    transfer.keep_another_waiting(Span { from: at(0s), to: at(10s) })
   }
 
   expect transfer.rome().pass == 1
-  transfer.crowd_out_another(Span { from: at(5s), to: at(11s) })
+  transfer.keep_another_waiting(Span { from: at(5s), to: at(11s) })
   expect transfer.recipients.map(person => person.pass) == [1, 2] and transfer.held_bytes() == 8
 }
 
@@ -316,14 +316,14 @@ test "an embargo pauses idle time, whoever returns or acknowledges meanwhile" {
   expect transfer.pass == 1 and transfer.recipients[0].idle == 5s
 }
 
-test "crowding counts only from when an embargo is lifted" {
+test "a wait for the disk counts only from when an embargo is lifted" {
   var transfer = with_pieces_sent(4)
   transfer.set_share(8, at(0s))
-  transfer.crowd_out_another(Span { from: at(0s), to: at(3s) })
+  transfer.keep_another_waiting(Span { from: at(0s), to: at(3s) })
   transfer.set_embargo(true, at(20s))
-  transfer.crowd_out_another(Span { from: at(3s), to: at(33s) })
+  transfer.keep_another_waiting(Span { from: at(3s), to: at(33s) })
   transfer.set_embargo(false, at(55s))
-  transfer.crowd_out_another(Span { from: at(33s), to: at(60s) })
+  transfer.keep_another_waiting(Span { from: at(33s), to: at(60s) })
   expect transfer.rome().idle == 8s and transfer.rome().pass == 1
 }
 

@@ -10,7 +10,7 @@ import ./state { State }
 pub const max_upload_time = 2h
 
 // How long a sender has to ask again, or to begin uploading once it's told to.
-const max_delay = 30s
+const max_pause = 30s
 
 pub type Stage = waiting | told_to_send | uploading
 
@@ -24,7 +24,7 @@ pub data Turn {
 
 // The clock may have been set back.
 fn Turn.has_lapsed(self, now: Moment) -> Bool {
-  max(now - @since, @since - now) > if @stage is :uploading { max_upload_time } else { max_delay }
+  max(now - @since, @since - now) > if @stage is :uploading { max_upload_time } else { max_pause }
 }
 
 fn queue(state: State, now: Moment) -> List<Turn> {
