@@ -18,6 +18,12 @@ pub data Recipient {
   held_up_until: Moment? = none,
   // How long they've kept people outside the pass waiting, since `first_needed` last moved on.
   idle: Duration = 0s,
+  // No time before this can be added to `idle`, though a wait that's counted later may have begun
+  // earlier. It's moved to the present when:
+  // - idle time is counted, so that several senders' waits don't count the same time twice,
+  // - they finish the piece that they needed, since idle time then starts again,
+  // - they're added, since they kept nobody waiting before that,
+  // - an embargo is placed or lifted, since they can't read under one.
   idle_counted_to: Moment = Moment.epoch(),
 }
 

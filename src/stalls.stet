@@ -1,5 +1,14 @@
-// Whose fault a wait is, and when that gets them deferred.
+// Who's to blame for a sender's wait, and when that gets them deferred.
+//
+// A wait begins when the sender asks and can't send. While it lasts, it's only noted who waits too,
+// and how the share changes. When the sender asks again, each recipient's part in it is added to
+// one of their two totals, and they're deferred if either is beyond the allowance.
+// - `stalled` is the time that they held up the sender while another in the pass had run out.
+// - `idle` is the time that they held up the sender while someone awaited the next pass, and the
+//   time that they kept this transfer over its share while another waited for the disk.
 part of transfer
+
+// Counting the sender's wait against its own recipients.
 
 // The sender asks what to send. That confirms its wait since it last asked, and may begin another.
 pub fn Transfer.ask(edit self, now: Moment, free_bytes: Int) {
@@ -38,37 +47,7 @@ pub fn Transfer.ask(edit self, now: Moment, free_bytes: Int) {
   @note_who_waits(now)
 }
 
-// Call this whenever a recipient may have begun or ceased to wait along with the sender.
-fn Transfer.note_who_waits(edit self, now: Moment) {
-  is_starved = @recipients.any(person => @is_starved(person))
-  is_pass_awaited = @does_anyone_await_next_pass()
-  is_piece_awaited = @is_piece_awaited()
-  if edit @wait is some(current) {
-    note_waiting(edit current.starved_at, is_starved, now)
-    note_waiting(edit current.pass_awaited_at, is_pass_awaited, now)
-    note_waiting(edit current.piece_awaited_at, is_piece_awaited, now)
-  }
-}
-
-// Whether a wait for the disk would be a recipient's too.
-pub fn Transfer.is_piece_awaited(self) -> Bool {
-  claim result == (not @is_embargoed and @is_next_piece_awaited())
-
-  // The next pass can't begin before this one has gone on, even if those who need that are away.
-  is_pass_awaited = @does_anyone_await_next_pass()
-  not @is_embargoed
-    and @recipients.any(person => @has_run_out(person) and (is_pass_awaited or not person.is_away))
-}
-
-fn note_waiting(edit since: Moment?, is_waiting: Bool, now: Moment) {
-  since = if is_waiting { since else now } else { none }
-}
-
 pub fn Transfer.forget_wait(edit self) { @wait = none }
-
-fn Transfer.judged(self, take person: Recipient) -> Recipient {
-  if max(person.stalled, person.idle) > @allowance { person.deferred_to(@pass + 1) } else { person }
-}
 
 // Returns this recipient with their part in the sender's wait counted.
 fn Transfer.charged(self, position: Size, now: Moment) -> Recipient {
@@ -82,6 +61,7 @@ fn Transfer.charged(self, position: Size, now: Moment) -> Recipient {
   charged
 }
 
+// Returns this recipient's part in the sender's wait, if it asks again now.
 fn Transfer.blame(self, position: Size, now: Moment) -> Blame {
   require position < @recipients.size
   claim result.stall == @time_stalling(position, now)
@@ -98,9 +78,12 @@ fn Transfer.stall_in_wait(self, position: Size, now: Moment) -> Duration {
   person = @recipients[position]
   current = @wait else return 0s
   since = current.starved_at else return 0s
-  var stall = current.earlier_blame(position, since, now)?.stall else 0s
+  var stall = current.blame_under_earlier_shares(position, since, now)?.stall else 0s
   until = if @is_held_up_by(person) { now } else { person.held_up_until else since }
-  if current.confirmed_lately(since, now)?.before(until) is some(span) { stall += span.length() }
+  if current.span_under_present_share(since, now)?.before(until) is some(span) {
+    stall += span.length()
+  }
+
   if stall == 0s { return stall }
 
   // The times alone can't show that it was another who waited, since the clock may be set back.
@@ -117,13 +100,20 @@ fn Transfer.idle_for_next_pass(self, position: Size, now: Moment) -> Duration {
   current = @wait else return 0s
   since = max(current.pass_awaited_at else return 0s, person.idle_counted_to)
   if not @does_anyone_await_next_pass() { return 0s }
-  var idle = current.earlier_blame(position, since, now)?.idle else 0s
-  if @is_held_up_by(person) and current.confirmed_lately(since, now) is some(span) {
+  var idle = current.blame_under_earlier_shares(position, since, now)?.idle else 0s
+  if @is_held_up_by(person) and current.span_under_present_share(since, now) is some(span) {
     idle += span.length()
   }
 
   idle
 }
+
+// Returns this recipient deferred, if either of their totals is beyond the allowance.
+fn Transfer.judged(self, take person: Recipient) -> Recipient {
+  if max(person.stalled, person.idle) > @allowance { person.deferred_to(@pass + 1) } else { person }
+}
+
+// Counting a wait for the disk against other transfers' recipients.
 
 // Returns the span in which both the sender and a recipient have waited for other transfers to give
 // back the disk, if the sender asks again now.
@@ -139,7 +129,7 @@ pub fn Transfer.disk_wait(self, now: Moment, free_bytes: Int) -> Span? {
 
   current = try @wait
   if current.is_for_disk and @lacks_disk(free_bytes) {
-    current.confirmed(current.piece_awaited_at, now)
+    current.whole_span(current.piece_awaited_at, now)
   } else {
     none
   }
@@ -147,17 +137,6 @@ pub fn Transfer.disk_wait(self, now: Moment, free_bytes: Int) -> Span? {
 
 fn Transfer.lacks_disk(self, free_bytes: Int) -> Bool {
   not @is_all_sent() and free_bytes < @layout.size_of(@next_piece)
-}
-
-// Whether the disk has room for the next piece, though the wait says that it has had none.
-pub fn Transfer.has_unnoted_room(self, free_bytes: Int) -> Bool {
-  @wait?.is_for_disk == true and not @lacks_disk(free_bytes)
-}
-
-// The wait no longer counts against other transfers. It goes on, since it may still count against
-// this one's recipients, if the share has been cut.
-pub fn Transfer.note_disk_had_room(edit self) {
-  if edit @wait is some(current) { current.is_for_disk = false }
 }
 
 // Another transfer waited for the disk in this span. That's idle time for those who kept this one
@@ -184,6 +163,63 @@ fn Transfer.charged_for_disk_wait(
   if not @is_deferred(person) and kept_bytes > share { person.count_idle(span) }
   person
 }
+
+// What's noted while a wait lasts.
+
+// Call this whenever a recipient may have begun or ceased to wait along with the sender.
+fn Transfer.note_who_waits(edit self, now: Moment) {
+  is_starved = @recipients.any(person => @is_starved(person))
+  is_pass_awaited = @does_anyone_await_next_pass()
+  is_piece_awaited = @is_piece_awaited()
+  if edit @wait is some(current) {
+    note_waiting(edit current.starved_at, is_starved, now)
+    note_waiting(edit current.pass_awaited_at, is_pass_awaited, now)
+    note_waiting(edit current.piece_awaited_at, is_piece_awaited, now)
+  }
+}
+
+fn note_waiting(edit since: Moment?, is_waiting: Bool, now: Moment) {
+  since = if is_waiting { since else now } else { none }
+}
+
+// Who's in the sender's way depends on the share. So before that changes, this works out each
+// recipient's part in the wait so far, and keeps it in the wait until the sender asks again.
+pub fn Transfer.set_share(edit self, share: Size, now: Moment) {
+  // It neither lets anyone off the time so far, nor charges them for more of it.
+  claim every at in 0..@recipients.size {
+    @time_stalling(at, now) == (old self).time_stalling(at, now)
+      and @time_idle_for_next_pass(at, now) == (old self).time_idle_for_next_pass(at, now)
+  }
+
+  claim if succeeds and @wait is not none {
+    @largest_share() == max((old self).largest_share(), share)
+  }
+
+  if share < @layout.piece_size { fail Refusal.share_too_small }
+  if share != @share and @wait is some(current) {
+    blames = List.filled_by(@recipients.size, at => @blame(at, now))
+    earlier = EarlierShares { ended_at: now, largest: @largest_share(), blames }
+    @wait = Wait { ..current, earlier_shares: earlier }
+  }
+
+  @share = share
+}
+
+// The largest that it has had during the sender's wait.
+pub fn Transfer.largest_share(self) -> Size { max(@share, @wait?.earlier_shares?.largest else 0) }
+
+// Whether the disk has room for the next piece, though the wait says that it has had none.
+pub fn Transfer.has_unnoted_room(self, free_bytes: Int) -> Bool {
+  @wait?.is_for_disk == true and not @lacks_disk(free_bytes)
+}
+
+// The wait no longer counts against other transfers. It goes on, since it may still count against
+// this one's recipients, if the share has been cut.
+pub fn Transfer.note_disk_had_room(edit self) {
+  if edit @wait is some(current) { current.is_for_disk = false }
+}
+
+// Who's waiting, and who's in the way.
 
 // Whether the sender can't go on until this recipient has acknowledged more.
 fn Transfer.is_held_up_by(self, person: Recipient) -> Bool {
@@ -214,4 +250,14 @@ fn Transfer.does_anyone_await_next_pass(self) -> Bool {
       and not person.is_away
       and person.first_needed(@layout) < @layout.piece_count()
   })
+}
+
+// Whether a wait for the disk would be a recipient's too.
+pub fn Transfer.is_piece_awaited(self) -> Bool {
+  claim result == (not @is_embargoed and @is_next_piece_awaited())
+
+  // The next pass can't begin before this one has gone on, even if those who need that are away.
+  is_pass_awaited = @does_anyone_await_next_pass()
+  not @is_embargoed
+    and @recipients.any(person => @has_run_out(person) and (is_pass_awaited or not person.is_away))
 }

@@ -137,30 +137,6 @@ pub fn Transfer.new(
   Transfer { sender, file_name, sha256, layout, recipients, allowance, share: layout.piece_size }
 }
 
-pub fn Transfer.set_share(edit self, share: Size, now: Moment) {
-  // It neither lets anyone off the time so far, nor charges them for more of it.
-  claim every at in 0..@recipients.size {
-    @time_stalling(at, now) == (old self).time_stalling(at, now)
-      and @time_idle_for_next_pass(at, now) == (old self).time_idle_for_next_pass(at, now)
-  }
-
-  claim if succeeds and @wait is not none {
-    @largest_share() == max((old self).largest_share(), share)
-  }
-
-  if share < @layout.piece_size { fail Refusal.share_too_small }
-  if share != @share and @wait is some(current) {
-    blames = List.filled_by(@recipients.size, at => @blame(at, now))
-    earlier = EarlierShares { ended_at: now, largest: @largest_share(), blames }
-    @wait = Wait { ..current, earlier_shares: earlier }
-  }
-
-  @share = share
-}
-
-// The largest that it has had during the sender's wait.
-pub fn Transfer.largest_share(self) -> Size { max(@share, @wait?.earlier_shares?.largest else 0) }
-
 pub fn Transfer.set_embargo(edit self, is_embargoed: Bool, now: Moment) {
   require is_embargoed != @is_embargoed
   claim @is_embargoed == is_embargoed and @wait is none

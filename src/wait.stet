@@ -1,7 +1,11 @@
 // A sender's wait for room, from one of its requests to the next.
 //
 // A wait counts only once the sender has asked again, which shows that it was still ready to send.
-// So the time that a sender is silent, or is uploading, counts against nobody.
+// So the time that a sender is silent, or is uploading, counts against nobody. stalls.stet does the
+// counting, and measures a wait in one of two ways:
+// - Against other transfers' recipients, it's the `whole_span`.
+// - Against this transfer's, who was in the way depends on the share, which may have changed. So
+//   it's their `blame_under_earlier_shares`, plus their part of the `span_under_present_share`.
 import server/store
 
 // A sender that's silent for longer than this wasn't waiting.
@@ -39,21 +43,27 @@ pub data EarlierShares { ended_at: Moment, largest: Size, blames: List<Blame> }
 
 pub Wait is store.Row { removed = ["delays_next_pass"] }
 
-// Returns the time from `since` on that the sender is known to have waited, if it asks again now.
-pub fn Wait.confirmed(self, since: Moment?, now: Moment) -> Span? {
-  if now - @asked_at > max_silence { none } else { span(max(@asked_at, try since), now) }
+// Whether asking again now shows that the sender has been waiting all along.
+fn Wait.is_confirmed(self, now: Moment) -> Bool { now - @asked_at <= max_silence }
+
+// In these three, `since` is when a recipient began to wait too, and the sender asks again `now`.
+
+// Returns all the time that they're both known to have waited.
+pub fn Wait.whole_span(self, since: Moment?, now: Moment) -> Span? {
+  if @is_confirmed(now) { span(max(@asked_at, try since), now) } else { none }
 }
 
-// The same, but just under the present share.
-pub fn Wait.confirmed_lately(self, since: Moment?, now: Moment) -> Span? {
-  whole = try @confirmed(since, now)
+// Returns the part of that after the share last changed.
+pub fn Wait.span_under_present_share(self, since: Moment?, now: Moment) -> Span? {
+  whole = try @whole_span(since, now)
   if @earlier_shares is some(earlier) { whole.after(earlier.ended_at) } else { whole }
 }
 
-// Returns a recipient's part under earlier shares, unless only the time after those still counts.
-pub fn Wait.earlier_blame(self, position: Int, since: Moment?, now: Moment) -> Blame? {
+// Returns what was put down to one recipient for the part before the share last changed, if there
+// is such a part.
+pub fn Wait.blame_under_earlier_shares(self, position: Int, since: Moment?, now: Moment) -> Blame? {
   earlier = try @earlier_shares
   start = try since
-  if now - @asked_at > max_silence or not (start < earlier.ended_at <= now) { return none }
+  if not @is_confirmed(now) or not (start < earlier.ended_at <= now) { return none }
   earlier.blames.get(position)
 }
