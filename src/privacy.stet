@@ -16,8 +16,8 @@ pub type Call =
   | download(PieceNumber)
   | acknowledge(Range, Moment)
   | mark_ready(Moment)
-  | ask(Moment)
-  | ask_for_turn(Moment)
+  | count_wait(Moment)
+  | join_queue(Moment)
   | begin_upload(PieceNumber, Moment)
   | append(PieceNumber, attachments.File, Moment)
   | add_recipient(Text, Bool, Moment)
@@ -32,8 +32,8 @@ fn make_call(edit state: State, name: Str, id: Str, call: Call) {
     :download(piece) => _ = relay.file_of(state, name, id, piece)
     :acknowledge(range, now) => _ = relay.acknowledge(edit state, name, id, range, now)
     :mark_ready(now) => _ = relay.mark_ready(edit state, name, id, now)
-    :ask(now) => relay.ask(edit state, name, id, now)
-    :ask_for_turn(now) => turns.ask(edit state, name, id, now)
+    :count_wait(now) => relay.count_wait(edit state, name, id, now)
+    :join_queue(now) => turns.join(edit state, name, id, now)
     :begin_upload(piece, now) => turns.begin_upload(edit state, name, id, piece, now)
     :append(piece, file, now) => relay.append(edit state, name, id, piece, file, now)
     :add_recipient(added, has_token, now) =>

@@ -147,7 +147,9 @@ pub fn set_embargo(edit state: State, sender: Str, id: Str, is_embargoed: Bool, 
   state.transfers.put(id, transfer)
 }
 
-pub fn ask(edit state: State, sender: Str, id: Str, now: Moment) {
+// The sender has asked again, so its wait counts against its own recipients, and any others who
+// kept the disk from it.
+pub fn count_wait(edit state: State, sender: Str, id: Str, now: Moment) {
   claim keeps_rules(old state, state, sender) by { going_forward_loses_nothing(old state, state) }
 
   // The only time that counts is this sender's wait, against its own recipients or the others'.
@@ -187,7 +189,7 @@ pub fn ask(edit state: State, sender: Str, id: Str, now: Moment) {
   }
 
   var transfer = access.as_sender(state, sender, id)
-  transfer.ask(now, state.free_bytes())
+  transfer.renew_wait(now, state.free_bytes())
   spec charged = state
   save(edit state, id, transfer, now)
 

@@ -204,7 +204,7 @@ fn World.send(edit self, at: Int) {
   if @deliveries[at].told_to_wait_at is some(told) and now - told <= 30s { @confirm_wait(at) }
   for edit partner in @deliveries[at].partners { partner.unconfirmed = 0s }
 
-  @change("studio", state => ask(edit state, "studio", id, now))
+  @change("studio", state => count_wait(edit state, "studio", id, now))
   while @state.id_with_leftovers() is not none {
     @change("studio", state => { _ = discard_leftovers(edit state, now) })
   }

@@ -36,12 +36,12 @@ spec fn may_append(
   id: Str,
   piece: PieceNumber,
   file: attachments.File,
-  free_bytes: Int,
+  room: Int,
 ) -> Bool {
   transfer = state.transfers.row(id) else return false
   transfer.sender == sender
     and piece == transfer.next_piece
-    and transfer.next_step(free_bytes) is :send
+    and transfer.next_step(room) is :send
     and file.blob.size == transfer.layout.size_of(piece)
     and (state.pieces.row((id, piece))?.sha256 else file.sha256) == file.sha256
 }

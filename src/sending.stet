@@ -138,7 +138,8 @@ fn check_role(by: MaybeStaff<Text>, id: Str) {
 }
 
 fn next(caller: Staff<Text>, edit out: http.Stream, request: Request, id: Str, patience: Patience) {
-  ask(caller, id)
+  note_request(caller, id)
+  clear_leftovers(caller)
   patience.wait_until(request, caller.id, edit out, () => {
     instruction(database.state(), caller.id, id, Clock.now()).step is :send | :done
   })
@@ -147,7 +148,7 @@ fn next(caller: Staff<Text>, edit out: http.Stream, request: Request, id: Str, p
   if told.step is :send
       and turns.stage_of(database.state(), id, Clock.now()) is not some(:told_to_send) {
     told = database.change(rules.staff(caller), (state, tx) => {
-      turns.ask(edit state, tx.user_id, id, tx.now)  // Its time to begin uploading runs from here.
+      turns.join(edit state, tx.user_id, id, tx.now)  // Its time to begin uploading runs from here.
       instruction(state, tx.user_id, id, tx.now)
     })
   }
@@ -156,12 +157,15 @@ fn next(caller: Staff<Text>, edit out: http.Stream, request: Request, id: Str, p
 }
 
 // Call this only as a request arrives. By the end of a long poll, the sender may have gone.
-fn ask(caller: Staff<Text>, id: Str) {
+fn note_request(caller: Staff<Text>, id: Str) {
   database.change(rules.staff(caller), (state, tx) => {
-    relay.ask(edit state, tx.user_id, id, tx.now)
-    turns.ask(edit state, tx.user_id, id, tx.now)
+    relay.count_wait(edit state, tx.user_id, id, tx.now)
+    turns.join(edit state, tx.user_id, id, tx.now)
   })
+}
 
+// Discards what deferrals have left in any transfers, since that's the room that senders wait for.
+fn clear_leftovers(caller: Staff<Text>) {
   var discarded = 0
   while discarded < enough_discards and database.state().id_with_leftovers() is not none {
     discarded += database.change(rules.staff(caller), (state, tx) => {
@@ -186,7 +190,8 @@ fn append(
   piece: PieceNumber,
 ) {
   // Offering a piece is a way of asking, and counts even if the piece is refused.
-  ask(caller, id)
+  note_request(caller, id)
+  clear_leftovers(caller)
 
   // Refuse before the body is read. The change that saves the piece checks again.
   now = Clock.now()

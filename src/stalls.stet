@@ -11,7 +11,10 @@ part of transfer
 // Counting the sender's wait against its own recipients.
 
 // The sender asks what to send. That confirms its wait since it last asked, and may begin another.
-pub fn Transfer.ask(edit self, now: Moment, free_bytes: Int) {
+//
+// Waits go by the whole disk's `free_bytes`, and not by the room that the sender's turn leaves it.
+// So a sender that's only waiting for its turn has no wait here, and that counts against nobody.
+pub fn Transfer.renew_wait(edit self, now: Moment, free_bytes: Int) {
   claim @has_counted_wait(old self, now)
 
   // A transfer's only recipient can take as long as they like, as far as its own sender goes.
@@ -23,8 +26,8 @@ pub fn Transfer.ask(edit self, now: Moment, free_bytes: Int) {
       or any other_at, other in old @recipients { other_at != at and not other.is_away }
   }
 
-  // Short of an embargo, the sender is waiting just if it's told to, and for the reason that it's
-  // given.
+  // Short of an embargo, there's a wait just if its share or the disk has no room, and it says
+  // which.
   claim (@wait is none) == (@is_embargoed or @next_step(free_bytes) is :send | :done)
   claim if @wait is some(begun) {
     begun.asked_at == now and begun.is_for_disk == (@next_step(free_bytes) is :wait_for_disk)

@@ -76,5 +76,6 @@ pub fn State.times_dropped(self, name: Str, id: Str) -> Int { @drops.get((id, na
 
 fn State.held_bytes(self) -> Size { @pieces.sum_by(it => it.bytes, "held") }
 
-// This is negative after a restart with a smaller disk than what's held.
+// How much of the whole disk is unused, whoever it's kept for. It's negative after a restart with a
+// smaller disk than what's held.
 pub fn State.free_bytes(self) -> Int { @disk_size - @held_bytes() }

@@ -77,7 +77,7 @@ test "nobody returns for another" {
   user = each("studio", "paris", "rome", "")
   var stored = two_pieces_held()
   stored.set_share(4, Moment.epoch())
-  for turn in 0..4 { stored.ask(Moment.epoch() + turn * 30s, 4) }
+  for turn in 0..4 { stored.renew_wait(Moment.epoch() + turn * 30s, 4) }
 
   var returned = copy stored
   returned.mark_ready("rome", Moment.epoch())

@@ -90,7 +90,7 @@ pub type Transfer {
   }
   // Only a request from a waiting sender can count against anyone, be it this transfer's sender or
   // another's.
-  claim every method except [ask, count_disk_wait, add_recipient, drop_recipient] {
+  claim every method except [renew_wait, count_disk_wait, add_recipient, drop_recipient] {
     has_same_standing(old @recipients, @recipients)
   }
   // Under an embargo, not even that does.
@@ -105,10 +105,12 @@ pub type Transfer {
     }
   }
   // Only the sender's own request begins a wait.
-  claim every method except [ask] { @wait is none or @wait?.asked_at == (old @wait)?.asked_at }
+  claim every method except [renew_wait] {
+    @wait is none or @wait?.asked_at == (old @wait)?.asked_at
+  }
   // Any method may end a wait, but only these can change one.
   claim every method except [
-    ask,                 // It begins the next.
+    renew_wait,          // It begins the next.
     acknowledge,         // A recipient may begin or cease to wait too, as they catch up or return.
     mark_ready,          // So may one who only returns.
     note_who_waits,      // Those three call this to record it.
@@ -177,33 +179,35 @@ fn Transfer.is_full_from(self, first: PieceNumber) -> Bool {
   @is_all_sent() or @bytes_from(first) + @layout.size_of(@next_piece) > @share
 }
 
-// `free_bytes` is how much of the whole disk is unused.
-pub fn Transfer.next_step(self, free_bytes: Int) -> Step {
+// `room` is how much of the disk the next piece may take. A sender is told what to do, and has its
+// piece accepted, by `turns.room_for`. That's less than the disk's `free_bytes` if some of those
+// are kept for senders ahead of it.
+pub fn Transfer.next_step(self, room: Int) -> Step {
   // The sender never waits for recipients who have nothing left to read.
   claim if result is :wait_for_recipients { @first_held < @next_piece }
   claim (result is :done) == (@first_held == @layout.piece_count())
-  claim (result is :send) == (@has_room_in_share() and free_bytes >= @layout.size_of(@next_piece))
+  claim (result is :send) == (@has_room_in_share() and room >= @layout.size_of(@next_piece))
 
   // A file that fits in its share can all be sent before anyone reads it.
   claim if @layout.size <= @share and result is :wait_for_recipients { @is_all_sent() }
 
   if @is_complete() { return :done }
   if @is_full_from(@first_held) { return :wait_for_recipients }
-  if free_bytes < @layout.size_of(@next_piece) { :wait_for_disk } else { :send }
+  if room < @layout.size_of(@next_piece) { :wait_for_disk } else { :send }
 }
 
-pub fn Transfer.check_append(self, piece: PieceNumber, free_bytes: Int) {
+pub fn Transfer.check_append(self, piece: PieceNumber, room: Int) {
   if piece != @next_piece or @is_all_sent() { fail Refusal.wrong_piece }
-  if @next_step(free_bytes) is not :send { fail Refusal.no_room }
+  if @next_step(room) is not :send { fail Refusal.no_room }
 }
 
-pub fn Transfer.append(edit self, piece: PieceNumber, free_bytes: Int) {
-  claim succeeds == (piece == old @next_piece and (old self).next_step(free_bytes) is :send)
+pub fn Transfer.append(edit self, piece: PieceNumber, room: Int) {
+  claim succeeds == (piece == old @next_piece and (old self).next_step(room) is :send)
   claim if succeeds { @next_piece == piece + 1 }
   claim if succeeds { @held_bytes() <= @share }
-  claim if succeeds { @held_bytes() - (old self).held_bytes() <= free_bytes }
+  claim if succeeds { @held_bytes() - (old self).held_bytes() <= room }
 
-  @check_append(piece, free_bytes)
+  @check_append(piece, room)
   @next_piece += 1
   @pieces_seen = max(@pieces_seen, @next_piece)
   @wait = none

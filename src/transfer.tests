@@ -61,7 +61,7 @@ test "a piece needs room both in the share and on the disk" {
 fn stalled_by_rome() -> Transfer {
   var transfer = with_pieces_sent(2, share: 8)
   transfer.acknowledge("paris", bytes(0, 8), at(0s))
-  transfer.ask(at(0s), plenty)
+  transfer.renew_wait(at(0s), plenty)
   transfer
 }
 
@@ -69,16 +69,16 @@ fn Transfer.rome(self) -> Recipient { @recipients[1] }
 
 test "a recipient is deferred only once they're beyond the allowance" {
   var transfer = stalled_by_rome()
-  transfer.ask(at(10s), plenty)
+  transfer.renew_wait(at(10s), plenty)
   expect transfer.rome().pass == 1 and transfer.first_held == 0
-  transfer.ask(at(10s + 1ms), plenty)
+  transfer.renew_wait(at(10s + 1ms), plenty)
   expect transfer.rome().pass == 2 and transfer.first_held == 2
   expect transfer.next_step(plenty) == :send and transfer.restart_piece() == 0
 }
 
 test "nothing counts if the sender went away, or the clock was set back" {
   var transfer = stalled_by_rome()
-  transfer.ask(at(each(30s + 1ms, 876_000h, -20s)), plenty)
+  transfer.renew_wait(at(each(30s + 1ms, 876_000h, -20s)), plenty)
   expect transfer.rome().stalled == 0s and transfer.rome().pass == 1
 }
 
@@ -86,13 +86,13 @@ test "nothing counts while the sender has room" {
   var transfer = with_pieces_sent(2, share: 12)
   transfer.acknowledge("paris", bytes(0, 8), at(0s))
   free_bytes = each(0, plenty)
-  for second in 0..60 { transfer.ask(at(second * 1s), free_bytes) }
+  for second in 0..60 { transfer.renew_wait(at(second * 1s), free_bytes) }
   expect transfer.rome().stalled == 0s and transfer.rome().pass == 1
 }
 
 test "recipients who are equally slow stall nobody" {
   var transfer = with_pieces_sent(2, share: 8)
-  for second in 0..60 { transfer.ask(at(second * 1s), plenty) }
+  for second in 0..60 { transfer.renew_wait(at(second * 1s), plenty) }
   expect transfer.recipients.all(person => person.stalled == 0s and person.pass == 1)
 }
 
@@ -100,20 +100,20 @@ test "a transfer's only recipient stalls nobody, even if the clock is set back" 
   var transfer = Transfer("studio", "a.wav", Layout { size: 38, piece_size: 4 }, ["rome"], 10s)
   transfer.set_share(8, at(0s))
   for piece in 0..2 { transfer.append(piece, plenty) }
-  transfer.ask(at(0s), plenty)
+  transfer.renew_wait(at(0s), plenty)
   transfer.acknowledge("rome", bytes(0, 4), at(20s))
   transfer.acknowledge("rome", bytes(4, 8), at(1s))
-  transfer.ask(at(21s), plenty)
+  transfer.renew_wait(at(21s), plenty)
   expect transfer.recipients[0].stalled == 0s and transfer.recipients[0].pass == 1
 }
 
 test "a stall lasts from when another runs out until there's room, however late the sender is" {
   var transfer = with_pieces_sent(2, share: 8)
-  transfer.ask(at(0s), plenty)
+  transfer.renew_wait(at(0s), plenty)
   transfer.acknowledge("paris", bytes(0, 8), at(3s))
   transfer.acknowledge("rome", bytes(0, 4), at(5s))
   transfer.acknowledge("rome", bytes(4, 6), at(7s))
-  transfer.ask(at(29s), plenty)
+  transfer.renew_wait(at(29s), plenty)
   expect transfer.rome().stalled == 2s and transfer.recipients[0].stalled == 0s
 }
 
@@ -123,9 +123,9 @@ test "short stalls add up, even if each is over before the sender asks again" {
     expect transfer.rome().stalled == piece * 3s
     now = at((piece + 1) * 3s)
     transfer.acknowledge("rome", bytes(0, piece * 4 + 4), now)
-    transfer.ask(now, plenty)
+    transfer.renew_wait(now, plenty)
     transfer.append(piece + 2, plenty)
-    transfer.ask(now, plenty)
+    transfer.renew_wait(now, plenty)
     transfer.acknowledge("paris", bytes(0, piece * 4 + 12), now)
   }
 
@@ -134,7 +134,7 @@ test "short stalls add up, even if each is over before the sender asks again" {
 
 test "a deferred recipient's late acknowledgment moves the restart" {
   var transfer = stalled_by_rome()
-  transfer.ask(at(11s), plenty)
+  transfer.renew_wait(at(11s), plenty)
   transfer.acknowledge("rome", bytes(0, 7), at(12s))
   expect transfer.restart_piece() == 1
 }
@@ -142,9 +142,9 @@ test "a deferred recipient's late acknowledgment moves the restart" {
 // Rome was deferred at 11 s, and Paris then has a full window to read.
 fn with_rome_away() -> Transfer {
   var transfer = stalled_by_rome()
-  transfer.ask(at(11s), plenty)
+  transfer.renew_wait(at(11s), plenty)
   for piece in 2..4 { transfer.append(piece, plenty) }
-  transfer.ask(at(11s), plenty)
+  transfer.renew_wait(at(11s), plenty)
   transfer
 }
 
@@ -157,7 +157,7 @@ fn with_rome_deferred() -> Transfer {
 test "idle time counts only from when the one who awaits the next pass returns" {
   var transfer = with_rome_away()
   expect transfer.acknowledge("rome", bytes(0, 17), at(12s)) fails Refusal.not_sent
-  transfer.ask(at(30s), plenty)
+  transfer.renew_wait(at(30s), plenty)
   if each(true, false) {
     transfer.mark_ready("rome", at(55s))
   } else {
@@ -165,17 +165,17 @@ test "idle time counts only from when the one who awaits the next pass returns" 
   }
 
   transfer.mark_ready("rome", at(57s))
-  transfer.ask(at(58s), plenty)
+  transfer.renew_wait(at(58s), plenty)
   expect transfer.pass == 1 and transfer.recipients[0].idle == 3s
 }
 
 test "a stall counts only from when the other returns, which a repeated acknowledgment does" {
   var transfer = with_rome_deferred()
-  transfer.ask(at(22s), plenty)
+  transfer.renew_wait(at(22s), plenty)
   for piece in 0..2 { transfer.append(piece, plenty) }
-  for second in [22, 50] { transfer.ask(at(second * 1s), plenty) }
+  for second in [22, 50] { transfer.renew_wait(at(second * 1s), plenty) }
   transfer.acknowledge("paris", bytes(0, 8), at(75s))
-  transfer.ask(at(78s), plenty)
+  transfer.renew_wait(at(78s), plenty)
   expect transfer.rome().pass == 2 and transfer.rome().stalled == 3s
 }
 
@@ -195,7 +195,7 @@ test "a wait for the disk counts only once someone returns, to this pass or for 
   transfer.keep_another_waiting(Span { from: at(11s), to: at(22s) })
   expect transfer.recipients.map(person => (person.pass, person.is_away)) == [(2, true), (3, true)]
 
-  transfer.ask(at(22s), 0)
+  transfer.renew_wait(at(22s), 0)
   expect transfer.disk_wait(at(40s), 0) is none
   transfer.mark_ready(each("paris", "rome"), at(40s))
   expect transfer.disk_wait(at(43s), 0) == Span { from: at(40s), to: at(43s) }
@@ -206,9 +206,9 @@ test "a recipient who has stopped can't put off the next pass for ever" {
 
   // That's nothing new, a part of their next piece, or all of a later one.
   transfer.acknowledge("paris", each(bytes(0, 8), bytes(8, 11), bytes(12, 16)), at(20s))
-  transfer.ask(at(21s), plenty)
+  transfer.renew_wait(at(21s), plenty)
   expect transfer.pass == 1
-  transfer.ask(at(22s), plenty)
+  transfer.renew_wait(at(22s), plenty)
   expect transfer.pass == 2 and transfer.next_piece == 0
 }
 
@@ -217,7 +217,7 @@ test "a recipient who finishes a piece in each allowance isn't deferred for the 
   for i in 1..4 {
     transfer.acknowledge("paris", bytes(8, 8 + i * 4), at(11s + i * 9s))
     transfer.append(3 + i, plenty)
-    transfer.ask(at(12s + i * 9s), plenty)
+    transfer.renew_wait(at(12s + i * 9s), plenty)
   }
 
   expect transfer.recipients[0].pass == 1
@@ -233,13 +233,13 @@ test "time in which nobody awaited the next pass isn't idle time" {
   transfer.acknowledge("oslo", bytes(0, 4), at(11s))
   transfer.keep_another_waiting(Span { from: at(0s), to: at(11s) })
   transfer.mark_ready("rome", at(11s))
-  transfer.ask(at(11s), plenty)
+  transfer.renew_wait(at(11s), plenty)
 
   // Rome awaits the next pass until 12 s, and Oslo only from 22 s.
   transfer.acknowledge("rome", bytes(0, 16), at(12s))
   transfer.keep_another_waiting(Span { from: at(11s), to: at(22s) })
   transfer.mark_ready("oslo", at(22s))
-  transfer.ask(at(23s), plenty)
+  transfer.renew_wait(at(23s), plenty)
   expect transfer.recipients.map(person => person.pass) == [1, 2, 2]
 }
 
@@ -258,9 +258,9 @@ test "a wait for the disk counts once, and only against those who keep a transfe
 
 test "an addition ends the sender's wait, and leaves the time that was counted" {
   var transfer = stalled_by_rome()
-  transfer.ask(at(4s), plenty)
+  transfer.renew_wait(at(4s), plenty)
   transfer.add_recipient("oslo", at(20s))
-  for second in [21, 22] { transfer.ask(at(second * 1s), plenty) }
+  for second in [21, 22] { transfer.renew_wait(at(second * 1s), plenty) }
   expect transfer.recipients.map(person => person.stalled) == [0s, 5s, 1s]
 }
 
@@ -273,9 +273,9 @@ test "a transfer takes 100 recipients, and no more" {
 test "a drop ends the sender's wait, and leaves the time that was counted" {
   var transfer = stalled_by_rome()
   transfer.add_recipient("oslo", at(0s))
-  for second in [0, 4] { transfer.ask(at(second * 1s), plenty) }
+  for second in [0, 4] { transfer.renew_wait(at(second * 1s), plenty) }
   transfer.drop_recipient("oslo")
-  for second in [21, 22] { transfer.ask(at(second * 1s), plenty) }
+  for second in [21, 22] { transfer.renew_wait(at(second * 1s), plenty) }
   expect transfer.recipients.map(person => person.stalled) == [0s, 5s]
 }
 
@@ -292,27 +292,27 @@ test "the restart follows those who remain" {
 
 test "an embargo pauses a stall, and leaves the time that was counted" {
   var transfer = stalled_by_rome()
-  transfer.ask(at(4s), plenty)
+  transfer.renew_wait(at(4s), plenty)
   transfer.set_embargo(true, at(5s))
   if each(false, true) {
-    for second in 6..25 { transfer.ask(at(second * 1s), plenty) }
+    for second in 6..25 { transfer.renew_wait(at(second * 1s), plenty) }
   }
 
   transfer.set_embargo(false, at(25s))
-  for second in [26, 27] { transfer.ask(at(second * 1s), plenty) }
+  for second in [26, 27] { transfer.renew_wait(at(second * 1s), plenty) }
   expect transfer.recipients.map(person => person.stalled) == [0s, 5s]
 }
 
 test "an embargo pauses idle time, whoever returns or acknowledges meanwhile" {
   var transfer = with_rome_deferred()
-  transfer.ask(at(15s), plenty)
+  transfer.renew_wait(at(15s), plenty)
   transfer.set_embargo(true, at(15s))
-  transfer.ask(at(16s), plenty)
+  transfer.renew_wait(at(16s), plenty)
   transfer.mark_ready("rome", at(17s))
   transfer.acknowledge("paris", bytes(8, 9), at(18s))
-  transfer.ask(at(40s), plenty)
+  transfer.renew_wait(at(40s), plenty)
   transfer.set_embargo(false, at(60s))
-  for second in [61, 62] { transfer.ask(at(second * 1s), plenty) }
+  for second in [61, 62] { transfer.renew_wait(at(second * 1s), plenty) }
   expect transfer.pass == 1 and transfer.recipients[0].idle == 5s
 }
 
@@ -335,7 +335,7 @@ test "a stall counts under each share that it was one under, once the sender ask
   }
 
   (asks_at, stalled) = each((8s, 6s), (31s, 0s), (-1s, 0s))
-  transfer.ask(at(asks_at), plenty)
+  transfer.renew_wait(at(asks_at), plenty)
   expect transfer.rome().stalled == stalled
 }
 
@@ -345,6 +345,6 @@ test "idle time outlasts a change of share, unless they go on to finish a piece"
   transfer.set_share(4, at(15s))
   (finishes, idle) = each((false, 6s), (true, 2s))
   if finishes { transfer.acknowledge("paris", bytes(8, 12), at(16s)) }
-  transfer.ask(at(18s), plenty)
+  transfer.renew_wait(at(18s), plenty)
   expect transfer.recipients[0].idle == idle
 }

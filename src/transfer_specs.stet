@@ -143,8 +143,8 @@ pub proof fn nothing_needed_is_discarded(transfer: Transfer, person: Recipient, 
 }
 
 // The sender is never told that it's done while anyone lacks a byte, even someone deferred.
-pub proof fn done_means_delivered(transfer: Transfer, person: Recipient, free_bytes: Int) {
-  require transfer.recipients.has(person), transfer.next_step(free_bytes) is :done
+pub proof fn done_means_delivered(transfer: Transfer, person: Recipient, room: Int) {
+  require transfer.recipients.has(person), transfer.next_step(room) is :done
 
   claim every byte in 0..transfer.layout.size { person.received.has(byte) }
 }

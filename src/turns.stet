@@ -81,7 +81,7 @@ fn kept_for(state: State, turn: Turn, free_bytes: Int) -> Size {
 }
 
 // The sender is about to be told what to do. It keeps its place, or else takes the last.
-pub fn ask(edit state: State, sender: Str, id: Str, now: Moment) {
+pub fn join(edit state: State, sender: Str, id: Str, now: Moment) {
   step = access.as_sender(state, sender, id).next_step(room_for(state, id, now))
   if step is :done { return }
   stage: Stage = if step is :send { :told_to_send } else { :waiting }

@@ -88,8 +88,8 @@ pub data Instruction is Json {
   restart_offset: Int?,
 }
 
-pub fn instruction(transfer: Transfer, free_bytes: Int) -> Instruction {
-  claim result.step == transfer.next_step(free_bytes) and result.piece == transfer.next_piece
+pub fn instruction(transfer: Transfer, room: Int) -> Instruction {
+  claim result.step == transfer.next_step(room) and result.piece == transfer.next_piece
   claim if result.step is :send {
     result.offset == result.piece * transfer.layout.piece_size
       and result.offset + result.size
@@ -106,7 +106,7 @@ pub fn instruction(transfer: Transfer, free_bytes: Int) -> Instruction {
   }
 
   Instruction {
-    step: transfer.next_step(free_bytes),
+    step: transfer.next_step(room),
     pass: transfer.pass,
     piece: transfer.next_piece,
     offset: transfer.layout.start_of(transfer.next_piece),
