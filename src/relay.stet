@@ -270,7 +270,7 @@ pub fn append(
 
   // Its next piece comes after those of all who are waiting now.
   claim if succeeds {
-    every turn in state.turns.row(0) else [] { turn.id != id }
+    every turn in state.queue() { turn.id != id }
   }
 
   var transfer = access.as_sender(state, sender, id)

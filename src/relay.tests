@@ -4,6 +4,7 @@
 import sim
 import server/saved_state
 import ./layout { Layout }
+import ./state { empty_state }
 
 const recording = "aAbBcCdDeEfFgGhHiIjJkKl"
 const names: List<Text> = ["paris", "rome", "oslo"]
@@ -37,7 +38,7 @@ data Delivery {
 }
 
 data World {
-  state: State = State { disk_size: 9 },
+  state: State = empty_state(disk_size: 9),
   now: Moment = Moment.epoch(),
   deliveries: List<Delivery> = [],
 }

@@ -21,8 +21,8 @@ pub type State {
   // before it next looks.
   pub drops: store.Table<(Text, Text), Int, store.Unsaved> = store.Table(),
 
-  // Row 0 is the queue of senders. It's a table just so that it needn't be saved.
-  pub turns: store.Table<Int, List<Turn>, store.Unsaved> = store.Table(),
+  // Its one row is the queue of senders. It's a table just so that it needn't be saved.
+  turns: store.Table<Int, List<Turn>, store.Unsaved> = store.Table(),
 }
 
 pub State is store.Tables
@@ -73,6 +73,11 @@ pub fn State.id_with_leftovers(self) -> Text? {
 }
 
 pub fn State.times_dropped(self, name: Str, id: Str) -> Int { @drops.get((id, name)) else 0 }
+
+// The senders' turns at the disk, in order. Some may have lapsed.
+pub fn State.queue(self) -> List<Turn> { @turns.get(0) else [] }
+
+pub fn State.set_queue(edit self, take turns: List<Turn>) { @turns.put(0, turns) }
 
 fn State.held_bytes(self) -> Size { @pieces.sum_by(it => it.bytes, "held") }
 

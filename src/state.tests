@@ -3,6 +3,8 @@
 import ./layout { Layout }
 import ./ranges { Range }
 
+pub fn empty_state(disk_size: Size) -> State { State { disk_size } }
+
 fn piece_with(contents: Str) -> Piece {
   file = attachments.fake_file(contents)
   Piece { sha256: file.sha256, file }
@@ -28,7 +30,7 @@ fn broken_rule<E>(
   stored: Transfer? = none,
   make_edit: fn(edit State) fails E,
 ) -> Text? {
-  var before = State { disk_size: 10 }
+  var before = empty_state(disk_size: 10)
   before.transfers.insert("t", stored else two_pieces_held())
   for number in 0..2 { before.pieces.insert(("t", number), piece_with("take")) }
 
@@ -159,7 +161,7 @@ test "the pieces never outgrow the disk" {
 }
 
 test "a change discards pieces of only one transfer" {
-  var before = State { disk_size: 16 }
+  var before = empty_state(disk_size: 16)
   for id in ["t", "u"] {
     before.transfers.insert(id, two_pieces_held())
     before.pieces.insert((id, 1), piece_with("take"))

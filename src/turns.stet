@@ -27,24 +27,24 @@ fn Turn.has_lapsed(self, now: Moment) -> Bool {
   max(now - @since, @since - now) > if @stage is :uploading { max_upload_time } else { max_pause }
 }
 
-fn queue(state: State, now: Moment) -> List<Turn> {
-  (state.turns.get(0) else []).filter(turn => not turn.has_lapsed(now))
+fn live_turns(state: State, now: Moment) -> List<Turn> {
+  state.queue().filter(turn => not turn.has_lapsed(now))
 }
 
 // Returns how much of the disk this transfer's next piece may take.
 pub fn room_for(state: State, id: Str, now: Moment) -> Int {
   claim result <= state.free_bytes()
-  claim if queue(state, now).all(turn => turn.id == id) { result == state.free_bytes() }
+  claim if live_turns(state, now).all(turn => turn.id == id) { result == state.free_bytes() }
 
   // Taking all of it would still leave room for anyone who's ahead and could send now.
-  claim every at, turn in queue(state, now) {
-    if queue(state, now)[..at + 1].all(earlier => earlier.id != id) {
+  claim every at, turn in live_turns(state, now) {
+    if live_turns(state, now)[..at + 1].all(earlier => earlier.id != id) {
       is_room_left(state, turn.id, taken: result)
     }
   }
 
   free_bytes = state.free_bytes()
-  turns = queue(state, now)
+  turns = live_turns(state, now)
   var room = free_bytes
   for done, turn in turns {
     invariant room <= free_bytes and (done > 0 or room == free_bytes)
@@ -105,7 +105,7 @@ pub fn begin_upload(edit state: State, sender: Str, id: Str, piece: PieceNumber,
 }
 
 pub fn stage_of(state: State, id: Str, now: Moment) -> Stage? {
-  queue(state, now).first_where(turn => turn.id == id)?.stage
+  live_turns(state, now).first_where(turn => turn.id == id)?.stage
 }
 
 // The upload has ended, and its piece wasn't accepted. The sender keeps its place only if that was
@@ -114,16 +114,16 @@ pub fn abandon_upload(edit state: State, id: Str, had_no_room: Bool, now: Moment
   if had_no_room {
     update(edit state, id, now, turn => turn.begin(:waiting, now))
   } else {
-    state.turns.put(0, queue(state, now).filter(turn => turn.id != id))
+    state.set_queue(live_turns(state, now).filter(turn => turn.id != id))
   }
 }
 
 // This transfer's piece has just been stored.
 pub fn finish(edit state: State, id: Str, now: Moment) {
-  claim every turn in state.turns.row(0) else [] { turn.id != id }
+  claim every turn in state.queue() { turn.id != id }
 
   free_bytes = state.free_bytes()
-  var turns = queue(state, now).filter(turn => turn.id != id)
+  var turns = live_turns(state, now).filter(turn => turn.id != id)
   for edit turn in turns {
     if state.transfers.read(turn.id, it => it.next_step(free_bytes)) is some(:wait_for_disk) {
       turn.passed_by.retain(other => state.transfers.read(other, it => it.is_complete()) == false)
@@ -131,7 +131,7 @@ pub fn finish(edit state: State, id: Str, now: Moment) {
     }
   }
 
-  state.turns.put(0, turns)
+  state.set_queue(turns)
 }
 
 fn Turn.begin(edit self, stage: Stage, now: Moment) {
@@ -140,11 +140,11 @@ fn Turn.begin(edit self, stage: Stage, now: Moment) {
 }
 
 fn update(edit state: State, id: Str, now: Moment, change: fn(edit Turn)) {
-  var turns = queue(state, now)
+  var turns = live_turns(state, now)
   if not turns.any(turn => turn.id == id) { turns.push(Turn { id, since: now }) }
   for edit turn in turns {
     if turn.id == id { change(edit turn) }
   }
 
-  state.turns.put(0, turns)
+  state.set_queue(turns)
 }
