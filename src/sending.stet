@@ -15,7 +15,7 @@ import ./polling { Patience }
 import ./receiving { someone_dropped }
 import ./refusal { Refusal }
 import ./relay
-import ./state { State, database }
+import ./state { database }
 import ./transfer { Transfer, max_recipients }
 import ./turns
 import ./views
@@ -141,19 +141,10 @@ fn next(caller: Staff<Text>, edit out: http.Stream, request: Request, id: Str, p
   note_request(caller, id)
   clear_leftovers(caller)
   patience.wait_until(request, caller.id, edit out, () => {
-    instruction(database.state(), caller.id, id, Clock.now()).step is :send | :done
+    turns.instruction(database.state(), caller.id, id, Clock.now()).step is :send | :done
   })
 
-  var told = instruction(database.state(), caller.id, id, Clock.now())
-  if told.step is :send
-      and turns.stage_of(database.state(), id, Clock.now()) is not some(:told_to_send) {
-    told = database.change(rules.staff(caller), (state, tx) => {
-      turns.join(edit state, tx.user_id, id, tx.now)  // Its time to begin uploading runs from here.
-      instruction(state, tx.user_id, id, tx.now)
-    })
-  }
-
-  out.send(http.json_of(200, told))
+  out.send(http.json_of(200, turns.instruct(caller, id)))
 }
 
 // Call this only as a request arrives. By the end of a long poll, the sender may have gone.
@@ -175,10 +166,6 @@ fn clear_leftovers(caller: Staff<Text>) {
   }
 }
 
-fn instruction(state: State, sender: Str, id: Str, now: Moment) -> views.Instruction {
-  views.instruction(access.as_sender(state, sender, id), turns.room_for(state, id, now))
-}
-
 // A piece takes space while it arrives, so several tries at once could overrun the share.
 const one_upload = slots.Limit { name: "uploads", max_per_key: 1 }
 
@@ -198,36 +185,32 @@ fn append(
   size = database.read(request, state => turns.check_upload(state, caller.id, id, piece, now))
 
   slots.try_run(one_upload, id, () => {
-    database.change(rules.staff(caller), (state, tx) => {
-      turns.begin_upload(edit state, tx.user_id, id, piece, tx.now)
+    turns.hold_during_upload(caller, id, piece, () => {
+      store_piece(caller, edit out, request, id, piece, size)
     })
-
-    attachments.receive(
-      request,
-      rules.staff(caller),
-      database.upload_folder(),
-      size,
-      edit out,
-      database,
-      (_, _) => id,
-      (state, tx, file) => {
-        relay.append(edit state, tx.user_id, id, piece, file, tx.now)
-        http.empty(204)
-      },
-    ) catch e {
-      end_upload(caller, id, had_no_room: e.code == Refusal.no_room.error().code)
-      fail e
-    }
-
-    end_upload(caller, id, had_no_room: false)  // A repeat under an idempotency key stores nothing.
   }) else fail Refusal.upload_in_progress.error()
 }
 
-// Gives up the turn of an upload whose piece wasn't stored.
-fn end_upload(caller: Staff<Text>, id: Str, had_no_room: Bool) {
-  if turns.stage_of(database.state(), id, Clock.now()) is not some(:uploading) { return }
-  as_cleanup(() => database.change(rules.staff(caller), (state, tx) => {
-    tx.allow_when_full()
-    turns.abandon_upload(edit state, id, had_no_room, tx.now)
-  }))
+// Reads the body, and replies once it's stored.
+fn store_piece(
+  caller: Staff<Text>,
+  edit out: http.Stream,
+  request: Request,
+  id: Str,
+  piece: PieceNumber,
+  size: Int,
+) {
+  attachments.receive(
+    request,
+    rules.staff(caller),
+    database.upload_folder(),
+    size,
+    edit out,
+    database,
+    (_, _) => id,
+    (state, tx, file) => {
+      relay.append(edit state, tx.user_id, id, piece, file, tx.now)
+      http.empty(204)
+    },
+  )
 }

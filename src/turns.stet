@@ -1,10 +1,23 @@
-// Senders take turns at the disk's free room.
+// Senders take turns at the disk's free room. This is the life of a turn, in order, and
+// kept_room.stet says how much room each one keeps.
 //
-// A sender joins a queue when it asks, and leaves it when its piece is accepted. It may use only
-// the room that isn't kept for those ahead of it, so it never passes anyone over twice.
+// 1. `join` gives a sender its place in the queue, as each of its requests arrives.
+// 2. `instruct` tells it what to do. Once that's to send, its time to begin is running.
+// 3. `hold_during_upload` keeps its place while its piece arrives.
+// 4. `finish` ends the turn, in the change that stores the piece. If the upload fails instead,
+//    `abandon_upload` ends it or puts it back to waiting.
+//
+// A turn also lapses if any stage lasts too long, and a restart forgets them all.
+part kept_room
+
+import error
+import server/http { Staff }
+import server/rules
 import ./access
 import ./layout { PieceNumber }
-import ./state { State }
+import ./refusal { Refusal }
+import ./state { State, database }
+import ./views { Instruction }
 
 // An upload's own time limit.
 pub const max_upload_time = 2h
@@ -22,65 +35,8 @@ pub data Turn {
   passed_by: List<Text> = [],
 }
 
-// The clock may have been set back.
-fn Turn.has_lapsed(self, now: Moment) -> Bool {
-  max(now - @since, @since - now) > if @stage is :uploading { max_upload_time } else { max_pause }
-}
-
-fn live_turns(state: State, now: Moment) -> List<Turn> {
-  state.queue().filter(turn => not turn.has_lapsed(now))
-}
-
-// Returns how much of the disk this transfer's next piece may take.
-pub fn room_for(state: State, id: Str, now: Moment) -> Int {
-  claim result <= state.free_bytes()
-  claim if live_turns(state, now).all(turn => turn.id == id) { result == state.free_bytes() }
-
-  // Taking all of it would still leave room for anyone who's ahead and could send now.
-  claim every at, turn in live_turns(state, now) {
-    if live_turns(state, now)[..at + 1].all(earlier => earlier.id != id) {
-      is_room_left(state, turn.id, taken: result)
-    }
-  }
-
-  free_bytes = state.free_bytes()
-  turns = live_turns(state, now)
-  var room = free_bytes
-  for done, turn in turns {
-    invariant room <= free_bytes and (done > 0 or room == free_bytes)
-    invariant every at in 0..done {
-      turns[at].id != id and is_room_left(state, turns[at].id, room)
-    }
-
-    if turn.id == id { break }
-    room -= kept_for(state, turn, free_bytes)
-  }
-
-  room
-}
-
-spec fn is_room_left(state: State, id: Str, taken: Int) -> Bool {
-  transfer = state.transfers.row(id) else return true
-  size = transfer.layout.size_of(transfer.next_piece)
-  not transfer.has_room_in_share()
-    or state.free_bytes() < size
-    or size <= state.free_bytes() - taken
-}
-
-fn kept_for(state: State, turn: Turn, free_bytes: Int) -> Size {
-  state.transfers.read(turn.id, transfer => {
-    // Smaller pieces could keep a large one from ever fitting, so it also has a claim on what those
-    // have taken. They may never give that back, so its wait has to be one that can free the disk.
-    var room = free_bytes
-    if transfer.next_step(room) is :wait_for_disk and transfer.is_piece_awaited() {
-      room += turn.passed_by.sum(other => state.transfers.read(other, it => it.held_bytes()) else 0)
-    }
-
-    if transfer.next_step(room) is :send { transfer.layout.size_of(transfer.next_piece) } else { 0 }
-  }) else 0
-}
-
-// The sender is about to be told what to do. It keeps its place, or else takes the last.
+// The sender keeps its place, or else takes the last. Being told to wait again gives it more time,
+// but being told to send again doesn't.
 pub fn join(edit state: State, sender: Str, id: Str, now: Moment) {
   step = access.as_sender(state, sender, id).next_step(room_for(state, id, now))
   if step is :done { return }
@@ -91,6 +47,22 @@ pub fn join(edit state: State, sender: Str, id: Str, now: Moment) {
   })
 }
 
+// Returns what the sender has to do now. Its room may have come since it joined, as during a long
+// poll. Only then does this need a change, to start the sender's time to begin uploading.
+pub fn instruct(caller: Staff<Text>, id: Str) -> Instruction {
+  told = instruction(database.state(), caller.id, id, Clock.now())
+  if told.step is not :send or stage_of(id) is some(:told_to_send) { return told }
+  database.change(rules.staff(caller), (state, tx) => {
+    join(edit state, tx.user_id, id, tx.now)
+    instruction(state, tx.user_id, id, tx.now)
+  })
+}
+
+// The same, but it only looks.
+pub fn instruction(state: State, sender: Str, id: Str, now: Moment) -> Instruction {
+  views.instruction(access.as_sender(state, sender, id), room_for(state, id, now))
+}
+
 // Returns the piece's size, if it can be sent now.
 pub fn check_upload(state: State, sender: Str, id: Str, piece: PieceNumber, now: Moment) -> Int {
   transfer = access.as_sender(state, sender, id)
@@ -98,24 +70,36 @@ pub fn check_upload(state: State, sender: Str, id: Str, piece: PieceNumber, now:
   transfer.layout.size_of(piece)
 }
 
-// Keeps the sender's place until the upload ends.
+// Keeps the sender's place for just as long as `upload` runs.
+pub fn hold_during_upload(
+  caller: Staff<Text>,
+  id: Str,
+  piece: PieceNumber,
+  upload: fn() fails error.Error,
+) {
+  database.change(rules.staff(caller), (state, tx) => {
+    begin_upload(edit state, tx.user_id, id, piece, tx.now)
+  })
+
+  var failure: error.Error? = none
+  upload() catch e { failure = e }
+
+  // Storing the piece finishes the turn. Even an upload that succeeds stores nothing if it's a
+  // repeat under an idempotency key.
+  if stage_of(id) is some(:uploading) {
+    had_no_room = failure?.code == Refusal.no_room.error().code
+    as_cleanup(() => database.change(rules.staff(caller), (state, tx) => {
+      tx.allow_when_full()
+      abandon_upload(edit state, id, had_no_room, tx.now)
+    }))
+  }
+
+  if failure is some(e) { fail e }
+}
+
 pub fn begin_upload(edit state: State, sender: Str, id: Str, piece: PieceNumber, now: Moment) {
   _ = check_upload(state, sender, id, piece, now)
   update(edit state, id, now, turn => turn.begin(:uploading, now))
-}
-
-pub fn stage_of(state: State, id: Str, now: Moment) -> Stage? {
-  live_turns(state, now).first_where(turn => turn.id == id)?.stage
-}
-
-// The upload has ended, and its piece wasn't accepted. The sender keeps its place only if that was
-// for lack of room.
-pub fn abandon_upload(edit state: State, id: Str, had_no_room: Bool, now: Moment) {
-  if had_no_room {
-    update(edit state, id, now, turn => turn.begin(:waiting, now))
-  } else {
-    state.set_queue(live_turns(state, now).filter(turn => turn.id != id))
-  }
 }
 
 // This transfer's piece has just been stored.
@@ -134,11 +118,35 @@ pub fn finish(edit state: State, id: Str, now: Moment) {
   state.set_queue(turns)
 }
 
+// The upload has ended, and its piece wasn't accepted. The sender keeps its place only if that was
+// for lack of room.
+fn abandon_upload(edit state: State, id: Str, had_no_room: Bool, now: Moment) {
+  if had_no_room {
+    update(edit state, id, now, turn => turn.begin(:waiting, now))
+  } else {
+    state.set_queue(live_turns(state, now).filter(turn => turn.id != id))
+  }
+}
+
+// The clock may have been set back.
+fn Turn.has_lapsed(self, now: Moment) -> Bool {
+  max(now - @since, @since - now) > if @stage is :uploading { max_upload_time } else { max_pause }
+}
+
 fn Turn.begin(edit self, stage: Stage, now: Moment) {
   @stage = stage
   @since = now
 }
 
+fn live_turns(state: State, now: Moment) -> List<Turn> {
+  state.queue().filter(turn => not turn.has_lapsed(now))
+}
+
+fn stage_of(id: Str) -> Stage? {
+  live_turns(database.state(), Clock.now()).first_where(turn => turn.id == id)?.stage
+}
+
+// Changes this transfer's turn, which goes last in the queue if it's new.
 fn update(edit state: State, id: Str, now: Moment, change: fn(edit Turn)) {
   var turns = live_turns(state, now)
   if not turns.any(turn => turn.id == id) { turns.push(Turn { id, since: now }) }
