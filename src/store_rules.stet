@@ -32,7 +32,9 @@ pub State is saved_state.Stored {
     kept_original = tx.keeps_rule("a piece always has the bytes that it first had", is_original)
     proved require kept_original
 
-    tx.guard_rule("the pieces never outgrow the disk", fits_the_disk(before, after))
+    bytes_allowed = max(after.disk_size - before.held_bytes(), 0)
+    fits = after.held_bytes() - before.held_bytes() <= bytes_allowed
+    tx.guard_rule("the pieces never outgrow the disk", fits)
 
     // The rest is proved of every change, and never runs. Only tests skip the proofs.
     if not tx.skips_proof {
@@ -42,12 +44,14 @@ pub State is saved_state.Stored {
         blames_nobody(before, after) or before.has_waiting_sender(tx.user_id, tx.now)
       }
 
-      proved require after.file_bytes() - before.file_bytes() <= bytes_allowed(before, after)
+      proved require after.file_bytes() - before.file_bytes() <= bytes_allowed
     }
   }
 }
 
-fn only_goes_forward(before: State, after: State) -> Bool {
+// The rules that are proved are `inline`, so that the prover follows them within each change.
+
+inline fn only_goes_forward(before: State, after: State) -> Bool {
   after.transfers.all_changes(before.transfers, (_, was, now) => {
     earlier = was else return true
     later = now else return true
@@ -55,7 +59,7 @@ fn only_goes_forward(before: State, after: State) -> Bool {
   })
 }
 
-fn acts_for_nobody_else(before: State, after: State, user: Str) -> Bool {
+inline fn acts_for_nobody_else(before: State, after: State, user: Str) -> Bool {
   after.transfers.all_changes(before.transfers, (_, was, now) => {
     later = now else return was?.sender == user
     earlier = was else return later.sender == user and later.pieces_seen == 0
@@ -65,7 +69,7 @@ fn acts_for_nobody_else(before: State, after: State, user: Str) -> Bool {
   })
 }
 
-fn may_change_rosters(before: State, after: State, user: Str, time: Moment) -> Bool {
+inline fn may_change_rosters(before: State, after: State, user: Str, time: Moment) -> Bool {
   after.transfers.all_changes(before.transfers, (_, was, now) => {
     earlier = was else return true
     later = now else return true
@@ -73,7 +77,7 @@ fn may_change_rosters(before: State, after: State, user: Str, time: Moment) -> B
   })
 }
 
-fn may_change_embargoes(before: State, after: State, user: Str) -> Bool {
+inline fn may_change_embargoes(before: State, after: State, user: Str) -> Bool {
   after.transfers.all_changes(before.transfers, (_, was, now) => {
     earlier = was else return true
     later = now else return true
@@ -81,7 +85,7 @@ fn may_change_embargoes(before: State, after: State, user: Str) -> Bool {
   })
 }
 
-fn keeps_needed_pieces(before: State, after: State, user: Str) -> Bool {
+inline fn keeps_needed_pieces(before: State, after: State, user: Str) -> Bool {
   after.pieces.all_changes(before.pieces, ((id, number), was, now) => {
     if was?.file is none or now?.file is not none { return true }
     (sender, pass) = before.transfers.read(id, it => (copy it.sender, it.pass)) else return false
@@ -108,19 +112,10 @@ fn discards_from_one_transfer(before: State, after: State) -> Bool {
   })
 }
 
-fn keeps_original_bytes(before: State, after: State) -> Bool {
+inline fn keeps_original_bytes(before: State, after: State) -> Bool {
   after.pieces.all_changes(before.pieces, ((id, _), was, now) => {
     piece = now else return not after.transfers.has(id)  // A later pass would need its hash.
     if was is some(first) and first.sha256 != piece.sha256 { return false }
     piece.file is none or piece.file?.sha256 == piece.sha256
   })
-}
-
-fn fits_the_disk(before: State, after: State) -> Bool {
-  after.held_bytes() - before.held_bytes() <= bytes_allowed(before, after)
-}
-
-// How many bytes of pieces a change may add. A smaller disk than what's held allows none.
-fn bytes_allowed(before: State, after: State) -> Int {
-  max(after.disk_size - before.held_bytes(), 0)
 }
