@@ -173,6 +173,12 @@ pub fn count_wait(edit state: State, sender: Str, id: Str, now: Moment) {
       (asking.wait is none or (asking.wait is some(wait) and now - wait.asked_at > 30s))
         and asking.disk_wait_since(now, (old state).free_bytes()) is none
     }
+
+    prove if (old state).transfers.row(id) is some(asking)
+        and state.transfers.row(id) is some(saved)
+        and not (old state).has_waiting_sender(sender, now) {
+      has_same_standing(asking.recipients, saved.recipients)
+    }
   }
 
   // Nobody is charged or deferred under an embargo, or for the sake of a transfer that's under one.
